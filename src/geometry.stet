@@ -1,15 +1,37 @@
 // Points and boxes on the page. Every length is a whole number of tenths of a millimeter, so the
 // positions that the rules judge are exactly those that are printed. y grows downward.
+import vectors { Vec2, vec2 }
 
 pub const mm = 10
 
 pub data Point { x: Int, y: Int }
+
+pub fn Point.vector(self) -> Vec2<F64> { vec2(F64(@x), F64(@y)) }
+
+pub fn distance(a: Point, b: Point) -> F64 { (a.vector() - b.vector()).length() }
+
+pub fn distance_squared(a: Point, b: Point) -> Int {
+  (a.x - b.x) * (a.x - b.x) + (a.y - b.y) * (a.y - b.y)
+}
+
+// Calls `visit` with points after `from`, up to and including `to`, about `step` apart or closer.
+pub fn walk(from: Point, to: Point, step: F64, visit: fn(Point)) {
+  count = rounded((distance(from, to) / step).ceil())
+  for done in 1..=count {
+    at = from.vector().mix(to.vector(), F64(done) / F64(count))
+    visit(Point { x: rounded(at.x), y: rounded(at.y) })
+  }
+}
 
 // Includes its edges.
 pub data Rect { left: Int, top: Int, right: Int, bottom: Int }
 
 pub fn Rect.width(self) -> Int { @right - @left }
 pub fn Rect.height(self) -> Int { @bottom - @top }
+
+pub fn Rect.center(self) -> Point { Point { x: (@left + @right) / 2, y: (@top + @bottom) / 2 } }
+
+pub spec fn Rect.has(self, p: Point) -> Bool { @left <= p.x <= @right and @top <= p.y <= @bottom }
 
 pub fn Rect.encloses(self, inner: Rect) -> Bool {
   @left <= inner.left and inner.right <= @right and @top <= inner.top and inner.bottom <= @bottom

@@ -1,0 +1,43 @@
+// A coarse map of where lines run on the page, for keeping labels off them.
+import ./geometry { Point, Rect, walk }
+import ./page { Page }
+
+const cell = 5
+
+pub type Ink { columns: Int, is_inked: List<Bool> }
+
+pub fn Ink.new(page: Page, lines: [List<Point>]) -> Ink {
+  columns = page.width / cell + 1
+  var ink = Ink { columns, is_inked: List.filled(columns * (page.height / cell + 1), false) }
+  for line in lines {
+    for at, point in line {
+      ink.mark(point)
+      if at > 0 {
+        walk(line[at - 1], point, F64(cell) / 2, step => ink.mark(step))
+      }
+    }
+  }
+
+  ink
+}
+
+fn Ink.mark(edit self, point: Point) {
+  @is_inked[point.y / cell * @columns + point.x / cell] = true
+}
+
+// The box has to be on the page.
+pub fn Ink.touches(self, box: Rect) -> Bool {
+  for row in box.top / cell..=box.bottom / cell {
+    for column in box.left / cell..=box.right / cell {
+      if @is_inked[row * @columns + column] { return true }
+    }
+  }
+
+  false
+}
+
+test "a box touches a line that crosses it, and not one that passes by" {
+  ink = Ink(:portrait, [[Point { x: 100, y: 100 }, Point { x: 900, y: 900 }]])
+  expect ink.touches(Rect { left: 480, top: 500, right: 540, bottom: 540 })
+  expect not ink.touches(Rect { left: 520, top: 460, right: 580, bottom: 500 })
+}
