@@ -14,6 +14,12 @@ pub fn distance_squared(a: Point, b: Point) -> Int {
   (a.x - b.x) * (a.x - b.x) + (a.y - b.y) * (a.y - b.y)
 }
 
+// The cosine of the angle between the directions from `corner` to `a` and to `b`.
+pub fn cosine(corner: Point, a: Point, b: Point) -> F64 {
+  to_a = (a.vector() - corner.vector()).normalize_or_zero()
+  to_a.dot((b.vector() - corner.vector()).normalize_or_zero())
+}
+
 // Calls `visit` with points after `from`, up to and including `to`, about `step` apart or closer.
 pub fn walk(from: Point, to: Point, step: F64, visit: fn(Point)) {
   count = rounded((distance(from, to) / step).ceil())

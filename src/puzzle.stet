@@ -1,0 +1,143 @@
+// A finished puzzle: labeled dots, and the parts of the drawing that are printed already.
+import ./geometry { Point, Rect, distance }
+import ./ink { Ink }
+import ./labels { Spot, belongs, is_closer }
+import ./page { Page }
+import ./sequence { Sequence }
+
+// Dots that are joined without lifting the pencil.
+pub type Run = List<Point> where it.size >= 2
+
+pub data Plan { runs: List<Run>, printed: List<List<Point>> }
+
+// What the pencil does at a dot.
+pub type Pencil = lands | passes | lifts
+
+pub data Stop { at: Point, pencil: Pencil }
+pub data Label { text: Text, box: Rect }
+
+// `labels[i]` is the label of `stops[i]`.
+pub type Puzzle {
+  pub readonly page: Page,
+  pub readonly sequence: Sequence,
+  pub readonly stops: List<Stop>,
+  pub readonly labels: List<Label>,
+  pub readonly printed: List<List<Point>>,
+}
+  claim @labels.size == @stops.size
+  claim every i, label in @labels { label.text == @sequence.label(i) }
+  claim every label in @labels { @page.label_area().encloses(label.box) }
+  claim every i, label in @labels { is_unmistakable(label.box, @stops, i) }
+
+// Every point of the box is closer to dot `own` than to any other dot.
+spec fn is_unmistakable(box: Rect, stops: [Stop], own: Int) -> Bool {
+  0 <= own < stops.size and every j, other in stops {
+    every p: Point {
+      if j != own and box.has(p) { is_closer(p, stops[own].at, other.at) }
+    }
+  }
+}
+
+// No label overlaps another, or covers another label's dot.
+pub proof fn labels_are_clear(puzzle: Puzzle, i: Size, j: Size, p: Point) {
+  require i < puzzle.labels.size, j < puzzle.labels.size, i != j
+  claim not (puzzle.labels[i].box.has(p) and puzzle.labels[j].box.has(p))
+  claim not puzzle.labels[i].box.has(puzzle.stops[j].at)
+}
+
+// No number is used twice.
+pub proof fn numbers_differ(puzzle: Puzzle, i: Size, j: Size) {
+  require i < j < puzzle.labels.size, puzzle.sequence != :letters
+  claim puzzle.labels[i].text != puzzle.labels[j].text
+}
+
+// Labels the plan's dots in order. The plan has to leave each of them room for its label. `ink`
+// is the whole drawing.
+pub fn Puzzle.new(page: Page, ink: Ink, sequence: Sequence, plan: Plan) -> Puzzle {
+  claim result.sequence == sequence
+  claim result.stops == plan.runs.flat_map(run => stops_of(run))
+
+  stops = plan.runs.flat_map(run => stops_of(run))
+  pencil_lines = Ink(page, plan.runs.map(run => run))
+  var placed = List<Label>()
+  for own, stop in stops {
+    invariant placed.size == own
+    invariant every i, label in placed {
+      label.text == sequence.label(i)
+        and page.label_area().encloses(label.box)
+        and is_unmistakable(label.box, stops, i)
+    }
+
+    text = sequence.label(own)
+    box = best_box(labels.open_spots(page, ink, stop.at, text), stops, own, pencil_lines)
+    placed.push(Label { text, box })
+  }
+
+  Puzzle { page, sequence, stops, labels: placed, printed: plan.printed }
+}
+
+fn stops_of(run: Run) -> List<Stop> {
+  claim result.size == run.size
+  claim every i, stop in result {
+    stop.at == run[i]
+      and (stop.pencil == :lands) == (i == 0)
+      and (stop.pencil == :lifts) == (i == run.size - 1)
+  }
+
+  List.filled_by(run.size, i => Stop {
+    at: run[i],
+    pencil: if i == 0 { :lands } else if i == run.size - 1 { :lifts } else { :passes },
+  })
+}
+
+// The lines that a child draws by following the marks: from each dot to the next, except at a lift.
+pub fn Puzzle.jumps(self) -> List<(Point, Point)> {
+  var jumps = List<(Point, Point)>()
+  for i in 1..@stops.size {
+    if @stops[i - 1].pencil != :lifts { jumps.push((@stops[i - 1].at, @stops[i].at)) }
+  }
+
+  jumps
+}
+
+fn best_box(spots: [Spot], stops: [Stop], own: Size, pencil_lines: Ink) -> Rect {
+  require own < stops.size
+  claim any spot in spots { spot.box == result }
+  claim is_unmistakable(result, stops, own)
+
+  usable = spots.filter(spot => is_usable(spot.box, stops, own))
+  best = usable.min_by(spot => awkwardness(spot, stops, own, pencil_lines))
+    else panic("every dot was given room for its label")
+  best.box
+}
+
+fn is_usable(box: Rect, stops: [Stop], own: Size) -> Bool {
+  require own < stops.size
+  claim if result { is_unmistakable(box, stops, own) }
+
+  for j, other in stops {
+    if j != own and not belongs(box, stops[own].at, other.at) { return false }
+  }
+
+  true
+}
+
+// Ranks the spots that keep the rules. The best is one that the pencil won't cross, that's much
+// nearer its own dot than any other, that's close to it, and that faces away from its lines.
+fn awkwardness(spot: Spot, stops: [Stop], own: Size, pencil_lines: Ink) -> (Bool, Bool, Int, F64) {
+  Stop { at, pencil } = stops[own]
+  center = spot.box.center()
+  rivals =
+    stops.count(stop => stop.at != at and distance(center, stop.at) < 2 * distance(center, at))
+
+  var facing = -1.0
+  if pencil != :lands {
+    facing = max(facing, geometry.cosine(at, center, stops[own - 1].at))
+  }
+
+  if pencil != :lifts {
+    facing = max(facing, geometry.cosine(at, center, stops[own + 1].at))
+  }
+
+  (pencil_lines.touches(spot.box), rivals > 0, spot.gap, facing)
+}
