@@ -14,6 +14,20 @@ pub fn distance_squared(a: Point, b: Point) -> Int {
   (a.x - b.x) * (a.x - b.x) + (a.y - b.y) * (a.y - b.y)
 }
 
+// How far `p` is from the nearest point of the straight line between `from` and `to`.
+pub fn distance_to_segment(p: Point, from: Point, to: Point) -> F64 {
+  if from == to { return distance(p, from) }
+  along = to.vector() - from.vector()
+  offset = p.vector() - from.vector()
+  (offset - along * (offset.dot(along) / along.length_squared()).clamp(0.0, 1.0)).length()
+}
+
+pub fn length(line: [Point]) -> F64 {
+  var total = 0.0
+  for i in 1..line.size { total += distance(line[i - 1], line[i]) }
+  total
+}
+
 // The cosine of the angle between the directions from `corner` to `a` and to `b`.
 pub fn cosine(corner: Point, a: Point, b: Point) -> F64 {
   to_a = (a.vector() - corner.vector()).normalize_or_zero()
@@ -41,6 +55,27 @@ pub spec fn Rect.has(self, p: Point) -> Bool { @left <= p.x <= @right and @top <
 
 pub fn Rect.encloses(self, inner: Rect) -> Bool {
   @left <= inner.left and inner.right <= @right and @top <= inner.top and inner.bottom <= @bottom
+}
+
+// The smallest box around one point or more.
+pub fn bounds(points: [Point]) -> Rect {
+  var box = Rect { left: points[0].x, top: points[0].y, right: points[0].x, bottom: points[0].y }
+  for p in points {
+    box = Rect {
+      left: min(box.left, p.x),
+      top: min(box.top, p.y),
+      right: max(box.right, p.x),
+      bottom: max(box.bottom, p.y),
+    }
+  }
+
+  box
+}
+
+// The longer side of the smallest box around one point or more.
+pub fn extent(points: [Point]) -> Int {
+  box = bounds(points)
+  max(box.width(), box.height())
 }
 
 // Rounds a length that was worked out from others on the page.

@@ -1,0 +1,106 @@
+// Studies the lines of a picture: which are big enough for dots, and where their corners are.
+import ./geometry { Point, distance, distance_squared, distance_to_segment, mm }
+
+// A line that fits in a square of this size is a detail, and is printed.
+const detail_size = 15 * mm
+
+// A wobble that's smaller than this comes from an unsteady hand, and makes no corner.
+const wobble = 1.0 * F64(mm)
+
+// A turn is measured between the points that lie this far before and after it.
+const turn_reach = 3 * mm
+const corner_degrees = 25.0
+
+// A line that may get dots. Its points are the places where they may go. `turns` has the degrees
+// by which it turns at each point, and 0 along straight or gently curved parts.
+pub data Outline { points: List<Point>, turns: List<F64> }
+  where points.size >= 2 and turns.size == points.size
+
+pub fn Outline.is_loop(self) -> Bool { @points[0] == @points[@points.size - 1] }
+pub fn Outline.is_corner(self, at: Size) -> Bool { @turns[at] >= corner_degrees }
+
+// The outlines come longest first.
+pub data Parts { outlines: List<Outline>, details: List<List<Point>> }
+
+pub fn study(lines: [List<Point>]) -> Parts {
+  // Dots may go at every millimeter. A scribble that's hundreds of meters long gets fewer places.
+  step = max(F64(mm), lines.sum(line => geometry.length(line)) / 200_000)
+  var parts = Parts { outlines: [], details: [] }
+  for line in lines {
+    if geometry.extent(line) <= detail_size {
+      parts.details.push(line)
+    } else {
+      parts.outlines.push(trace(line, step))
+    }
+  }
+
+  parts.outlines.sort_by(outline => -geometry.length(outline.points))
+  parts
+}
+
+fn trace(line: [Point], step: F64) -> Outline {
+  is_loop = distance(line[0], line[line.size - 1]) <= wobble
+  vertices = if is_loop { from_outermost(line) } else { copy line }
+  var points: List<Point> = [vertices[0]]
+  for i in 1..vertices.size {
+    geometry.walk(vertices[i - 1], vertices[i], step, p => points.push(p))
+  }
+
+  var turns = List.filled(points.size, 0.0)
+  for at in skeleton(points, wobble) { turns[at] = turn(points, at) }
+  Outline { points, turns }
+}
+
+// A loop's first point always gets a dot, and the drawing may start it halfway along a side. So
+// this starts and ends it at the point that's farthest out, where it has to bend.
+fn from_outermost(ring: [Point]) -> List<Point> {
+  center = geometry.bounds(ring).center()
+  first = ring.find_max_by(p => distance_squared(p, center)) else panic("a loop has points")
+  ring[first..] + ring[..first + 1]
+}
+
+// The positions of the few points that it takes to follow a line within this tolerance, in order,
+// by Douglas and Peucker's method.
+pub fn skeleton(points: [Point], tolerance: F64) -> List<Size> {
+  var kept: List<Size> = [0], ends: List<Size> = [points.size - 1]
+  while ends.last() is some(to) {
+    from = kept[kept.size - 1]
+    (at, stray) = farthest(points, from, to)
+    if stray <= tolerance {
+      kept.push(to)
+      ends.pop()
+    } else if to - from > 4000 and min(at - from, to - at) < (to - from) / 8 {
+      ends.push((from + to) / 2)  // Uneven splits of a long zigzag would take quadratic time.
+    } else {
+      ends.push(at)
+    }
+  }
+
+  kept
+}
+
+// The point between two others that strays farthest from the straight line, and how far that is.
+pub fn farthest(points: [Point], from: Size, to: Size) -> (Size, F64) {
+  var found = from, most = 0.0
+  for at in from + 1..to {
+    stray = distance_to_segment(points[at], points[from], points[to])
+    if stray > most {
+      found = at
+      most = stray
+    }
+  }
+
+  (found, most)
+}
+
+fn turn(points: [Point], at: Size) -> F64 {
+  // A line that takes more points than this to get anywhere is only shaking.
+  nearby = 100
+  before = points[..at].last_items(nearby)
+      .last_where(p => distance(p, points[at]) >= F64(turn_reach))
+    else return 0.0
+  after = points[at..].first_items(nearby)
+      .first_where(p => distance(p, points[at]) >= F64(turn_reach))
+    else return 0.0
+  180 - geometry.cosine(points[at], before, after).clamp(-1.0, 1.0).acos().to_degrees()
+}

@@ -1,0 +1,39 @@
+import random
+import ./shapes { at, line, ring }
+
+fn corners(outline: Outline) -> List<Point> {
+  var found = List<Point>()
+  for i, point in outline.points {
+    if outline.is_corner(i) { found.push(point) }
+  }
+
+  found
+}
+
+test "tiny lines are details, and the rest come longest first" {
+  eye = line([(50, 50), (65, 50), (65, 65)])
+  parts = study([line([(20, 20), (36, 20)]), eye, line([(20, 90), (120, 90)]), [at(5, 5)]])
+  expect parts.details == [eye, [at(5, 5)]]
+  expect parts.outlines.map(outline => outline.points.size) == [101, 17]
+}
+
+test "corners are found, and points along a side aren't corners" {
+  zigzag = line([(20, 20), (50, 20), (80, 20), (80, 60), (120, 100), (160, 145)])
+  expect corners(study([zigzag]).outlines[0]) == [at(80, 20), at(80, 60)]
+}
+
+test "a circle has no corners" {
+  expect corners(study([ring(360, _ => 40)]).outlines[0]).is_empty()
+}
+
+test "a shaky line has no corners" {
+  var rng = random.new(1)
+  shaky = List.filled_by(500, i => Point { x: 200 + 3 * i, y: 500 + rng.between(-4, 4) })
+  expect corners(study([shaky]).outlines[0]).is_empty()
+}
+
+test "a loop starts at a corner, wherever the drawing starts it" {
+  outline = study([line([(50, 20), (80, 20), (80, 80), (20, 80), (20, 20), (50, 20)])]).outlines[0]
+  expect outline.is_loop() and outline.points[0] == at(80, 20)
+  expect corners(outline) == [at(80, 80), at(20, 80), at(20, 20)]
+}
