@@ -41,13 +41,14 @@ pub fn study(lines: [List<Point>]) -> Parts {
 fn trace(line: [Point], step: F64) -> Outline {
   is_loop = distance(line[0], line[line.size - 1]) <= wobble
   vertices = if is_loop { from_outermost(line) } else { copy line }
-  var points: List<Point> = [vertices[0]]
+  var points: List<Point> = [vertices[0]], positions: List<Size> = [0]
   for i in 1..vertices.size {
     geometry.walk(vertices[i - 1], vertices[i], step, p => points.push(p))
+    positions.push(points.size - 1)
   }
 
   var turns = List.filled(points.size, 0.0)
-  for at in skeleton(points, wobble) { turns[at] = turn(points, at) }
+  for i in skeleton(vertices, wobble) { turns[positions[i]] = turn(points, positions[i]) }
   Outline { points, turns }
 }
 
@@ -67,6 +68,11 @@ pub fn skeleton(points: [Point], tolerance: F64) -> List<Size> {
     from = kept[kept.size - 1]
     (at, stray) = farthest(points, from, to)
     if stray <= tolerance {
+      // A side that's parallel to the straight line can be split anywhere, and is joined again
+      // here.
+      is_straight = kept.size > 1
+        and distance_to_segment(points[from], points[kept[kept.size - 2]], points[to]) < 2
+      if is_straight { kept.pop() }
       kept.push(to)
       ends.pop()
     } else if to - from > 4000 and min(at - from, to - at) < (to - from) / 8 {

@@ -37,3 +37,7 @@ test "a loop starts at a corner, wherever the drawing starts it" {
   expect outline.is_loop() and outline.points[0] == at(80, 20)
   expect corners(outline) == [at(80, 80), at(20, 80), at(20, 20)]
 }
+
+test "a hexagon's skeleton has no point along a side" {
+  expect skeleton(study([ring(6, _ => 30)]).outlines[0].points, 30).size == 7
+}

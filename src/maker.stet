@@ -1,0 +1,79 @@
+// Makes a puzzle from a picture, by sharing a fixed number of dots among its lines.
+import ./board { Board }
+import ./geometry { mm }
+import ./ink { Ink }
+import ./outline { Outline, Parts }
+import ./page { Page, Picture }
+import ./puzzle { Plan, Puzzle }
+import ./sequence { Sequence }
+import ./thread { Thread }
+
+pub type DotCount = Int where it >= 2, "has to be at least 2"
+
+// Asking for `placed` dots will work, unless it's 0.
+pub data NoRoom { placed: Int }
+
+// A line is worth starting if there are enough dots left to follow it this closely.
+const likeness = 3.0 * F64(mm)
+
+// A new line counts for as much as a bend that's this many times smaller than the line.
+const line_discount = 25.0
+
+pub fn make(picture: Picture, sequence: Sequence, count: DotCount) -> Puzzle {
+  claim if succeeds { result.stops.size == count and result.sequence == sequence }
+
+  parts = outline.study(picture.lines)
+  ink = Ink(picture.page, picture.lines)
+  plan = choose(picture.page, ink, parts, sequence, count) else fail NoRoom { placed: 0 }
+  made = Puzzle(picture.page, ink, sequence, plan)
+  if made.stops.size != count { panic("the plan has every dot that was placed") }
+  made
+}
+
+// Returns none if it can't place every dot.
+fn choose(page: Page, ink: Ink, parts: Parts, sequence: Sequence, count: DotCount) -> Plan? {
+  var board = Board(page, ink, sequence.label(count - 1))
+  var threads = List<Thread>(), passed_over = List<Outline>()
+  for line in parts.outlines {
+    // The longer lines get their shape first. It's better to print a line than to spoil them all.
+    refine(edit threads, edit board, count, F64(geometry.extent(line.points)) / line_discount)
+    is_affordable = threads.is_empty() or dots_needed(line) <= count - board.count()
+    if is_affordable and Thread.start(line, edit board) is some(started) {
+      threads.push(started)
+    } else {
+      passed_over.push(line)
+    }
+  }
+
+  refine(edit threads, edit board, count, 0.0)
+
+  // If those lines are full, the spare dots go to the others after all.
+  var plan = Plan { runs: [], printed: parts.details }
+  for line in passed_over {
+    if count - board.count() >= 2 and Thread.start(line, edit board) is some(started) {
+      threads.push(started)
+      refine(edit threads, edit board, count, 0.0)
+    } else {
+      plan.printed.push(line.points)
+    }
+  }
+
+  if board.count() < count { return none }
+  for each_thread in threads { each_thread.add_to(edit plan) }
+  plan
+}
+
+fn dots_needed(line: Outline) -> Int {
+  vertices = outline.skeleton(line.points, likeness).size
+  if line.is_loop() { vertices - 1 } else { vertices }
+}
+
+// Adds dots, best first, until there are `count` or none would gain `least_gain`.
+fn refine(edit threads: List<Thread>, edit board: Board, count: DotCount, least_gain: F64) {
+  while board.count() < count {
+    best = threads.find_max_by(candidate => candidate.best_gain() else -1.0) else return
+    gain = threads[best].best_gain() else return
+    if gain < least_gain { return }
+    _ = threads[best].add_dot(edit board)
+  }
+}

@@ -1,0 +1,55 @@
+import ./geometry { Point, distance }
+import ./shapes { at, line, ring }
+
+fn made(lines: List<List<Point>>, count: DotCount) -> Puzzle {
+  make(Picture { page: :portrait, lines }, :ones, count)
+}
+
+fn dots(puzzle: Puzzle) -> List<Point> { puzzle.stops.map(stop => stop.at) }
+fn lifts(puzzle: Puzzle) -> Int { puzzle.stops.count(stop => stop.pencil == :lifts) }
+
+test "every corner of a star gets a dot, with just enough dots or with more" {
+  star = ring(10, i => if i % 2 == 0 { 80 } else { 35 })
+  expect Set.of(dots(made([star], each(10, 11, 40)))).has_all(Set.of(star))
+}
+
+test "every corner of a regular polygon gets a dot" {
+  sides = each(3..=12)
+  polygon = ring(sides, _ => 80)
+  expect Set.of(dots(made([polygon], sides))) == Set.of(polygon)
+}
+
+test "dots go to a bend before a long straight part" {
+  hook = line([(30, 130)])
+    + ring(360, _ => 30)[90..271].reversed().map(p => Point { x: 2600 - p.x, y: p.y + 300 })
+  expect dots(made([hook], 8)).count(dot => dot.x >= 1400) == 7
+}
+
+test "spare dots split the longest jumps" {
+  expect dots(made([line([(20, 20), (180, 20), (180, 50)])], 6))
+    == line([(20, 20), (60, 20), (100, 20), (140, 20), (180, 20), (180, 50)])
+}
+
+test "a loop's shortest side is printed" {
+  puzzle = made([line([(20, 20), (180, 20), (110, 120), (90, 120), (20, 20)])], 4)
+  expect dots(puzzle) == line([(90, 120), (20, 20), (180, 20), (110, 120)])
+  expect puzzle.printed.map(side => (side[0], side[side.size - 1])) == [(at(110, 120), at(90, 120))]
+}
+
+test "a line that ends at another line's dot has its last few millimeters printed" {
+  puzzle = made([line([(20, 20), (180, 20)]), line([(20, 20), (20, 120)])], 4)
+  expect Set.of(dots(puzzle)) == Set.of(line([(20, 20), (180, 20), (20, 26), (20, 120)]))
+  expect puzzle.printed.map(stub => (stub[0], stub[stub.size - 1])) == [(at(20, 20), at(20, 26))]
+}
+
+test "a smaller line is printed until there are enough dots for it" {
+  lines = [ring(4, _ => 80), ring(6, _ => 30)]
+  expect lifts(made(lines, 9)) == 1 and made(lines, 9).printed.any(whole => whole.size > 180)
+  expect lifts(made(lines, 10)) == 2
+}
+
+test "a tiny detail gets no dots, even when there's no other room" {
+  lines = [line([(20, 20), (40, 20)]), line([(100, 100), (115, 100), (115, 115)])]
+  expect made(lines, 3).printed == [lines[1]]
+  expect made(lines, 5) fails NoRoom { .. }
+}

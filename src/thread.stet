@@ -1,0 +1,115 @@
+// The dots on one outline, and where another would do the most good.
+import ./board { Board }
+import ./geometry { Point, distance, distance_to_segment }
+import ./outline { Outline }
+import ./puzzle { Plan }
+
+// A corner counts for this many times as much as a curve that strays as far from the pencil line.
+const corner_weight = 2.5
+
+// Splitting a straight jump counts for this many times less than the shorter part's length.
+const jump_discount = 40.0
+
+// A place for a dot, as a position on the outline. The gain is a length on the page.
+data Offer { at: Size, gain: F64 }
+
+// The part of the outline from one dot to the next, and the best place in it for another.
+data Span { from: Size, to: Size, offer: Offer? }
+
+// The spans are in order. In a closed thread, the last one ends at the first dot. `is_refused`
+// marks the points where there was no room, so that each is tried only once.
+pub type Thread { outline: Outline, is_closed: Bool, spans: List<Span>, is_refused: List<Bool> }
+
+// Places an outline's first two dots: as near to its ends as there's room, or across a loop.
+// Returns none, and places neither, if two don't fit.
+pub fn Thread.start(outline: Outline, edit board: Board) -> Thread? {
+  points = outline.points
+  from = try points.find_where(point => board.add(point))
+  is_closed = outline.is_loop() and from == 0
+  var thread = Thread { outline, is_closed, spans: [], is_refused: List.filled(points.size, false) }
+  if is_closed {
+    thread.spans.push(thread.span(from, points.size - 1, board))
+    if thread.add_dot(edit board) { return thread }
+  } else {
+    for to in reverse from + 1..points.size {
+      if board.add(points[to]) {
+        thread.spans.push(thread.span(from, to, board))
+        return thread
+      }
+    }
+  }
+
+  board.remove(points[from])
+  none
+}
+
+// What the best place for another dot would gain, or none if there's no place left.
+pub fn Thread.best_gain(self) -> F64? { @spans[try @best_span()].offer?.gain }
+
+fn Thread.best_span(self) -> Size? {
+  index = try @spans.find_max_by(span => span.offer?.gain else -1.0)
+  if @spans[index].offer is none { none } else { index }
+}
+
+// Puts a dot in the best place. If newer dots have taken that room, it returns false instead, and
+// finds the next best for the next call.
+pub fn Thread.add_dot(edit self, edit board: Board) -> Bool {
+  index = @best_span() else return false
+  Span { from, to, offer } = @spans[index]
+  at = offer?.at else panic("the best span has an offer")
+  if not board.add(@outline.points[at]) {
+    @spans[index] = @span(from, to, board)
+    return false
+  }
+
+  @spans[index] = @span(from, at, board)
+  @spans.insert(index + 1, @span(at, to, board))
+  true
+}
+
+fn Thread.span(edit self, from: Size, to: Size, board: Board) -> Span {
+  var offers = List<Offer>()
+  for at in from + 1..to {
+    if not @is_refused[at] {
+      offers.push(Offer { at, gain: gain(@outline, from, at, to) })
+    }
+  }
+
+  offers.sort_by(offer => -offer.gain)
+  for offer in offers {
+    if board.has_room(@outline.points[offer.at]) { return Span { from, to, offer } }
+    @is_refused[offer.at] = true
+  }
+
+  Span { from, to, offer: none }
+}
+
+// Dots go where the drawing strays most from the pencil line. When it no longer does, they halve
+// the longest jumps.
+fn gain(outline: Outline, from: Size, at: Size, to: Size) -> F64 {
+  (before, point, after) = (outline.points[from], outline.points[at], outline.points[to])
+  weight = if outline.is_corner(at) { corner_weight } else { 1.0 }
+  max(
+    distance_to_segment(point, before, after) * weight,
+    min(distance(point, before), distance(point, after)) / jump_discount,
+  )
+}
+
+// Adds the thread's dots to the plan, and prints the parts of its outline that they don't cover.
+pub fn Thread.add_to(self, edit plan: Plan) {
+  points = @outline.points
+  var drawn = copy @spans
+  if @is_closed {
+    // No dot has two labels, so the child can't close a loop. Its shortest span is printed.
+    shortest = drawn.find_min_by(span => geometry.length(points[span.from..span.to + 1]))
+      else panic("a thread has spans")
+    plan.printed.push(points[drawn[shortest].from..drawn[shortest].to + 1])
+    drawn = drawn[shortest + 1..] + drawn[..shortest]
+  } else {
+    for stub in [points[..drawn[0].from + 1], points[drawn[drawn.size - 1].to..]] {
+      if stub.size > 1 { plan.printed.push(stub) }
+    }
+  }
+
+  plan.runs.push([points[drawn[0].from]] + drawn.map(span => points[span.to]))
+}
