@@ -29,13 +29,23 @@ Options is cli.Cli {
 // Each holds the message for the user.
 type Failure = no_room(Text) | bad_input(Text) | not_saved(Text)
 
+fn no_room_message(no_room: NoRoom, count: DotCount) -> Text {
+  advice = if no_room.placed == 0 {
+    "The drawing's lines are too small or too close together."
+  } else {
+    "Try --dots {no_room.placed}."
+  }
+
+  "could place only {no_room.placed} of {count} dots legibly. {advice}"
+}
+
 fn run(options: Options) {
   source = options.drawing.path()
   text = io.read_text(source) catch e { fail Failure.bad_input("{e}") }
   strokes = drawing.parse(text) catch e { fail Failure.bad_input(e.message()) }
   count = options.dots else options.count_by.usual_dots
-  puzzle = maker.make(page.fit(strokes), options.count_by, count) catch _ {
-    fail Failure.no_room("{count} dots don't fit legibly")
+  puzzle = maker.make(page.fit(strokes), options.count_by, count) catch e {
+    fail Failure.no_room(no_room_message(e, count))
   }
 
   folder = options.folder.path()

@@ -51,3 +51,18 @@ test "the drawing is never replaced" with scenarios {
 test "a folder that can't be made is reported" with scenarios {
   with_tool(() => { expect run_command("kite bad").exit_code == 3 })
 }
+
+test "says how many dots it could place, and saves nothing" with scenarios {
+  with_tool(() => {
+    write_file("stick", "0,0 0,1")
+    write_file("speck", "3,4")
+    expect run_command("stick out")
+      == refusal(1, "could place only 33 of 40 dots legibly. Try --dots 33.")
+    expect run_command("speck out") == refusal(
+      1,
+      "could place only 0 of 40 dots legibly. The drawing's lines are too small or too close together.",
+    )
+    expect read_file("out/puzzle.svg") is none
+    expect run_command("stick out --dots 33").exit_code == 0
+  })
+}

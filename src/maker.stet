@@ -1,5 +1,5 @@
 // Makes a puzzle from a picture, by sharing a fixed number of dots among its lines.
-import ./board { Board }
+import ./board { Board, min_gap }
 import ./geometry { mm }
 import ./ink { Ink }
 import ./outline { Outline, Parts }
@@ -24,14 +24,40 @@ pub fn make(picture: Picture, sequence: Sequence, count: DotCount) -> Puzzle {
 
   parts = outline.study(picture.lines)
   ink = Ink(picture.page, picture.lines)
-  plan = choose(picture.page, ink, parts, sequence, count) else fail NoRoom { placed: 0 }
+  plan = choose(picture.page, ink, parts, sequence, count)
+    else fail NoRoom { placed: most_that_fit(picture.page, ink, parts, sequence, count) }
   made = Puzzle(picture.page, ink, sequence, plan)
   if made.stops.size != count { panic("the plan has every dot that was placed") }
   made
 }
 
+// Fewer dots have shorter labels and are shared differently, so how far a failed try got says
+// little. This searches for a count that works where one more doesn't, and returns 0 for none.
+fn most_that_fit(
+  page: Page,
+  ink: Ink,
+  parts: Parts,
+  sequence: Sequence,
+  too_many: DotCount,
+) -> Int {
+  claim result == 0 or 2 <= result < too_many
+
+  var low = 1, high: Int = too_many
+  while high - low > 1 {
+    invariant 1 <= low < high <= too_many
+
+    count = low + min(low, (high - low) / 2)  // It doubles first, as small counts are quick.
+    if choose(page, ink, parts, sequence, count) is none { high = count } else { low = count }
+  }
+
+  if low == 1 { 0 } else { low }
+}
+
 // Returns none if it can't place every dot.
 fn choose(page: Page, ink: Ink, parts: Parts, sequence: Sequence, count: DotCount) -> Plan? {
+  // Each dot has a square of half the least gap to itself, so more than this are hopeless.
+  if count > 4 * page.width * page.height / (min_gap * min_gap) { return none }
+
   var board = Board(page, ink, sequence.label(count - 1))
   var threads = List<Thread>(), passed_over = List<Outline>()
   for line in parts.outlines {

@@ -51,5 +51,13 @@ test "a smaller line is printed until there are enough dots for it" {
 test "a tiny detail gets no dots, even when there's no other room" {
   lines = [line([(20, 20), (40, 20)]), line([(100, 100), (115, 100), (115, 115)])]
   expect made(lines, 3).printed == [lines[1]]
-  expect made(lines, 5) fails NoRoom { .. }
+  expect made(lines, 5) fails NoRoom { placed: 3 }
+}
+
+test "the count that's reported works, and one more doesn't" {
+  lines = [ring(60, _ => 30), line([(20, 20), (90, 30)])]
+  var placed = 0
+  _ = made(lines, each(60, 1000, Int.max_value())) catch e { placed = e.placed }
+  expect placed >= 20 and made(lines, placed).stops.size == placed
+  expect made(lines, placed + 1) fails NoRoom { .. }
 }
