@@ -2,6 +2,7 @@
 import ./board { Board, min_gap }
 import ./geometry { mm }
 import ./ink { Ink }
+import ./joining
 import ./outline { Outline, Parts }
 import ./page { Page, Picture }
 import ./puzzle { Plan, Puzzle }
@@ -22,7 +23,7 @@ const line_discount = 25.0
 pub fn make(picture: Picture, sequence: Sequence, count: DotCount) -> Puzzle {
   claim if succeeds { result.stops.size == count and result.sequence == sequence }
 
-  parts = outline.study(picture.lines)
+  parts = outline.study(joining.join(picture.lines))
   ink = Ink(picture.page, picture.lines)
   plan = choose(picture.page, ink, parts, sequence, count)
     else fail NoRoom { placed: most_that_fit(picture.page, ink, parts, sequence, count) }

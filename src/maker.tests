@@ -37,9 +37,10 @@ test "a loop's shortest side is printed" {
 }
 
 test "a line that ends at another line's dot has its last few millimeters printed" {
-  puzzle = made([line([(20, 20), (180, 20)]), line([(20, 20), (20, 120)])], 4)
-  expect Set.of(dots(puzzle)) == Set.of(line([(20, 20), (180, 20), (20, 26), (20, 120)]))
-  expect puzzle.printed.map(stub => (stub[0], stub[stub.size - 1])) == [(at(20, 20), at(20, 26))]
+  puzzle = made([line([(20, 80), (100, 20), (180, 80)]), line([(100, 20), (100, 120)])], 5)
+  expect Set.of(dots(puzzle))
+    == Set.of(line([(20, 80), (100, 20), (180, 80), (100, 26), (100, 120)]))
+  expect puzzle.printed.map(stub => (stub[0], stub[stub.size - 1])) == [(at(100, 20), at(100, 26))]
 }
 
 test "a smaller line is printed until there are enough dots for it" {
@@ -60,4 +61,9 @@ test "the count that's reported works, and one more doesn't" {
   _ = made(lines, each(60, 1000, Int.max_value())) catch e { placed = e.placed }
   expect placed >= 20 and made(lines, placed).stops.size == placed
   expect made(lines, placed + 1) fails NoRoom { .. }
+}
+
+test "a circle that's given as many short lines is one run" {
+  circle = ring(90, _ => 70)
+  expect lifts(made(List.filled_by(90, i => copy circle[i..i + 2]), 20)) == 1
 }
