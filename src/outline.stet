@@ -11,6 +11,12 @@ const wobble = 1.0 * F64(mm)
 const turn_reach = 3 * mm
 const corner_degrees = 25.0
 
+// This many sharp corners in a row, each this close to the last, are a detail too, such as teeth,
+// fur or a curl. Dots would catch only some of them.
+const fine_corners = 4
+const fine_spacing = 8.0 * F64(mm)
+const sharp_degrees = 50.0
+
 // A line that may get dots. Its points are the places where they may go. `turns` has the degrees
 // by which it turns at each point, and 0 along straight or gently curved parts.
 pub data Outline { points: List<Point>, turns: List<F64> }
@@ -27,15 +33,53 @@ pub fn study(lines: [List<Point>]) -> Parts {
   step = max(F64(mm), lines.sum(line => geometry.length(line)) / 200_000)
   var parts = Parts { outlines: [], details: [] }
   for line in lines {
-    if geometry.extent(line) <= detail_size {
-      parts.details.push(line)
-    } else {
-      parts.outlines.push(trace(line, step))
-    }
+    if is_tiny(line) { parts.details.push(line) } else { parts.add(trace(line, step)) }
   }
 
   parts.outlines.sort_by(outline => -geometry.length(outline.points))
   parts
+}
+
+// Cuts the fine stretches out of an outline, and adds them and the pieces that are left.
+fn Parts.add(edit self, outline: Outline) {
+  var pieces = List<Outline>(), from = 0
+  for (first, last) in fine_stretches(outline) {
+    pieces.push(outline.piece(from, first))
+    @details.push(outline.points[first..last + 1])
+    from = last
+  }
+
+  var rest = outline.piece(from, outline.points.size - 1)
+  if outline.is_loop() and not pieces.is_empty() {
+    start = pieces.remove(0)
+    rest = Outline { points: rest.points + start.points[1..], turns: rest.turns + start.turns[1..] }
+  }
+
+  for piece in pieces + [rest] {
+    if is_tiny(piece.points) { @details.push(piece.points) } else { @outlines.push(piece) }
+  }
+}
+
+fn is_tiny(line: [Point]) -> Bool { geometry.extent(line) <= detail_size }
+
+fn Outline.piece(self, from: Size, to: Size) -> Outline {
+  Outline { points: @points[from..to + 1], turns: @turns[from..to + 1] }
+}
+
+// The first and last corner of each stretch that's too fine for dots.
+fn fine_stretches(outline: Outline) -> List<(Size, Size)> {
+  var groups = List<List<Size>>()
+  for at in 1..outline.points.size - 1 {
+    if outline.turns[at] < sharp_degrees { continue }
+    if groups.last()?.last() is some(previous)
+        and geometry.length(outline.points[previous..at + 1]) <= fine_spacing {
+      groups[groups.size - 1].push(at)
+    } else {
+      groups.push([at])
+    }
+  }
+
+  groups.filter(group => group.size >= fine_corners).map(group => (group[0], group[group.size - 1]))
 }
 
 fn trace(line: [Point], step: F64) -> Outline {
@@ -49,6 +93,13 @@ fn trace(line: [Point], step: F64) -> Outline {
 
   var turns = List.filled(points.size, 0.0)
   for i in skeleton(vertices, wobble) { turns[positions[i]] = turn(points, positions[i]) }
+
+  if is_loop {
+    // The turn where a loop closes matters if the loop is cut elsewhere.
+    arrival = points[..points.size - 1]
+    turns[arrival.size] = turn(arrival + points, arrival.size)
+  }
+
   Outline { points, turns }
 }
 

@@ -35,9 +35,32 @@ test "a shaky line has no corners" {
 test "a loop starts at a corner, wherever the drawing starts it" {
   outline = study([line([(50, 20), (80, 20), (80, 80), (20, 80), (20, 20), (50, 20)])]).outlines[0]
   expect outline.is_loop() and outline.points[0] == at(80, 20)
-  expect corners(outline) == [at(80, 80), at(20, 80), at(20, 20)]
+  expect corners(outline) == [at(80, 80), at(20, 80), at(20, 20), at(80, 20)]
 }
 
 test "a hexagon's skeleton has no point along a side" {
   expect skeleton(study([ring(6, _ => 30)]).outlines[0].points, 30).size == 7
+}
+
+const teeth = line([(50, 20), (53, 24), (56, 20), (59, 24), (62, 20)])
+
+fn ends(points: [Point]) -> (Point, Point) { (points[0], points[points.size - 1]) }
+
+test "fine teeth are cut out of a line" {
+  parts = study([[at(20, 20)] + teeth + [at(120, 20)]])
+  expect parts.details.map(detail => ends(detail)) == [(at(50, 20), at(62, 20))]
+  expect parts.outlines.map(outline => ends(outline.points))
+    == [(at(62, 20), at(120, 20)), (at(20, 20), at(50, 20))]
+}
+
+test "a loop with teeth becomes one open line, with all its corners" {
+  [outline] = study([[at(20, 20)] + teeth + line([(120, 20), (70, 90), (20, 20)])]).outlines
+    else panic("expected one outline")
+  expect ends(outline.points) == (at(62, 20), at(50, 20))
+  expect corners(outline) == line([(62, 20), (120, 20), (70, 90), (20, 20), (50, 20)])
+}
+
+test "wide teeth are left for the dots" {
+  expect study([line([(20, 20), (30, 30), (40, 20), (50, 30), (60, 20), (70, 30)])]).details
+    .is_empty()
 }
