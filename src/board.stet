@@ -38,6 +38,15 @@ pub fn Board.add(edit self, at: Point) -> Bool {
 
 pub fn Board.remove(edit self, at: Point) { @dots.retain(dot => dot.at != at) }
 
+// Returns false, and leaves the dot where it was, if there's no room.
+pub fn Board.move(edit self, from: Point, to: Point) -> Bool {
+  index = @dots.find_where(dot => dot.at == from) else panic("only a placed dot is moved")
+  dot = @dots.swap_remove(index)
+  if @add(to) { return true }
+  @dots.push(dot)
+  false
+}
+
 fn Board.new_dot(self, at: Point) -> Dot? {
   spots = labels.open_spots(@page, @ink, at, @longest_label)
   box = try spots.first_where(spot => @is_nearest(spot.box, at))?.box

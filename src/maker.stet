@@ -86,7 +86,11 @@ fn choose(page: Page, ink: Ink, parts: Parts, sequence: Sequence, count: DotCoun
   }
 
   if board.count() < count { return none }
-  for each_thread in threads { each_thread.add_to(edit plan) }
+  for edit placed in threads {
+    placed.settle(edit board)
+    placed.add_to(edit plan)
+  }
+
   plan
 }
 

@@ -67,3 +67,15 @@ test "a circle that's given as many short lines is one run" {
   circle = ring(90, _ => 70)
   expect lifts(made(List.filled_by(90, i => copy circle[i..i + 2]), 20)) == 1
 }
+
+test "around a circle, each jump is about as long as the next" {
+  jumps = made([ring(360, _ => 80)], each(7, 12, 23, 40)).jumps().map(((a, b)) => distance(a, b))
+  for i in 1..jumps.size {
+    expect max(jumps[i], jumps[i - 1]) < 1.35 * min(jumps[i], jumps[i - 1])
+  }
+}
+
+test "dots are spread evenly along a straight side, to the millimeter" {
+  jumps = made([line([(20, 20), (170, 20)])], 4).jumps()
+  expect jumps.all(((a, b)) => 490 <= distance(a, b) <= 510)
+}

@@ -10,6 +10,12 @@ const corner_weight = 2.5
 // Splitting a straight jump counts for this many times less than the shorter part's length.
 const jump_discount = 40.0
 
+// A pencil line covers this much straying. Counting it would hold dots back at rounding errors.
+const pencil_width = 5.0
+
+// Dots have all but stopped moving after this many rounds.
+const settling_rounds = 30
+
 // A place for a dot, as a position on the outline. The gain is a length on the page.
 data Offer { at: Size, gain: F64 }
 
@@ -93,6 +99,61 @@ fn gain(outline: Outline, from: Size, at: Size, to: Size) -> F64 {
     distance_to_segment(point, before, after) * weight,
     min(distance(point, before), distance(point, after)) / jump_discount,
   )
+}
+
+// Slides each dot that isn't at a corner along the outline, until the spans on its two sides fit
+// about equally well. Halving alone leaves some twice as long as others. No dot may be added
+// afterward, as the offers aren't kept up.
+pub fn Thread.settle(edit self, edit board: Board) {
+  for _ in 0..settling_rounds {
+    var has_moved = false
+    for index in 1..@spans.size {
+      if @slide(index, edit board) { has_moved = true }
+    }
+
+    if not has_moved { break }
+  }
+}
+
+// Moves the dot that starts this span, if a nearby place is better and has room.
+fn Thread.slide(edit self, index: Size, edit board: Board) -> Bool {
+  (from, start, to) = (@spans[index - 1].from, @spans[index].from, @spans[index].to)
+  if @outline.is_corner(start) { return false }
+
+  points = @outline.points
+  var at = start, least = misfit(points, from, at, to), step = (to - from) / 4
+  while step > 0 {
+    for other in [at - step, at + step] {
+      if from < other < to
+          and misfit(points, from, other, to) < least
+          and board.move(points[at], points[other]) {
+        at = other
+        least = misfit(points, from, at, to)
+        break
+      }
+    }
+
+    step /= 2
+  }
+
+  @spans[index - 1].to = at
+  @spans[index].from = at
+  at != start
+}
+
+// How much the two pencil lines at a dot stray and stretch. The squares favor an even share.
+fn misfit(points: [Point], from: Size, at: Size, to: Size) -> F64 {
+  span_misfit(points, from, at) + span_misfit(points, at, to)
+}
+
+fn span_misfit(points: [Point], from: Size, to: Size) -> F64 {
+  // The mean is steadier than the peak, which jitters as points are rounded. An arc's peak is half
+  // as much again.
+  mean =
+    points[from..to].sum(p => distance_to_segment(p, points[from], points[to])) / F64(to - from)
+  stray = max(1.5 * mean - pencil_width, 0.0)
+  stretch = distance(points[from], points[to]) / 2 / jump_discount
+  stray * stray + stretch * stretch
 }
 
 // Adds the thread's dots to the plan, and prints the parts of its outline that they don't cover.
