@@ -1,21 +1,18 @@
 // Makes a puzzle from a picture, by sharing a fixed number of dots among its lines.
 import ./board { Board, min_gap }
-import ./geometry { mm }
+import ./geometry
 import ./ink { Ink }
 import ./joining
 import ./outline { Outline, Parts }
 import ./page { Page, Picture }
 import ./puzzle { Plan, Puzzle }
 import ./sequence { Sequence }
-import ./thread { Thread }
+import ./thread { Thread, likeness }
 
 pub type DotCount = Int where it >= 2, "has to be at least 2"
 
 // Asking for `placed` dots will work, unless it's 0.
 pub data NoRoom { placed: Int }
-
-// A line is worth starting if there are enough dots left to follow it this closely.
-const likeness = 3.0 * F64(mm)
 
 // A new line counts for as much as a bend that's this many times smaller than the line.
 const line_discount = 25.0
@@ -86,10 +83,8 @@ fn choose(page: Page, ink: Ink, parts: Parts, sequence: Sequence, count: DotCoun
   }
 
   if board.count() < count { return none }
-  for edit placed in threads {
-    placed.settle(edit board)
-    placed.add_to(edit plan)
-  }
+  for edit placed in threads { placed.settle(edit board) }
+  for placed in threads { placed.add_to(edit plan, board) }
 
   plan
 }

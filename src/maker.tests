@@ -79,3 +79,10 @@ test "dots are spread evenly along a straight side, to the millimeter" {
   jumps = made([line([(20, 20), (170, 20)])], 4).jumps()
   expect jumps.all(((a, b)) => 490 <= distance(a, b) <= 510)
 }
+
+test "a corner that two lines share is printed for the second, with a lift" {
+  diamond = line([(100, 20), (180, 100), (100, 180), (20, 100), (100, 20)])
+  puzzle = made([diamond, line([(60, 250), (100, 180), (140, 250)])], 8)
+  expect lifts(puzzle) == 3
+  expect puzzle.printed.any(bend => bend.size < 30 and bend[1..bend.size - 1].has(at(100, 180)))
+}

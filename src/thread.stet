@@ -1,8 +1,11 @@
 // The dots on one outline, and where another would do the most good.
 import ./board { Board }
-import ./geometry { Point, distance, distance_to_segment }
+import ./geometry { Point, distance, distance_to_segment, mm }
 import ./outline { Outline }
 import ./puzzle { Plan }
+
+// A pencil line that stays this close to the drawing still looks like it.
+pub const likeness = 3.0 * F64(mm)
 
 // A corner counts for this many times as much as a curve that strays as far from the pencil line.
 const corner_weight = 2.5
@@ -157,20 +160,56 @@ fn span_misfit(points: [Point], from: Size, to: Size) -> F64 {
 }
 
 // Adds the thread's dots to the plan, and prints the parts of its outline that they don't cover.
-pub fn Thread.add_to(self, edit plan: Plan) {
+pub fn Thread.add_to(self, edit plan: Plan, board: Board) {
   points = @outline.points
-  var drawn = copy @spans
-  if @is_closed {
-    // No dot has two labels, so the child can't close a loop. Its shortest span is printed.
-    shortest = drawn.find_min_by(span => geometry.length(points[span.from..span.to + 1]))
-      else panic("a thread has spans")
-    plan.printed.push(points[drawn[shortest].from..drawn[shortest].to + 1])
-    drawn = drawn[shortest + 1..] + drawn[..shortest]
+  for stub in [points[..@spans[0].from + 1], points[@spans[@spans.size - 1].to..]] {
+    if stub.size > 1 { plan.printed.push(stub) }
+  }
+
+  is_printed = @printed_spans(board)
+  first = if @is_closed {
+    is_printed.find(true) else panic("a loop has a printed span")
   } else {
-    for stub in [points[..drawn[0].from + 1], points[drawn[drawn.size - 1].to..]] {
-      if stub.size > 1 { plan.printed.push(stub) }
+    0
+  }
+
+  var run = List<Point>()
+  for offset in 0..@spans.size {
+    index = (first + offset) % @spans.size
+    Span { from, to, .. } = @spans[index]
+    if is_printed[index] {
+      plan.printed.push(points[from..to + 1])
+      if not run.is_empty() { plan.runs.push(replace(edit run, [])) }
+    } else {
+      if run.is_empty() { run.push(points[from]) }
+      run.push(points[to])
     }
   }
 
-  plan.runs.push([points[drawn[0].from]] + drawn.map(span => points[span.to]))
+  plan.runs.push(run)
+}
+
+// Which spans are printed for the child. Every dot keeps at least one span to draw.
+fn Thread.printed_spans(self, board: Board) -> List<Bool> {
+  points = @outline.points
+  count = @spans.size
+  var is_printed = List.filled(count, false)
+
+  // A bend with no room for its dot, such as a corner that two lines share, would be cut off.
+  for index, span in @spans {
+    (peak, stray) = outline.farthest(points, span.from, span.to)
+    has_neighbors = @is_closed or 0 < index < count - 1
+    is_apart = not is_printed[(index + count - 1) % count] and not is_printed[(index + 1) % count]
+    is_printed[index] =
+      has_neighbors and is_apart and stray > likeness and not board.has_room(points[peak])
+  }
+
+  // No dot has two labels, so the child can't close a loop.
+  if @is_closed and not is_printed.has(true) {
+    shortest = @spans.find_min_by(span => geometry.length(points[span.from..span.to + 1]))
+      else panic("a thread has spans")
+    is_printed[shortest] = true
+  }
+
+  is_printed
 }
