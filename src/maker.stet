@@ -6,6 +6,7 @@ import ./joining
 import ./outline { Outline, Parts }
 import ./page { Page, Picture }
 import ./puzzle { Plan, Puzzle }
+import ./route
 import ./sequence { Sequence }
 import ./thread { Thread, likeness }
 
@@ -85,6 +86,7 @@ fn choose(page: Page, ink: Ink, parts: Parts, sequence: Sequence, count: DotCoun
   if board.count() < count { return none }
   for edit placed in threads { placed.settle(edit board) }
   for placed in threads { placed.add_to(edit plan, board) }
+  plan.runs = route.arrange(plan.runs)
 
   plan
 }
