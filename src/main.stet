@@ -5,8 +5,11 @@ import cli
 import io
 import system
 import ./drawing
+import ./geometry { mm }
+import ./grade
 import ./maker { DotCount, NoRoom }
 import ./page
+import ./puzzle { Puzzle }
 import ./sequence { Sequence }
 import ./svg
 
@@ -65,8 +68,19 @@ fn run(options: Options) {
     fail Failure.not_saved("{e}")
   }
 
-  Console.print("Dots: {count}, from {puzzle.labels[0].text} to {puzzle.labels[count - 1].text}")
-  Console.print("Pencil lifts: {puzzle.stops.count(stop => stop.pencil == :lifts) - 1}")
+  Console.print(summary(puzzle))
+}
+
+fn summary(puzzle: Puzzle) -> Text {
+  count = puzzle.labels.size
+  marks = grade.of(puzzle)
+  """
+    Dots: {count}, from {puzzle.labels[0].text} to {puzzle.labels[count - 1].text}
+    Pencil lifts: {puzzle.stops.count(stop => stop.pencil == :lifts) - 1}
+    Crowded dots: {marks.crowded_dots} (less than {grade.crowded_within / mm} mm from another)
+    Long jumps: {marks.long_jumps} (over {grade.long_jump / mm} mm)
+    Grade: {marks.level.name}
+    """
 }
 
 fn main() -> u8 {

@@ -2,6 +2,7 @@
 import markup
 import math { pi }
 import ./geometry { Point, mm, rounded }
+import ./grade
 import ./labels
 import ./puzzle { Label, Puzzle, Stop }
 
@@ -93,7 +94,7 @@ fn footer(puzzle: Puzzle, title: Str) -> Html {
     <g id='instructions'>
     <path d='M{left} {rule}H{right}' stroke='#bbb' stroke-width='3'/>
     <text x='{left}' y='{upper}'>Join the dots from {first} to {last}. {puzzle.sequence.instruction}</text>
-    <text x='{right}' y='{upper}' text-anchor='end' font-weight='bold'>{title}</text>
+    <text x='{right}' y='{upper}' text-anchor='end' font-weight='bold'>{title} ({grade.of(puzzle).level.name})</text>
     {mark(Stop { at: Point { x: left + 2 * mm, y: lower - 15 }, pencil: :lands })}
     <text x='{left + 6 * mm}' y='{lower}'>Put your pencil down here.</text>
     {mark(Stop { at: Point { x: left + 70 * mm, y: lower - 15 }, pencil: :lifts })}
