@@ -13,12 +13,12 @@ fn refusal(exit_code: u8, message: Str) -> CommandResult {
 test "saves a puzzle of forty dots and its key" with scenarios {
   with_tool(() => {
     expect run_command("kite out") == CommandResult {
-      stdout: "Dots: 40, from 1 to 40\nPencil lifts: 1\nCrowded dots: 24 (less than 10 mm from another)\nLong jumps: 0 (over 60 mm)\nGrade: hard\n",
+      stdout: "Dots: 40, from 1 to 40\nPencil lifts: 1\nCrowded dots: 6 (less than 10 mm from another)\nLong jumps: 0 (over 60 mm)\nGrade: easy\n",
     }
 
     expect read_file("out/puzzle.svg")?.count("<line") == 0
     expect read_file("out/key.svg")?.count("<line") == 38
-    expect read_file("out/key.svg")?.contains(">Key (hard)<") == true
+    expect read_file("out/key.svg")?.contains(">Key (easy)<") == true
   })
 }
 

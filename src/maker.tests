@@ -86,3 +86,8 @@ test "a corner that two lines share is printed for the second, with a lift" {
   expect lifts(puzzle) == 3
   expect puzzle.printed.any(bend => bend.size < 30 and bend[1..bend.size - 1].has(at(100, 180)))
 }
+
+test "straight sides share the spare dots by their lengths" {
+  placed = dots(made([line([(20, 20), (170, 20), (170, 110)])], 17))
+  expect placed.count(dot => dot.y == 200) == 11
+}

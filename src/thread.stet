@@ -19,8 +19,11 @@ const pencil_width = 5.0
 // Dots have all but stopped moving after this many rounds.
 const settling_rounds = 30
 
-// A place for a dot, as a position on the outline. The gain is a length on the page.
-data Offer { at: Size, gain: F64 }
+// A place for a dot, as a position on the outline. Dots go where the drawing strays most from the
+// pencil line, which `bend` measures. When it no longer does, they halve the longest jumps.
+data Offer { at: Size, bend: F64, jump: F64 }
+
+fn Offer.gain(self) -> F64 { max(@bend, @jump) }
 
 // The part of the outline from one dot to the next, and the best place in it for another.
 data Span { from: Size, to: Size, offer: Offer? }
@@ -53,17 +56,41 @@ pub fn Thread.start(outline: Outline, edit board: Board) -> Thread? {
 }
 
 // What the best place for another dot would gain, or none if there's no place left.
-pub fn Thread.best_gain(self) -> F64? { @spans[try @best_span()].offer?.gain }
+pub fn Thread.best_gain(self) -> F64? { @best_span()?.gain }
 
-fn Thread.best_span(self) -> Size? {
-  index = try @spans.find_max_by(span => span.offer?.gain else -1.0)
-  if @spans[index].offer is none { none } else { index }
+data Choice { index: Size, gain: F64 }
+
+// The dots along a straight side will be evened out, so a side is judged by its mean jump. By its
+// longest, it would go on taking dots until it had twice as many.
+fn Thread.best_span(self) -> Choice? {
+  var choices = List<Choice>(), start = 0
+  for end in 1..=@spans.size {
+    if end < @spans.size and @is_straight_at(end) { continue }
+    side = @spans[start..end]
+    total = side.sum(span => distance(@outline.points[span.from], @outline.points[span.to]))
+    jump = total / F64(side.size) / 2 / jump_discount
+    if side.find_max_by(span => span.offer?.gain() else -1.0) is some(best)
+        and side[best].offer is some(offer) {
+      choices.push(Choice { index: start + best, gain: max(offer.bend, jump) })
+    }
+
+    start = end
+  }
+
+  choices.max_by(choice => choice.gain)
+}
+
+// Whether the pencil goes straight on at the dot that starts this span.
+fn Thread.is_straight_at(self, index: Size) -> Bool {
+  points = @outline.points
+  Span { from, to, .. } = @spans[index]
+  distance_to_segment(points[from], points[@spans[index - 1].from], points[to]) < 2
 }
 
 // Puts a dot in the best place. If newer dots have taken that room, it returns false instead, and
 // finds the next best for the next call.
 pub fn Thread.add_dot(edit self, edit board: Board) -> Bool {
-  index = @best_span() else return false
+  index = @best_span()?.index else return false
   Span { from, to, offer } = @spans[index]
   at = offer?.at else panic("the best span has an offer")
   if not board.add(@outline.points[at]) {
@@ -79,12 +106,10 @@ pub fn Thread.add_dot(edit self, edit board: Board) -> Bool {
 fn Thread.span(edit self, from: Size, to: Size, board: Board) -> Span {
   var offers = List<Offer>()
   for at in from + 1..to {
-    if not @is_refused[at] {
-      offers.push(Offer { at, gain: gain(@outline, from, at, to) })
-    }
+    if not @is_refused[at] { offers.push(Offer(@outline, from, at, to)) }
   }
 
-  offers.sort_by(offer => -offer.gain)
+  offers.sort_by(offer => -offer.gain())
   for offer in offers {
     if board.has_room(@outline.points[offer.at]) { return Span { from, to, offer } }
     @is_refused[offer.at] = true
@@ -93,15 +118,14 @@ fn Thread.span(edit self, from: Size, to: Size, board: Board) -> Span {
   Span { from, to, offer: none }
 }
 
-// Dots go where the drawing strays most from the pencil line. When it no longer does, they halve
-// the longest jumps.
-fn gain(outline: Outline, from: Size, at: Size, to: Size) -> F64 {
+fn Offer.new(outline: Outline, from: Size, at: Size, to: Size) -> Offer {
   (before, point, after) = (outline.points[from], outline.points[at], outline.points[to])
   weight = if outline.is_corner(at) { corner_weight } else { 1.0 }
-  max(
-    distance_to_segment(point, before, after) * weight,
-    min(distance(point, before), distance(point, after)) / jump_discount,
-  )
+  Offer {
+    at,
+    bend: distance_to_segment(point, before, after) * weight,
+    jump: min(distance(point, before), distance(point, after)) / jump_discount,
+  }
 }
 
 // Slides each dot that isn't at a corner along the outline, until the spans on its two sides fit
