@@ -91,3 +91,18 @@ test "straight sides share the spare dots by their lengths" {
   placed = dots(made([line([(20, 20), (170, 20), (170, 110)])], 17))
   expect placed.count(dot => dot.y == 200) == 11
 }
+
+test "little is printed of a house that's drawn in one stroke" {
+  house = line([
+    (30, 240),
+    (30, 110),
+    (100, 20),
+    (170, 110),
+    (30, 110),
+    (170, 240),
+    (170, 110),
+    (30, 240),
+    (170, 240),
+  ])
+  expect made([house], each(20, 40)).printed.all(part => geometry.length(part) < 250)
+}

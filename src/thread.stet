@@ -147,6 +147,9 @@ fn Thread.slide(edit self, index: Size, edit board: Board) -> Bool {
   (from, start, to) = (@spans[index - 1].from, @spans[index].from, @spans[index].to)
   if @outline.is_corner(start) { return false }
 
+  // Sliding away from a bend that will be printed would only print more.
+  if @cuts_off_bend(index - 1, board) or @cuts_off_bend(index, board) { return false }
+
   points = @outline.points
   var at = start, least = misfit(points, from, at, to), step = (to - from) / 4
   while step > 0 {
@@ -219,13 +222,10 @@ fn Thread.printed_spans(self, board: Board) -> List<Bool> {
   count = @spans.size
   var is_printed = List.filled(count, false)
 
-  // A bend with no room for its dot, such as a corner that two lines share, would be cut off.
-  for index, span in @spans {
-    (peak, stray) = outline.farthest(points, span.from, span.to)
+  for index in 0..count {
     has_neighbors = @is_closed or 0 < index < count - 1
     is_apart = not is_printed[(index + count - 1) % count] and not is_printed[(index + 1) % count]
-    is_printed[index] =
-      has_neighbors and is_apart and stray > likeness and not board.has_room(points[peak])
+    is_printed[index] = has_neighbors and is_apart and @cuts_off_bend(index, board)
   }
 
   // No dot has two labels, so the child can't close a loop.
@@ -236,4 +236,10 @@ fn Thread.printed_spans(self, board: Board) -> List<Bool> {
   }
 
   is_printed
+}
+
+// Whether a span has a bend with no room for its dot, such as a corner that two lines share.
+fn Thread.cuts_off_bend(self, index: Size, board: Board) -> Bool {
+  (peak, stray) = outline.farthest(@outline.points, @spans[index].from, @spans[index].to)
+  stray > likeness and not board.has_room(@outline.points[peak])
 }
