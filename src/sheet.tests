@@ -1,0 +1,164 @@
+// Checks the rules in NOTES.md on the finished SVG text, as a reader of the page would.
+import random
+import ./drawing
+import ./geometry { Point, distance, distance_to_segment }
+import ./maker
+import ./page { Picture }
+import ./sequence { Sequence }
+import ./svg
+
+data Dot { at: Point, has_ring: Bool, is_star: Bool }
+data Word { text: Text, baseline: Point }
+
+data Sheet {
+  dots: List<Dot>,
+  words: List<Word>,
+  printed: List<(Point, Point)>,
+  drawn: List<(Point, Point)>,
+}
+
+// The lines of the group with this id.
+fn group(document: Str, id: Str) -> List<Text> {
+  rest = document.cut_text("<g id='{id}'").1 else return []
+  rest.cut_text("</g>").0.lines()[1..].map(line => line)
+}
+
+fn attribute(tag: Str, name: Str) -> Text {
+  (tag.cut_text(" {name}='").1 else panic("no {name}")).cut('\'').0
+}
+
+fn number(text: Str) -> Int { text.to_int() else panic("not a number") }
+
+fn position(tag: Str, x: Str, y: Str) -> Point {
+  Point { x: number(attribute(tag, x)), y: number(attribute(tag, y)) }
+}
+
+fn points_of(tag: Str) -> List<Point> {
+  attribute(tag, "points").words().map(pair => {
+    (x, y) = pair.cut(',')
+    Point { x: number(x), y: number(y else "") }
+  })
+}
+
+fn dot_of(tag: Str) -> Dot {
+  if not tag.starts_with("<polygon") {
+    return Dot {
+      at: position(tag, "cx", "cy"),
+      has_ring: tag.count("<circle") == 2,
+      is_star: false,
+    }
+  }
+
+  tip = points_of(tag)[0]
+  Dot { at: Point { x: tip.x, y: tip.y + 23 }, has_ring: false, is_star: true }
+}
+
+fn segments(line: [Point]) -> List<(Point, Point)> {
+  List.filled_by(line.size, i => (line[max(i - 1, 0)], line[i]))
+}
+
+fn read_sheet(document: Str) -> Sheet {
+  Sheet {
+    dots: group(document, "dots").map(tag => dot_of(tag)),
+    words: group(document, "labels").map(tag => Word {
+      text: (tag.cut('>').1 else "").cut('<').0,
+      baseline: position(tag, "x", "y"),
+    }),
+    printed: group(document, "printed").flat_map(tag => segments(points_of(tag))),
+    drawn: group(document, "answer")
+      .map(tag => (position(tag, "x1", "y1"), position(tag, "x2", "y2"))),
+  }
+}
+
+fn expected_label(counting: Sequence, position: Int) -> Text {
+  alphabet = "ABCDEFGHIJKLMNOPQRSTUVWXYZ".char_list()
+  match counting {
+    :ones => "{position + 1}"
+    :twos => "{2 * position + 2}"
+    :fives => "{5 * position + 5}"
+    :letters if position < 26 => "{alphabet[position]}"
+    :letters => "{alphabet[position / 26 - 1]}{alphabet[position % 26]}"
+  }
+}
+
+fn is_near(point: Point, lines: [(Point, Point)], reach: F64) -> Bool {
+  lines.any(((from, to)) => distance_to_segment(point, from, to) <= reach)
+}
+
+// A word's corners, at the widths of DejaVu Sans, which is the widest common font.
+fn corners(word: Word) -> List<Point> {
+  half = word.text.size * if word.text[0].is_digit() { 14 } else { 21 }
+  Point { x, y } = word.baseline
+  [x - half, x + half].flat_map(side => [y - 31, y].map(end => Point { x: side, y: end }))
+}
+
+// Returns the key.
+fn check(picture: Picture, counting: Sequence, count: maker.DotCount) -> Sheet {
+  made = maker.make(picture, counting, count)
+  sheet = read_sheet(svg.puzzle_page(made))
+  key = read_sheet(svg.key_page(made))
+  expect sheet == Sheet { ..key, drawn: [] }
+  expect sheet.dots.size == count and sheet.words.size == count
+
+  lines = picture.lines.flat_map(line => segments(line))
+  var joined = List<(Point, Point)>()
+  for i, dot in sheet.dots {
+    expect sheet.words[i].text == expected_label(counting, i)
+    expect is_near(dot.at, lines, 10)
+    expect sheet.dots.count(other => distance(other.at, dot.at) < 60) == 1
+    for corner in corners(sheet.words[i]) {
+      expect sheet.dots.count(other => distance(corner, other.at) <= distance(corner, dot.at)) == 1
+      expect not is_near(corner, sheet.printed, 2.5)
+      expect 80 <= corner.x <= picture.page.width - 80
+        and 80 <= corner.y <= picture.page.height - 260
+    }
+
+    expect dot.has_ring == (i == 0 or sheet.dots[i - 1].is_star)
+    if not dot.is_star { joined.push((dot.at, sheet.dots[i + 1].at)) }
+  }
+
+  expect key.drawn == joined
+  key
+}
+
+const samples: [(Str, [u8])] = embed "../examples/"
+
+test "each sample's key stays within 6 mm of its drawing" {
+  picture = page.fit(drawing.parse(samples[each(0..samples.size)].1.utf8_lossy()))
+  key = check(picture, each(Sequence.all), 40)
+  inked = key.printed + key.drawn
+  for line in picture.lines { expect line.all(point => is_near(point, inked, 60)) }
+}
+
+// Points on a small grid, so that lines often cross, touch and run along each other.
+fn scribble(edit rng: random.Rng) -> Text {
+  grid = rng.between(2, 40)
+  var text = ""
+  for _ in 0..rng.between(1, 6) {
+    var x = rng.below(grid), y = rng.below(grid)
+    start = "{x},{y}"
+    stride = rng.between(1, grid)
+    text.add(start)
+    for _ in 0..rng.below(10) {
+      x += rng.between(-stride, stride)
+      y += rng.between(-stride, stride)
+      text.add(" {x},{y}")
+    }
+
+    text.add(if rng.chance(0.4) { " {start}\n" } else { "\n" })
+  }
+
+  text
+}
+
+test "any drawing gives a sound puzzle, or a count that does" (seed: u32, counting: Sequence) {
+  set_time_limit(120s)
+  var rng = random.new(seed)
+  picture = page.fit(drawing.parse(scribble(edit rng)))
+  count = rng.between(2, 120)
+  _ = check(picture, counting, count) catch e {
+    expect e.placed < count
+    if e.placed > 0 { _ = check(picture, counting, e.placed) }
+    return
+  }
+}
