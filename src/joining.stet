@@ -2,6 +2,17 @@
 // lifts, and its short sides aren't taken for details.
 import ./geometry { Point }
 
+// Drops each line that repeats an earlier one, in either direction, as drawing programs often do
+// for a shape's fill and its border. Otherwise the child would draw it twice.
+pub fn without_repeats(lines: [List<Point>]) -> List<List<Point>> {
+  var seen = Set<List<Point>>()
+  for line in lines {
+    if not seen.has(line.reversed()) { seen.add(line) }
+  }
+
+  seen.keys()
+}
+
 pub fn join(lines: [List<Point>]) -> List<List<Point>> {
   var loose = LooseLines(lines), joined = List<List<Point>>()
   for index, line in lines {

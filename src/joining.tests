@@ -38,3 +38,8 @@ test "no segment is lost or added" (drawn: List<List<(Coordinate, Coordinate)>>)
     drawn.filter(points => not points.is_empty()).map(points => points.map(((x, y)) => at(x, y)))
   expect segments(join(lines)) == segments(lines)
 }
+
+test "a line that's given again is dropped" {
+  (roof, floor) = (line([(0, 5), (5, 0), (9, 5)]), line([(0, 9), (9, 9)]))
+  expect without_repeats([roof, floor, roof.reversed(), floor]) == [roof, floor]
+}

@@ -21,7 +21,7 @@ const line_discount = 25.0
 pub fn make(picture: Picture, sequence: Sequence, count: DotCount) -> Puzzle {
   claim if succeeds { result.stops.size == count and result.sequence == sequence }
 
-  parts = outline.study(joining.join(picture.lines))
+  parts = outline.study(joining.join(joining.without_repeats(picture.lines)))
   ink = Ink(picture.page, picture.lines)
   plan = choose(picture.page, ink, parts, sequence, count)
     else fail NoRoom { placed: most_that_fit(picture.page, ink, parts, sequence, count) }
