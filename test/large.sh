@@ -1,0 +1,32 @@
+#!/bin/sh
+# Runs the built program, $PROGRAM, on drawings far larger than a parent would make.
+set -eu
+
+# A flower of a million points.
+awk 'BEGIN {
+  for (i = 0; i <= 1000000; i++) {
+    t = 6.283185307 * i / 1000000
+    printf "%.4f,%.4f ", (2 + cos(7 * t)) * cos(t), (2 + cos(7 * t)) * sin(t)
+  }
+}' > flower.txt
+"$PROGRAM" flower.txt flower > report
+grep -qx 'Dots: 40, from 1 to 40' report
+grep -qx 'Pencil lifts: 0' report
+
+# A grid of ten thousand squares, which are all tiny details, inside a frame.
+awk 'BEGIN {
+  print "-20,-20 320,-20 320,320 -20,320 -20,-20"
+  for (x = 0; x < 300; x += 3) for (y = 0; y < 300; y += 3)
+    print x "," y, x + 1 "," y, x + 1 "," y + 1, x "," y + 1, x "," y
+}' > grid.txt
+"$PROGRAM" grid.txt grid > report
+test "$(grep -c '<polyline' grid/puzzle.svg)" = 10001
+
+# The most dots that can be asked for are refused, and the count that's offered instead works.
+code=0
+"$PROGRAM" flower.txt full --dots 9223372036854775807 2> error || code=$?
+test "$code" = 1
+test ! -e full
+placed=$(sed -n 's/.*Try --dots \([0-9]*\)\./\1/p' error)
+"$PROGRAM" flower.txt full --dots "$placed" > report
+grep -qx "Dots: $placed, from 1 to $placed" report
