@@ -13,3 +13,18 @@
 4. Wherever the pencil has to be lifted, the page says so.
 5. I get exactly as many dots as I asked for, or I'm told a number that does fit.
 6. The finished puzzle looks like my drawing: it keeps its corners, and what gets no dots is printed.
+
+## Other rules
+- The page is 210 by 279 mm, and is turned sideways if that makes the drawing larger. The sizes below are on that page.
+- Dots are at least 6 mm apart. Labels are 12 points, and every dot keeps room for the puzzle's longest label, so a drawing may take 99 dots and not 100.
+- Lines that meet end to end are joined, and a line that's given twice is drawn once.
+- A line that fits in a 15 mm square is printed. So is a stretch with four or more sharp corners, each within 8 mm of the last.
+- Longer lines get dots first. A line is printed whole if too few dots are left to follow it within 3 mm, unless it's the first or the others are full.
+- With too few dots for every corner of the longest line, its smallest bends are lost.
+- No dot has two labels. So the shortest span of a closed shape is printed, as is a line's end or a bend of over 3 mm that has no room for its dot. A bend isn't printed if that would leave a dot with nothing to join.
+- The count starts on the run with the most dots, and after a lift goes on at the nearest end of another. The last dot is a star too, but the report doesn't count it as a lift.
+- A label is never on a line of the drawing. A pencil line that cuts a curve may cross one, but only if the label has no other place.
+- The grade adds the crowded dots to twice the long jumps. Under a quarter of the number of dots is easy, under half is medium, and the rest is hard.
+- The count that's offered when the dots don't fit is one that works where one more doesn't. It isn't always the most that any layout could hold.
+- The same drawing and options always give the same pages.
+- A run replaces the folder's puzzle.svg and key.svg, unless one of them is the drawing. If a save fails, the key may be missing, but it's never another puzzle's.
