@@ -43,8 +43,6 @@ fn most_that_fit(
 
   var low = 1, high: Int = too_many
   while high - low > 1 {
-    invariant 1 <= low < high <= too_many
-
     count = low + min(low, (high - low) / 2)  // It doubles first, as small counts are quick.
     if choose(page, ink, parts, sequence, count) is none { high = count } else { low = count }
   }

@@ -62,6 +62,8 @@ pub fn Puzzle.new(page: Page, ink: Ink, sequence: Sequence, plan: Plan) -> Puzzl
   var placed = List<Label>()
   for own, stop in stops {
     invariant placed.size == own
+
+    // Each label is judged against all the dots, so a later one never spoils an earlier one.
     invariant every i, label in placed {
       label.text == sequence.label(i)
         and page.label_area().encloses(label.box)
