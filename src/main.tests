@@ -1,5 +1,6 @@
 // These tests run the real main on a simulated machine.
 import server/scenarios { CommandResult, read_file, run_command, write_file }
+import ./shapes { card, rocket, tree }
 
 fn with_tool(scene: fn()) {
   files = [("kite", "2,0 4,2 2,6 0,2 2,0\n2,6 3,7 2,8\n"), ("bad", "0,0 1,1\n2;2\n"), ("blank", "")]
@@ -67,5 +68,22 @@ test "says how many dots it could place, and saves nothing" with scenarios {
     )
     expect read_file("out/puzzle.svg") is none
     expect run_command("stick out --dots 33").exit_code == 0
+  })
+}
+
+test "a star that's printed adds no pencil lift, and one with dots does" with scenarios {
+  (text, options, dots, lifts) = each(
+    (tree, "", "40, from 1 to 40", 0),
+    (tree, " --count-by letters", "26, from A to Z", 0),
+    (tree, " --count-by fives", "40, from 5 to 200", 0),
+    (tree, " --dots 24", "24, from 1 to 24", 0),
+    (rocket, " --count-by letters", "26, from A to Z", 0),
+    (card, "", "40, from 1 to 40", 1),
+  )
+  with_tool(() => {
+    write_file("drawing", text)
+    expect run_command("drawing out{options}") == CommandResult {
+      stdout: "Dots: {dots}\nPencil lifts: {lifts}\nCrowded dots: 0 (less than 10 mm from another)\nLong jumps: 0 (over 60 mm)\nGrade: easy\n",
+    }
   })
 }

@@ -5,6 +5,7 @@ import ./geometry { Point, distance, distance_to_segment }
 import ./maker
 import ./page { Picture }
 import ./sequence { Sequence }
+import ./shapes { card, rocket, tree, wand }
 import ./svg
 
 data Dot { at: Point, has_ring: Bool, is_star: Bool }
@@ -161,4 +162,44 @@ test "any drawing gives a sound puzzle, or a count that does" (seed: u32, counti
     if e.placed > 0 { _ = check(picture, counting, e.placed) }
     return
   }
+}
+
+fn picture_of(text: Str) -> Picture { page.fit(drawing.parse(text)) }
+
+// The points that are over 3 mm from every line of the key.
+fn missed(points: [Point], key: Sheet) -> List<Point> {
+  inked = key.printed + key.drawn
+  points.filter(point => not is_near(point, inked, 30))
+}
+
+// Whether the first line has every dot, and the others are printed whole.
+fn has_dots_on_first_only(picture: Picture, key: Sheet) -> Bool {
+  key.dots.all(dot => is_near(dot.at, segments(picture.lines[0]), 1))
+    and picture.lines[1..].all(line => line.all(point => is_near(point, key.printed, 1)))
+}
+
+test "a star that would lose a corner is printed whole" {
+  (text, counting, count) = each(
+    (tree, Sequence.ones, 40),
+    (tree, Sequence.letters, 26),
+    (tree, Sequence.fives, 40),
+    (tree, Sequence.ones, 24),
+    (rocket, Sequence.letters, 26),
+  )
+  picture = picture_of(text)
+  key = check(picture, counting, count)
+  expect missed(picture.lines.join([]), key) == []
+  expect has_dots_on_first_only(picture, key)
+}
+
+test "a larger star keeps its dots" {
+  picture = picture_of(card)
+  key = check(picture, :ones, 40)
+  expect missed(picture.lines.join([]), key) == []
+  expect key.dots.count(dot => is_near(dot.at, segments(picture.lines[1]), 1)) >= 8
+}
+
+test "a wand that's drawn in one line keeps the corners of its star" {
+  picture = picture_of(wand)
+  expect missed(picture.lines[0], check(picture, :ones, 20)) == []
 }
