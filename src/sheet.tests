@@ -1,7 +1,9 @@
 // Checks the rules in NOTES.md on the finished SVG text, as a reader of the page would.
+import math { tau }
 import random
 import ./drawing
 import ./geometry { Point, distance, distance_to_segment }
+import ./joining
 import ./maker
 import ./page { Picture }
 import ./sequence { Sequence }
@@ -93,6 +95,36 @@ fn corners(word: Word) -> List<Point> {
   [x - half, x + half].flat_map(side => [y - 31, y].map(end => Point { x: side, y: end }))
 }
 
+// The points that are over 3 mm from every line of the key.
+fn missed(points: [Point], key: Sheet) -> List<Point> {
+  inked = key.printed + key.drawn
+  points.filter(point => not is_near(point, inked, 30))
+}
+
+// Each point of a line that has a side before and after it, with the far ends of those sides.
+fn bends(line: [Point]) -> List<(Point, Point, Point)> {
+  path = if line.size > 2 and line[0] == line[line.size - 1] { line + [line[1]] } else { copy line }
+  List.filled_by(max(path.size - 2, 0), i => (path[i], path[i + 1], path[i + 2]))
+}
+
+// The bends that anyone would call corners: 30 degrees or more, between sides of at least 5 mm.
+fn plain_corners(line: [Point]) -> List<Point> {
+  bends(line).filter_map(((before, at, after)) => {
+    is_plain = min(distance(before, at), distance(at, after)) >= 50
+      and geometry.cosine(at, before, after) >= -0.866
+    if is_plain { at } else { none }
+  })
+}
+
+// With a dot for each bend of the longest line, no line may lose a corner.
+fn check_corners(picture: Picture, key: Sheet) {
+  lines = joining.join(joining.without_repeats(picture.lines))
+  longest = lines.max_by(line => geometry.length(line)) else panic("a picture has lines")
+  if key.dots.size >= bends(longest).size {
+    expect missed(lines.flat_map(line => plain_corners(line)), key) == []
+  }
+}
+
 // Returns the key.
 fn check(picture: Picture, counting: Sequence, count: maker.DotCount) -> Sheet {
   made = maker.make(picture, counting, count)
@@ -119,6 +151,7 @@ fn check(picture: Picture, counting: Sequence, count: maker.DotCount) -> Sheet {
   }
 
   expect key.drawn == joined
+  check_corners(picture, key)
   key
 }
 
@@ -152,11 +185,38 @@ fn scribble(edit rng: random.Rng) -> Text {
   text
 }
 
-test "any drawing gives a sound puzzle, or a count that does" (seed: u32, counting: Sequence) {
-  set_time_limit(120s)
-  var rng = random.new(seed)
-  picture = page.fit(drawing.parse(scribble(edit rng)))
-  count = rng.between(2, 120)
+// A closed line with `tips` sharp points, as a drawing's text. It starts at one of them.
+fn star(edit rng: random.Rng, x: Int, y: Int, radius: Int) -> Text {
+  tips = rng.between(3, 8)
+  (tilt, waist) = (rng.float(), 0.2 + 0.5 * rng.float())
+  List
+    .filled_by(2 * tips + 1, i => {
+      angle = tau * (tilt + F64(i % (2 * tips)) / F64(2 * tips))
+      reach = F64(radius) * if i % 2 == 0 { 1.0 } else { waist }
+      "{F64(x) + reach * angle.cos()},{F64(y) + reach * angle.sin()}"
+    })
+    .join(" ")
+}
+
+// A large star or a wand, among stars of about the size where corners run out of room for dots.
+fn starry(edit rng: random.Rng) -> Text {
+  radius = rng.between(7, 25)
+  var text = if rng.chance(0.5) {
+    star(edit rng, 0, 0, 100)
+  } else {
+    "0,180 " + star(edit rng, 0, 0, radius)
+  }
+
+  for _ in 0..rng.below(4) {
+    (x, y, size) = (rng.between(-80, 80), rng.between(-20, 100), rng.between(7, 25))
+    text.add("\n" + star(edit rng, x, y, size))
+  }
+
+  text
+}
+
+// Checks the puzzle, or else the one with the count that's offered instead.
+fn check_or_offer(picture: Picture, counting: Sequence, count: maker.DotCount) {
   _ = check(picture, counting, count) catch e {
     expect e.placed < count
     if e.placed > 0 { _ = check(picture, counting, e.placed) }
@@ -164,13 +224,21 @@ test "any drawing gives a sound puzzle, or a count that does" (seed: u32, counti
   }
 }
 
-fn picture_of(text: Str) -> Picture { page.fit(drawing.parse(text)) }
-
-// The points that are over 3 mm from every line of the key.
-fn missed(points: [Point], key: Sheet) -> List<Point> {
-  inked = key.printed + key.drawn
-  points.filter(point => not is_near(point, inked, 30))
+test "any drawing gives a sound puzzle, or a count that does" (seed: u32, counting: Sequence) {
+  set_time_limit(120s)
+  var rng = random.new(seed)
+  picture = picture_of(scribble(edit rng))
+  check_or_offer(picture, counting, rng.between(2, 120))
 }
+
+test "stars of any size keep their corners" (seed: u32, counting: Sequence) {
+  set_time_limit(120s)
+  var rng = random.new(seed)
+  picture = picture_of(starry(edit rng))
+  check_or_offer(picture, counting, rng.between(2, 80))
+}
+
+fn picture_of(text: Str) -> Picture { page.fit(drawing.parse(text)) }
 
 // Whether the first line has every dot, and the others are printed whole.
 fn has_dots_on_first_only(picture: Picture, key: Sheet) -> Bool {
