@@ -22,6 +22,15 @@ pub fn distance_to_segment(p: Point, from: Point, to: Point) -> F64 {
   (offset - along * (offset.dot(along) / along.length_squared()).clamp(0.0, 1.0)).length()
 }
 
+// Whether a line of one point or more comes within `reach` of `p`.
+pub fn passes_within(line: [Point], p: Point, reach: F64) -> Bool {
+  for i, to in line {
+    if distance_to_segment(p, line[max(i - 1, 0)], to) <= reach { return true }
+  }
+
+  false
+}
+
 pub fn length(line: [Point]) -> F64 {
   var total = 0.0
   for i in 1..line.size { total += distance(line[i - 1], line[i]) }

@@ -1,6 +1,6 @@
 // Makes a puzzle from a picture, by sharing a fixed number of dots among its lines.
 import ./board { Board, min_gap }
-import ./geometry
+import ./geometry { Point }
 import ./ink { Ink }
 import ./joining
 import ./outline { Outline, Parts }
@@ -55,38 +55,94 @@ fn choose(page: Page, ink: Ink, parts: Parts, sequence: Sequence, count: DotCoun
   // Each dot has a square of half the least gap to itself, so more than this are hopeless.
   if count > 4 * page.width * page.height / (min_gap * min_gap) { return none }
 
-  var board = Board(page, ink, sequence.label(count - 1))
-  var threads = List<Thread>(), passed_over = List<Outline>()
-  for line in parts.outlines {
-    // The longer lines get their shape first. It's better to print a line than to spoil them all.
-    refine(edit threads, edit board, count, F64(geometry.extent(line.points)) / line_discount)
-    is_affordable = threads.is_empty() or dots_needed(line) <= count - board.count()
-    if is_affordable and Thread.start(line, edit board) is some(started) {
-      threads.push(started)
-    } else {
-      passed_over.push(line)
+  blank = Board(page, ink, sequence.label(count - 1))
+  longest = try longest_line(parts.outlines, blank)
+  var spoiled = Set<Size>()
+  loop {
+    layout = try Layout.share(parts.outlines, spoiled, blank, count)
+    plan = layout.plan(parts.details)
+    others = layout.lines_that_lose_corners(plan).filter(line => line != longest)
+    if others.is_empty() { return plan }
+
+    // Those lines are printed whole, and the dots are shared again without them.
+    spoiled.extend(others)
+  }
+}
+
+// The `source` of the longest line, not counting the parts that can never have dots.
+fn longest_line(outlines: [Outline], blank: Board) -> Size? {
+  var lengths = Map<Size, F64>()
+  for piece in outlines {
+    if piece.points.any(point => blank.has_room(point)) {
+      lengths.get_or_insert(piece.source, 0.0) += geometry.length(piece.points)
     }
   }
 
-  refine(edit threads, edit board, count, 0.0)
+  lengths.entry_list().max_by(entry => entry.value)?.key
+}
+
+// Where the dots are. The outlines that are `passed_over` have none so far, and the `ruled_out`
+// may have none. Both are printed.
+type Layout {
+  board: Board,
+  threads: List<Thread> = [],
+  passed_over: List<Outline> = [],
+  ruled_out: List<Outline> = [],
+}
+
+// Places every dot, with none on the `spoiled` lines, or returns none.
+fn Layout.share(outlines: [Outline], spoiled: Set<Size>, blank: Board, count: DotCount) -> Layout? {
+  var layout = Layout { board: blank }
+  for line in outlines {
+    if spoiled.has(line.source) {
+      layout.ruled_out.push(line)
+      continue
+    }
+
+    // The longer lines get their shape first. It's better to print a line than to spoil them all.
+    layout.refine(count, F64(geometry.extent(line.points)) / line_discount)
+    is_affordable = layout.threads.is_empty() or dots_needed(line) <= count - layout.board.count()
+    if is_affordable and Thread.start(line, edit layout.board) is some(started) {
+      layout.threads.push(started)
+    } else {
+      layout.passed_over.push(line)
+    }
+  }
+
+  if layout.fill(count) { layout } else { none }
+}
+
+// Places the dots that are left, and evens them all out. Returns false if they don't fit.
+fn Layout.fill(edit self, count: DotCount) -> Bool {
+  @refine(count, 0.0)
 
   // If those lines are full, the spare dots go to the others after all.
-  var plan = Plan { runs: [], printed: parts.details }
-  for line in passed_over {
-    if count - board.count() >= 2 and Thread.start(line, edit board) is some(started) {
-      threads.push(started)
-      refine(edit threads, edit board, count, 0.0)
+  for line in replace(edit @passed_over, []) {
+    if count - @board.count() >= 2 and Thread.start(line, edit @board) is some(started) {
+      @threads.push(started)
+      @refine(count, 0.0)
     } else {
-      plan.printed.push(line.points)
+      @passed_over.push(line)
     }
   }
 
-  if board.count() < count { return none }
-  for edit placed in threads { placed.settle(edit board) }
-  for placed in threads { placed.add_to(edit plan, board) }
+  if @board.count() < count { return false }
+  for edit placed in @threads { placed.settle(edit @board) }
+  true
+}
+
+fn Layout.plan(self, details: [List<Point>]) -> Plan {
+  var plan = Plan { runs: [], printed: details }
+  for line in @passed_over { plan.printed.push(line.points) }
+  for line in @ruled_out { plan.printed.push(line.points) }
+  for placed in @threads { placed.add_to(edit plan, @board) }
   plan.runs = route.arrange(plan.runs)
 
   plan
+}
+
+fn Layout.lines_that_lose_corners(self, plan: Plan) -> List<Size> {
+  @threads.filter_map(placed => if placed.loses_corner(plan) { placed.source() } else { none })
 }
 
 fn dots_needed(line: Outline) -> Int {
@@ -95,11 +151,11 @@ fn dots_needed(line: Outline) -> Int {
 }
 
 // Adds dots, best first, until there are `count` or none would gain `least_gain`.
-fn refine(edit threads: List<Thread>, edit board: Board, count: DotCount, least_gain: F64) {
-  while board.count() < count {
-    best = threads.find_max_by(candidate => candidate.best_gain() else -1.0) else return
-    gain = threads[best].best_gain() else return
+fn Layout.refine(edit self, count: DotCount, least_gain: F64) {
+  while @board.count() < count {
+    best = @threads.find_max_by(candidate => candidate.best_gain() else -1.0) else return
+    gain = @threads[best].best_gain() else return
     if gain < least_gain { return }
-    _ = threads[best].add_dot(edit board)
+    _ = @threads[best].add_dot(edit @board)
   }
 }

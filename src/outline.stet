@@ -18,8 +18,9 @@ const fine_spacing = 8.0 * F64(mm)
 const sharp_degrees = 50.0
 
 // A line that may get dots. Its points are the places where they may go. `turns` has the degrees
-// by which it turns at each point, and 0 along straight or gently curved parts.
-pub data Outline { points: List<Point>, turns: List<F64> }
+// by which it turns at each point, and 0 along straight or gently curved parts. `source` is the
+// index of the line that it's from, as fine stretches may cut one into several outlines.
+pub data Outline { source: Size, points: List<Point>, turns: List<F64> }
   where points.size >= 2 and turns.size == points.size
 
 pub fn Outline.is_loop(self) -> Bool { @points[0] == @points[@points.size - 1] }
@@ -32,8 +33,8 @@ pub fn study(lines: [List<Point>]) -> Parts {
   // Dots may go at every millimeter. A scribble that's hundreds of meters long gets fewer places.
   step = max(F64(mm), lines.sum(line => geometry.length(line)) / 200_000)
   var parts = Parts { outlines: [], details: [] }
-  for line in lines {
-    if is_tiny(line) { parts.details.push(line) } else { parts.add(trace(line, step)) }
+  for index, line in lines {
+    if is_tiny(line) { parts.details.push(line) } else { parts.add(trace(index, line, step)) }
   }
 
   parts.outlines.sort_by(outline => -geometry.length(outline.points))
@@ -52,7 +53,11 @@ fn Parts.add(edit self, outline: Outline) {
   var rest = outline.piece(from, outline.points.size - 1)
   if outline.is_loop() and not pieces.is_empty() {
     start = pieces.remove(0)
-    rest = Outline { points: rest.points + start.points[1..], turns: rest.turns + start.turns[1..] }
+    rest = Outline {
+      source: rest.source,
+      points: rest.points + start.points[1..],
+      turns: rest.turns + start.turns[1..],
+    }
   }
 
   for piece in pieces + [rest] {
@@ -63,7 +68,7 @@ fn Parts.add(edit self, outline: Outline) {
 fn is_tiny(line: [Point]) -> Bool { geometry.extent(line) <= detail_size }
 
 fn Outline.piece(self, from: Size, to: Size) -> Outline {
-  Outline { points: @points[from..to + 1], turns: @turns[from..to + 1] }
+  Outline { source: @source, points: @points[from..to + 1], turns: @turns[from..to + 1] }
 }
 
 // The first and last corner of each stretch that's too fine for dots.
@@ -82,7 +87,7 @@ fn fine_stretches(outline: Outline) -> List<(Size, Size)> {
   groups.filter(group => group.size >= fine_corners).map(group => (group[0], group[group.size - 1]))
 }
 
-fn trace(line: [Point], step: F64) -> Outline {
+fn trace(source: Size, line: [Point], step: F64) -> Outline {
   is_loop = distance(line[0], line[line.size - 1]) <= wobble
   vertices = if is_loop { from_outermost(line) } else { copy line }
   var points: List<Point> = [vertices[0]], positions: List<Size> = [0]
@@ -100,7 +105,7 @@ fn trace(line: [Point], step: F64) -> Outline {
     turns[arrival.size] = turn(arrival + points, arrival.size)
   }
 
-  Outline { points, turns }
+  Outline { source, points, turns }
 }
 
 // A loop's first point always gets a dot, and the drawing may start it halfway along a side. So

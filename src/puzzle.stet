@@ -1,5 +1,5 @@
 // A finished puzzle: labeled dots, and the parts of the drawing that are printed already.
-import ./geometry { Point, Rect, distance }
+import ./geometry { Point, Rect, distance, passes_within }
 import ./ink { Ink }
 import ./labels { Spot, belongs, is_closer }
 import ./page { Page }
@@ -9,6 +9,12 @@ import ./sequence { Sequence }
 pub type Run = List<Point> where it.size >= 2
 
 pub data Plan { runs: List<Run>, printed: List<List<Point>> }
+
+// Whether a line of the key, drawn or printed, comes within `reach` of a point.
+pub fn Plan.passes_within(self, point: Point, reach: F64) -> Bool {
+  @runs.any(run => passes_within(run, point, reach))
+    or @printed.any(line => passes_within(line, point, reach))
+}
 
 // What the pencil does at a dot.
 pub type Pencil = lands | passes | lifts

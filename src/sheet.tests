@@ -260,6 +260,13 @@ test "a star that would lose a corner is printed whole" {
   expect has_dots_on_first_only(picture, key)
 }
 
+test "a line that's cut by fine teeth is still printed whole" {
+  streamer = "-55,-6 -30,-6 -29,-9 -28,-6 -27,-9 -26,-6"
+  shooting_star = "{streamer} 0,-6 -6,-2 -4,-9 -10,-13 -2,-13 0,-20 2,-13 10,-13 4,-9 6,-2 0,-6"
+  picture = picture_of("{tree.lines()[0]}\n{shooting_star}")
+  expect has_dots_on_first_only(picture, check(picture, :ones, 40))
+}
+
 test "a larger star keeps its dots" {
   picture = picture_of(card)
   key = check(picture, :ones, 40)

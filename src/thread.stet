@@ -55,6 +55,8 @@ pub fn Thread.start(outline: Outline, edit board: Board) -> Thread? {
   none
 }
 
+pub fn Thread.source(self) -> Size { @outline.source }
+
 // What the best place for another dot would gain, or none if there's no place left.
 pub fn Thread.best_gain(self) -> F64? { @best_span()?.gain }
 
@@ -242,4 +244,23 @@ fn Thread.printed_spans(self, board: Board) -> List<Bool> {
 fn Thread.cuts_off_bend(self, index: Size, board: Board) -> Bool {
   (peak, stray) = outline.farthest(@outline.points, @spans[index].from, @spans[index].to)
   stray > likeness and not board.has_room(@outline.points[peak])
+}
+
+// Whether a corner of its outline is too far from every line of the plan's key.
+pub fn Thread.loses_corner(self, plan: Plan) -> Bool {
+  @spans.any(span => @loses_corner_in(span, plan))
+}
+
+fn Thread.loses_corner_in(self, span: Span, plan: Plan) -> Bool {
+  points = @outline.points
+  for at in span.from + 1..span.to {
+    // Most corners are near their own pencil line, which saves searching the whole key.
+    if @outline.is_corner(at)
+        and distance_to_segment(points[at], points[span.from], points[span.to]) > likeness
+        and not plan.passes_within(points[at], likeness) {
+      return true
+    }
+  }
+
+  false
 }
