@@ -58,15 +58,33 @@ fn choose(page: Page, ink: Ink, parts: Parts, sequence: Sequence, count: DotCoun
   blank = Board(page, ink, sequence.label(count - 1))
   longest = try longest_line(parts.outlines, blank)
   var spoiled = Set<Size>()
-  loop {
-    layout = try Layout.share(parts.outlines, spoiled, blank, count)
-    plan = layout.plan(parts.details)
-    others = layout.lines_that_lose_corners(plan).filter(line => line != longest)
-    if others.is_empty() { return plan }
+  var layout = try Layout.share(parts.outlines, spoiled, blank, count)
 
-    // Those lines are printed whole, and the dots are shared again without them.
-    spoiled.extend(others)
+  // Printing one part moves dots, which can cost another a corner. Each round prints more.
+  loop {
+    plan = layout.plan(parts.details)
+    losing = layout.lines_that_lose_corners(plan)
+    others = losing.filter(line => line != longest)
+    if not others.is_empty() {
+      // Those lines are printed whole, and the dots are shared again without them.
+      spoiled.extend(others)
+      layout = try Layout.share(parts.outlines, spoiled, blank, count)
+    } else if losing.is_empty() or count < corner_count(parts.outlines, longest) {
+      return plan
+    } else if not layout.keep_corners(plan, count) {
+      return none
+    }
   }
+}
+
+// A corner that the line comes back to counts once.
+fn corner_count(outlines: [Outline], source: Size) -> Size {
+  var corners = Set<Point>()
+  for piece in outlines {
+    if piece.source == source { corners.extend(piece.corners().map(at => piece.points[at])) }
+  }
+
+  corners.size
 }
 
 // The `source` of the longest line, not counting the parts that can never have dots.
@@ -131,6 +149,22 @@ fn Layout.fill(edit self, count: DotCount) -> Bool {
   true
 }
 
+// Prints the stretches that lose a corner in this plan, and finds new places for the dots that this
+// frees. Returns false if they don't fit.
+fn Layout.keep_corners(edit self, plan: Plan, count: DotCount) -> Bool {
+  for placed in replace(edit @threads, []) {
+    if placed.with_corners_kept(plan, edit @board) is some(kept) {
+      @threads.push(kept)
+    } else {
+      @ruled_out.push(placed.outline)
+    }
+  }
+
+  if @board.count() == count { return true }
+  for edit placed in @threads { placed.renew_offers(@board) }
+  @fill(count)
+}
+
 fn Layout.plan(self, details: [List<Point>]) -> Plan {
   var plan = Plan { runs: [], printed: details }
   for line in @passed_over { plan.printed.push(line.points) }
@@ -142,7 +176,11 @@ fn Layout.plan(self, details: [List<Point>]) -> Plan {
 }
 
 fn Layout.lines_that_lose_corners(self, plan: Plan) -> List<Size> {
-  @threads.filter_map(placed => if placed.loses_corner(plan) { placed.source() } else { none })
+  @threads.filter_map(placed => if placed.loses_corner(plan) {
+    placed.outline.source
+  } else {
+    none
+  })
 }
 
 fn dots_needed(line: Outline) -> Int {

@@ -106,3 +106,16 @@ test "little is printed of a house that's drawn in one stroke" {
   ])
   expect made([house], each(20, 40)).printed.all(part => geometry.length(part) < 250)
 }
+
+test "a V with two dots has one side printed" {
+  puzzle = made([line([(20, 20), (100, 200), (140, 100)])], 2)
+  expect dots(puzzle) == line([(20, 20), (100, 200)])
+  expect puzzle.printed.map(side => (side[0], side[side.size - 1]))
+    == [(at(100, 200), at(140, 100))]
+}
+
+test "with too few dots for its corners, the longest line is simplified and not printed" {
+  zigzag = line([(20, 20), (40, 200), (60, 20), (80, 200), (100, 20), (120, 200)])
+  expect made([zigzag], each(2, 3)).printed.is_empty()
+  expect not made([zigzag], each(4, 5)).printed.is_empty()
+}

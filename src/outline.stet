@@ -26,6 +26,19 @@ pub data Outline { source: Size, points: List<Point>, turns: List<F64> }
 pub fn Outline.is_loop(self) -> Bool { @points[0] == @points[@points.size - 1] }
 pub fn Outline.is_corner(self, at: Size) -> Bool { @turns[at] >= corner_degrees }
 
+pub fn Outline.corners(self) -> List<Size> {
+  List.filled_by(@points.size, at => Size(at)).filter(at => @is_corner(at))
+}
+
+// The first and last position of its longest stretch with no corner inside.
+pub fn Outline.longest_side(self) -> (Size, Size) {
+  ends = [0] + @corners() + [@points.size - 1]
+  List
+      .filled_by(ends.size - 1, i => (ends[i], ends[i + 1]))
+      .max_by(((first, last)) => geometry.length(@points[first..last + 1]))
+    else panic("a line has two ends")
+}
+
 // The outlines come longest first.
 pub data Parts { outlines: List<Outline>, details: List<List<Point>> }
 

@@ -276,5 +276,11 @@ test "a larger star keeps its dots" {
 
 test "a wand that's drawn in one line keeps the corners of its star" {
   picture = picture_of(wand)
-  expect missed(picture.lines[0], check(picture, :ones, 20)) == []
+  key = check(picture, :ones, each(10, 20, 33))
+  expect missed(picture.lines[0], key) == []
+
+  // The child still draws the handle, and the parts of the star that have room for dots.
+  star_box = geometry.bounds(picture.lines[0][1..])
+  expect key.printed.all(((_, to)) => to.y <= star_box.bottom)
+  expect key.drawn.any(((from, to)) => max(from.y, to.y) <= star_box.bottom)
 }

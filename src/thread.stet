@@ -25,25 +25,35 @@ data Offer { at: Size, bend: F64, jump: F64 }
 
 fn Offer.gain(self) -> F64 { max(@bend, @jump) }
 
-// The part of the outline from one dot to the next, and the best place in it for another.
-data Span { from: Size, to: Size, offer: Offer? }
+// The part of the outline from one dot to the next, and the best place in it for another. One that
+// `must_print` would lose a corner if it were drawn. It has no offer, and lies between two others.
+data Span { from: Size, to: Size, offer: Offer?, must_print: Bool = false }
 
 // The spans are in order. In a closed thread, the last one ends at the first dot. `is_refused`
 // marks the points where there was no room, so that each is tried only once.
-pub type Thread { outline: Outline, is_closed: Bool, spans: List<Span>, is_refused: List<Bool> }
+pub type Thread {
+  pub readonly outline: Outline,
+  is_closed: Bool,
+  spans: List<Span>,
+  is_refused: List<Bool>,
+}
 
 // Places an outline's first two dots: as near to its ends as there's room, or across a loop.
 // Returns none, and places neither, if two don't fit.
 pub fn Thread.start(outline: Outline, edit board: Board) -> Thread? {
+  Thread.start_within(outline, 0, outline.points.size - 1, edit board)
+}
+
+fn Thread.start_within(outline: Outline, first: Size, last: Size, edit board: Board) -> Thread? {
   points = outline.points
-  from = try points.find_where(point => board.add(point))
-  is_closed = outline.is_loop() and from == 0
+  from = first + try points[first..last + 1].find_where(point => board.add(point))
+  is_closed = outline.is_loop() and from == 0 and last == points.size - 1
   var thread = Thread { outline, is_closed, spans: [], is_refused: List.filled(points.size, false) }
   if is_closed {
-    thread.spans.push(thread.span(from, points.size - 1, board))
+    thread.spans.push(thread.span(from, last, board))
     if thread.add_dot(edit board) { return thread }
   } else {
-    for to in reverse from + 1..points.size {
+    for to in reverse from + 1..last + 1 {
       if board.add(points[to]) {
         thread.spans.push(thread.span(from, to, board))
         return thread
@@ -54,8 +64,6 @@ pub fn Thread.start(outline: Outline, edit board: Board) -> Thread? {
   board.remove(points[from])
   none
 }
-
-pub fn Thread.source(self) -> Size { @outline.source }
 
 // What the best place for another dot would gain, or none if there's no place left.
 pub fn Thread.best_gain(self) -> F64? { @best_span()?.gain }
@@ -93,7 +101,7 @@ fn Thread.is_straight_at(self, index: Size) -> Bool {
 // finds the next best for the next call.
 pub fn Thread.add_dot(edit self, edit board: Board) -> Bool {
   index = @best_span()?.index else return false
-  Span { from, to, offer } = @spans[index]
+  Span { from, to, offer, .. } = @spans[index]
   at = offer?.at else panic("the best span has an offer")
   if not board.add(@outline.points[at]) {
     @spans[index] = @span(from, to, board)
@@ -130,9 +138,18 @@ fn Offer.new(outline: Outline, from: Size, at: Size, to: Size) -> Offer {
   }
 }
 
+// Looks again for the best places, after dots have been moved or taken away.
+pub fn Thread.renew_offers(edit self, board: Board) {
+  @is_refused = List.filled(@is_refused.size, false)
+  for index in 0..@spans.size {
+    Span { from, to, must_print, .. } = @spans[index]
+    if not must_print { @spans[index] = @span(from, to, board) }
+  }
+}
+
 // Slides each dot that isn't at a corner along the outline, until the spans on its two sides fit
-// about equally well. Halving alone leaves some twice as long as others. No dot may be added
-// afterward, as the offers aren't kept up.
+// about equally well. Halving alone leaves some twice as long as others. The offers aren't
+// kept up, so they have to be renewed before another dot is added.
 pub fn Thread.settle(edit self, edit board: Board) {
   for _ in 0..settling_rounds {
     var has_moved = false
@@ -150,6 +167,7 @@ fn Thread.slide(edit self, index: Size, edit board: Board) -> Bool {
   if @outline.is_corner(start) { return false }
 
   // Sliding away from a bend that will be printed would only print more.
+  if @spans[index - 1].must_print or @spans[index].must_print { return false }
   if @cuts_off_bend(index - 1, board) or @cuts_off_bend(index, board) { return false }
 
   points = @outline.points
@@ -222,12 +240,12 @@ pub fn Thread.add_to(self, edit plan: Plan, board: Board) {
 fn Thread.printed_spans(self, board: Board) -> List<Bool> {
   points = @outline.points
   count = @spans.size
-  var is_printed = List.filled(count, false)
+  var is_printed = @spans.map(span => span.must_print)
 
   for index in 0..count {
     has_neighbors = @is_closed or 0 < index < count - 1
     is_apart = not is_printed[(index + count - 1) % count] and not is_printed[(index + 1) % count]
-    is_printed[index] = has_neighbors and is_apart and @cuts_off_bend(index, board)
+    if has_neighbors and is_apart and @cuts_off_bend(index, board) { is_printed[index] = true }
   }
 
   // No dot has two labels, so the child can't close a loop.
@@ -263,4 +281,35 @@ fn Thread.loses_corner_in(self, span: Span, plan: Plan) -> Bool {
   }
 
   false
+}
+
+// Prints the spans that lose a corner in this plan, and takes away each dot that this leaves with
+// nothing to join. If that's all of them, as in a V with two dots, it starts again on one side.
+// Returns none if there's no room for that.
+pub fn Thread.with_corners_kept(self, plan: Plan, edit board: Board) -> Thread? {
+  points = @outline.points
+  drawn = @spans.filter(span => not span.must_print and not @loses_corner_in(span, plan))
+  joined = Set.of(drawn.flat_map(span => [points[span.from], points[span.to]]))
+  for span in @spans {
+    for dot in [points[span.from], points[span.to]] {
+      if not joined.has(dot) { board.remove(dot) }
+    }
+  }
+
+  if drawn.is_empty() {
+    (first, last) = @outline.longest_side()
+    return Thread.start_within(@outline, first, last, edit board)
+  }
+
+  var spans = List<Span>()
+  for span in drawn {
+    if spans.last()?.to is some(from) and from != span.from {
+      spans.push(Span { from, to: span.from, offer: none, must_print: true })
+    }
+
+    spans.push(span)
+  }
+
+  is_closed = @is_closed and spans[0].from == 0 and spans[spans.size - 1].to == points.size - 1
+  Thread { ..self, is_closed, spans }
 }
