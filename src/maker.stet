@@ -56,7 +56,7 @@ fn choose(page: Page, ink: Ink, parts: Parts, sequence: Sequence, count: DotCoun
   if count > 4 * page.width * page.height / (min_gap * min_gap) { return none }
 
   blank = Board(page, ink, sequence.label(count - 1))
-  longest = try longest_line(parts.outlines, blank)
+  longest = try longest_line(parts, blank)
   var spoiled = Set<Size>()
   var layout = try Layout.share(parts.outlines, spoiled, blank, count)
 
@@ -87,16 +87,11 @@ fn corner_count(outlines: [Outline], source: Size) -> Size {
   corners.size
 }
 
-// The `source` of the longest line, not counting the parts that can never have dots.
-fn longest_line(outlines: [Outline], blank: Board) -> Size? {
-  var lengths = Map<Size, F64>()
-  for piece in outlines {
-    if piece.points.any(point => blank.has_room(point)) {
-      lengths.get_or_insert(piece.source, 0.0) += geometry.length(piece.points)
-    }
-  }
-
-  lengths.entry_list().max_by(entry => entry.value)?.key
+// The `source` of the longest line that has room for a dot.
+fn longest_line(parts: Parts, blank: Board) -> Size? {
+  parts.outlines.max_by(piece => {
+    if piece.points.any(point => blank.has_room(point)) { parts.lengths[piece.source] } else { 0.0 }
+  })?.source
 }
 
 // Where the dots are. The outlines that are `passed_over` have none so far, and the `ruled_out`

@@ -119,3 +119,13 @@ test "with too few dots for its corners, the longest line is simplified and not 
   expect made([zigzag], each(2, 3)).printed.is_empty()
   expect not made([zigzag], each(4, 5)).printed.is_empty()
 }
+
+test "fine teeth count toward the longest line, so a star beside it loses no corner" {
+  teeth = line(List.filled_by(30, i => (40 + 2 * i, 230 + 5 * (i % 2))))
+  saw = [at(20, 250)] + teeth + [at(190, 230)]
+  star = ring(10, i => if i % 2 == 0 { 30 } else { 13 })
+  expect geometry.length(saw) > geometry.length(star)
+  puzzle = made([star, saw], 6)
+  expect dots(puzzle).all(dot => dot.y >= 2300)
+  expect puzzle.printed.any(whole => Set.of(whole).has_all(Set.of(star)))
+}

@@ -39,13 +39,15 @@ pub fn Outline.longest_side(self) -> (Size, Size) {
     else panic("a line has two ends")
 }
 
-// The outlines come longest first.
-pub data Parts { outlines: List<Outline>, details: List<List<Point>> }
+// The outlines come longest first. `lengths` has the whole length of each line that was studied.
+pub data Parts { outlines: List<Outline>, details: List<List<Point>>, lengths: List<F64> }
 
 pub fn study(lines: [List<Point>]) -> Parts {
+  lengths = lines.map(line => geometry.length(line))
+
   // Dots may go at every millimeter. A scribble that's hundreds of meters long gets fewer places.
-  step = max(F64(mm), lines.sum(line => geometry.length(line)) / 200_000)
-  var parts = Parts { outlines: [], details: [] }
+  step = max(F64(mm), lengths.sum() / 200_000)
+  var parts = Parts { outlines: [], details: [], lengths }
   for index, line in lines {
     if is_tiny(line) { parts.details.push(line) } else { parts.add(trace(index, line, step)) }
   }
