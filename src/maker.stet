@@ -23,54 +23,96 @@ pub fn make(picture: Picture, sequence: Sequence, count: DotCount) -> Puzzle {
 
   parts = outline.study(joining.join(joining.without_repeats(picture.lines)))
   ink = Ink(picture.page, picture.lines)
-  plan = choose(picture.page, ink, parts, sequence, count)
-    else fail NoRoom { placed: most_that_fit(picture.page, ink, parts, sequence, count) }
+  job = Job { page: picture.page, ink, parts, sequence }
+  plan = job.choose(count) else fail NoRoom { placed: job.count_to_offer(count) }
   made = Puzzle(picture.page, ink, sequence, plan)
   if made.stops.size != count { panic("the plan has every dot that was placed") }
   made
 }
 
+// What stays the same, whichever count is tried.
+type Job { page: Page, ink: read Ink, parts: read Parts, sequence: Sequence }
+
+// Returns none if it can't place every dot.
+fn Job.choose(self, count: DotCount) -> Plan? {
+  usual = try @try_count(count, may_simplify: true)
+
+  // If enough dots don't fit, a refusal has to offer too few, and those must still keep the
+  // corners. It offers a count that can keep them where one more can't.
+  if usual.enough is some(enough)
+      and @try_count(count + 1) is none
+      and @try_count(enough) is none
+      and @try_count(count) is some(faithful) {
+    return faithful.plan
+  }
+
+  usual.plan
+}
+
+// A count that fits with no corner lost, or 0 for none. Printing takes room away unevenly, as a
+// line may be printed at one count and keep its dots at the next. So this tries each count in turn.
+fn Job.count_to_offer(self, too_many: DotCount) -> Int {
+  claim result == 0 or 2 <= result < too_many
+
+  for count in reverse 2..@most_with_room(too_many) + 1 {
+    if @try_count(count) is none { continue }
+
+    // If this is too few and enough do fit, `choose` would simplify it.
+    enough = @try_count(count, may_simplify: true)?.enough else return count
+    return if enough < too_many and @try_count(enough) is not none { enough } else { count }
+  }
+
+  0
+}
+
 // Fewer dots have shorter labels and are shared differently, so how far a failed try got says
-// little. This searches for a count that works where one more doesn't, and returns 0 for none.
-fn most_that_fit(
-  page: Page,
-  ink: Ink,
-  parts: Parts,
-  sequence: Sequence,
-  too_many: DotCount,
-) -> Int {
+// little. This searches for a count that has room, before anything is printed for its corners,
+// where one more doesn't. It returns 0 for none.
+fn Job.most_with_room(self, too_many: DotCount) -> Int {
   claim result == 0 or 2 <= result < too_many
 
   var low = 1, high: Int = too_many
   while high - low > 1 {
     count = low + min(low, (high - low) / 2)  // It doubles first, as small counts are quick.
-    if choose(page, ink, parts, sequence, count) is none { high = count } else { low = count }
+    has_room = @blank_board(count) is some(blank)
+      and Layout.share(@parts.outlines, Set(), blank, count) is not none
+    if has_room { low = count } else { high = count }
   }
 
   if low == 1 { 0 } else { low }
 }
 
-// Returns none if it can't place every dot.
-fn choose(page: Page, ink: Ink, parts: Parts, sequence: Sequence, count: DotCount) -> Plan? {
+fn Job.blank_board(self, count: DotCount) -> Board? {
   // Each dot has a square of half the least gap to itself, so more than this are hopeless.
-  if count > 4 * page.width * page.height / (min_gap * min_gap) { return none }
+  if count > 4 * @page.width * @page.height / (min_gap * min_gap) { return none }
+  Board(@page, @ink, @sequence.label(count - 1))
+}
 
-  blank = Board(page, ink, sequence.label(count - 1))
-  longest = try longest_line(parts, blank)
+// A plan loses corners only if it has too few dots, and then `enough` says how many it would take.
+data Choice { plan: Plan, enough: DotCount? = none }
+
+// Places every dot and prints what would lose a corner, or returns none. With `may_simplify`, the
+// longest line is left to lose corners if it has more of them than there are dots.
+fn Job.try_count(self, count: DotCount, may_simplify: Bool = false) -> Choice? {
+  blank = try @blank_board(count)
+  longest = try longest_line(@parts, blank)
+  corners = corner_count(@parts.outlines, longest)
   var spoiled = Set<Size>()
-  var layout = try Layout.share(parts.outlines, spoiled, blank, count)
+  var layout = try Layout.share(@parts.outlines, spoiled, blank, count)
 
   // Printing one part moves dots, which can cost another a corner. Each round prints more.
   loop {
-    plan = layout.plan(parts.details)
+    plan = layout.plan(@parts.details)
     losing = layout.lines_that_lose_corners(plan)
+    if losing.is_empty() { return Choice { plan } }
+
     others = losing.filter(line => line != longest)
     if not others.is_empty() {
       // Those lines are printed whole, and the dots are shared again without them.
       spoiled.extend(others)
-      layout = try Layout.share(parts.outlines, spoiled, blank, count)
-    } else if losing.is_empty() or count < corner_count(parts.outlines, longest) {
-      return plan
+      layout = try Layout.share(@parts.outlines, spoiled, blank, count)
+    } else if may_simplify and count < corners {
+      return Choice { plan, enough: corners }
     } else if not layout.keep_corners(plan, count) {
       return none
     }

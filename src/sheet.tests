@@ -7,7 +7,7 @@ import ./joining
 import ./maker
 import ./page { Picture }
 import ./sequence { Sequence }
-import ./shapes { card, rocket, tree, wand }
+import ./shapes { card, ring, rocket, tree, wand }
 import ./svg
 
 data Dot { at: Point, has_ring: Bool, is_star: Bool }
@@ -116,11 +116,11 @@ fn plain_corners(line: [Point]) -> List<Point> {
   })
 }
 
-// With a dot for each bend of the longest line, no line may lose a corner.
-fn check_corners(picture: Picture, key: Sheet) {
+// If `count` is a dot for each bend of the longest line, no line may lose a corner.
+fn check_corners(picture: Picture, count: Int, key: Sheet) {
   lines = joining.join(joining.without_repeats(picture.lines))
   longest = lines.max_by(line => geometry.length(line)) else panic("a picture has lines")
-  if key.dots.size >= bends(longest).size {
+  if count >= bends(longest).size {
     expect missed(lines.flat_map(line => plain_corners(line)), key) == []
   }
 }
@@ -151,7 +151,7 @@ fn check(picture: Picture, counting: Sequence, count: maker.DotCount) -> Sheet {
   }
 
   expect key.drawn == joined
-  check_corners(picture, key)
+  check_corners(picture, count, key)
   key
 }
 
@@ -219,7 +219,11 @@ fn starry(edit rng: random.Rng) -> Text {
 fn check_or_offer(picture: Picture, counting: Sequence, count: maker.DotCount) {
   _ = check(picture, counting, count) catch e {
     expect e.placed < count
-    if e.placed > 0 { _ = check(picture, counting, e.placed) }
+    if e.placed == 0 { return }
+    key = check(picture, counting, e.placed)
+
+    // The count that I asked for is what has to be enough, not the one that I'm offered.
+    check_corners(picture, count, key)
     return
   }
 }
@@ -283,4 +287,35 @@ test "a wand that's drawn in one line keeps the corners of its star" {
   star_box = geometry.bounds(picture.lines[0][1..])
   expect key.printed.all(((_, to)) => to.y <= star_box.bottom)
   expect key.drawn.any(((from, to)) => max(from.y, to.y) <= star_box.bottom)
+}
+
+// The count that's offered when `count` is refused, whose key has to have every corner.
+fn offered(picture: Picture, counting: Sequence, count: maker.DotCount) -> Int {
+  _ = maker.make(picture, counting, count) catch e {
+    expect missed(picture.lines.join([]), check(picture, counting, e.placed)) == []
+    return e.placed
+  }
+
+  panic("the dots fit")
+}
+
+test "dots that only fitted on a spoiled star are refused, with a count that keeps its corners" {
+  expect offered(picture_of(tree), :ones, each(78, 500)) == 72
+  expect offered(picture_of(wand), :ones, each(38, 500)) == 33
+}
+
+test "a sun with more corners than room for dots keeps them at the count that's offered" {
+  set_time_limit(120s)
+  sun = ring(108, i => if i % 2 == 0 { 85 } else { 45 })
+  expect offered(Picture { page: :portrait, lines: [sun] }, :ones, 120) < 108
+}
+
+test "a small count that has no room doesn't hide the larger ones that keep every corner" {
+  picture = picture_of("""
+    0,180 0.24,10 -4.13,2.52 -8.78,-4.79 -0.11,-4.84 8.54,-5.2 4.25,2.32 0.24,10
+    52.97,68.86 49.48,58.78 39.98,63.63 46.96,55.57 38.01,49.77 48.48,51.79 49.03,41.14 52.52,51.22 62.02,46.37 55.04,54.43 63.99,60.23 53.52,58.21 52.97,68.86
+    93.71,-5.28 84.96,4.01 96.82,8.74 84.14,10.24 90.19,21.48 79.51,14.48 76.91,26.98 73.24,14.76 63.22,22.66 68.26,10.93 55.5,10.54 66.9,4.8 57.37,-3.7 69.8,-0.77 67.96,-13.4 75.6,-3.17 82.32,-14.03 81.59,-1.28 93.71,-5.28
+    9.43,-12.55 18.95,-12.7 16.2,-21.82 23.04,-15.19 27.55,-23.57 27.7,-14.05 36.82,-16.8 30.19,-9.96 38.57,-5.45 29.05,-5.3 31.8,3.82 24.96,-2.81 20.45,5.57 20.3,-3.95 11.18,-1.2 17.81,-8.04 9.43,-12.55
+    """)
+  expect offered(picture, :letters, 300) >= 18
 }
