@@ -30,3 +30,25 @@ test ! -e full
 placed=$(sed -n 's/.*Try --dots \([0-9]*\)\./\1/p' error)
 "$PROGRAM" flower.txt full --dots "$placed" > report
 grep -qx "Dots: $placed, from 1 to $placed" report
+
+# Thirty-five stars that can't keep their corners, inside a frame. The count that's offered works,
+# and leaves every star printed.
+awk 'BEGIN {
+  print "-100,-130 100,-130 100,130 -100,130 -100,-130"
+  for (x = -80; x <= 80; x += 40) for (y = -108; y <= 108; y += 36) {
+    for (i = 0; i <= 10; i++) {
+      t = 0.6283185307 * (i % 10)
+      r = i % 2 ? 5 : 16
+      printf "%.2f,%.2f ", x + r * sin(t), y - r * cos(t)
+    }
+    print ""
+  }
+}' > stars.txt
+code=0
+"$PROGRAM" stars.txt stars --dots 5000 2> error || code=$?
+test "$code" = 1
+placed=$(sed -n 's/.*Try --dots \([0-9]*\)\./\1/p' error)
+"$PROGRAM" stars.txt stars --dots "$placed" > report
+grep -qx "Dots: $placed, from 1 to $placed" report
+grep -qx 'Pencil lifts: 0' report
+test "$(grep -c '<polyline' stars/puzzle.svg)" = 36
