@@ -1,21 +1,21 @@
 # Notes
 
 ## Open questions
-- SPEC.md doesn't say what follows Z. Letters go on with AA, AB and so on, and a puzzle in letters has 26 dots unless more are asked for.
-- "A child who can count to forty" is taken to mean forty dots, so counting by twos ends at 80.
-- The "grade" is taken to be how hard the puzzle is for the child: easy, medium or hard.
-- When the dots can't fit, nothing is saved. The command names a number that does fit, and leaves the choice to the parent.
 - "Too few dots for the corners of the longest line" is taken as fewer dots than it has corners. Its ends don't count, nor do the corners of a fine stretch that's printed anyway, and a corner that it passes twice counts once.
+- A corner is taken to be a turn of 25 degrees or more, measured over 3 mm on each side. A wobble of under 1 mm makes none.
 
 ## Rules that must always hold
 1. My child never meets a missing or a repeated label: they follow the sequence that I chose.
 2. No label can be taken for another dot's: all of it is closer to its own dot than to any other.
 3. No label is hidden by a dot, another label or a printed line, or falls off the page.
 4. Wherever the pencil has to be lifted, the page says so.
-5. I get exactly as many dots as I asked for, or I'm told a number that does fit.
+5. I get exactly as many dots as I asked for, each joined to another, or I'm told a number that does fit.
 6. The finished puzzle looks like my drawing: it keeps its corners, and what gets no dots is printed.
+7. With enough dots for the longest line's corners, no corner of my drawing is lost: each is within 3 mm of a line of the key, drawn or printed.
 
 ## Other rules
+- Letters go on with AA, AB and so on. A puzzle has forty dots however it counts, or 26 in letters, unless another number is asked for.
+- The grade is how hard the puzzle is for the child. A refusal saves nothing.
 - The page is 210 by 279 mm, and is turned sideways if that makes the drawing larger. The sizes below are on that page.
 - Dots are at least 6 mm apart. Labels are 12 points, and every dot keeps room for the puzzle's longest label, so a drawing may take 99 dots and not 100.
 - Lines that meet end to end are joined, and a line that's given twice is drawn once.

@@ -16,6 +16,10 @@ That saves `puzzle.svg` and `key.svg` in tmp/cat, ready to print on A4 or US Let
 
 The child puts the pencil down at a ringed dot, and lifts it at a star. The page says so too.
 
+No corner is lost, which means left over 3 mm from every line of the key, unless you ask for fewer
+dots than the longest line has corners. Any other line that would lose one, such as a small star, is
+printed whole. On the longest line, just that stretch is printed.
+
 `--dots N` sets the number of dots, and `--count-by` is `ones`, `twos`, `fives` or `letters`:
 
     tmp/main examples/house.txt tmp/house --count-by letters
@@ -41,11 +45,14 @@ For every puzzle that's made, with each label taken as a box around its text:
   the last for it to lift, and no others are.
 - More crowded dots or long jumps never make the grade easier. Counting them is only tested.
 
-Checked on every run: the puzzle has exactly the dots asked for, and each label found a place.
+Checked on every run: the puzzle has exactly the dots asked for, each is in a run of two or more,
+and each label found a place. The plan is searched for lost corners, and mended until it has none
+that it mustn't. Finding the corners, and that search, are only tested.
 
 ## What's only tested
 - That letters follow the alphabet, and that labels stay off printed lines.
 - That the SVG shows these dots, labels and marks, and that the text fits its box. The tests read
   the finished pages back, for the samples and for random drawings.
 - Where the dots go: that corners are kept, details are printed and the key looks like the drawing.
-- That the count which is offered when the dots don't fit does work.
+  The tests find the corners of random drawings for themselves, and look for each in the key.
+- That the count which is offered when the dots don't fit does work, and keeps the corners.
