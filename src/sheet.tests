@@ -1,77 +1,15 @@
 // Checks the rules in NOTES.md on the finished SVG text, as a reader of the page would.
-import math { tau }
 import random
 import ./drawing
-import ./geometry { Point, distance, distance_to_segment }
+import ./geometry { Point, distance }
 import ./joining
 import ./maker
 import ./page { Picture }
+import ./reader { Sheet, Word, is_near, missed, read_sheet, segments }
 import ./sequence { Sequence }
 import ./shapes { card, ring, rocket, tree, wand }
+import ./sketches { picture_of, scribble, starry }
 import ./svg
-
-data Dot { at: Point, has_ring: Bool, is_star: Bool }
-data Word { text: Text, baseline: Point }
-
-data Sheet {
-  dots: List<Dot>,
-  words: List<Word>,
-  printed: List<(Point, Point)>,
-  drawn: List<(Point, Point)>,
-}
-
-// The lines of the group with this id.
-fn group(document: Str, id: Str) -> List<Text> {
-  rest = document.cut_text("<g id='{id}'").1 else return []
-  rest.cut_text("</g>").0.lines()[1..].map(line => line)
-}
-
-fn attribute(tag: Str, name: Str) -> Text {
-  (tag.cut_text(" {name}='").1 else panic("no {name}")).cut('\'').0
-}
-
-fn number(text: Str) -> Int { text.to_int() else panic("not a number") }
-
-fn position(tag: Str, x: Str, y: Str) -> Point {
-  Point { x: number(attribute(tag, x)), y: number(attribute(tag, y)) }
-}
-
-fn points_of(tag: Str) -> List<Point> {
-  attribute(tag, "points").words().map(pair => {
-    (x, y) = pair.cut(',')
-    Point { x: number(x), y: number(y else "") }
-  })
-}
-
-fn dot_of(tag: Str) -> Dot {
-  if not tag.starts_with("<polygon") {
-    return Dot {
-      at: position(tag, "cx", "cy"),
-      has_ring: tag.count("<circle") == 2,
-      is_star: false,
-    }
-  }
-
-  tip = points_of(tag)[0]
-  Dot { at: Point { x: tip.x, y: tip.y + 23 }, has_ring: false, is_star: true }
-}
-
-fn segments(line: [Point]) -> List<(Point, Point)> {
-  List.filled_by(line.size, i => (line[max(i - 1, 0)], line[i]))
-}
-
-fn read_sheet(document: Str) -> Sheet {
-  Sheet {
-    dots: group(document, "dots").map(tag => dot_of(tag)),
-    words: group(document, "labels").map(tag => Word {
-      text: (tag.cut('>').1 else "").cut('<').0,
-      baseline: position(tag, "x", "y"),
-    }),
-    printed: group(document, "printed").flat_map(tag => segments(points_of(tag))),
-    drawn: group(document, "answer")
-      .map(tag => (position(tag, "x1", "y1"), position(tag, "x2", "y2"))),
-  }
-}
 
 fn expected_label(counting: Sequence, position: Int) -> Text {
   alphabet = "ABCDEFGHIJKLMNOPQRSTUVWXYZ".char_list()
@@ -84,21 +22,11 @@ fn expected_label(counting: Sequence, position: Int) -> Text {
   }
 }
 
-fn is_near(point: Point, lines: [(Point, Point)], reach: F64) -> Bool {
-  lines.any(((from, to)) => distance_to_segment(point, from, to) <= reach)
-}
-
 // A word's corners, at the widths of DejaVu Sans, which is the widest common font.
 fn corners(word: Word) -> List<Point> {
   half = word.text.size * if word.text[0].is_digit() { 14 } else { 21 }
   Point { x, y } = word.baseline
   [x - half, x + half].flat_map(side => [y - 31, y].map(end => Point { x: side, y: end }))
-}
-
-// The points that are over 3 mm from every line of the key.
-fn missed(points: [Point], key: Sheet) -> List<Point> {
-  inked = key.printed + key.drawn
-  points.filter(point => not is_near(point, inked, 30))
 }
 
 // Each point of a line that has a side before and after it, with the far ends of those sides.
@@ -164,57 +92,6 @@ test "each sample's key stays within 6 mm of its drawing" {
   for line in picture.lines { expect line.all(point => is_near(point, inked, 60)) }
 }
 
-// Points on a small grid, so that lines often cross, touch and run along each other.
-fn scribble(edit rng: random.Rng) -> Text {
-  grid = rng.between(2, 40)
-  var text = ""
-  for _ in 0..rng.between(1, 6) {
-    var x = rng.below(grid), y = rng.below(grid)
-    start = "{x},{y}"
-    stride = rng.between(1, grid)
-    text.add(start)
-    for _ in 0..rng.below(10) {
-      x += rng.between(-stride, stride)
-      y += rng.between(-stride, stride)
-      text.add(" {x},{y}")
-    }
-
-    text.add(if rng.chance(0.4) { " {start}\n" } else { "\n" })
-  }
-
-  text
-}
-
-// A closed line with `tips` sharp points, as a drawing's text. It starts at one of them.
-fn star(edit rng: random.Rng, x: Int, y: Int, radius: Int) -> Text {
-  tips = rng.between(3, 8)
-  (tilt, waist) = (rng.float(), 0.2 + 0.5 * rng.float())
-  List
-    .filled_by(2 * tips + 1, i => {
-      angle = tau * (tilt + F64(i % (2 * tips)) / F64(2 * tips))
-      reach = F64(radius) * if i % 2 == 0 { 1.0 } else { waist }
-      "{F64(x) + reach * angle.cos()},{F64(y) + reach * angle.sin()}"
-    })
-    .join(" ")
-}
-
-// A large star or a wand, among stars of about the size where corners run out of room for dots.
-fn starry(edit rng: random.Rng) -> Text {
-  radius = rng.between(7, 25)
-  var text = if rng.chance(0.5) {
-    star(edit rng, 0, 0, 100)
-  } else {
-    "0,180 " + star(edit rng, 0, 0, radius)
-  }
-
-  for _ in 0..rng.below(4) {
-    (x, y, size) = (rng.between(-80, 80), rng.between(-20, 100), rng.between(7, 25))
-    text.add("\n" + star(edit rng, x, y, size))
-  }
-
-  text
-}
-
 // Checks the puzzle, or else the one with the count that's offered instead.
 fn check_or_offer(picture: Picture, counting: Sequence, count: maker.DotCount) {
   _ = check(picture, counting, count) catch e {
@@ -241,8 +118,6 @@ test "stars of any size keep their corners" (seed: u32, counting: Sequence) {
   picture = picture_of(starry(edit rng))
   check_or_offer(picture, counting, rng.between(2, 80))
 }
-
-fn picture_of(text: Str) -> Picture { page.fit(drawing.parse(text)) }
 
 // Whether the first line has every dot, and the others are printed whole.
 fn has_dots_on_first_only(picture: Picture, key: Sheet) -> Bool {
