@@ -1,6 +1,9 @@
 // These tests run the real main on a simulated machine.
+import random
 import server/scenarios { CommandResult, read_file, run_command, write_file }
+import ./reader { read_sheet, recount }
 import ./shapes { card, rocket, tree }
+import ./sketches { scribble }
 
 fn with_tool(scene: fn()) {
   files = [("kite", "2,0 4,2 2,6 0,2 2,0\n2,6 3,7 2,8\n"), ("bad", "0,0 1,1\n2;2\n"), ("blank", "")]
@@ -86,4 +89,38 @@ test "a star that's printed adds no pencil lift, and one with dots does" with sc
       stdout: "Dots: {dots}\nPencil lifts: {lifts}\nCrowded dots: 0 (less than 10 mm from another)\nLong jumps: 0 (over 60 mm)\nGrade: easy\n",
     }
   })
+}
+
+// Runs the command, and counts everything in its report again on the key that it saved. Returns
+// the grade, or none if the dots don't fit.
+fn recounted_grade(text: Str, options: Str) -> Text? {
+  write_file("drawing", text)
+  outcome = run_command("drawing out {options}")
+  if outcome.exit_code == 1 { return none }
+  key = read_sheet(read_file("out/key.svg") else panic("the key is saved"))
+  tally = recount(key)
+  expect outcome == CommandResult {
+    stdout: """
+      Dots: {key.dots.size}, from {key.words[0].text} to {key.words[key.words.size - 1].text}
+      Pencil lifts: {tally.lifts}
+      Crowded dots: {tally.crowded_dots} (less than 10 mm from another)
+      Long jumps: {tally.long_jumps} (over 60 mm)
+      Grade: {tally.grade}
+
+      """,
+  }
+
+  tally.grade
+}
+
+test "the report of each grade is what the saved key shows" with scenarios {
+  (count, grade) = each((8, "hard"), (20, "medium"), (40, "easy"))
+  with_tool(() => { expect recounted_grade(tree, "-n {count}") == grade })
+}
+
+test "any report is what the saved key shows" (seed: u32, counting: Sequence) with scenarios {
+  set_time_limit(120s)
+  var rng = random.new(seed)
+  (text, count) = (scribble(edit rng), rng.between(2, 40))
+  with_tool(() => { _ = recounted_grade(text, "-n {count} -c {counting.name}") })
 }

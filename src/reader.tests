@@ -1,5 +1,5 @@
 // Reads a finished page back from its SVG text, for the tests.
-import ./geometry { Point, distance_to_segment }
+import ./geometry { Point, distance, distance_to_segment }
 
 pub data Dot { at: Point, has_ring: Bool, is_star: Bool }
 pub data Word { text: Text, baseline: Point }
@@ -9,6 +9,7 @@ pub data Sheet {
   words: List<Word>,
   printed: List<(Point, Point)>,
   drawn: List<(Point, Point)>,
+  instructions: List<Text>,
 }
 
 // The lines of the group with this id.
@@ -20,6 +21,8 @@ fn group(document: Str, id: Str) -> List<Text> {
 fn attribute(tag: Str, name: Str) -> Text {
   (tag.cut_text(" {name}='").1 else panic("no {name}")).cut('\'').0
 }
+
+fn content(tag: Str) -> Text { (tag.cut('>').1 else "").cut('<').0 }
 
 fn number(text: Str) -> Int { text.to_int() else panic("not a number") }
 
@@ -54,13 +57,14 @@ pub fn segments(line: [Point]) -> List<(Point, Point)> {
 pub fn read_sheet(document: Str) -> Sheet {
   Sheet {
     dots: group(document, "dots").map(tag => dot_of(tag)),
-    words: group(document, "labels").map(tag => Word {
-      text: (tag.cut('>').1 else "").cut('<').0,
-      baseline: position(tag, "x", "y"),
-    }),
+    words: group(document, "labels")
+      .map(tag => Word { text: content(tag), baseline: position(tag, "x", "y") }),
     printed: group(document, "printed").flat_map(tag => segments(points_of(tag))),
     drawn: group(document, "answer")
       .map(tag => (position(tag, "x1", "y1"), position(tag, "x2", "y2"))),
+    instructions: group(document, "instructions")
+      .filter(tag => tag.starts_with("<text"))
+      .map(tag => content(tag)),
   }
 }
 
@@ -72,4 +76,20 @@ pub fn is_near(point: Point, lines: [(Point, Point)], reach: F64) -> Bool {
 pub fn missed(points: [Point], key: Sheet) -> List<Point> {
   inked = key.printed + key.drawn
   points.filter(point => not is_near(point, inked, 30))
+}
+
+// What a parent would count on a key, with a ruler.
+pub data Tally { lifts: Int, crowded_dots: Int, long_jumps: Int, grade: Text }
+
+pub fn recount(key: Sheet) -> Tally {
+  crowded_dots =
+    key.dots.count(dot => key.dots.count(other => distance(dot.at, other.at) < 100) > 1)
+  long_jumps = key.drawn.count(((from, to)) => distance(from, to) > 600)
+  share = F64(crowded_dots + 2 * long_jumps) / F64(key.dots.size)
+  Tally {
+    lifts: key.dots[..key.dots.size - 1].count(dot => dot.is_star),
+    crowded_dots,
+    long_jumps,
+    grade: if share < 0.25 { "easy" } else if share < 0.5 { "medium" } else { "hard" },
+  }
 }

@@ -5,7 +5,7 @@ import ./geometry { Point, distance }
 import ./joining
 import ./maker
 import ./page { Picture }
-import ./reader { Sheet, Word, is_near, missed, read_sheet, segments }
+import ./reader { Sheet, Word, is_near, missed, read_sheet, recount, segments }
 import ./sequence { Sequence }
 import ./shapes { card, ring, rocket, tree, wand }
 import ./sketches { picture_of, scribble, starry }
@@ -53,12 +53,24 @@ fn check_corners(picture: Picture, count: Int, key: Sheet) {
   }
 }
 
+fn expected_instructions(key: Sheet, counting: Sequence, title: Str) -> List<Text> {
+  how = if counting == :letters { "Follow the alphabet." } else { "Count by {counting.name}." }
+  [
+    "Join the dots from {key.words[0].text} to {key.words[key.words.size - 1].text}. {how}",
+    "{title} ({recount(key).grade})",
+    "Put your pencil down here.",
+    "Lift your pencil here.",
+  ]
+}
+
 // Returns the key.
 fn check(picture: Picture, counting: Sequence, count: maker.DotCount) -> Sheet {
   made = maker.make(picture, counting, count)
   sheet = read_sheet(svg.puzzle_page(made))
   key = read_sheet(svg.key_page(made))
-  expect sheet == Sheet { ..key, drawn: [] }
+  expect key.instructions == expected_instructions(key, counting, "Key")
+  expect sheet
+    == Sheet { ..key, drawn: [], instructions: expected_instructions(key, counting, "Dot to dot") }
   expect sheet.dots.size == count and sheet.words.size == count
 
   lines = picture.lines.flat_map(line => segments(line))
