@@ -55,6 +55,34 @@ test "the drawing is never replaced" with scenarios {
   })
 }
 
+test "a refusal leaves an earlier puzzle as it was" with scenarios {
+  with_tool(() => {
+    expect run_command("kite out").exit_code == 0
+    earlier = saved_pages("out")
+    expect run_command("kite out -n 500").exit_code == 1
+    expect run_command("bad out").exit_code == 2
+    expect saved_pages("out") == earlier
+  })
+}
+
+fn saved_pages(folder: Str) -> (Text?, Text?) {
+  (read_file("{folder}/puzzle.svg"), read_file("{folder}/key.svg"))
+}
+
+test "whatever fails, a key is never left beside another puzzle" with scenarios {
+  with_tool(() => {
+    expect run_command("kite out -n 4").exit_code == 0
+    expect run_command("kite new -n 5").exit_code == 0
+    (earlier, later) = (saved_pages("out"), saved_pages("new"))
+    var exit_code = -1
+    simulate(() => { exit_code = run_command("kite out -n 5").exit_code })
+
+    left = saved_pages("out")
+    expect [earlier, (earlier.0, none), (later.0, none), later].has(left)
+    if exit_code == 0 { expect left == later }
+  })
+}
+
 test "a folder that can't be made is reported" with scenarios {
   with_tool(() => { expect run_command("kite bad").exit_code == 3 })
 }
