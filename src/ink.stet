@@ -35,9 +35,3 @@ pub fn Ink.touches(self, box: Rect) -> Bool {
 
   false
 }
-
-test "a box touches a line that crosses it, and not one that passes by" {
-  ink = Ink(:portrait, [[Point { x: 100, y: 100 }, Point { x: 900, y: 900 }]])
-  expect ink.touches(Rect { left: 480, top: 500, right: 540, bottom: 540 })
-  expect not ink.touches(Rect { left: 520, top: 460, right: 580, bottom: 500 })
-}

@@ -1,8 +1,17 @@
 // Reads a finished page back from its SVG text, for the tests.
-import ./geometry { Point, distance, distance_to_segment }
+import ./geometry { Point, Rect, distance, distance_to_segment }
 
-pub data Dot { at: Point, has_ring: Bool, is_star: Bool }
+// `reach` is how far the dot's ink goes from its center, with any ring or star.
+pub data Dot { at: Point, reach: F64, has_ring: Bool, is_star: Bool }
+
 pub data Word { text: Text, baseline: Point }
+
+// The box that a word fills, at the widths of DejaVu Sans, which is the widest common font.
+pub fn Word.box(self) -> Rect {
+  half = @text.size * if @text[0].is_digit() { 14 } else { 21 }
+  Point { x, y } = @baseline
+  Rect { left: x - half, top: y - 31, right: x + half, bottom: y }
+}
 
 pub data Sheet {
   dots: List<Dot>,
@@ -39,15 +48,16 @@ fn points_of(tag: Str) -> List<Point> {
 
 fn dot_of(tag: Str) -> Dot {
   if not tag.starts_with("<polygon") {
-    return Dot {
-      at: position(tag, "cx", "cy"),
-      has_ring: tag.count("<circle") == 2,
-      is_star: false,
-    }
+    has_ring = tag.count("<circle") == 2
+    rim = if has_ring { number(attribute(tag, "stroke-width")) } else { 0 }
+    reach = F64(number(attribute(tag, "r"))) + F64(rim) / 2
+    return Dot { at: position(tag, "cx", "cy"), reach, has_ring, is_star: false }
   }
 
-  tip = points_of(tag)[0]
-  Dot { at: Point { x: tip.x, y: tip.y + 23 }, has_ring: false, is_star: true }
+  tips = points_of(tag)
+  at = Point { x: tips[0].x, y: tips[0].y + 23 }
+  reach = tips.map(tip => distance(tip, at)).max_by(far => far) else panic("a star has tips")
+  Dot { at, reach, has_ring: false, is_star: true }
 }
 
 pub fn segments(line: [Point]) -> List<(Point, Point)> {
@@ -70,6 +80,41 @@ pub fn read_sheet(document: Str) -> Sheet {
 
 pub fn is_near(point: Point, lines: [(Point, Point)], reach: F64) -> Bool {
   lines.any(((from, to)) => distance_to_segment(point, from, to) <= reach)
+}
+
+pub fn corners(box: Rect) -> List<Point> {
+  [box.left, box.right].flat_map(x => [box.top, box.bottom].map(y => Point { x, y }))
+}
+
+pub fn distance_to_box(point: Point, box: Rect) -> F64 {
+  nearest = Point { x: point.x.clamp(box.left, box.right), y: point.y.clamp(box.top, box.bottom) }
+  distance(point, nearest)
+}
+
+// How many units of blank lie between two boxes, across or down. It's 0 or less if they touch.
+pub fn gap_between(a: Rect, b: Rect) -> Int {
+  max(max(a.left - b.right, b.left - a.right), max(a.top - b.bottom, b.top - a.bottom))
+}
+
+// Whether a straight line comes within `reach` of any part of a box.
+pub fn comes_near(box: Rect, from: Point, to: Point, reach: F64) -> Bool {
+  gap = gap_between(box, geometry.bounds([from, to]))
+  if F64(gap) > reach { return false }
+  sides = corners(box).map(p => (to.x - from.x) * (p.y - from.y) - (to.y - from.y) * (p.x - from.x))
+  crosses = gap <= 0 and sides.any(side => side <= 0) and sides.any(side => side >= 0)
+  crosses
+    or corners(box).any(corner => distance_to_segment(corner, from, to) <= reach)
+    or [from, to].any(end => distance_to_box(end, box) <= reach)
+}
+
+test "a line through the middle of a box is near it, and so is one that ends at its side" {
+  box = Rect { left: 0, top: 0, right: 60, bottom: 30 }
+  expect comes_near(box, Point { x: 30, y: -50 }, Point { x: 30, y: 80 }, 0)
+  expect comes_near(box, Point { x: 20, y: 15 }, Point { x: 40, y: 15 }, 0)
+  expect comes_near(box, Point { x: 30, y: -50 }, Point { x: 30, y: -2 }, 2.5)
+  expect not comes_near(box, Point { x: 30, y: -50 }, Point { x: 30, y: -3 }, 2.5)
+  expect comes_near(box, Point { x: -20, y: 17 }, Point { x: 17, y: -20 }, 2.5)
+  expect not comes_near(box, Point { x: -20, y: 16 }, Point { x: 16, y: -20 }, 2.5)
 }
 
 // The points that are over 3 mm from every line of the key.

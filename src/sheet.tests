@@ -5,7 +5,7 @@ import ./geometry { Point, distance }
 import ./joining
 import ./maker
 import ./page { Picture }
-import ./reader { Sheet, Word, is_near, missed, read_sheet, recount, segments }
+import ./reader { Sheet, is_near, missed, read_sheet, recount, segments }
 import ./sequence { Sequence }
 import ./shapes { card, ring, rocket, tree, wand }
 import ./sketches { picture_of, scribble, starry }
@@ -20,13 +20,6 @@ fn expected_label(counting: Sequence, position: Int) -> Text {
     :letters if position < 26 => "{alphabet[position]}"
     :letters => "{alphabet[position / 26 - 1]}{alphabet[position % 26]}"
   }
-}
-
-// A word's corners, at the widths of DejaVu Sans, which is the widest common font.
-fn corners(word: Word) -> List<Point> {
-  half = word.text.size * if word.text[0].is_digit() { 14 } else { 21 }
-  Point { x, y } = word.baseline
-  [x - half, x + half].flat_map(side => [y - 31, y].map(end => Point { x: side, y: end }))
 }
 
 // Each point of a line that has a side before and after it, with the far ends of those sides.
@@ -50,6 +43,26 @@ fn check_corners(picture: Picture, count: Int, key: Sheet) {
   longest = lines.max_by(line => geometry.length(line)) else panic("a picture has lines")
   if count >= bends(longest).size {
     expect missed(lines.flat_map(line => plain_corners(line)), key) == []
+  }
+}
+
+// All of each label is nearest to its own dot, on the page, and clear of all other ink.
+fn check_labels(picture: Picture, sheet: Sheet) {
+  lines = sheet.printed + picture.lines.flat_map(line => segments(line))
+  boxes = sheet.words.map(word => word.box())
+  for i, box in boxes {
+    own = sheet.dots[i].at
+    for corner in reader.corners(box) {
+      expect sheet.dots.count(other => distance(corner, other.at) <= distance(corner, own)) == 1
+      expect 80 <= corner.x <= picture.page.width - 80
+        and 80 <= corner.y <= picture.page.height - 260
+    }
+
+    expect lines.filter(((from, to)) => reader.comes_near(box, from, to, 2.5)) == []
+    expect sheet.dots.filter(dot => reader.distance_to_box(dot.at, box) <= dot.reach) == []
+
+    // Two labels that are less than 1 mm apart would read as one.
+    expect boxes.filter(other => reader.gap_between(box, other) < 10) == [box]
   }
 }
 
@@ -79,18 +92,12 @@ fn check(picture: Picture, counting: Sequence, count: maker.DotCount) -> Sheet {
     expect sheet.words[i].text == expected_label(counting, i)
     expect is_near(dot.at, lines, 10)
     expect sheet.dots.count(other => distance(other.at, dot.at) < 60) == 1
-    for corner in corners(sheet.words[i]) {
-      expect sheet.dots.count(other => distance(corner, other.at) <= distance(corner, dot.at)) == 1
-      expect not is_near(corner, sheet.printed, 2.5)
-      expect 80 <= corner.x <= picture.page.width - 80
-        and 80 <= corner.y <= picture.page.height - 260
-    }
-
     expect dot.has_ring == (i == 0 or sheet.dots[i - 1].is_star)
     if not dot.is_star { joined.push((dot.at, sheet.dots[i + 1].at)) }
   }
 
   expect key.drawn == joined
+  check_labels(picture, sheet)
   check_corners(picture, count, key)
   key
 }
