@@ -51,9 +51,9 @@ pub proof fn labels_are_clear(puzzle: Puzzle, i: Size, j: Size, p: Point) {
   claim not puzzle.labels[i].box.has(puzzle.stops[j].at)
 }
 
-// No number is used twice.
-pub proof fn numbers_differ(puzzle: Puzzle, i: Size, j: Size) {
-  require i < j < puzzle.labels.size, puzzle.sequence != :letters
+// No label is used twice.
+pub proof fn labels_differ(puzzle: Puzzle, i: Size, j: Size) {
+  require i < j < puzzle.labels.size
   claim puzzle.labels[i].text != puzzle.labels[j].text
 }
 

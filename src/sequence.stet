@@ -12,15 +12,47 @@ pub fn Sequence.label(self, position: Size) -> Text {
   claim if self == :ones { result.to_int() == position + 1 }
   claim if self == :twos { result.to_int() == 2 * (position + 1) }
   claim if self == :fives { result.to_int() == 5 * (position + 1) }
+  claim if self == :letters {
+    is_capitals(result.bytes) and rank(result.bytes) == position + 1
+  }
 
   if @step is some(step) { "{(position + 1) * step}" } else { letters(position) }
 }
 
 // A to Z, and then AA, AB and so on, like a spreadsheet's columns.
 fn letters(position: Size) -> Text {
+  claim is_capitals(result.bytes) and rank(result.bytes) == position + 1
+
   var text = if position < 26 { "" } else { letters(position / 26 - 1) }
   text.push('A' + u8(position % 26))
   text
+}
+
+pub spec fn is_capitals(word: [u8]) -> Bool {
+  every letter in word { 'A' <= letter <= 'Z' }
+}
+
+// Where a word of capitals comes in the count: A is 1, Z is 26 and AA is 27.
+pub spec fn rank(word: [u8]) -> Int {
+  claim if is_capitals(word) { result >= word.size }
+
+  last = word.last() else return 0
+  26 * rank(word[..word.size - 1]) + (Int(last) - 'A' + 1)
+}
+
+// Letters have no gaps: any word of capitals is the label at its own place in the count.
+pub proof fn no_word_is_skipped(word: Str, position: Size) {
+  require is_capitals(word.bytes), rank(word.bytes) == position + 1
+  claim Sequence.letters.label(position) == word
+
+  ranks_differ(word.bytes, Sequence.letters.label(position).bytes)
+}
+
+proof fn ranks_differ(a: [u8], b: [u8]) {
+  require is_capitals(a), is_capitals(b), rank(a) == rank(b)
+  claim a == b
+
+  if a.size > 0 and b.size > 0 { ranks_differ(a[..a.size - 1], b[..b.size - 1]) }
 }
 
 expect [0, 1, 39].map(at => Sequence.ones.label(at)) == ["1", "2", "40"]
