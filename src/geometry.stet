@@ -14,6 +14,11 @@ pub fn distance_squared(a: Point, b: Point) -> Int {
   (a.x - b.x) * (a.x - b.x) + (a.y - b.y) * (a.y - b.y)
 }
 
+// Whether two points are at least `gap` apart.
+pub spec fn are_apart(a: Point, b: Point, gap: Int) -> Bool {
+  (a.x - b.x) * (a.x - b.x) + (a.y - b.y) * (a.y - b.y) >= gap * gap
+}
+
 // How far `p` is from the nearest point of the straight line between `from` and `to`.
 pub fn distance_to_segment(p: Point, from: Point, to: Point) -> F64 {
   if from == to { return distance(p, from) }

@@ -1,7 +1,8 @@
 // A finished puzzle: labeled dots, and the parts of the drawing that are printed already.
-import ./geometry { Point, Rect, distance, passes_within }
+import ./board { min_gap }
+import ./geometry { Point, Rect, are_apart, distance, distance_squared, passes_within }
 import ./ink { Ink }
-import ./labels { Spot, belongs, is_closer }
+import ./labels { Spot, belongs, clears_mark, is_closer }
 import ./page { Page }
 import ./sequence { Sequence }
 
@@ -34,6 +35,14 @@ pub type Puzzle {
   claim every i, label in @labels { label.text == @sequence.label(i) }
   claim every label in @labels { @page.label_area().encloses(label.box) }
   claim every i, label in @labels { is_unmistakable(label.box, @stops, i) }
+  claim every i, label in @labels { clears_mark(label.box, @stops[i].at) }
+  claim are_spaced(@stops)
+
+spec fn are_spaced(stops: [Stop]) -> Bool {
+  every i, stop in stops {
+    every j in 0..i { are_apart(stop.at, stops[j].at, min_gap) }
+  }
+}
 
 // Every point of the box is closer to dot `own` than to any other dot.
 spec fn is_unmistakable(box: Rect, stops: [Stop], own: Int) -> Bool {
@@ -51,19 +60,42 @@ pub proof fn labels_are_clear(puzzle: Puzzle, i: Size, j: Size, p: Point) {
   claim not puzzle.labels[i].box.has(puzzle.stops[j].at)
 }
 
+// No label's text touches the spot, the ring or the star of any dot, even its own.
+pub proof fn labels_clear_every_mark(puzzle: Puzzle, i: Size, j: Size) {
+  require i < puzzle.labels.size, j < puzzle.stops.size
+  claim clears_mark(puzzle.labels[i].box, puzzle.stops[j].at)
+
+  (box, own, other) = (puzzle.labels[i].box, puzzle.stops[i].at, puzzle.stops[j].at)
+  prove every p: Point {
+    if i != j and box.has(p) { are_apart(p, other, min_gap / 2) }
+  } by {
+    beyond_halfway(p, own, other)
+  }
+}
+
+// A point that's closer to one dot is at least half of their gap from the other.
+proof fn beyond_halfway(p: Point, own: Point, other: Point) {
+  require are_apart(own, other, min_gap), is_closer(p, own, other)
+  claim are_apart(p, other, min_gap / 2)
+
+  (x, y) = (2 * p.x - own.x - other.x, 2 * p.y - own.y - other.y)
+  prove x * x + y * y >= 0
+}
+
 // No label is used twice.
 pub proof fn labels_differ(puzzle: Puzzle, i: Size, j: Size) {
   require i < j < puzzle.labels.size
   claim puzzle.labels[i].text != puzzle.labels[j].text
 }
 
-// Labels the plan's dots in order. The plan has to leave each of them room for its label. `ink`
-// is the whole drawing.
+// Labels the plan's dots in order. The plan has to keep them apart, and leave each of them room for
+// its label. `ink` is the whole drawing.
 pub fn Puzzle.new(page: Page, ink: Ink, sequence: Sequence, plan: Plan) -> Puzzle {
   claim result.sequence == sequence
   claim result.stops == plan.runs.flat_map(run => stops_of(run))
 
   stops = plan.runs.flat_map(run => stops_of(run))
+  if has_close_pair(stops) { panic("the plan keeps its dots apart") }
   pencil_lines = Ink(page, plan.runs.map(run => run))
   var placed = List<Label>()
   for own, stop in stops {
@@ -74,6 +106,7 @@ pub fn Puzzle.new(page: Page, ink: Ink, sequence: Sequence, plan: Plan) -> Puzzl
       label.text == sequence.label(i)
         and page.label_area().encloses(label.box)
         and is_unmistakable(label.box, stops, i)
+        and clears_mark(label.box, stops[i].at)
     }
 
     text = sequence.label(own)
@@ -82,6 +115,18 @@ pub fn Puzzle.new(page: Page, ink: Ink, sequence: Sequence, plan: Plan) -> Puzzl
   }
 
   Puzzle { page, sequence, stops, labels: placed, printed: plan.printed }
+}
+
+fn has_close_pair(stops: [Stop]) -> Bool {
+  claim result == not are_spaced(stops)
+
+  for i, stop in stops {
+    for j in 0..i {
+      if distance_squared(stop.at, stops[j].at) < min_gap * min_gap { return true }
+    }
+  }
+
+  false
 }
 
 fn stops_of(run: Run) -> List<Stop> {

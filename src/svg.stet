@@ -1,9 +1,9 @@
 // Draws a puzzle, and its key, as SVG. One unit is a tenth of a millimeter.
 import markup
-import math { pi }
-import ./geometry { Point, mm, rounded }
+import ./geometry { Point, mm }
 import ./grade
 import ./labels
+import ./marks { ring_radius, ring_width, spot_radius, star }
 import ./puzzle { Label, Puzzle, Stop }
 
 pub fn puzzle_page(puzzle: Puzzle) -> Text { sheet(puzzle, "Dot to dot", "") }
@@ -28,7 +28,7 @@ pub fn key_page(puzzle: Puzzle) -> Text {
 fn sheet(puzzle: Puzzle, title: Str, answer: Html) -> Text {
   page = puzzle.page
   printed = puzzle.printed.map(line => printed_line(line))
-  marks = puzzle.stops.map(stop => mark(stop))
+  dots = puzzle.stops.map(stop => mark(stop))
   texts = puzzle.labels.map(label => label_text(label))
   document: Html = """
     <svg xmlns='http://www.w3.org/2000/svg' width='{page.width / mm}mm' height='{page.height / mm}mm' viewBox='0 0 {page.width} {page.height}' font-family='Helvetica, Arial, sans-serif' font-size='{labels.font_size}'>
@@ -38,7 +38,7 @@ fn sheet(puzzle: Puzzle, title: Str, answer: Html) -> Text {
     {printed}</g>
     {answer}
     <g id='dots'>
-    {marks}</g>
+    {dots}</g>
     <g id='labels' text-anchor='middle'>
     {texts}</g>
     {footer(puzzle, title)}
@@ -59,21 +59,14 @@ fn printed_line(line: [Point]) -> Html {
 fn mark(stop: Stop) -> Html {
   Point { x, y } = stop.at
   match stop.pencil {
-    :passes => "<circle cx='{x}' cy='{y}' r='9'/>\n"
-    :lands => "<circle cx='{x}' cy='{y}' r='17' fill='white' stroke='black' stroke-width='4'/><circle cx='{x}' cy='{y}' r='9'/>\n"
-    :lifts => "<polygon points='{coordinates(star(stop.at))}'/>\n"
+    :passes => "<circle cx='{x}' cy='{y}' r='{spot_radius}'/>\n"
+    :lands => "<circle cx='{x}' cy='{y}' r='{ring_radius}' fill='white' stroke='black' stroke-width='{ring_width}'/><circle cx='{x}' cy='{y}' r='{spot_radius}'/>\n"
+    :lifts => "<polygon points='{coordinates(star_at(stop.at))}'/>\n"
   }
 }
 
-fn star(center: Point) -> List<Point> {
-  List.filled_by(10, i => {
-    radius = if i % 2 == 0 { 23.0 } else { 10.0 }
-    angle = F64(i) * pi / 5
-    Point {
-      x: center.x + rounded(radius * angle.sin()),
-      y: center.y - rounded(radius * angle.cos()),
-    }
-  })
+fn star_at(center: Point) -> List<Point> {
+  star.map(p => Point { x: center.x + p.x, y: center.y + p.y })
 }
 
 fn label_text(label: Label) -> Html {
