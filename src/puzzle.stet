@@ -37,6 +37,16 @@ pub type Puzzle {
   claim every i, label in @labels { is_unmistakable(label.box, @stops, i) }
   claim every i, label in @labels { clears_mark(label.box, @stops[i].at) }
   claim are_spaced(@stops)
+  claim is_well_marked(@stops)
+
+// The pencil lands at the first dot and after each lift, and nowhere else. It lifts at the last.
+// Since no dot has both marks, each is joined to another.
+spec fn is_well_marked(stops: [Stop]) -> Bool {
+  every i, stop in stops {
+    (stop.pencil == :lands) == (i == 0 or stops[i - 1].pencil == :lifts)
+      and (i < stops.size - 1 or stop.pencil == :lifts)
+  }
+}
 
 spec fn are_spaced(stops: [Stop]) -> Bool {
   every i, stop in stops {
@@ -91,10 +101,10 @@ pub proof fn labels_differ(puzzle: Puzzle, i: Size, j: Size) {
 // Labels the plan's dots in order. The plan has to keep them apart, and leave each of them room for
 // its label. `ink` is the whole drawing.
 pub fn Puzzle.new(page: Page, ink: Ink, sequence: Sequence, plan: Plan) -> Puzzle {
-  claim result.sequence == sequence
+  claim result.page == page and result.sequence == sequence and result.printed == plan.printed
   claim result.stops == plan.runs.flat_map(run => stops_of(run))
 
-  stops = plan.runs.flat_map(run => stops_of(run))
+  stops = stops_along(plan.runs)
   if has_close_pair(stops) { panic("the plan keeps its dots apart") }
   pencil_lines = Ink(page, plan.runs.map(run => run))
   var placed = List<Label>()
@@ -129,6 +139,21 @@ fn has_close_pair(stops: [Stop]) -> Bool {
   false
 }
 
+fn stops_along(runs: [Run]) -> List<Stop> {
+  claim result == runs.flat_map(run => stops_of(run))
+  claim is_well_marked(result)
+
+  var stops = List<Stop>()
+  for done, run in runs {
+    invariant stops == runs[..done].flat_map(each => stops_of(each))
+    invariant is_well_marked(stops)
+
+    stops.append(stops_of(run))
+  }
+
+  stops
+}
+
 fn stops_of(run: Run) -> List<Stop> {
   claim result.size == run.size
   claim every i, stop in result {
@@ -145,6 +170,11 @@ fn stops_of(run: Run) -> List<Stop> {
 
 // The lines that a child draws by following the marks: from each dot to the next, except at a lift.
 pub fn Puzzle.jumps(self) -> List<(Point, Point)> {
+  // A line leads to each dot but those with a ring, from the dot before it.
+  claim result == range_list(1, @stops.size)
+    .filter(i => @stops[i].pencil != :lands)
+    .map(i => (@stops[i - 1].at, @stops[i].at))
+
   var jumps = List<(Point, Point)>()
   for i in 1..@stops.size {
     if @stops[i - 1].pencil != :lifts { jumps.push((@stops[i - 1].at, @stops[i].at)) }
