@@ -1,5 +1,5 @@
 // The dots that have been placed so far. It takes a new one only if all of them stay legible.
-import ./geometry { Point, Rect, distance_squared, mm }
+import ./geometry { Point, Rect, are_apart, distance_squared, mm }
 import ./ink { Ink }
 import ./labels { Spot, belongs }
 import ./page { Page }
@@ -11,6 +11,9 @@ data Dot { at: Point, spots: List<Spot>, box: Rect }
 
 // Which label a dot gets isn't known until all are placed, so each keeps room for the longest.
 pub type Board { page: Page, ink: read Ink, longest_label: Text, dots: List<Dot> }
+  claim every i, dot in @dots {
+    every j, other in @dots { i == j or are_apart(dot.at, other.at, min_gap) }
+  }
 
 pub fn Board.new(page: Page, ink: Ink, longest_label: Str) -> Board {
   Board { page, ink, longest_label, dots: [] }
