@@ -1,5 +1,6 @@
 // Studies the lines of a picture: which are big enough for dots, and where their corners are.
 import ./geometry { Point, distance, distance_squared, distance_to_segment, mm }
+import ./turning
 
 // A line that fits in a square of this size is a detail, and is printed.
 const detail_size = 15 * mm
@@ -112,13 +113,12 @@ fn trace(source: Size, line: [Point], step: F64) -> Outline {
   }
 
   var turns = List.filled(points.size, 0.0)
-  for i in skeleton(vertices, wobble) { turns[positions[i]] = turn(points, positions[i]) }
-
-  if is_loop {
-    // The turn where a loop closes matters if the loop is cut elsewhere.
-    arrival = points[..points.size - 1]
-    turns[arrival.size] = turn(arrival + points, arrival.size)
+  for i in skeleton(vertices, wobble) {
+    turns[positions[i]] = turning.degrees(vertices, i, turn_reach)
   }
+
+  // The turn where a loop closes is kept at its end. It matters if the loop is cut elsewhere.
+  turns[0] = 0.0
 
   Outline { source, points, turns }
 }
@@ -168,16 +168,4 @@ pub fn farthest(points: [Point], from: Size, to: Size) -> (Size, F64) {
   }
 
   (found, most)
-}
-
-fn turn(points: [Point], at: Size) -> F64 {
-  // A line that takes more points than this to get anywhere is only shaking.
-  nearby = 100
-  before = points[..at].last_items(nearby)
-      .last_where(p => distance(p, points[at]) >= F64(turn_reach))
-    else return 0.0
-  after = points[at..].first_items(nearby)
-      .first_where(p => distance(p, points[at]) >= F64(turn_reach))
-    else return 0.0
-  180 - geometry.cosine(points[at], before, after).clamp(-1.0, 1.0).acos().to_degrees()
 }

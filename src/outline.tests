@@ -1,3 +1,4 @@
+import math
 import random
 import ./shapes { at, line, ring }
 
@@ -30,6 +31,26 @@ test "a shaky line has no corners" {
   var rng = random.new(1)
   shaky = List.filled_by(500, i => Point { x: 200 + 3 * i, y: 500 + rng.between(-4, 4) })
   expect corners(study([shaky]).outlines[0]).is_empty()
+}
+
+test "a corner is found where the pen rested" {
+  var rng = random.new(1)
+  rest =
+    List.filled_by(300, _ => Point { x: 900 + rng.between(-2, 2), y: 200 + rng.between(-2, 2) })
+  found = corners(study([[at(20, 20)] + rest + [at(90, 90)]]).outlines[0])
+  expect found.map(corner => distance(corner, at(90, 20)) < 3) == [true]
+}
+
+test "a turn counts from 25 degrees, whichever way its sides lie" {
+  start = F64(each(0..90)).to_radians()
+  for (degrees, count) in [(24.8, 0), (25.2, 1)] {
+    ends = [start + math.pi, start + degrees.to_radians()].map(angle => Point {
+      x: 1000 + geometry.rounded(700 * angle.cos()),
+      y: 1000 + geometry.rounded(700 * angle.sin()),
+    })
+
+    expect corners(study([[ends[0], at(100, 100), ends[1]]]).outlines[0]).size == count
+  }
 }
 
 test "a loop starts at a corner, wherever the drawing starts it" {
