@@ -1,6 +1,6 @@
 // Makes a puzzle from a picture, by sharing a fixed number of dots among its lines.
 import ./board { Board, min_gap }
-import ./geometry { Point }
+import ./geometry { Point, distance_squared }
 import ./ink { Ink }
 import ./joining
 import ./outline { Outline, Parts }
@@ -96,7 +96,6 @@ data Choice { plan: Plan, enough: DotCount? = none }
 fn Job.try_count(self, count: DotCount, may_simplify: Bool = false) -> Choice? {
   blank = try @blank_board(count)
   longest = try longest_line(@parts, blank)
-  corners = corner_count(@parts.outlines, longest)
   var spoiled = Set<Size>()
   var layout = try Layout.share(@parts.outlines, spoiled, blank, count)
 
@@ -111,22 +110,30 @@ fn Job.try_count(self, count: DotCount, may_simplify: Bool = false) -> Choice? {
       // Those lines are printed whole, and the dots are shared again without them.
       spoiled.extend(others)
       layout = try Layout.share(@parts.outlines, spoiled, blank, count)
-    } else if may_simplify and count < corners {
-      return Choice { plan, enough: corners }
-    } else if not layout.keep_corners(plan, count) {
-      return none
+      continue
     }
+
+    if may_simplify {
+      corners = corner_count(@parts.outlines, longest)
+      if count < corners { return Choice { plan, enough: corners } }
+    }
+
+    if not layout.keep_corners(plan, count) { return none }
   }
 }
 
-// A corner that the line comes back to counts once.
+// How many dots it takes to have one at each corner of a line. Counting a wobble would let the line
+// lose real corners, and corners that are too close for a dot each count once.
 fn corner_count(outlines: [Outline], source: Size) -> Size {
-  var corners = Set<Point>()
-  for piece in outlines {
-    if piece.source == source { corners.extend(piece.corners().map(at => piece.points[at])) }
+  corners = outlines.filter(piece => piece.source == source).flat_map(piece => piece.firm_corners())
+  var counted = List<Point>()
+  for corner in corners.sorted_by(each => -each.turn) {
+    if counted.all(other => distance_squared(other, corner.at) >= min_gap * min_gap) {
+      counted.push(corner.at)
+    }
   }
 
-  corners.size
+  counted.size
 }
 
 // The `source` of the longest line that has room for a dot.

@@ -129,3 +129,14 @@ test "fine teeth count toward the longest line, so a star beside it loses no cor
   expect dots(puzzle).all(dot => dot.y >= 2300)
   expect puzzle.printed.any(whole => Set.of(whole).has_all(Set.of(star)))
 }
+
+fn corners_of(points: List<Point>) -> Size { corner_count(outline.study([points]).outlines, 0) }
+
+test "a line's ends, its fine teeth and a second corner within 6 mm need no dots of their own" {
+  expect corners_of(line([(20, 20), (100, 20), (100, 100), (20, 100)])) == 2
+  expect corners_of(line([(20, 20), (100, 20), (100, 100), (20, 20)])) == 3
+  expect corners_of(line([(20, 20), (100, 20), (100, 26), (20, 26)])) == 2
+  expect corners_of(line([(20, 20), (100, 20), (100, 25), (20, 25)])) == 1
+  teeth = line([(50, 20), (53, 24), (56, 20), (59, 24), (62, 20)])
+  expect corners_of([at(20, 20)] + teeth + line([(120, 20), (120, 90)])) == 1
+}

@@ -21,19 +21,36 @@ const sharp_degrees = 50.0
 // A line that may get dots. Its points are the places where they may go. `turns` has the degrees
 // by which it turns at each point, and 0 along straight or gently curved parts. `source` is the
 // index of the line that it's from, as fine stretches may cut one into several outlines.
-pub data Outline { source: Size, points: List<Point>, turns: List<F64> }
-  where points.size >= 2 and turns.size == points.size
+//
+// A bend that's drawn with many points has its turn at just one, so that it draws one dot.
+// `is_firm` marks every point of the drawing that turns like a corner and isn't a wobble.
+pub data Outline { source: Size, points: List<Point>, turns: List<F64>, is_firm: List<Bool> }
+  where points.size >= 2 and turns.size == points.size and is_firm.size == points.size
 
 pub fn Outline.is_loop(self) -> Bool { @points[0] == @points[@points.size - 1] }
 pub fn Outline.is_corner(self, at: Size) -> Bool { @turns[at] >= corner_degrees }
+
+// Whether the key has to pass near this point.
+pub fn Outline.must_keep(self, at: Size) -> Bool { @is_corner(at) or @is_firm[at] }
 
 pub fn Outline.corners(self) -> List<Size> {
   List.filled_by(@points.size, at => Size(at)).filter(at => @is_corner(at))
 }
 
-// The first and last position of its longest stretch with no corner inside.
+pub data Corner { at: Point, turn: F64 }
+
+// An open outline's ends are left out. They turn only where they belong to a fine stretch.
+pub fn Outline.firm_corners(self) -> List<Corner> {
+  @corners()
+    .filter(at => @is_firm[at] and (@is_loop() or 0 < at < @points.size - 1))
+    .map(at => Corner { at: @points[at], turn: @turns[at] })
+}
+
+// The first and last position of its longest stretch with no point inside that has to be kept. Dots
+// can start again there and lose no corner, which is what makes the maker's rounds end.
 pub fn Outline.longest_side(self) -> (Size, Size) {
-  ends = [0] + @corners() + [@points.size - 1]
+  kept = List.filled_by(@points.size, at => Size(at)).filter(at => @must_keep(at))
+  ends = [0] + kept + [@points.size - 1]
   List
       .filled_by(ends.size - 1, i => (ends[i], ends[i + 1]))
       .max_by(((first, last)) => geometry.length(@points[first..last + 1]))
@@ -73,6 +90,7 @@ fn Parts.add(edit self, outline: Outline) {
       source: rest.source,
       points: rest.points + start.points[1..],
       turns: rest.turns + start.turns[1..],
+      is_firm: rest.is_firm + start.is_firm[1..],
     }
   }
 
@@ -84,7 +102,12 @@ fn Parts.add(edit self, outline: Outline) {
 fn is_tiny(line: [Point]) -> Bool { geometry.extent(line) <= detail_size }
 
 fn Outline.piece(self, from: Size, to: Size) -> Outline {
-  Outline { source: @source, points: @points[from..to + 1], turns: @turns[from..to + 1] }
+  Outline {
+    source: @source,
+    points: @points[from..to + 1],
+    turns: @turns[from..to + 1],
+    is_firm: @is_firm[from..to + 1],
+  }
 }
 
 // The first and last corner of each stretch that's too fine for dots.
@@ -120,7 +143,19 @@ fn trace(source: Size, line: [Point], step: F64) -> Outline {
   // The turn where a loop closes is kept at its end. It matters if the loop is cut elsewhere.
   turns[0] = 0.0
 
-  Outline { source, points, turns }
+  var is_firm = List.filled(points.size, false)
+  for i, at in positions { is_firm[at] = is_firm_corner(vertices, i) }
+
+  Outline { source, points, turns, is_firm }
+}
+
+// A wobble can turn like a corner too. But it stands less than 1 mm off the straight line between
+// the points that its turn is measured from, and it no longer turns like one from twice as far.
+fn is_firm_corner(line: [Point], at: Size) -> Bool {
+  turn = turning.degrees(line, at, turn_reach)
+  if turn < corner_degrees { return false }
+  F64(turn_reach) * (turn / 2).to_radians().sin() >= wobble
+    or turning.degrees(line, at, 2 * turn_reach) >= corner_degrees
 }
 
 // A loop's first point always gets a dot, and the drawing may start it halfway along a side. So

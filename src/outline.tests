@@ -1,6 +1,7 @@
 import math
 import random
 import ./shapes { at, line, ring }
+import ./sketches { hand_drawn }
 
 fn corners(outline: Outline) -> List<Point> {
   var found = List<Point>()
@@ -50,6 +51,14 @@ test "a turn counts from 25 degrees, whichever way its sides lie" {
     })
 
     expect corners(study([[ends[0], at(100, 100), ends[1]]]).outlines[0]).size == count
+  }
+}
+
+test "the longest side has no corner to lose" (seed: u32) {
+  var rng = random.new(seed)
+  for outline in study(hand_drawn(edit rng).lines).outlines {
+    (first, last) = outline.longest_side()
+    for inside in first + 1..last { expect not outline.must_keep(inside) }
   }
 }
 

@@ -5,10 +5,11 @@ import ./geometry { Point, distance }
 import ./joining
 import ./maker
 import ./page { Picture }
+import ./protractor
 import ./reader { Sheet, is_near, missed, read_sheet, recount, segments }
 import ./sequence { Sequence }
 import ./shapes { card, ring, rocket, tree, wand }
-import ./sketches { picture_of, scribble, starry }
+import ./sketches { hand_drawn, picture_of, scribble, starry }
 import ./svg
 
 fn expected_label(counting: Sequence, position: Int) -> Text {
@@ -37,12 +38,23 @@ fn plain_corners(line: [Point]) -> List<Point> {
   })
 }
 
-// If `count` is a dot for each bend of the longest line, no line may lose a corner.
+// The most dots that a line's corners can need. Those within 3 mm of one place can have only one.
+fn dots_for_corners(line: [Point]) -> Int {
+  var places = List<Point>()
+  for corner in protractor.corners(line, -0.01) {
+    if places.all(place => distance(place, corner) >= 30) { places.push(corner) }
+  }
+
+  places.size
+}
+
+// If `count` is a dot for each corner of the longest line, no line may lose a corner.
 fn check_corners(picture: Picture, count: Int, key: Sheet) {
   lines = joining.join(joining.without_repeats(picture.lines))
   longest = lines.max_by(line => geometry.length(line)) else panic("a picture has lines")
-  if count >= bends(longest).size {
-    expect missed(lines.flat_map(line => plain_corners(line)), key) == []
+  if count >= dots_for_corners(longest) {
+    corners = lines.flat_map(line => plain_corners(line) + protractor.corners(line, 0.01))
+    expect missed(corners, key) == []
   }
 }
 
@@ -136,6 +148,43 @@ test "stars of any size keep their corners" (seed: u32, counting: Sequence) {
   var rng = random.new(seed)
   picture = picture_of(starry(edit rng))
   check_or_offer(picture, counting, rng.between(2, 80))
+}
+
+test "curved and shaky lines keep their corners" (seed: u32, counting: Sequence) {
+  set_time_limit(120s)
+  var rng = random.new(seed)
+  picture = hand_drawn(edit rng)
+  check_or_offer(picture, counting, rng.between(2, 50))
+}
+
+// This knows how many corners were meant, so it doesn't have to allow for any that the shaking
+// adds.
+fn check_one_dot_a_corner(seed: Int) {
+  var rng = random.new(seed)
+  meant = sketches.polygon(edit rng, sketches.middle, 750)
+  line = sketches.Hand { stride: rng.between(5, 30), shake: 4.0, bow: 0.0 }.draw(edit rng, meant)
+  key = check(Picture { page: :portrait, lines: [line] }, :ones, max(bends(meant).size, 2))
+  expect missed(protractor.corners(line, 0.01), key) == []
+}
+
+test "a shaky shape needs only a dot for each real corner" (seed: u32) {
+  set_time_limit(120s)
+  check_one_dot_a_corner(seed)
+}
+
+test "hand-drawn lines that once lost a corner keep it" {
+  set_time_limit(120s)
+  for seed in [6, 66, 160, 166] { check_one_dot_a_corner(seed) }
+  for seed in [138, 633, 650, 1145] {
+    var rng = random.new(seed)
+    picture = hand_drawn(edit rng)
+    _ = check(picture, :ones, rng.between(2, 50))
+  }
+}
+
+test "the samples keep their corners with few dots" {
+  picture = page.fit(drawing.parse(samples[each(0..samples.size)].1.utf8_lossy()))
+  _ = check(picture, :ones, each(8..=20))
 }
 
 // Whether the first line has every dot, and the others are printed whole.

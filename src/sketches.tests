@@ -1,7 +1,8 @@
-// Random drawings for the tests, as the text of a drawing's file.
+// Random drawings for the tests.
 import math { tau }
 import random
 import ./drawing
+import ./geometry { Point, distance, rounded }
 import ./page { Picture }
 
 pub fn picture_of(text: Str) -> Picture { page.fit(drawing.parse(text)) }
@@ -55,4 +56,74 @@ pub fn starry(edit rng: random.Rng) -> Text {
   }
 
   text
+}
+
+// How a line is drawn between two points. It has a point every `stride`, each up to `shake` from
+// where it should be, and its middle bows out by up to `bow` of its length.
+pub data Hand { stride: Int, shake: F64, bow: F64 }
+
+// No wobble of these hands is as wide as 1 mm.
+pub fn any_hand(edit rng: random.Rng) -> Hand {
+  Hand {
+    stride: rng.between(5, 30),
+    shake: [0.0, 2.0, 4.0][rng.below(3)],
+    bow: [0.0, 0.15, 0.3][rng.below(3)],
+  }
+}
+
+fn polar(center: Point, reach: F64, angle: F64) -> Point {
+  Point { x: center.x + rounded(reach * angle.cos()), y: center.y + rounded(reach * angle.sin()) }
+}
+
+pub fn Hand.draw(self, edit rng: random.Rng, through: [Point]) -> List<Point> {
+  var line = List<Point>()
+  for i in 1..through.size {
+    (from, to) = (through[i - 1], through[i])
+    (dx, dy, bow) = (F64(to.x - from.x), F64(to.y - from.y), @bow * (2 * rng.float() - 1))
+    count = max(rounded(distance(from, to)) / @stride, 1)
+    for done in 0..count {
+      along = F64(done) / F64(count)
+      aside = bow * 4 * along * (1 - along)
+      meant = Point {
+        x: from.x + rounded(dx * along - dy * aside),
+        y: from.y + rounded(dy * along + dx * aside),
+      }
+
+      line.push(polar(meant, @shake * rng.float(), tau * rng.float()))
+    }
+  }
+
+  line.push(
+    if through[0] == through[through.size - 1] { line[0] } else { through[through.size - 1] }
+  )
+  line.dedup()
+  line
+}
+
+// Three to nine points around a center, and often the first one again.
+pub fn polygon(edit rng: random.Rng, center: Point, radius: Int) -> List<Point> {
+  (count, tilt) = (rng.between(3, 9), rng.float())
+  points = List.filled_by(count, i => {
+    angle = tau * (tilt + (F64(i) + 0.6 * rng.float()) / F64(count))
+    polar(center, F64(radius) * (0.4 + 0.6 * rng.float()), angle)
+  })
+
+  if rng.chance(0.6) { points + [points[0]] } else { points }
+}
+
+pub const middle = Point { x: 1050, y: 1300 }
+
+// A large shape and up to two small ones, with curved or shaky sides.
+pub fn hand_drawn(edit rng: random.Rng) -> Picture {
+  hand = any_hand(edit rng)
+  large = polygon(edit rng, middle, 750)
+  var lines: List<List<Point>> = [hand.draw(edit rng, large)]
+  for _ in 0..rng.below(3) {
+    center = Point { x: rng.between(600, 1500), y: rng.between(600, 2000) }
+    radius = rng.between(80, 300)
+    small = polygon(edit rng, center, radius)
+    lines.push(hand.draw(edit rng, small))
+  }
+
+  Picture { page: :portrait, lines }
 }

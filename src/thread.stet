@@ -273,7 +273,7 @@ fn Thread.loses_corner_in(self, span: Span, plan: Plan) -> Bool {
   points = @outline.points
   for at in span.from + 1..span.to {
     // Most corners are near their own pencil line, which saves searching the whole key.
-    if @outline.is_corner(at)
+    if @outline.must_keep(at)
         and distance_to_segment(points[at], points[span.from], points[span.to]) > likeness
         and not plan.passes_within(points[at], likeness) {
       return true
