@@ -30,6 +30,14 @@ pub fn make(picture: Picture, sequence: Sequence, count: DotCount) -> Puzzle {
   made
 }
 
+// The count that a refusal offers is a smaller one, and asking for it isn't refused. The inner `if`
+// says that without also claiming that the second call can't panic.
+pub proof fn the_offer_is_accepted(picture: Picture, sequence: Sequence, count: DotCount) {
+  claim if make(picture, sequence, count) fails NoRoom { placed } and placed != 0 {
+    2 <= placed < count and if make(picture, sequence, placed) fails NoRoom { .. } { false }
+  }
+}
+
 // What stays the same, whichever count is tried.
 type Job { page: Page, ink: read Ink, parts: read Parts, sequence: Sequence }
 
@@ -53,33 +61,59 @@ fn Job.choose(self, count: DotCount) -> Plan? {
 // line may be printed at one count and keep its dots at the next. So this tries each count in turn.
 fn Job.count_to_offer(self, too_many: DotCount) -> Int {
   claim result == 0 or 2 <= result < too_many
+  claim result == 0 or @choose(result) is not none
 
-  for count in reverse 2..@most_with_room(too_many) + 1 {
-    if @try_count(count) is none { continue }
+  // It passes over no larger count that would do, up to the most that have room.
+  claim every count in max(result + 1, 2)..@most_with_room(too_many) + 1 { not @can_offer(count) }
+
+  most = @most_with_room(too_many)
+  for count in reverse 2..most + 1 {
+    invariant every larger in count..most + 1 { not @can_offer(larger) }
+
+    if not @can_offer(count) { continue }
 
     // If this is too few and enough do fit, `choose` would simplify it.
     enough = @try_count(count, may_simplify: true)?.enough else return count
-    return if enough < too_many and @try_count(enough) is not none { enough } else { count }
+    return if count < enough < too_many and @can_offer(enough) { enough } else { count }
   }
 
   0
+}
+
+// Whether this many dots can keep every corner, and would be accepted.
+fn Job.can_offer(self, count: DotCount) -> Bool {
+  @try_count(count) is not none and @choose(count) is not none
 }
 
 // Fewer dots have shorter labels and are shared differently, so how far a failed try got says
 // little. This searches for a count that has room, before anything is printed for its corners,
 // where one more doesn't. It returns 0 for none.
 fn Job.most_with_room(self, too_many: DotCount) -> Int {
-  claim result == 0 or 2 <= result < too_many
+  claim result == 0 or (2 <= result < too_many and @has_room(result))
+  claim max(result + 1, 2) == too_many or not @has_room(max(result + 1, 2))
 
   var low = 1, high: Int = too_many
   while high - low > 1 {
+    invariant low == 1 or @has_room(low)
+    invariant high == too_many or not @has_room(high)
+
     count = low + min(low, (high - low) / 2)  // It doubles first, as small counts are quick.
-    has_room = @blank_board(count) is some(blank)
-      and Layout.share(@parts.outlines, Set(), blank, count) is not none
-    if has_room { low = count } else { high = count }
+    if @has_room(count) { low = count } else { high = count }
+
+    // A few counts may have no room where many more do, so it looks beyond them before it stops.
+    beyond = min(low + low / 2 + 2, too_many - 1)
+    if high - low == 1 and beyond > high and @has_room(beyond) {
+      low = beyond
+      high = too_many
+    }
   }
 
   if low == 1 { 0 } else { low }
+}
+
+fn Job.has_room(self, count: DotCount) -> Bool {
+  @blank_board(count) is some(blank)
+    and Layout.share(@parts.outlines, Set(), blank, count) is not none
 }
 
 fn Job.blank_board(self, count: DotCount) -> Board? {

@@ -140,3 +140,9 @@ test "a line's ends, its fine teeth and a second corner within 6 mm need no dots
   teeth = line([(50, 20), (53, 24), (56, 20), (59, 24), (62, 20)])
   expect corners_of([at(20, 20)] + teeth + line([(120, 20), (120, 90)])) == 1
 }
+
+test "no dots are offered only when the lines leave no room for two labels" {
+  hatching = List.filled_by(64, i => line([(8, 8 + 4 * i), (202, 8 + 4 * i)]))
+  expect made(hatching, each(2, 40)) fails NoRoom { placed: 0 }
+  expect made([line([(20, 20), (36, 20)])], 40) fails NoRoom { placed: 3 }
+}

@@ -48,9 +48,13 @@ fn dots_for_corners(line: [Point]) -> Int {
   places.size
 }
 
+fn whole_lines(picture: Picture) -> List<List<Point>> {
+  joining.join(joining.without_repeats(picture.lines))
+}
+
 // If `count` is a dot for each corner of the longest line, no line may lose a corner.
 fn check_corners(picture: Picture, count: Int, key: Sheet) {
-  lines = joining.join(joining.without_repeats(picture.lines))
+  lines = whole_lines(picture)
   longest = lines.max_by(line => geometry.length(line)) else panic("a picture has lines")
   if count >= dots_for_corners(longest) {
     corners = lines.flat_map(line => plain_corners(line) + protractor.corners(line, 0.01))
@@ -123,15 +127,30 @@ test "each sample's key stays within 6 mm of its drawing" {
   for line in picture.lines { expect line.all(point => is_near(point, inked, 60)) }
 }
 
+// Whether this many dots are refused, or else make a key that has lost a corner.
+fn is_no_use(picture: Picture, counting: Sequence, count: maker.DotCount) -> Bool {
+  made = maker.make(picture, counting, count) catch _ { return true }
+  corners = whole_lines(picture).flat_map(line => protractor.corners(line, -0.01))
+  missed(corners, read_sheet(svg.key_page(made))) != []
+}
+
 // Checks the puzzle, or else the one with the count that's offered instead.
 fn check_or_offer(picture: Picture, counting: Sequence, count: maker.DotCount) {
   _ = check(picture, counting, count) catch e {
     expect e.placed < count
+
+    // These drawings all have room for labels, so only one that's all tiny details can have no
+    // dots.
+    expect (e.placed == 0) == whole_lines(picture).all(line => geometry.extent(line) <= 150)
     if e.placed == 0 { return }
     key = check(picture, counting, e.placed)
 
     // The count that I asked for is what has to be enough, not the one that I'm offered.
     check_corners(picture, count, key)
+
+    // The offer needn't be the most that fit, but half as many again mustn't.
+    more = e.placed + e.placed / 2 + 2
+    if more < count { expect is_no_use(picture, counting, more) }
     return
   }
 }
@@ -261,4 +280,12 @@ test "a small count that has no room doesn't hide the larger ones that keep ever
     9.43,-12.55 18.95,-12.7 16.2,-21.82 23.04,-15.19 27.55,-23.57 27.7,-14.05 36.82,-16.8 30.19,-9.96 38.57,-5.45 29.05,-5.3 31.8,3.82 24.96,-2.81 20.45,5.57 20.3,-3.95 11.18,-1.2 17.81,-8.04 9.43,-12.55
     """)
   expect offered(picture, :letters, 300) >= 18
+}
+
+test "a few counts that have no room don't hide many more that do" {
+  set_time_limit(120s)
+  var rng = random.new(6190)
+  picture = picture_of(starry(edit rng))
+  expect maker.make(picture, :letters, 16) fails maker.NoRoom { placed: 13 }
+  expect offered(picture, :letters, 81) == 44
 }
