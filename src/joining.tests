@@ -43,3 +43,12 @@ test "a line that's given again is dropped" {
   (roof, floor) = (line([(0, 5), (5, 0), (9, 5)]), line([(0, 9), (9, 9)]))
   expect without_repeats([roof, floor, roof.reversed(), floor]) == [roof, floor]
 }
+
+test "only repeats are dropped" (drawn: List<List<(Coordinate, Coordinate)>>) {
+  lines = drawn.map(points => points.map(((x, y)) => at(x, y)))
+  kept = without_repeats(lines)
+  expect kept.all(one => lines.has(one))
+  for given in lines {
+    expect kept.count(one => one == given or one == given.reversed()) == 1
+  }
+}

@@ -3,6 +3,7 @@ import random
 import ./drawing
 import ./geometry { Point, distance }
 import ./joining
+import ./likeness { Differences }
 import ./maker
 import ./page { Picture }
 import ./protractor
@@ -115,6 +116,7 @@ fn check(picture: Picture, counting: Sequence, count: maker.DotCount) -> Sheet {
   expect key.drawn == joined
   check_labels(picture, sheet)
   check_corners(picture, count, key)
+  expect likeness.differences(whole_lines(picture), key) == Differences {}
   key
 }
 
