@@ -84,6 +84,27 @@ pub fn differences(lines: [List<Point>], key: Sheet) -> Differences {
   }
 }
 
+// How many dots it takes to follow these lines within 2 mm, by always jumping as far as that
+// allows.
+pub fn dots_by_hand(lines: [List<Point>]) -> Int {
+  lines.sum(line => {
+    var dots = 2, from = 0
+    for to in 2..line.size {
+      if line[from..to].all(point => is_near(point, [(line[from], line[to])], 20)) { continue }
+      dots += 1
+      from = to - 1
+    }
+
+    dots
+  })
+}
+
+// The parts of the drawing that are farther than `reach` from every line of the key.
+pub fn strays(lines: [List<Point>], key: Sheet, reach: F64) -> List<Point> {
+  inked = key.drawn + key.printed
+  lines.flat_map(line => finely(line)).filter(point => not is_near(point, inked, reach))
+}
+
 fn key_of(run: [(Int, Int)], printed: [(Int, Int)]) -> Sheet {
   drawn = copy segments(shapes.line(run))[1..]
   Sheet { dots: [], words: [], printed: segments(shapes.line(printed)), drawn, instructions: [] }
@@ -97,4 +118,11 @@ test "notices a side that's left out, a line that's added, and dots that are out
   expect differences(square, key_of(around, [(0, 20), (40, 20), (40, 0)])).added.has(at(20, 20))
   crossed = [(40, 0), (0, 40), (0, 0), (40, 40)]
   expect differences(square, key_of(crossed, closing)).false_runs == [shapes.line(crossed)]
+}
+
+test "a side strays where the pencil cuts its corner" {
+  roof: List<List<Point>> = [shapes.line([(0, 0), (20, 0), (40, 0), (40, 40)])]
+  expect dots_by_hand(roof) == 3
+  expect strays(roof, key_of([(0, 0), (40, 0), (40, 40)], []), 1) == []
+  expect strays(roof, key_of([(0, 0), (40, 40)], []), 280) == [at(40, 0)]
 }

@@ -125,8 +125,9 @@ fn Job.blank_board(self, count: DotCount) -> Board? {
 // A plan loses corners only if it has too few dots, and then `enough` says how many it would take.
 data Choice { plan: Plan, enough: DotCount? = none }
 
-// Places every dot and prints what would lose a corner, or returns none. With `may_simplify`, the
-// longest line is left to lose corners if it has more of them than there are dots.
+// Places every dot and prints what would lose a corner or a bend, or returns none. With
+// `may_simplify`, the longest line is left to lose corners if it has more of them than there are
+// dots.
 fn Job.try_count(self, count: DotCount, may_simplify: Bool = false) -> Choice? {
   blank = try @blank_board(count)
   longest = try longest_line(@parts, blank)
@@ -137,9 +138,7 @@ fn Job.try_count(self, count: DotCount, may_simplify: Bool = false) -> Choice? {
   loop {
     plan = layout.plan(@parts.details)
     losing = layout.lines_that_lose_corners(plan)
-    if losing.is_empty() { return Choice { plan } }
-
-    others = losing.filter(line => line != longest)
+    others = (losing + layout.lines_that_lose_bends()).filter(line => line != longest)
     if not others.is_empty() {
       // Those lines are printed whole, and the dots are shared again without them.
       spoiled.extend(others)
@@ -147,6 +146,7 @@ fn Job.try_count(self, count: DotCount, may_simplify: Bool = false) -> Choice? {
       continue
     }
 
+    if losing.is_empty() { return Choice { plan } }
     if may_simplify {
       corners = corner_count(@parts.outlines, longest)
       if count < corners { return Choice { plan, enough: corners } }
@@ -255,6 +255,14 @@ fn Layout.plan(self, details: [List<Point>]) -> Plan {
 
 fn Layout.lines_that_lose_corners(self, plan: Plan) -> List<Size> {
   @threads.filter_map(placed => if placed.loses_corner(plan) {
+    placed.outline.source
+  } else {
+    none
+  })
+}
+
+fn Layout.lines_that_lose_bends(self) -> List<Size> {
+  @threads.filter_map(placed => if placed.loses_bend(@board) {
     placed.outline.source
   } else {
     none

@@ -3,14 +3,14 @@ import random
 import ./drawing
 import ./geometry { Point, distance }
 import ./joining
-import ./likeness { Differences }
+import ./likeness { Differences, dots_by_hand, strays }
 import ./maker
 import ./page { Picture }
 import ./protractor
 import ./reader { Sheet, is_near, missed, read_sheet, recount, segments }
 import ./sequence { Sequence }
 import ./shapes { card, ring, rocket, tree, wand }
-import ./sketches { hand_drawn, picture_of, scribble, starry }
+import ./sketches { blob, hand_drawn, picture_of, scribble, starry }
 import ./svg
 
 fn expected_label(counting: Sequence, position: Int) -> Text {
@@ -201,6 +201,36 @@ test "hand-drawn lines that once lost a corner keep it" {
     picture = hand_drawn(edit rng)
     _ = check(picture, :ones, rng.between(2, 50))
   }
+}
+
+// Half as many dots again as it takes to follow the drawing within 2 mm.
+fn ample_dots(picture: Picture) -> Int { dots_by_hand(picture.lines) * 3 / 2 }
+
+test "with ample dots, the child draws nearly all of a curve, within 3 mm" (seed: u32) {
+  set_time_limit(120s)
+  var rng = random.new(seed)
+  picture = blob(edit rng)
+  key = check(picture, :ones, ample_dots(picture))
+  expect strays(picture.lines, key, 30) == []
+  printed = key.printed.sum(((from, to)) => distance(from, to))
+  expect printed < geometry.length(picture.lines[0]) / 8
+}
+
+test "with ample dots, a hand-drawn key stays within 6 mm" (seed: u32, counting: Sequence) {
+  set_time_limit(120s)
+  var rng = random.new(seed)
+  picture = hand_drawn(edit rng)
+  key = check(picture, counting, ample_dots(picture)) catch _ { return }
+  expect strays(picture.lines, key, 60) == []
+}
+
+test "a smaller line whose bend has no room for a dot is printed whole" {
+  (seed, count) = each((197, 33), (449, 25), (497, 30))
+  var rng = random.new(seed)
+  picture = hand_drawn(edit rng)
+  key = check(picture, :ones, count)
+  expect strays(picture.lines, key, 30) == []
+  expect picture.lines[1].all(point => is_near(point, key.printed, 1))
 }
 
 test "the samples keep their corners with few dots" {

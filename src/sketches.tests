@@ -127,3 +127,16 @@ pub fn hand_drawn(edit rng: random.Rng) -> Picture {
 
   Picture { page: :portrait, lines }
 }
+
+// A smooth line that waves in and out around the middle of the page, and may close.
+pub fn blob(edit rng: random.Rng) -> Picture {
+  waves = List.filled_by(3, _ => (F64(rng.between(2, 6)), 110 * rng.float(), tau * rng.float()))
+  ring = List.filled_by(241, i => {
+    angle = tau * F64(i % 240) / 240
+    swell = waves.sum(((lobes, height, phase)) => height * (lobes * angle + phase).sin())
+    polar(middle, 500 + swell, angle)
+  })
+
+  line = if rng.chance(0.5) { ring } else { copy ring[..rng.between(100, 220)] }
+  Picture { page: :portrait, lines: [line] }
+}

@@ -7,6 +7,9 @@ import ./puzzle { Plan }
 // A pencil line that stays this close to the drawing still looks like it.
 pub const likeness = 3.0 * F64(mm)
 
+// One that cuts off a bend by more than this makes another shape.
+const lost_bend = 6.0 * F64(mm)
+
 // A corner counts for this many times as much as a curve that strays as far from the pencil line.
 const corner_weight = 2.5
 
@@ -259,9 +262,18 @@ fn Thread.printed_spans(self, board: Board) -> List<Bool> {
 }
 
 // Whether a span has a bend with no room for its dot, such as a corner that two lines share.
-fn Thread.cuts_off_bend(self, index: Size, board: Board) -> Bool {
+fn Thread.cuts_off_bend(self, index: Size, board: Board, depth: F64 = likeness) -> Bool {
   (peak, stray) = outline.farthest(@outline.points, @spans[index].from, @spans[index].to)
-  stray > likeness and not board.has_room(@outline.points[peak])
+  stray > depth and not board.has_room(@outline.points[peak])
+}
+
+// Whether the pencil cuts off a large bend, which has no room for a dot and can't be printed.
+pub fn Thread.loses_bend(self, board: Board) -> Bool {
+  for index, is_printed in @printed_spans(board) {
+    if not is_printed and @cuts_off_bend(index, board, lost_bend) { return true }
+  }
+
+  false
 }
 
 // Whether a corner of its outline is too far from every line of the plan's key.
