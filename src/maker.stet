@@ -146,13 +146,13 @@ fn Job.try_count(self, count: DotCount, may_simplify: Bool = false) -> Choice? {
       continue
     }
 
-    if losing.is_empty() { return Choice { plan } }
+    if losing.is_empty() and not layout.can_keep_bend() { return Choice { plan } }
     if may_simplify {
       corners = corner_count(@parts.outlines, longest)
       if count < corners { return Choice { plan, enough: corners } }
     }
 
-    if not layout.keep_corners(plan, count) { return none }
+    if not layout.keep_shape(plan, count) { return none }
   }
 }
 
@@ -227,11 +227,11 @@ fn Layout.fill(edit self, count: DotCount) -> Bool {
   true
 }
 
-// Prints the stretches that lose a corner in this plan, and finds new places for the dots that this
-// frees. Returns false if they don't fit.
-fn Layout.keep_corners(edit self, plan: Plan, count: DotCount) -> Bool {
+// Prints the stretches that lose a corner or a bend in this plan, and finds new places for the dots
+// that this frees. Returns false if they don't fit.
+fn Layout.keep_shape(edit self, plan: Plan, count: DotCount) -> Bool {
   for placed in replace(edit @threads, []) {
-    if placed.with_corners_kept(plan, edit @board) is some(kept) {
+    if placed.with_shape_kept(plan, edit @board) is some(kept) {
       @threads.push(kept)
     } else {
       @ruled_out.push(placed.outline)
@@ -268,6 +268,8 @@ fn Layout.lines_that_lose_bends(self) -> List<Size> {
     none
   })
 }
+
+fn Layout.can_keep_bend(self) -> Bool { @threads.any(placed => placed.can_keep_bend(@board)) }
 
 fn dots_needed(line: Outline) -> Int {
   vertices = outline.skeleton(line.points, likeness).size

@@ -216,10 +216,17 @@ test "with ample dots, the child draws nearly all of a curve, within 3 mm" (seed
   expect printed < geometry.length(picture.lines[0]) / 8
 }
 
-test "with ample dots, a hand-drawn key stays within 6 mm" (seed: u32, counting: Sequence) {
+type Style = by_hand | scribbled | stars
+
+test "with ample dots, any key stays within 6 mm" (seed: u32, style: Style, counting: Sequence) {
   set_time_limit(120s)
   var rng = random.new(seed)
-  picture = hand_drawn(edit rng)
+  picture = match style {
+    :by_hand => hand_drawn(edit rng)
+    :scribbled => picture_of(scribble(edit rng))
+    :stars => picture_of(starry(edit rng))
+  }
+
   key = check(picture, counting, ample_dots(picture)) catch _ { return }
   expect strays(picture.lines, key, 60) == []
 }
@@ -231,6 +238,14 @@ test "a smaller line whose bend has no room for a dot is printed whole" {
   key = check(picture, :ones, count)
   expect strays(picture.lines, key, 30) == []
   expect picture.lines[1].all(point => is_near(point, key.printed, 1))
+}
+
+// No corner counts as lost here, since another line passes close to each.
+test "a bend of the longest line that has no room for a dot is printed" {
+  (seed, count) = each((109, 27), (1615, 28), (4521, 16), (1527, 37))
+  var rng = random.new(seed)
+  picture = picture_of(starry(edit rng))
+  expect strays(picture.lines, check(picture, :ones, count), 60) == []
 }
 
 test "the samples keep their corners with few dots" {
@@ -296,6 +311,11 @@ fn offered(picture: Picture, counting: Sequence, count: maker.DotCount) -> Int {
 test "dots that only fitted on a spoiled star are refused, with a count that keeps its corners" {
   expect offered(picture_of(tree), :ones, each(78, 500)) == 72
   expect offered(picture_of(wand), :ones, each(38, 500)) == 33
+}
+
+test "dots that only fitted across a lost bend are refused" {
+  var rng = random.new(4521)
+  expect offered(picture_of(starry(edit rng)), :ones, 24) == 23
 }
 
 test "a sun with more corners than room for dots keeps them at the count that's offered" {

@@ -29,7 +29,7 @@ data Offer { at: Size, bend: F64, jump: F64 }
 fn Offer.gain(self) -> F64 { max(@bend, @jump) }
 
 // The part of the outline from one dot to the next, and the best place in it for another. One that
-// `must_print` would lose a corner if it were drawn. It has no offer, and lies between two others.
+// `must_print` would lose its shape if it were drawn. It has no offer, and lies between two others.
 data Span { from: Size, to: Size, offer: Offer?, must_print: Bool = false }
 
 // The spans are in order. In a closed thread, the last one ends at the first dot. `is_refused`
@@ -267,14 +267,25 @@ fn Thread.cuts_off_bend(self, index: Size, board: Board, depth: F64 = likeness) 
   stray > depth and not board.has_room(@outline.points[peak])
 }
 
-// Whether the pencil cuts off a large bend, which has no room for a dot and can't be printed.
-pub fn Thread.loses_bend(self, board: Board) -> Bool {
+// The spans where the pencil cuts off a large bend that has no room for a dot.
+fn Thread.lost_bends(self, board: Board) -> List<Span> {
+  var lost = List<Span>()
   for index, is_printed in @printed_spans(board) {
-    if not is_printed and @cuts_off_bend(index, board, lost_bend) { return true }
+    if not is_printed and @cuts_off_bend(index, board, lost_bend) { lost.push(@spans[index]) }
   }
 
-  false
+  lost
 }
+
+pub fn Thread.loses_bend(self, board: Board) -> Bool { not @lost_bends(board).is_empty() }
+
+// The lost bends, unless they're all that's drawn. Starting again could then lose them forever.
+fn Thread.bends_to_print(self, board: Board) -> List<Span> {
+  lost = @lost_bends(board)
+  if lost.size < @spans.count(span => not span.must_print) { lost } else { [] }
+}
+
+pub fn Thread.can_keep_bend(self, board: Board) -> Bool { not @bends_to_print(board).is_empty() }
 
 // Whether a corner of its outline is too far from every line of the plan's key.
 pub fn Thread.loses_corner(self, plan: Plan) -> Bool {
@@ -295,12 +306,16 @@ fn Thread.loses_corner_in(self, span: Span, plan: Plan) -> Bool {
   false
 }
 
-// Prints the spans that lose a corner in this plan, and takes away each dot that this leaves with
-// nothing to join. If that's all of them, as in a V with two dots, it starts again on one side.
-// Returns none if there's no room for that.
-pub fn Thread.with_corners_kept(self, plan: Plan, edit board: Board) -> Thread? {
+// Prints the spans that lose a corner or a bend in this plan, and takes away each dot that this
+// leaves with nothing to join. If that's all of them, as in a V with two dots, it starts again on
+// one side. Returns none if there's no room for that.
+pub fn Thread.with_shape_kept(self, plan: Plan, edit board: Board) -> Thread? {
   points = @outline.points
-  drawn = @spans.filter(span => not span.must_print and not @loses_corner_in(span, plan))
+  bends = @bends_to_print(board)
+  drawn = @spans.filter(span => {
+    not span.must_print and not bends.has(span) and not @loses_corner_in(span, plan)
+  })
+
   joined = Set.of(drawn.flat_map(span => [points[span.from], points[span.to]]))
   for span in @spans {
     for dot in [points[span.from], points[span.to]] {
