@@ -88,3 +88,20 @@ test "a drawing of any size stays on the page" {
       .encloses(Rect { left: p.x, top: p.y, right: p.x, bottom: p.y })
   }
 }
+
+type Coordinate = Int where -1000 <= it <= 1000
+
+// The tests of likeness start from the picture, so this covers the step before.
+test "a drawing is only enlarged and centered" (given: List<(Coordinate, Coordinate)>) {
+  points = [Point { x: 0, y: 0 }, Point { x: 3, y: 1 }] + given.map(((x, y)) => Point { x, y })
+  picture = fit(drawing.parse(points.map(p => "{p.x},{p.y}\n").join("")))
+  expect picture.lines.map(line => line.size) == points.map(_ => 1)
+
+  (box, area) = (geometry.bounds(points), picture.page.drawing_area())
+  zoom = min(F64(area.width()) / F64(box.width()), F64(area.height()) / F64(box.height()))
+  middle = Point { x: box.left + box.right, y: box.top + box.bottom }.vector() / 2
+  for i, point in points {
+    expected = area.center().vector() + (point.vector() - middle) * zoom
+    expect (picture.lines[i][0].vector() - expected).length() < 0.71  // Each axis is rounded.
+  }
+}

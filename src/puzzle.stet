@@ -70,6 +70,13 @@ pub proof fn labels_are_clear(puzzle: Puzzle, i: Size, j: Size, p: Point) {
   claim not puzzle.labels[i].box.has(puzzle.stops[j].at)
 }
 
+// Every label is 8 mm inside the page, and above the instructions. The margins are written out, so
+// that a slip in `label_area` or `encloses` breaks this.
+pub proof fn labels_are_on_the_page(puzzle: Puzzle, i: Size, p: Point) {
+  require i < puzzle.labels.size, puzzle.labels[i].box.has(p)
+  claim 80 <= p.x <= puzzle.page.width - 80 and 80 <= p.y <= puzzle.page.height - 260
+}
+
 // No label's text touches the spot, the ring or the star of any dot, even its own.
 pub proof fn labels_clear_every_mark(puzzle: Puzzle, i: Size, j: Size) {
   require i < puzzle.labels.size, j < puzzle.stops.size
