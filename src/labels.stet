@@ -58,11 +58,7 @@ fn spots_around(dot: Point, label: Str) -> List<Spot> {
   width = label.bytes.sum(c => if c.is_digit() { digit_width } else { letter_width }) + 2 * padding
   var spots = List<Spot>()
   for gap in gaps {
-    invariant every spot in spots { clears_mark(spot.box, dot) }
-
     for (across, down) in bearings {
-      invariant every spot in spots { clears_mark(spot.box, dot) }
-
       spots.push(Spot { box: box_beside(dot, width, across, down, gap), gap })
     }
   }

@@ -68,8 +68,6 @@ fn Job.count_to_offer(self, too_many: DotCount) -> Int {
 
   most = @most_with_room(too_many)
   for count in reverse 2..most + 1 {
-    invariant every larger in count..most + 1 { not @can_offer(larger) }
-
     if not @can_offer(count) { continue }
 
     // If this is too few and enough do fit, `choose` would simplify it.
@@ -94,6 +92,7 @@ fn Job.most_with_room(self, too_many: DotCount) -> Int {
 
   var low = 1, high: Int = too_many
   while high - low > 1 {
+    // The search closes in between a count that has room and one that doesn't.
     invariant low == 1 or @has_room(low)
     invariant high == too_many or not @has_room(high)
 

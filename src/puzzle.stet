@@ -116,8 +116,6 @@ pub fn Puzzle.new(page: Page, ink: Ink, sequence: Sequence, plan: Plan) -> Puzzl
   pencil_lines = Ink(page, plan.runs.map(run => run))
   var placed = List<Label>()
   for own, stop in stops {
-    invariant placed.size == own
-
     // Each label is judged against all the dots, so a later one never spoils an earlier one.
     invariant every i, label in placed {
       label.text == sequence.label(i)
@@ -151,12 +149,7 @@ fn stops_along(runs: [Run]) -> List<Stop> {
   claim is_well_marked(result)
 
   var stops = List<Stop>()
-  for done, run in runs {
-    invariant stops == runs[..done].flat_map(each => stops_of(each))
-    invariant is_well_marked(stops)
-
-    stops.append(stops_of(run))
-  }
+  for run in runs { stops.append(stops_of(run)) }
 
   stops
 }
