@@ -3,6 +3,7 @@
 ## Open questions
 - "Too few dots for the corners of the longest line" is taken as fewer dots than it has corners. Its ends don't count, nor do the corners of a fine stretch that's printed anyway. Corners that are less than 6 mm apart count once, as they can have only one dot.
 - A corner is taken to be any point of the drawing where it turns by 25 degrees or more, measured over 3 mm on each side, unless it's a wobble. A wobble stands less than 1 mm out over those 3 mm, and turns by less than 25 degrees over 6 mm.
+- The spec doesn't say how closely a curve has to be followed. A bend that has no room for its dot is taken to spoil the likeness if the pencil would cut it off by over 6 mm. Printing it can leave room for fewer dots.
 
 ## Rules that must always hold
 1. My child never meets a missing or a repeated label: they follow the sequence that I chose.

@@ -18,7 +18,8 @@ The child puts the pencil down at a ringed dot, and lifts it at a star. The page
 
 No corner is lost, which means left over 3 mm from every line of the key, unless you ask for fewer
 dots than the longest line has corners. Any other line that would lose one, such as a small star, is
-printed whole. On the longest line, just that stretch is printed.
+printed whole. On the longest line, just that stretch is printed. The same goes for a bend of over
+6 mm that has no room for its dot, as long as the child is left something to draw.
 
 `--dots N` sets the number of dots, and `--count-by` is `ones`, `twos`, `fives` or `letters`:
 
@@ -38,21 +39,42 @@ its first point. `#` starts a comment.
 
 ## What's proved
 For every puzzle that's made, with each label taken as a box around its text:
-- Each dot has one label. Numbers go up by the chosen step, with no gaps or repeats.
+- Each dot has one label. Numbers go up by the chosen step, and letters go from A to Z and on with
+  AA, with no gaps or repeats.
 - Every point of a label is closer to its own dot than to any other dot.
-- No label overlaps another, covers another dot's center, or leaves the page's margins.
-- Once the dots have been split into runs, the first of each run is marked for the pencil to land,
-  the last for it to lift, and no others are.
-- More crowded dots or long jumps never make the grade easier. Counting them is only tested.
+- No label overlaps another, or comes within 8 mm of the page's edge or 26 mm of its foot.
+- No label's text touches the spot, the ring or the star of any dot. For other dots than its own,
+  this rests on the check that dots are 6 mm apart.
+- The rings are at the first dot and at each dot that follows a star, and the last dot is a star, so
+  each dot is joined to another. These marks are at the ends of the runs that were planned, and the
+  key's lines are just those that the marks call for.
+- The grade counts exactly the dots that are less than 10 mm from another, and the jumps of over
+  60 mm. More of either never makes it easier.
 
-Checked on every run: the puzzle has exactly the dots asked for, each is in a run of two or more,
-and each label found a place. The plan is searched for lost corners, and mended until it has none
-that it mustn't. Finding the corners, and that search, are only tested.
+And for the command:
+- The count that's offered when the dots don't fit is 0, or else a smaller one that isn't refused.
+- No file or folder is touched until the puzzle has been made.
+
+The proofs stop at the puzzle's dots, labels and marks, before they're written as SVG. They don't
+say that the command ends, that it never panics, or that it accepts any drawing.
+
+## What's checked on every run
+The puzzle has exactly the dots asked for, they're at least 6 mm apart, each run has two or more,
+and each label found a place. The plan is searched for lost corners and bends, and mended until it
+has none that it mustn't. Finding the corners, and that search, are only tested.
 
 ## What's only tested
-- That letters follow the alphabet, and that labels stay off printed lines.
-- That the SVG shows these dots, labels and marks, and that the text fits its box. The tests read
-  the finished pages back, for the samples and for random drawings.
-- Where the dots go: that corners are kept, details are printed and the key looks like the drawing.
-  The tests find the corners of random drawings for themselves, and look for each in the key.
-- That the count which is offered when the dots don't fit does work, and keeps the corners.
+The tests read the finished pages back, for the samples and for random scribbles, stars, smooth
+curves and shaky hand-drawn shapes.
+- The SVG shows these dots, labels and marks, and the text fits its box.
+- No line of the drawing passes through any part of a label.
+- Corners are kept, with as few as one dot for each corner of the longest line. The tests measure
+  the corners for themselves, and look for each in the key.
+- The drawing is only scaled and centered. Each part of it is printed or lies along a run, in order,
+  and nothing else is printed.
+- With half as many dots again as it takes to follow a drawing within 2 mm, the key is within 6 mm
+  of all of it, and within 3 mm of a single smooth curve. With fewer, only the samples are measured.
+- The report and the grade are what the tests count again on the saved key.
+- The count that's offered keeps the corners. It's 0 only for a drawing that's all tiny details or
+  has no room for labels, and about half as many again would be refused or lose a corner.
+- A save that fails never leaves a key beside another puzzle.
