@@ -15,6 +15,16 @@ pub fn ring(count: Int, radius: fn(Int) -> Int) -> List<Point> {
   })
 }
 
+// A closed line of 24 points, as one line of a drawing's text.
+pub fn circle(x: Int, y: Int, radius: Int) -> Text {
+  points = List.filled_by(25, i => {
+    angle = tau * F64(i % 24) / 24
+    "{F64(x) + F64(radius) * angle.cos()},{F64(y) + F64(radius) * angle.sin()}"
+  })
+
+  points.join(" ") + "\n"
+}
+
 pub const tree = """
   0,0 25,30 12,30 40,62 22,62 55,98 10,98 10,120 -10,120 -10,98 -55,98 -22,62 -40,62 -12,30 -25,30 0,0
   0,-20 2,-13 10,-13 4,-9 6,-2 0,-6 -6,-2 -4,-9 -10,-13 -2,-13 0,-20

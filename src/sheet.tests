@@ -9,7 +9,7 @@ import ./page { Picture }
 import ./protractor
 import ./reader { Sheet, is_near, missed, read_sheet, recount, segments }
 import ./sequence { Sequence }
-import ./shapes { card, ring, rocket, tree, wand }
+import ./shapes { card, circle, ring, rocket, tree, wand }
 import ./sketches { blob, hand_drawn, picture_of, scribble, starry }
 import ./svg
 
@@ -340,4 +340,15 @@ test "a few counts that have no room don't hide many more that do" {
   picture = picture_of(starry(edit rng))
   expect maker.make(picture, :letters, 16) fails maker.NoRoom { placed: 13 }
   expect offered(picture, :letters, 81) == 44
+}
+
+test "a page of thirty circles takes forty dots, and any count near it" {
+  text = List.filled_by(30, i => circle(25 * (i / 6), 25 * (i % 6), 10)).join("")
+  _ = check(picture_of(text), :ones, each(36..=46))
+}
+
+test "the last few dots don't turn a caterpillar's circle into a half moon" {
+  picture = picture_of(List.filled_by(8, i => circle(20 * i, 6 * (i % 2), 10)).join(""))
+  (counting, count) = each((Sequence.ones, 40), (Sequence.letters, 26))
+  expect strays(picture.lines, check(picture, counting, count), 60) == []
 }
