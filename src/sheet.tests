@@ -10,7 +10,7 @@ import ./protractor
 import ./reader { Sheet, is_near, missed, read_sheet, recount, segments }
 import ./sequence { Sequence }
 import ./shapes { card, circle, ring, rocket, tree, wand }
-import ./sketches { blob, hand_drawn, picture_of, scribble, starry }
+import ./sketches { blob, hand_drawn, pebbles, picture_of, scribble, starry }
 import ./svg
 
 fn expected_label(counting: Sequence, position: Int) -> Text {
@@ -351,4 +351,16 @@ test "the last few dots don't turn a caterpillar's circle into a half moon" {
   picture = picture_of(List.filled_by(8, i => circle(20 * i, 6 * (i % 2), 10)).join(""))
   (counting, count) = each((Sequence.ones, 40), (Sequence.letters, 26))
   expect strays(picture.lines, check(picture, counting, count), 60) == []
+}
+
+// Ten counts in a row leave every number of dots for the last shape.
+test "small shapes take any count that they have room for, and keep their likeness" (seed: u32) {
+  set_time_limit(120s)
+  var rng = random.new(seed)
+  picture = pebbles(edit rng)
+  least = rng.between(8, 40)
+  for count in least..least + 10 {
+    key = read_sheet(svg.key_page(maker.make(picture, :ones, count)))
+    expect strays(picture.lines, key, 60) == []
+  }
 }

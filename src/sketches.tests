@@ -58,6 +58,24 @@ pub fn starry(edit rng: random.Rng) -> Text {
   text
 }
 
+// Twelve small ovals and arcs, which are well apart. Each has room for only five to ten dots, so
+// none can take the dots that the others leave.
+pub fn pebbles(edit rng: random.Rng) -> Picture {
+  lines = List.filled_by(12, place => {
+    center = Point { x: 450 + 600 * (place % 3), y: 450 + 570 * (place / 3) }
+    (across, down) = (F64(rng.between(110, 160)), F64(rng.between(110, 160)))
+    List.filled_by(if rng.chance(0.7) { 37 } else { rng.between(18, 30) }, i => {
+      angle = tau * F64(i % 36) / 36
+      Point {
+        x: center.x + rounded(across * angle.cos()),
+        y: center.y + rounded(down * angle.sin()),
+      }
+    })
+  })
+
+  Picture { page: :portrait, lines }
+}
+
 // How a line is drawn between two points. It has a point every `stride`, each up to `shake` from
 // where it should be, and its middle bows out by up to `bow` of its length.
 pub data Hand { stride: Int, shake: F64, bow: F64 }
