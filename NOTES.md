@@ -21,7 +21,7 @@
 - Dots are at least 6 mm apart. Labels are 12 points, and every dot keeps room for the puzzle's longest label, so a drawing may take 99 dots and not 100.
 - Lines that meet end to end are joined, and a line that's given twice is drawn once.
 - A line that fits in a 15 mm square is printed. So is a stretch with four or more sharp corners, each within 8 mm of the last.
-- Longer lines get dots first. A line is printed whole if too few dots are left to follow it within 3 mm, unless it's the first or the others are full.
+- Longer lines get dots first. A line is printed whole if too few dots are left to follow it within 3 mm, unless it's the first or the others are full. If they're full, it gets dots too, and the least useful dots of any line make way for them.
 - A line other than the longest is printed whole if it would lose a corner, or a bend of over 6 mm that has no room for its dot, and the dots are shared again without it. A line that can have no dots at all isn't taken for the longest.
 - On the longest line, the span between two dots is printed if it would lose a corner, or such a bend, unless those bends are all that the child would draw of it. A dot that this leaves with nothing to join goes elsewhere.
 - With too few dots for every corner of the longest line, its smallest bends are lost.

@@ -211,17 +211,20 @@ fn Layout.share(outlines: [Outline], spoiled: Set<Size>, blank: Board, count: Do
 fn Layout.fill(edit self, count: DotCount) -> Bool {
   @refine(count, 0.0)
 
-  // If those lines are full, the spare dots go to the others after all.
+  // If those lines are full, the others get dots after all. The few that are left may be too few
+  // for a line, so it takes all that it needs, and then the least useful dots of any line go.
   for line in replace(edit @passed_over, []) {
-    if count - @board.count() >= 2 and Thread.start(line, edit @board) is some(started) {
+    so_far = @board.count()
+    if so_far < count and Thread.start(line, edit @board) is some(started) {
       @threads.push(started)
-      @refine(count, 0.0)
+      @refine(max(count, so_far + dots_needed(line)), 0.0)
     } else {
       @passed_over.push(line)
     }
   }
 
-  if @board.count() < count { return false }
+  @thin_out(count)
+  if @board.count() != count { return false }
   for edit placed in @threads { placed.settle(edit @board) }
   true
 }
@@ -282,5 +285,13 @@ fn Layout.refine(edit self, count: DotCount, least_gain: F64) {
     gain = @threads[best].best_gain() else return
     if gain < least_gain { return }
     _ = @threads[best].add_dot(edit @board)
+  }
+}
+
+// Takes dots away, least useful first, until there are `count` or none can be spared.
+fn Layout.thin_out(edit self, count: DotCount) {
+  while @board.count() > count {
+    best = @threads.find_min_by(candidate => candidate.least_gain() else F64.infinity()) else return
+    if not @threads[best].drop_dot(edit @board) { return }
   }
 }

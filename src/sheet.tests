@@ -338,8 +338,23 @@ test "a few counts that have no room don't hide many more that do" {
   set_time_limit(120s)
   var rng = random.new(6190)
   picture = picture_of(starry(edit rng))
-  expect maker.make(picture, :letters, 16) fails maker.NoRoom { placed: 13 }
+  _ = check(picture, :letters, 16)
   expect offered(picture, :letters, 81) == 44
+
+  // These lines are so close that the inner ones have room only at their ends, two dots at a time.
+  stripes = picture_of("""
+    -50.12,62.35 50.12,-62.35
+    -46.49,65.27 53.75,-59.44
+    -42.86,68.19 57.38,-56.52
+    -39.22,71.11 61.01,-53.60
+    -35.59,74.03 64.65,-50.68
+    -31.96,76.95 68.28,-47.76
+    -28.33,79.87 71.91,-44.84
+    -24.70,82.79 75.54,-41.92
+    -21.07,85.71 79.17,-39.00
+    -17.43,88.63 82.80,-36.08
+    """)
+  expect offered(stripes, :ones, 9) == 8
 }
 
 test "a page of thirty circles takes forty dots, and any count near it" {

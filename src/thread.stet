@@ -116,6 +116,32 @@ pub fn Thread.add_dot(edit self, edit board: Board) -> Bool {
   true
 }
 
+// What its least useful dot gains, or none if it has no dot to spare.
+pub fn Thread.least_gain(self) -> F64? { @spare_dot()?.gain }
+
+// Takes that dot away, or returns false. The offers aren't kept up.
+pub fn Thread.drop_dot(edit self, edit board: Board) -> Bool {
+  index = @spare_dot()?.index else return false
+  dropped = @spans.remove(index)
+  board.remove(@outline.points[dropped.from])
+  @spans[index - 1].to = dropped.to
+  true
+}
+
+// The span that starts at the least useful dot. Only a dot between two drawn spans can be spared,
+// and a loop keeps two.
+fn Thread.spare_dot(self) -> Choice? {
+  if @is_closed and @spans.size <= 2 { return none }
+  var choices = List<Choice>()
+  for index in 1..@spans.size {
+    (before, after) = (@spans[index - 1], @spans[index])
+    if before.must_print or after.must_print { continue }
+    choices.push(Choice { index, gain: Offer(@outline, before.from, after.from, after.to).gain() })
+  }
+
+  choices.min_by(choice => choice.gain)
+}
+
 fn Thread.span(edit self, from: Size, to: Size, board: Board) -> Span {
   var offers = List<Offer>()
   for at in from + 1..to {
