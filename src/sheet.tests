@@ -10,7 +10,7 @@ import ./protractor
 import ./reader { Sheet, is_near, missed, read_sheet, recount, segments }
 import ./sequence { Sequence }
 import ./shapes { card, circle, ring, rocket, tree, wand }
-import ./sketches { blob, hand_drawn, pebbles, picture_of, scribble, starry }
+import ./sketches { blob, hand_drawn, pebbles, picture_of, rosette, scribble, starry }
 import ./svg
 
 fn expected_label(counting: Sequence, position: Int) -> Text {
@@ -378,4 +378,10 @@ test "small shapes take any count that they have room for, and keep their likene
     key = read_sheet(svg.key_page(maker.make(picture, :ones, count)))
     expect strays(picture.lines, key, 60) == []
   }
+}
+
+test "a flower doesn't lose its petals to the few dots that a longer line leaves" {
+  picture = rosette(7, 200)
+  count = maker.make(picture, :ones, 14).stops.size catch e { e.placed }
+  expect strays(picture.lines[1..], check(picture, :ones, count), 60) == []
 }

@@ -58,6 +58,18 @@ pub fn starry(edit rng: random.Rng) -> Text {
   text
 }
 
+// A smooth flower around a spiral. The spiral is the longer line, but it's wound so tightly that
+// only its rim has room for dots.
+pub fn rosette(petals: Int, radius: Int) -> Picture {
+  spiral = List.filled_by(601, i => polar(middle, F64(radius * i) / 600, tau * F64(i) / 40))
+  flower = List.filled_by(361, i => {
+    angle = tau * F64(i % 360) / 360
+    polar(middle, 700 + 100 * (F64(petals) * angle).sin(), angle)
+  })
+
+  Picture { page: :portrait, lines: [spiral[1..], flower] }
+}
+
 // Twelve small ovals and arcs, which are well apart. Each has room for only five to ten dots, so
 // none can take the dots that the others leave.
 pub fn pebbles(edit rng: random.Rng) -> Picture {
