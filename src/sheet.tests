@@ -63,6 +63,15 @@ fn check_corners(picture: Picture, count: Int, key: Sheet) {
   }
 }
 
+// However few the dots, only the longest line that has any may be missed by over 6 mm.
+fn check_smaller_lines(picture: Picture, key: Sheet) {
+  lines = whole_lines(picture).sorted_by(line => -geometry.length(line))
+  first = lines.find_where(line => key.dots.any(dot => is_near(dot.at, segments(line), 10)))
+    else panic("the dots are on a line")
+  smaller = lines.filter(line => geometry.length(line) < geometry.length(lines[first]))
+  expect strays(smaller, key, 60) == []
+}
+
 // All of each label is nearest to its own dot, on the page, and clear of all other ink.
 fn check_labels(picture: Picture, sheet: Sheet) {
   lines = sheet.printed + picture.lines.flat_map(line => segments(line))
@@ -116,6 +125,7 @@ fn check(picture: Picture, counting: Sequence, count: maker.DotCount) -> Sheet {
   expect key.drawn == joined
   check_labels(picture, sheet)
   check_corners(picture, count, key)
+  check_smaller_lines(picture, key)
   expect likeness.differences(whole_lines(picture), key) == Differences {}
   key
 }
@@ -384,4 +394,11 @@ test "a flower doesn't lose its petals to the few dots that a longer line leaves
   picture = rosette(7, 200)
   count = maker.make(picture, :ones, 14).stops.size catch e { e.placed }
   expect strays(picture.lines[1..], check(picture, :ones, count), 60) == []
+}
+
+test "a line that gets the dots that a longer one has no room for keeps its shape" (seed: u32) {
+  set_time_limit(120s)
+  var rng = random.new(seed)
+  picture = rosette(rng.between(0, 8), rng.between(170, 300))
+  check_or_offer(picture, :ones, rng.between(2, 30))
 }
