@@ -22,8 +22,8 @@
 - Lines that meet end to end are joined, and a line that's given twice is drawn once.
 - A line that fits in a 15 mm square is printed. So is a stretch with four or more sharp corners, each within 8 mm of the last.
 - Longer lines get dots first. A line is printed whole if too few dots are left to follow it within 3 mm, unless it's the first or the others are full. If they're full, it gets dots too, and the least useful dots of any line make way for them.
-- A line other than the longest is printed whole if it would lose a corner, or a bend of over 6 mm that has no room for its dot, and the dots are shared again without it. A line that can have no dots at all isn't taken for the longest.
-- On the longest line, the span between two dots is printed if it would lose a corner, or such a bend, unless those bends are all that the child would draw of it. A dot that this leaves with nothing to join goes elsewhere.
+- A line other than the longest is printed whole if it would lose a corner, or the pencil would cut off a bend of it by over 6 mm, and the dots are shared again without it. A line that can have no dots at all isn't taken for the longest.
+- On the longest line, the span between two dots is printed if it would lose a corner, or a bend of over 6 mm that has no room for its dot, unless those bends are all that the child would draw of it. A dot that this leaves with nothing to join goes elsewhere.
 - With too few dots for every corner of the longest line, its smallest bends are lost.
 - No dot has two labels. So the shortest span of a closed shape is printed, as is a line's end or a bend of over 3 mm that has no room for its dot. A bend of up to 6 mm that loses no corner isn't printed if that would leave a dot with nothing to join.
 - The count starts on the run with the most dots, and after a lift goes on at the nearest end of another. The last dot is a star too, but the report doesn't count it as a lift.

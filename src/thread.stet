@@ -293,6 +293,16 @@ fn Thread.cuts_off_bend(self, index: Size, board: Board, depth: F64 = likeness) 
   stray > depth and not board.has_room(@outline.points[peak])
 }
 
+// Whether the pencil cuts off a large bend, for want of room or for want of dots.
+pub fn Thread.loses_bend(self, board: Board) -> Bool {
+  for index, is_printed in @printed_spans(board) {
+    (_, stray) = outline.farthest(@outline.points, @spans[index].from, @spans[index].to)
+    if not is_printed and stray > lost_bend { return true }
+  }
+
+  false
+}
+
 // The spans where the pencil cuts off a large bend that has no room for a dot.
 fn Thread.lost_bends(self, board: Board) -> List<Span> {
   var lost = List<Span>()
@@ -302,8 +312,6 @@ fn Thread.lost_bends(self, board: Board) -> List<Span> {
 
   lost
 }
-
-pub fn Thread.loses_bend(self, board: Board) -> Bool { not @lost_bends(board).is_empty() }
 
 // The lost bends, unless they're all that's drawn. Starting again could then lose them forever.
 fn Thread.bends_to_print(self, board: Board) -> List<Span> {
