@@ -146,3 +146,19 @@ test "no dots are offered only when the lines leave no room for two labels" {
   expect made(hatching, each(2, 40)) fails NoRoom { placed: 0 }
   expect made([line([(20, 20), (36, 20)])], 40) fails NoRoom { placed: 3 }
 }
+
+test "a shape that's given again is drawn once, from any corner or side by side" {
+  square = line([(20, 20), (180, 20), (180, 180), (20, 180), (20, 20)])
+  sides = List.filled_by(4, i => copy square[i..i + 2])
+  lines = each([square, square[2..] + square[1..3]], [square] + sides, sides + [square])
+  expect made(lines, 40).jumps() == made([square], 40).jumps()
+}
+
+test "a circle that's given as lines too short to see isn't printed" {
+  circle = ring(8000, _ => 70)
+  pieces = List.filled_by(8000, i => {
+    if circle[i] == circle[i + 1] { copy circle[i..i + 1] } else { copy circle[i..i + 2] }
+  })
+
+  expect made(pieces, 20).printed.size == 1
+}
