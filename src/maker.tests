@@ -1,5 +1,7 @@
+import random
 import ./geometry { Point, distance }
 import ./shapes { at, line, ring }
+import ./sketches { picture_of, scribble }
 
 fn made(lines: List<List<Point>>, count: DotCount) -> Puzzle {
   make(Picture { page: :portrait, lines }, :ones, count)
@@ -161,4 +163,32 @@ test "a circle that's given as lines too short to see isn't printed" {
   })
 
   expect made(pieces, 20).printed.size == 1
+}
+
+// Any part of a line, from one point to all of it, either way around. On a loop it may start
+// anywhere.
+fn part_of(edit rng: random.Rng, whole: [Point]) -> List<Point> {
+  is_loop = whole[0] == whole[whole.size - 1]
+  path = if is_loop { whole + whole[1..] } else { copy whole }
+  size = rng.between(1, whole.size)
+  from = rng.between(0, path.size - size)
+  if rng.chance(0.5) { copy path[from..from + size] } else { path[from..from + size].reversed() }
+}
+
+fn outcome(picture: Picture, count: DotCount) -> (List<(Point, Point)>, List<List<Point>>)? {
+  puzzle = make(picture, :ones, count) catch _ { return none }
+  (puzzle.jumps(), puzzle.printed)
+}
+
+test "giving parts of a drawing again doesn't change its puzzle" (seed: u32) {
+  set_time_limit(120s)
+  var rng = random.new(seed)
+  picture = picture_of(scribble(edit rng))
+  var lines = picture.lines
+  for whole in picture.lines {
+    for _ in 0..3 { lines.push(part_of(edit rng, whole)) }
+  }
+
+  count = rng.between(2, 30)
+  expect outcome(Picture { ..picture, lines }, count) == outcome(picture, count)
 }
