@@ -49,6 +49,9 @@ test "only repeats are dropped" (drawn: List<List<(Coordinate, Coordinate)>>) {
   kept = without_repeats(lines)
   expect kept.all(one => lines.has(one))
   for given in lines {
-    expect kept.count(one => one == given or one == given.reversed()) == 1
+    expect kept.count(one => one == given or one == given.reversed()) <= 1
   }
+
+  expect Set.of(kept.join([])) == Set.of(lines.join([]))
+  expect segments(lines).all(side => side[0] == side[1] or segments(kept).has(side))
 }
