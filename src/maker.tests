@@ -192,3 +192,9 @@ test "giving parts of a drawing again doesn't change its puzzle" (seed: u32) {
   count = rng.between(2, 30)
   expect outcome(Picture { ..picture, lines }, count) == outcome(picture, count)
 }
+
+test "fine teeth are printed, even at the farthest tip of a closed shape" {
+  teeth = line([(96, 21), (99, 25), (102, 20), (105, 25), (108, 21)])
+  leaf = line([(80, 150), (93, 28)]) + teeth + line([(111, 28), (124, 150), (102, 200), (80, 150)])
+  expect made([leaf], 20).printed.any(part => Set.of(part).has_all(Set.of(teeth)))
+}
