@@ -94,3 +94,25 @@ test "wide teeth are left for the dots" {
   expect study([line([(20, 20), (30, 30), (40, 20), (50, 30), (60, 20), (70, 30)])]).details
     .is_empty()
 }
+
+type Corners = Int where 6 <= it <= 12
+
+// The teeth stick out of a circle, so one of them is often its farthest point.
+test "a loop's teeth are one detail, wherever they are" (seed: u32, count: Corners) {
+  var rng = random.new(seed)
+  (tilt, radius) = (math.tau * rng.float(), F64(rng.between(400, 800)))
+  around = List.filled_by(count + 8, i => {
+    is_tooth = i < count
+    angle = tilt + if is_tooth { F64(i) * 30 / radius } else { 0.55 * F64(i - count + 3) }
+    reach = radius + if is_tooth { 40 * F64(i % 2) } else { 0.0 }
+    Point {
+      x: 1050 + geometry.rounded(reach * angle.cos()),
+      y: 1300 + geometry.rounded(reach * angle.sin()),
+    }
+  })
+
+  start = rng.below(around.size)
+  details = study([around[start..] + around[..start + 1]]).details
+  sharp = Set.of(around[1..count - 1])
+  expect details.any(detail => Set.of(detail).has_all(sharp))
+}
