@@ -67,7 +67,11 @@ pub fn study(lines: [List<Point>]) -> Parts {
   step = max(F64(mm), lengths.sum() / 200_000)
   var parts = Parts { outlines: [], details: [], lengths }
   for index, line in lines {
-    if is_tiny(line) { parts.details.push(line) } else { parts.add(trace(index, line, step)) }
+    if is_tiny(line) {
+      parts.details.push(line)
+    } else {
+      parts.add(with_fine_stretches_whole(trace(index, line, step)))
+    }
   }
 
   parts.outlines.sort_by(outline => -geometry.length(outline.points))
@@ -83,15 +87,11 @@ fn Parts.add(edit self, outline: Outline) {
     from = last
   }
 
-  var rest = outline.piece(from, outline.points.size - 1)
-  if outline.is_loop() and not pieces.is_empty() {
-    start = pieces.remove(0)
-    rest = Outline {
-      source: rest.source,
-      points: rest.points + start.points[1..],
-      turns: rest.turns + start.turns[1..],
-      is_firm: rest.is_firm + start.is_firm[1..],
-    }
+  end = outline.piece(from, outline.points.size - 1)
+  rest = if outline.is_loop() and not pieces.is_empty() {
+    end.followed_by(pieces.remove(0))
+  } else {
+    end
   }
 
   for piece in pieces + [rest] {
@@ -108,6 +108,29 @@ fn Outline.piece(self, from: Size, to: Size) -> Outline {
     turns: @turns[from..to + 1],
     is_firm: @is_firm[from..to + 1],
   }
+}
+
+// `next` has to start where this ends.
+fn Outline.followed_by(self, next: Outline) -> Outline {
+  Outline {
+    source: @source,
+    points: @points + next.points[1..],
+    turns: @turns + next.turns[1..],
+    is_firm: @is_firm + next.is_firm[1..],
+  }
+}
+
+// A loop that starts within a fine stretch would cut it in two, so this starts it just before.
+fn with_fine_stretches_whole(take outline: Outline) -> Outline {
+  if not outline.is_loop() { return outline }
+  (twice, lap) = (outline.followed_by(outline), outline.points.size - 1)
+  for (first, last) in fine_stretches(twice) {
+    if first <= lap <= last and last - first < lap {
+      return twice.piece(first - 1, first - 1 + lap)
+    }
+  }
+
+  outline
 }
 
 // The first and last corner of each stretch that's too fine for dots.
