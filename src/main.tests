@@ -152,3 +152,7 @@ test "any report is what the saved key shows" (seed: u32, counting: Sequence) wi
   (text, count) = (scribble(edit rng), rng.between(2, 40))
   with_tool(() => { _ = recounted_grade(text, "-n {count} -c {counting.name}") })
 }
+
+test "two runs at once leave a puzzle with its own key" with scenarios {
+  with_tool(() => scenarios.check_concurrent("kite out -n 4", "kite out -n 5"))
+}
