@@ -45,9 +45,21 @@ fn no_room_message(no_room: NoRoom, count: DotCount) -> Text {
 fn run(options: Options) {
   // A refusal changes no file.
   claim before io.make_folders(_) { maker.make returned _ }
+  claim before io.lock(_, _, _) { maker.make returned _ }
   claim before io.remove(_, _) { maker.make returned _ }
   claim before io.save(_, _, _) { maker.make returned _ and io.remove returned _ }
-  claim never uses files except [io.read_text, io.is_same_file, io.make_folders, io.remove, io.save]
+  claim never uses files except [
+    io.read_text,
+    io.is_same_file,
+    io.make_folders,
+    io.lock,
+    io.remove,
+    io.save,
+  ]
+
+  // No page is changed until this run has had its turn at the folder.
+  claim before io.remove(_, _) { io.lock returned _ }
+  claim before io.save(_, _, _) { io.lock returned _ }
 
   source = options.drawing.path()
   text = io.read_text(source) catch e { fail Failure.bad_input("{e}") }
