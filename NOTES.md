@@ -32,4 +32,4 @@
 - The count that's offered when the dots don't fit is one that works, and loses no corner unless the count that was asked for was too few already. It isn't always the most that any layout could hold. It's 0 if no such count was found.
 - The longest line may have more corners than room for dots. Then a count that can keep them all by printing, where one more dot can't, does so although it's too few. That's the kind of count that's offered.
 - The same drawing and options always give the same pages.
-- A run replaces the folder's puzzle.svg and key.svg, unless one of them is the drawing. If a save fails, the key may be missing, but it's never another puzzle's.
+- A run replaces the folder's puzzle.svg and key.svg, unless one of them is the drawing. If a save fails, the key may be missing, but it's never another puzzle's. Runs that save in the same folder take turns.

@@ -78,7 +78,8 @@ fn run(options: Options) {
       fail Failure.bad_input("saving there would replace the drawing")
     }
 
-    // If a save fails, an earlier puzzle's key mustn't be left beside the new puzzle.
+    // Neither another run nor a save that fails may leave a key beside the wrong puzzle.
+    _lock = io.lock("{folder}/")
     io.remove(key_file)
     io.save(puzzle_file, svg.puzzle_page(puzzle))
     io.save(key_file, svg.key_page(puzzle))
