@@ -50,3 +50,7 @@ test "says where a bad point is" {
 }
 
 expect parse("# nothing\n") fails Problem.empty
+
+test "a carriage return alone ends a line, and its comment" {
+  expect parse("0,0 9,0\r0,9 9,9 # a floor\r4,4") == parse("0,0 9,0\n0,9 9,9\n4,4")
+}
