@@ -54,3 +54,19 @@ expect parse("# nothing\n") fails Problem.empty
 test "a carriage return alone ends a line, and its comment" {
   expect parse("0,0 9,0\r0,9 9,9 # a floor\r4,4") == parse("0,0 9,0\n0,9 9,9\n4,4")
 }
+
+table Ending | text: Str {
+  unix       | "\n"
+  windows    | "\r\n"
+  mac        | "\r"
+}
+
+test "each line is a stroke, however the lines end" (endings: List<(Ending, Bool)>) {
+  var text = ""
+  for i, (ending, has_comment) in endings {
+    text.add("{i},0 {i},1{if has_comment { " # 5,5" } else { "" }}{ending.text}")
+  }
+
+  expect parse(text + "7,7").map(stroke => stroke.points.size) == endings.map(_ => 2) + [1]
+  expect parse(text + "7;7") fails Problem.bad_point(line: endings.size + 1, point: 1)
+}
