@@ -19,6 +19,7 @@
 - The grade is how hard the puzzle is for the child. A refusal saves nothing.
 - The page is 210 by 279 mm, and is turned sideways if that makes the drawing larger. The sizes below are on that page.
 - Dots are at least 6 mm apart. Labels are 12 points, and every dot keeps room for the puzzle's longest label, so a drawing may take 99 dots and not 100.
+- A line of the file ends with LF, CR LF or CR.
 - Lines that meet end to end are joined, and a line that's given twice is drawn once. So a line is dropped if other lines already have each of its points and sides, whatever their direction or start.
 - A line that fits in a 15 mm square is printed. So is a stretch with four or more sharp corners, each within 8 mm of the last.
 - Longer lines get dots first. A line is printed whole if too few dots are left to follow it within 3 mm, unless it's the first or the others are full. If they're full, it gets dots too, and the least useful dots of any line make way for them.

@@ -22,7 +22,10 @@ fn parse_point(word: Str) -> Vec2<F64>? {
 
 pub fn parse(text: Str) -> Drawing {
   var strokes = List<Stroke>()
-  for index, line in text.trim_prefix("\u{feff}").lines() {
+
+  // `lines` takes a lone CR for part of its line, and `words` would then take it for a space.
+  plain = text.replace("\r\n", "\n").replace("\r", "\n")
+  for index, line in plain.trim_prefix("\u{feff}").lines() {
     (content, _) = line.cut('#')
     var points = List<Vec2<F64>>()
     for word in content.words() {
