@@ -3,7 +3,11 @@
 ## Open questions
 - "Too few dots for the corners of the longest line" is taken as fewer dots than it has corners. Its ends don't count, nor do the corners of a fine stretch that's printed anyway. Corners that are less than 6 mm apart count once, as they can have only one dot.
 - A corner is taken to be any point of the drawing where it turns by 25 degrees or more, measured over 3 mm on each side, unless it's a wobble. A wobble stands less than 1 mm out over those 3 mm, and turns by less than 25 degrees over 6 mm.
-- The spec doesn't say how closely a curve has to be followed. A bend that has no room for its dot is taken to spoil the likeness if the pencil would cut it off by over 6 mm. Printing it can leave room for fewer dots.
+- The spec doesn't say how closely a curve has to be followed. A bend that has no room for its dot is taken to spoil the likeness if the pencil would cut it off by over 6 mm. So is any bend of a smaller line that's cut off by that much. Printing it can leave room for fewer dots.
+- Should the report warn when the longest line is simplified? It says nothing now, though a sun with 28 rays loses whole rays at 26 dots, and a long line can be missed by 2 cm at 40.
+- Should a smaller line be allowed dots on just a part of it? It's all or nothing now, so a page of 48 small stars takes only 3 dots. If the longest line is cramped, 40 may be refused where 45 fit, and very rarely 0 is offered though a count that loses corners is accepted.
+- Should a label that the pencil will cross count as illegible? It doesn't now, and tangled drawings often have one. Ruling it out would refuse more counts.
+- Should a side that two different shapes share be drawn once? Each shape has it now, so the child draws it twice.
 
 ## Rules that must always hold
 1. My child never meets a missing or a repeated label: they follow the sequence that I chose.

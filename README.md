@@ -18,14 +18,18 @@ The child puts the pencil down at a ringed dot, and lifts it at a star. The page
 
 No corner is lost, which means left over 3 mm from every line of the key, unless you ask for fewer
 dots than the longest line has corners. Any other line that would lose one, such as a small star, is
-printed whole. On the longest line, just that stretch is printed. The same goes for a bend of over
-6 mm that has no room for its dot, as long as the child is left something to draw.
+printed whole, and so is one that the pencil would miss by over 6 mm. On the longest line, just the
+stretch that would lose a corner is printed. So is a bend of over 6 mm that has no room for its dot,
+as long as the child is left something to draw. With few dots that line is simplified without
+warning, so look at the key.
 
 `--dots N` sets the number of dots, and `--count-by` is `ones`, `twos`, `fives` or `letters`:
 
     tmp/main examples/house.txt tmp/house --count-by letters
     tmp/main examples/shark.txt tmp/shark --dots 200
     dot-to-dot: could place only 68 of 200 dots legibly. Try --dots 68.
+
+That count works, but a larger one may work too.
 
 It exits with 1 if the dots don't fit, 2 for a bad drawing or option, and 3 if it can't save.
 
@@ -53,7 +57,8 @@ For every puzzle that's made, with each label taken as a box around its text:
 
 And for the command:
 - The count that's offered when the dots don't fit is 0, or else a smaller one that isn't refused.
-- No file or folder is touched until the puzzle has been made.
+- No file or folder is changed until the puzzle has been made, and no page until the folder has been
+  locked. That the lock is held until both pages are saved is only tested.
 
 The proofs stop at the puzzle's dots, labels and marks, before they're written as SVG. They don't
 say that the command ends, that it never panics, or that it accepts any drawing.
@@ -65,7 +70,7 @@ has none that it mustn't. Finding the corners, and that search, are only tested.
 
 ## What's only tested
 The tests read the finished pages back, for the samples and for random scribbles, stars, smooth
-curves and shaky hand-drawn shapes.
+curves, shaky hand-drawn shapes and pages of small shapes.
 - The SVG shows these dots, labels and marks, and the text fits its box.
 - No line of the drawing passes through any part of a label.
 - Corners are kept, with as few as one dot for each corner of the longest line. The tests measure
@@ -73,8 +78,11 @@ curves and shaky hand-drawn shapes.
 - The drawing is only scaled and centered. Each part of it is printed or lies along a run, in order,
   and nothing else is printed.
 - With half as many dots again as it takes to follow a drawing within 2 mm, the key is within 6 mm
-  of all of it, and within 3 mm of a single smooth curve. With fewer, only the samples are measured.
+  of all of it, and within 3 mm of a single smooth curve. With fewer, that's measured only on the
+  samples, and on every line but the longest that has dots.
+- A page of small, separate shapes takes any count from 8 to 49.
+- Giving a line or a part of it again doesn't change the puzzle.
 - The report and the grade are what the tests count again on the saved key.
-- The count that's offered keeps the corners. It's 0 only for a drawing that's all tiny details or
-  has no room for labels, and about half as many again would be refused or lose a corner.
-- A save that fails never leaves a key beside another puzzle.
+- The count that's offered keeps the corners. On these drawings it's 0 only if they're all tiny
+  details or have no room for labels, and about half as many again would be refused or lose a corner.
+- Neither a save that fails nor two runs at once leave a key beside another puzzle.
