@@ -1,13 +1,7 @@
 # Notes
 
 ## Open questions
-- "Too few dots for the corners of the longest line" is taken as fewer dots than it has corners. Its ends don't count, nor do the corners of a fine stretch that's printed anyway. Corners that are less than 6 mm apart count once, as they can have only one dot.
-- A corner is taken to be any point of the drawing where it turns by 25 degrees or more, measured over 3 mm on each side, unless it's a wobble. A wobble stands less than 1 mm out over those 3 mm, and turns by less than 25 degrees over 6 mm.
-- The spec doesn't say how closely a curve has to be followed. A bend that has no room for its dot is taken to spoil the likeness if the pencil would cut it off by over 6 mm. So is any bend of a smaller line that's cut off by that much. Printing it can leave room for fewer dots.
-- Should the report warn when the longest line is simplified? It says nothing now, though a sun with 28 rays loses whole rays at 26 dots, and a long line can be missed by 2 cm at 40.
-- Should a smaller line be allowed dots on just a part of it? It's all or nothing now, so a page of 48 small stars takes only 3 dots. If the longest line is cramped, 40 may be refused where 45 fit, and very rarely 0 is offered though a count that loses corners is accepted.
-- Should a label that the pencil will cross count as illegible? It doesn't now, and tangled drawings often have one. Ruling it out would refuse more counts.
-- Should a side that two different shapes share be drawn once? Each shape has it now, so the child draws it twice.
+None.
 
 ## Rules that must always hold
 1. My child never meets a missing or a repeated label: they follow the sequence that I chose.
@@ -17,8 +11,13 @@
 5. I get exactly as many dots as I asked for, each joined to another, or I'm told a number that does fit.
 6. The finished puzzle looks like my drawing: it keeps its corners, and what gets no dots is printed.
 7. With enough dots for the longest line's corners, no corner of my drawing is lost: each is within 3 mm of a line of the key, drawn or printed.
+8. My child never draws a stretch twice, or draws one that's already printed, and no part of my drawing goes missing for being shared.
+9. I'm warned exactly when the key loses a corner or misses my drawing by over 6 mm, and a count that the warning suggests gives a puzzle with no warning.
 
 ## Other rules
+- A corner is any point of the drawing where it turns by 25 degrees or more, measured over 3 mm on each side, unless it's a wobble. A wobble stands less than 1 mm out over those 3 mm, and turns by less than 25 degrees over 6 mm.
+- "Too few dots for the corners of the longest line" means fewer dots than it has corners. Its ends don't count, nor do the corners of a fine stretch that's printed anyway. Corners that are less than 6 mm apart count once, as they can have only one dot.
+- A bend that has no room for its dot spoils the likeness if the pencil would cut it off by over 6 mm. So does any bend of a smaller line that's cut off by that much. Printing it can leave room for fewer dots.
 - Letters go on with AA, AB and so on. A puzzle has forty dots however it counts, or 26 in letters, unless another number is asked for.
 - The grade is how hard the puzzle is for the child. A refusal saves nothing.
 - The page is 210 by 279 mm, and is turned sideways if that makes the drawing larger. The sizes below are on that page.
@@ -27,6 +26,7 @@
 - Lines that meet end to end are joined, and a line that's given twice is drawn once. So a line is dropped if other lines already have each of its points and sides, whatever their direction or start.
 - A line that fits in a 15 mm square is printed. So is a stretch with four or more sharp corners, each within 8 mm of the last.
 - Longer lines get dots first. A line is printed whole if too few dots are left to follow it within 3 mm, unless it's the first or the others are full. If they're full, it gets dots too, and the least useful dots of any line make way for them.
+- A smaller line gets dots on all of it or on none. So a page of 48 small stars takes only 3 dots. If the longest line is cramped, 40 may be refused where 45 fit, and very rarely 0 is offered though a count that loses corners is accepted.
 - A line other than the longest is printed whole if it would lose a corner, or the pencil would cut off a bend of it by over 6 mm, and the dots are shared again without it. A line that can have no dots at all isn't taken for the longest.
 - On the longest line, the span between two dots is printed if it would lose a corner, or a bend of over 6 mm that has no room for its dot, unless those bends are all that the child would draw of it. A dot that this leaves with nothing to join goes elsewhere.
 - With too few dots for every corner of the longest line, its smallest bends are lost.
@@ -36,5 +36,6 @@
 - The grade adds the crowded dots to twice the long jumps. Under a quarter of the number of dots is easy, under half is medium, and the rest is hard.
 - The count that's offered when the dots don't fit is one that works, and loses no corner unless the count that was asked for was too few already. It isn't always the most that any layout could hold. It's 0 if no such count was found.
 - The longest line may have more corners than room for dots. Then a count that can keep them all by printing, where one more dot can't, does so although it's too few. That's the kind of count that's offered.
+- The count that a warning suggests is larger than mine, and one dot fewer would be warned of or refused. It isn't always the smallest such count. Finding it shouldn't take longer than a refusal, so not every count is tried.
 - The same drawing and options always give the same pages.
 - A run replaces the folder's puzzle.svg and key.svg, unless one of them is the drawing. If a save fails, the key may be missing, but it's never another puzzle's. Runs that save in the same folder take turns.
