@@ -2,7 +2,7 @@
 import random
 import server/scenarios { CommandResult, read_file, run_command, write_file }
 import ./reader { read_sheet, recount }
-import ./shapes { card, rocket, tree }
+import ./shapes { card, rocket, tree, walls }
 import ./sketches { scribble }
 
 fn with_tool(scene: fn()) {
@@ -155,4 +155,44 @@ test "any report is what the saved key shows" (seed: u32, counting: Sequence) wi
 
 test "two runs at once leave a puzzle with its own key" with scenarios {
   with_tool(() => scenarios.check_concurrent("kite out -n 4", "kite out -n 5"))
+}
+
+test "a shared side gives the pages that I'd get by leaving it out" with scenarios {
+  (given, by_hand, options, dots, lifts, crowded) = each(
+    ("{walls}\n0,40 40,0 80,40 0,40", "{walls}\n0,40 40,0 80,40", "", "40, from 1 to 40", 1, 4),
+    (
+      "0,0 0,100 50,100\n30,100 80,100",
+      "0,0 0,100 50,100\n50,100 80,100",
+      " --dots 20",
+      "20, from 1 to 20",
+      0,
+      0,
+    ),
+    (
+      "80,30 40,60\n0,90 120,0 120,90 0,90",
+      "0,90 120,0 120,90 0,90",
+      " --dots 30",
+      "30, from 1 to 30",
+      0,
+      0,
+    ),
+    (
+      "0,100 0,0 70,20 0,40 0,0",
+      "0,100 0,0 70,20 0,40",
+      " --count-by letters",
+      "26, from A to Z",
+      0,
+      0,
+    ),
+  )
+  with_tool(() => {
+    write_file("given", given)
+    write_file("by_hand", by_hand)
+    expect run_command("given out{options}") == CommandResult {
+      stdout: "Dots: {dots}\nPencil lifts: {lifts}\nCrowded dots: {crowded} (less than 10 mm from another)\nLong jumps: 0 (over 60 mm)\nGrade: easy\n",
+    }
+
+    expect run_command("by_hand wanted{options}").exit_code == 0
+    expect saved_pages("out") == saved_pages("wanted")
+  })
 }
