@@ -8,6 +8,17 @@ pub data Point { x: Int, y: Int }
 
 pub fn Point.vector(self) -> Vec2<F64> { vec2(F64(@x), F64(@y)) }
 
+pub fn Point.nearest(exact: Vec2<F64>) -> Point {
+  Point { x: rounded(exact.x), y: rounded(exact.y) }
+}
+
+// A line as it's printed, which never has the same point twice in a row.
+pub fn rounded_line(exact: [Vec2<F64>]) -> List<Point> {
+  var line = exact.map(point => Point.nearest(point))
+  line.dedup()
+  line
+}
+
 pub fn distance(a: Point, b: Point) -> F64 { (a.vector() - b.vector()).length() }
 
 pub fn distance_squared(a: Point, b: Point) -> Int {
@@ -52,8 +63,7 @@ pub fn cosine(corner: Point, a: Point, b: Point) -> F64 {
 pub fn walk(from: Point, to: Point, step: F64, visit: fn(Point)) {
   count = rounded((distance(from, to) / step).ceil())
   for done in 1..=count {
-    at = from.vector().mix(to.vector(), F64(done) / F64(count))
-    visit(Point { x: rounded(at.x), y: rounded(at.y) })
+    visit(Point.nearest(from.vector().mix(to.vector(), F64(done) / F64(count))))
   }
 }
 

@@ -2,26 +2,6 @@
 // lifts, and its short sides aren't taken for details.
 import ./geometry { Point }
 
-// Drops each line that only goes over what others have drawn, as drawing programs often do for a
-// shape's fill and its border. Otherwise the child would draw it twice. Lines with more points are
-// taken first, so a shape is kept and its loose sides are dropped.
-pub fn without_repeats(lines: [List<Point>]) -> List<List<Point>> {
-  indexes = List.filled_by(lines.size, index => Size(index))
-  var seen = Set<(Point, Point)>(), kept = List<Size>()
-  for index in indexes.sorted_by(each => -lines[each].size) {
-    line = lines[index]
-    seen_before = seen.size
-    for at, point in line {
-      seen.add((point, point))  // A lone point on another line is a repeat too.
-      if at > 0 { seen.extend([(line[at - 1], point), (point, line[at - 1])]) }
-    }
-
-    if seen.size > seen_before { kept.push(index) }
-  }
-
-  kept.sorted().map(index => lines[index])
-}
-
 pub fn join(lines: [List<Point>]) -> List<List<Point>> {
   var loose = LooseLines(lines), joined = List<List<Point>>()
   for index, line in lines {

@@ -38,20 +38,3 @@ test "no segment is lost or added" (drawn: List<List<(Coordinate, Coordinate)>>)
     drawn.filter(points => not points.is_empty()).map(points => points.map(((x, y)) => at(x, y)))
   expect segments(join(lines)) == segments(lines)
 }
-
-test "a line that's given again is dropped" {
-  (roof, floor) = (line([(0, 5), (5, 0), (9, 5)]), line([(0, 9), (9, 9)]))
-  expect without_repeats([roof, floor, roof.reversed(), floor]) == [roof, floor]
-}
-
-test "only repeats are dropped" (drawn: List<List<(Coordinate, Coordinate)>>) {
-  lines = drawn.map(points => points.map(((x, y)) => at(x, y)))
-  kept = without_repeats(lines)
-  expect kept.all(one => lines.has(one))
-  for given in lines {
-    expect kept.count(one => one == given or one == given.reversed()) <= 1
-  }
-
-  expect Set.of(kept.join([])) == Set.of(lines.join([]))
-  expect segments(lines).all(side => side[0] == side[1] or segments(kept).has(side))
-}

@@ -11,6 +11,7 @@ import ./maker { DotCount, NoRoom }
 import ./page
 import ./puzzle { Puzzle }
 import ./sequence { Sequence }
+import ./sharing
 import ./svg
 
 // Makes a dot-to-dot puzzle from a line drawing, and saves it as FOLDER/puzzle.svg and
@@ -64,8 +65,9 @@ fn run(options: Options) {
   source = options.drawing.path()
   text = io.read_text(source) catch e { fail Failure.bad_input("{e}") }
   strokes = drawing.parse(text) catch e { fail Failure.bad_input(e.message()) }
+  picture = sharing.draw_once(page.fit(strokes))
   count = options.dots else options.count_by.usual_dots
-  puzzle = maker.make(page.fit(strokes), options.count_by, count) catch e {
+  puzzle = maker.make(picture, options.count_by, count) catch e {
     fail Failure.no_room(no_room_message(e, count))
   }
 

@@ -21,7 +21,7 @@ const line_discount = 25.0
 pub fn make(picture: Picture, sequence: Sequence, count: DotCount) -> Puzzle {
   claim if succeeds { result.stops.size == count and result.sequence == sequence }
 
-  parts = outline.study(joining.join(joining.without_repeats(picture.lines)))
+  parts = outline.study(joining.join(picture.lines))
   ink = Ink(picture.page, picture.lines)
   job = Job { page: picture.page, ink, parts, sequence }
   plan = job.choose(count) else fail NoRoom { placed: job.count_to_offer(count) }

@@ -1,10 +1,11 @@
 import random
+import ./drawing
 import ./geometry { Point, distance }
 import ./shapes { at, line, ring }
-import ./sketches { picture_of, scribble }
+import ./sketches { drawn_once, scribble }
 
 fn made(lines: List<List<Point>>, count: DotCount) -> Puzzle {
-  make(Picture { page: :portrait, lines }, :ones, count)
+  make(drawn_once(Picture { page: :portrait, lines }), :ones, count)
 }
 
 fn dots(puzzle: Puzzle) -> List<Point> { puzzle.stops.map(stop => stop.at) }
@@ -176,14 +177,14 @@ fn part_of(edit rng: random.Rng, whole: [Point]) -> List<Point> {
 }
 
 fn outcome(picture: Picture, count: DotCount) -> (List<(Point, Point)>, List<List<Point>>)? {
-  puzzle = make(picture, :ones, count) catch _ { return none }
+  puzzle = make(drawn_once(picture), :ones, count) catch _ { return none }
   (puzzle.jumps(), puzzle.printed)
 }
 
 test "giving parts of a drawing again doesn't change its puzzle" (seed: u32) {
   set_time_limit(120s)
   var rng = random.new(seed)
-  picture = picture_of(scribble(edit rng))
+  picture = page.fit(drawing.parse(scribble(edit rng))).rounded()
   var lines = picture.lines
   for whole in picture.lines {
     for _ in 0..3 { lines.push(part_of(edit rng, whole)) }

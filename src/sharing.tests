@@ -1,9 +1,29 @@
 import random
 import ./geometry { Point, distance }
 import ./maker
-import ./reader { read_sheet }
+import ./reader { read_sheet, segments }
+import ./shapes { at }
 import ./sketches { picture_of }
 import ./svg
+
+test "a line that's given again is dropped" {
+  (roof, floor) = (shapes.line([(0, 5), (5, 0), (9, 5)]), shapes.line([(0, 9), (9, 9)]))
+  expect without_repeats([roof, floor, roof.reversed(), floor]) == [0, 1]
+}
+
+type Coordinate = Int where 0 <= it <= 2
+
+test "only repeats are dropped" (drawn: List<List<(Coordinate, Coordinate)>>) {
+  lines = drawn.map(points => points.map(((x, y)) => at(x, y)))
+  kept = without_repeats(lines).map(index => lines[index])
+  for given in lines {
+    expect kept.count(one => one == given or one == given.reversed()) <= 1
+  }
+
+  expect Set.of(kept.join([])) == Set.of(lines.join([]))
+  sides = kept.flat_map(one => segments(one) + segments(one.reversed()))
+  expect lines.flat_map(one => segments(one)).all(side => side.0 == side.1 or sides.has(side))
+}
 
 // Lines on squared paper, which often run along each other and go back over themselves.
 fn doodle(edit rng: random.Rng) -> List<List<Point>> {
@@ -57,12 +77,12 @@ fn given_once(lines: [List<Point>]) -> List<List<Point>> {
     var others = List<(Point, Point)>()
     for j, other in lines {
       if (-other.size, j) < (-line.size, i) {
-        others.extend(reader.segments(other) + reader.segments(other.reversed()))
+        others.extend(segments(other) + segments(other.reversed()))
         others.extend(other.map(p => (p, p)))
       }
     }
 
-    if not reader.segments(line).all(side => others.has(side)) { kept.push(line) }
+    if not segments(line).all(side => others.has(side)) { kept.push(line) }
   }
 
   kept
@@ -85,8 +105,8 @@ fn by_hand(given: [List<Point>], tie: F64) -> List<List<Point>> {
 fn unseen_pieces(line: [Point], edit seen: Set<(Point, Point)>) -> List<List<Point>> {
   if line.size == 1 { return [copy line] }
   var pieces = List<List<Point>>(), is_drawing = false
-  for at in 1..line.size {
-    for i, (from, to) in steps(line[at - 1], line[at]) {
+  for side in 1..line.size {
+    for i, (from, to) in steps(line[side - 1], line[side]) {
       if seen.has((from, to)) {
         is_drawing = false
         continue
@@ -136,8 +156,10 @@ test "no key is longer than its drawing, with each stretch counted once" (seed: 
   (lines, degrees, count) = (doodle(edit rng), rng.below(3) * rng.below(90), rng.between(20, 30))
   var stretches = Set<(Point, Point)>()
   for line in lines {
-    for at in 1..line.size {
-      for (from, to) in steps(line[at - 1], line[at]) { stretches.extend([(from, to), (to, from)]) }
+    for side in 1..line.size {
+      for (from, to) in steps(line[side - 1], line[side]) {
+        stretches.extend([(from, to), (to, from)])
+      }
     }
   }
 

@@ -1,6 +1,5 @@
 // Checks the rules in NOTES.md on the finished SVG text, as a reader of the page would.
 import random
-import ./drawing
 import ./geometry { Point, distance }
 import ./joining
 import ./likeness { Differences, dots_by_hand, strays }
@@ -49,9 +48,7 @@ fn dots_for_corners(line: [Point]) -> Int {
   places.size
 }
 
-fn whole_lines(picture: Picture) -> List<List<Point>> {
-  joining.join(joining.without_repeats(picture.lines))
-}
+fn whole_lines(picture: Picture) -> List<List<Point>> { joining.join(picture.lines) }
 
 // If `count` is a dot for each corner of the longest line, no line may lose a corner.
 fn check_corners(picture: Picture, count: Int, key: Sheet) {
@@ -133,7 +130,7 @@ fn check(picture: Picture, counting: Sequence, count: maker.DotCount) -> Sheet {
 const samples: [(Str, [u8])] = embed "../examples/"
 
 test "each sample's key stays within 6 mm of its drawing" {
-  picture = page.fit(drawing.parse(samples[each(0..samples.size)].1.utf8_lossy()))
+  picture = picture_of(samples[each(0..samples.size)].1.utf8_lossy())
   key = check(picture, each(Sequence.all), 40)
   inked = key.printed + key.drawn
   for line in picture.lines { expect line.all(point => is_near(point, inked, 60)) }
@@ -259,7 +256,7 @@ test "a bend of the longest line that has no room for a dot is printed" {
 }
 
 test "the samples keep their corners with few dots" {
-  picture = page.fit(drawing.parse(samples[each(0..samples.size)].1.utf8_lossy()))
+  picture = picture_of(samples[each(0..samples.size)].1.utf8_lossy())
   _ = check(picture, :ones, each(8..=20))
 }
 

@@ -3,9 +3,18 @@ import math { tau }
 import random
 import ./drawing
 import ./geometry { Point, distance, rounded }
-import ./page { Picture }
+import ./page { Picture, Sketch }
+import ./sharing
 
-pub fn picture_of(text: Str) -> Picture { page.fit(drawing.parse(text)) }
+pub fn picture_of(text: Str) -> Picture { sharing.draw_once(page.fit(drawing.parse(text))) }
+
+// The picture of lines that are on the page already.
+pub fn drawn_once(picture: Picture) -> Picture {
+  sharing.draw_once(Sketch {
+    page: picture.page,
+    lines: picture.lines.map(line => line.map(p => p.vector())),
+  })
+}
 
 // Points on a small grid, so that lines often cross, touch and run along each other.
 pub fn scribble(edit rng: random.Rng) -> Text {
