@@ -1,0 +1,50 @@
+// Finds the straight sides that are near a place on the page, without looking at all the others.
+import vectors { Vec2 }
+import ./page { Page }
+
+pub data Side { from: Vec2<F64>, to: Vec2<F64> }
+
+// Each square cell lists the ids that were put in it. Those at the edge take in what's off the
+// page.
+pub type Grid { cell: F64, columns: Size, rows: Size, cells: List<List<Size>> }
+
+pub fn Grid.new(page: Page, cell: Int) -> Grid {
+  (columns, rows) = (page.width / cell + 1, page.height / cell + 1)
+  Grid { cell: F64(cell), columns, rows, cells: List.filled(columns * rows, []) }
+}
+
+// Makes `at` list this id for every point within `reach` of the side, and for some others.
+pub fn Grid.add(edit self, id: Size, side: Side, reach: F64) {
+  for index in @cells_along(side, reach) { @cells[index].push(id) }
+}
+
+pub fn Grid.at(self, point: Vec2<F64>) -> [Size] {
+  @cells[@column(point.x) * @rows + @row(point.y)]
+}
+
+// Visits the ids that `at` lists for every point within `reach` of the side, and some others.
+pub fn Grid.visit_along(self, side: Side, reach: F64, visit: fn(Size)) {
+  for index in @cells_along(side, reach) {
+    for id in @cells[index] { visit(id) }
+  }
+}
+
+fn Grid.column(self, x: F64) -> Int { (x / @cell).to_int_clamped(0, @columns - 1) }
+fn Grid.row(self, y: F64) -> Int { (y / @cell).to_int_clamped(0, @rows - 1) }
+
+fn Grid.cells_along(self, side: Side, reach: F64) -> List<Size> {
+  (left, right) = if side.from.x <= side.to.x { (side.from, side.to) } else { (side.to, side.from) }
+  width = right.x - left.x
+  var found = List<Size>()
+  for column in @column(left.x - reach)..=@column(right.x + reach) {
+    // The heights at which the side comes within reach of this column, and goes out again.
+    (start, end) = (F64(column) * @cell - reach, F64(column + 1) * @cell + reach)
+    enters = if start > left.x { left.mix(right, (start - left.x) / width).y } else { left.y }
+    leaves = if end < right.x { left.mix(right, (end - left.x) / width).y } else { right.y }
+    for row in @row(min(enters, leaves) - reach)..=@row(max(enters, leaves) + reach) {
+      found.push(column * @rows + row)
+    }
+  }
+
+  found
+}

@@ -1,0 +1,116 @@
+// Finds where each side of a drawing lies along the sides that came before it.
+import vectors { Vec2 }
+import ./geometry { mm }
+import ./grid { Grid, Side }
+import ./page { Page }
+
+// Sides that are no farther apart than this differ only by rounding.
+pub const rounding = 0.2 * F64(mm)
+
+// One end of an overlap. It's `along` from the start of the side, and the earlier side is `gap`
+// away. `at` is the point of the drawing at which to cut the side there.
+pub data End { at: Vec2<F64>, along: F64, gap: F64 }
+
+pub data Overlap { first: End, last: End, is_crossing: Bool }
+
+// The parts of the sides so far that overlapped nothing. Comparing only with these keeps a row of
+// lines, each within rounding of the next, from passing for one.
+//
+// Two sides that overlap have an end of one near the other, so `ends` saves looking at all those
+// that a long side only crosses.
+pub type Tracing { sides: List<Side>, paths: Grid, ends: Grid }
+
+pub fn Tracing.new(page: Page) -> Tracing {
+  Tracing { sides: [], paths: Grid(page, 2 * mm), ends: Grid(page, 2 * mm) }
+}
+
+// Traces a side, and returns the overlaps that cover the parts of it that were traced already. Each
+// starts and ends farther along than the last.
+pub fn Tracing.add(edit self, side: Side) -> List<Overlap> {
+  ruler = Ruler(side)
+  var overlaps = List<Overlap>(), reached = 0.0
+  for overlap in @overlaps(ruler).sorted_by(each => (each.first.along, -each.last.along)) {
+    if overlap.last.along <= reached { continue }
+    @keep(ruler, reached, overlap.first.along)
+    overlaps.push(overlap)
+    reached = overlap.last.along
+  }
+
+  @keep(ruler, reached, ruler.length)
+  overlaps
+}
+
+fn Tracing.overlaps(self, ruler: Ruler) -> List<Overlap> {
+  var found = List<Overlap>()
+  for end in [ruler.side.from, ruler.side.to] {
+    for id in @paths.at(end) {
+      if ruler.overlap(@sides[id]) is some(overlap) { found.push(overlap) }
+    }
+  }
+
+  @ends.visit_along(ruler.side, rounding, id => {
+    if ruler.overlap(@sides[id]) is some(overlap) { found.push(overlap) }
+  })
+
+  found
+}
+
+// A length that's this small comes from the arithmetic, and not from the drawing.
+const sliver = 1e-6
+
+fn Tracing.keep(edit self, ruler: Ruler, start: F64, end: F64) {
+  if end - start <= sliver { return }
+  part = Side { from: ruler.point(start), to: ruler.point(end) }
+  @paths.add(@sides.size, part, rounding)
+  for point in [part.from, part.to] { @ends.add(@sides.size, Side { from: point, to: point }, 0.0) }
+  @sides.push(part)
+}
+
+// Measures points along a side, and across it. The side has to have a length.
+data Ruler { side: Side, length: F64, direction: Vec2<F64> }
+
+fn Ruler.new(side: Side) -> Ruler {
+  length = (side.to - side.from).length()
+  Ruler { side, length, direction: (side.to - side.from) / length }
+}
+
+fn Ruler.point(self, along: F64) -> Vec2<F64> {
+  if along == @length { @side.to } else { @side.from + @direction * along }
+}
+
+data Reading { at: Vec2<F64>, along: F64, across: F64 }
+
+fn Ruler.read(self, at: Vec2<F64>) -> Reading {
+  Reading {
+    at,
+    along: (at - @side.from).dot(@direction),
+    across: (at - @side.from).cross(@direction),
+  }
+}
+
+// The part of this side that has `other` beside it, if they're within rounding all along it.
+fn Ruler.overlap(self, other: Side) -> Overlap? {
+  (a, b) = (@read(other.from), @read(other.to))
+
+  // Sides that are tiny can be within rounding at any angle.
+  if 2 * (b.across - a.across).abs() > (b.along - a.along).abs() { return none }
+  (near, far) = if a.along <= b.along { (a, b) } else { (b, a) }
+  (start, end) = (max(near.along, 0.0), min(far.along, @length))
+  if end - start <= sliver { return none }
+
+  slope = (far.across - near.across) / (far.along - near.along)
+  before = near.across + slope * (start - near.along)
+  after = near.across + slope * (end - near.along)
+  if max(before.abs(), after.abs()) > rounding { return none }
+  Overlap {
+    first: @end(start, before.abs(), near.at),
+    last: @end(end, after.abs(), far.at),
+    is_crossing: before * after < 0,
+  }
+}
+
+// The side is cut at its own end if that's within rounding, and otherwise at the other side's.
+fn Ruler.end(self, along: F64, gap: F64, others: Vec2<F64>) -> End {
+  (own, away) = if 2 * along <= @length { (@side.from, along) } else { (@side.to, @length - along) }
+  End { at: if away <= rounding { own } else { others }, along, gap }
+}
