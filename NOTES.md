@@ -23,7 +23,9 @@ None.
 - The page is 210 by 279 mm, and is turned sideways if that makes the drawing larger. The sizes below are on that page.
 - Dots are at least 6 mm apart. Labels are 12 points, and every dot keeps room for the puzzle's longest label, so a drawing may take 99 dots and not 100.
 - A line of the file ends with LF, CR LF or CR.
-- Lines that meet end to end are joined, and a line that's given twice is drawn once. So a line is dropped if other lines already have each of its points and sides, whatever their direction or start.
+- Lines that meet end to end are joined, and a line that's given twice is drawn once. So a line is dropped if other lines already have each of its points and sides, whatever their direction or start. That comes first, so it's dropped even if it's longer than they are.
+- Which line keeps a shared stretch goes by the lengths of the file's lines, before any is cut or joined. Lengths within 0.2 mm are equal. The other line is cut at its own point if it has one within 0.2 mm, and its pieces take its place in the file.
+- Lines that are together for less than 1 mm touch at a point. Lines that are still closing in or drawing apart by over 1 in 100, with a gap of over 0.05 mm, aren't together yet. If that's most of the way that they're within 0.2 mm, they only cross or touch.
 - A line that fits in a 15 mm square is printed. So is a stretch with four or more sharp corners, each within 8 mm of the last.
 - Longer lines get dots first. A line is printed whole if too few dots are left to follow it within 3 mm, unless it's the first or the others are full. If they're full, it gets dots too, and the least useful dots of any line make way for them.
 - A smaller line gets dots on all of it or on none. So a page of 48 small stars takes only 3 dots. If the longest line is cramped, 40 may be refused where 45 fit, and very rarely 0 is offered though a count that loses corners is accepted.

@@ -41,6 +41,11 @@ its first point. `#` starts a comment.
     2,0 4,2 2,6 0,2 2,0   # a kite
     2,6 3,7 2,8           # its tail
 
+Shapes may share a side, a part of one or a curve, and the child draws it once. The longer line keeps
+it, or the earlier if they're equally long, and a line that goes back over itself keeps its first
+pass. Sides are shared where they're within 0.2 mm of each other on the page. Lines that only come
+that close as they cross or touch, like a wheel and the ground, stay as they are.
+
 ## What's proved
 For every puzzle that's made, with each label taken as a box around its text:
 - Each dot has one label. Numbers go up by the chosen step, and letters go from A to Z and on with
@@ -82,6 +87,9 @@ curves, shaky hand-drawn shapes and pages of small shapes.
   samples, and on every line but the longest that has dots.
 - A page of small, separate shapes takes any count from 8 to 49.
 - Giving a line or a part of it again doesn't change the puzzle.
+- A drawing with shared stretches has the pages of one that leaves them out by hand, and its key is no
+  longer than the drawing with each counted once. That's on squared paper at any angle. Shared
+  curves, crossings, circles that touch and fine hatching are tested on examples.
 - The report and the grade are what the tests count again on the saved key.
 - The count that's offered keeps the corners. On these drawings it's 0 only if they're all tiny
   details or have no room for labels, and about half as many again would be refused or lose a corner.

@@ -7,6 +7,9 @@ import ./page { Page }
 // Sides that are no farther apart than this differ only by rounding.
 pub const rounding = 0.2 * F64(mm)
 
+// A length that's this small comes from the arithmetic, and not from the drawing.
+const sliver = 1e-6
+
 // One end of an overlap. It's `along` from the start of the side, and the earlier side is `gap`
 // away. `at` is the point of the drawing at which to cut the side there.
 pub data End { at: Vec2<F64>, along: F64, gap: F64 }
@@ -18,20 +21,39 @@ pub data Overlap { first: End, last: End, is_crossing: Bool }
 //
 // Two sides that overlap have an end of one near the other, so `ends` saves looking at all those
 // that a long side only crosses.
-pub type Tracing { sides: List<Side>, paths: Grid, ends: Grid }
+//
+// A short part between overlaps may be left out with them. So the parts since the last overlap or
+// lift are `held` back until their `run` is long enough to be sure of.
+pub type Tracing {
+  given: Set<Identity> = Set(),
+  sides: List<Side> = [],
+  paths: Grid,
+  ends: Grid,
+  held: List<Side> = [],
+  run: F64 = 0.0,
+  pen: Vec2<F64> = Vec2.zero(),
+}
+
+// A piece of a line is dropped if it's no longer than rounding, and each cut may move that far.
+const sure_run = 3 * rounding
 
 pub fn Tracing.new(page: Page) -> Tracing {
-  Tracing { sides: [], paths: Grid(page, 2 * mm), ends: Grid(page, 2 * mm) }
+  Tracing { paths: Grid(page, 2 * mm), ends: Grid(page, 2 * mm) }
 }
 
 // Traces a side, and returns the overlaps that cover the parts of it that were traced already. Each
 // starts and ends farther along than the last.
 pub fn Tracing.add(edit self, side: Side) -> List<Overlap> {
+  if (side.from - replace(edit @pen, side.to)).length() > rounding { @end_run() }
   ruler = Ruler(side)
   var overlaps = List<Overlap>(), reached = 0.0
-  for overlap in @overlaps(ruler).sorted_by(each => (each.first.along, -each.last.along)) {
+
+  // A shaky line overlaps itself, so little of it may be there to find when it's given again.
+  found: List<Overlap> = if @given.add(identity(side)) { @overlaps(ruler) } else { [ruler.whole()] }
+  for overlap in found.sorted_by(each => (each.first.along, -each.last.along)) {
     if overlap.last.along <= reached { continue }
     @keep(ruler, reached, overlap.first.along)
+    @end_run()
     overlaps.push(overlap)
     reached = overlap.last.along
   }
@@ -39,6 +61,15 @@ pub fn Tracing.add(edit self, side: Side) -> List<Overlap> {
   @keep(ruler, reached, ruler.length)
   overlaps
 }
+
+// The same for two sides with exactly the same ends, in either order.
+fn identity(side: Side) -> Identity {
+  from = (side.from.x.bits(), side.from.y.bits())
+  to = (side.to.x.bits(), side.to.y.bits())
+  if from < to { (from, to) } else { (to, from) }
+}
+
+type Identity = ((u64, u64), (u64, u64))
 
 fn Tracing.overlaps(self, ruler: Ruler) -> List<Overlap> {
   var found = List<Overlap>()
@@ -55,15 +86,24 @@ fn Tracing.overlaps(self, ruler: Ruler) -> List<Overlap> {
   found
 }
 
-// A length that's this small comes from the arithmetic, and not from the drawing.
-const sliver = 1e-6
-
 fn Tracing.keep(edit self, ruler: Ruler, start: F64, end: F64) {
   if end - start <= sliver { return }
-  part = Side { from: ruler.point(start), to: ruler.point(end) }
-  @paths.add(@sides.size, part, rounding)
-  for point in [part.from, part.to] { @ends.add(@sides.size, Side { from: point, to: point }, 0.0) }
-  @sides.push(part)
+  @held.push(Side { from: ruler.point(start), to: ruler.point(end) })
+  @run += end - start
+  if @run <= sure_run { return }
+  while @held.pop() is some(part) {
+    @paths.add(@sides.size, part, rounding)
+    for point in [part.from, part.to] {
+      @ends.add(@sides.size, Side { from: point, to: point }, 0.0)
+    }
+
+    @sides.push(part)
+  }
+}
+
+fn Tracing.end_run(edit self) {
+  @held.clear()
+  @run = 0.0
 }
 
 // Measures points along a side, and across it. The side has to have a length.
@@ -76,6 +116,14 @@ fn Ruler.new(side: Side) -> Ruler {
 
 fn Ruler.point(self, along: F64) -> Vec2<F64> {
   if along == @length { @side.to } else { @side.from + @direction * along }
+}
+
+fn Ruler.whole(self) -> Overlap {
+  Overlap {
+    first: End { at: @side.from, along: 0.0, gap: 0.0 },
+    last: End { at: @side.to, along: @length, gap: 0.0 },
+    is_crossing: false,
+  }
 }
 
 data Reading { at: Vec2<F64>, along: F64, across: F64 }

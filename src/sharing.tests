@@ -1,8 +1,10 @@
+import math { tau }
 import random
+import ./drawing
 import ./geometry { Point, distance }
 import ./maker
 import ./reader { read_sheet, segments }
-import ./shapes { at }
+import ./shapes { at, walls }
 import ./sketches { picture_of }
 import ./svg
 
@@ -31,9 +33,9 @@ fn doodle(edit rng: random.Rng) -> List<List<Point>> {
   List.filled_by(rng.between(1, 5), _ => {
     var line: List<Point> = [Point { x: rng.below(4), y: rng.below(4) }]
     for _ in 0..rng.between(1, 6) {
-      ((across, down), steps) = (ways[rng.below(ways.size)], rng.between(-4, 4))
+      ((across, down), squares) = (ways[rng.below(ways.size)], rng.between(-4, 4))
       last = line[line.size - 1]
-      next = Point { x: last.x + across * steps, y: last.y + down * steps }
+      next = Point { x: last.x + across * squares, y: last.y + down * squares }
       if -2 <= next.x <= 6 and -2 <= next.y <= 6 { line.push(next) }
     }
 
@@ -59,7 +61,7 @@ fn text_of(lines: [List<Point>], degrees: Int) -> Text {
 }
 
 // A side, cut at each crossing of the paper's lines. Two sides share whole steps or nothing.
-fn steps(from: Point, to: Point) -> List<(Point, Point)> {
+fn unit_steps(from: Point, to: Point) -> List<(Point, Point)> {
   count = (to.x - from.x).abs().gcd((to.y - from.y).abs())
   points = List.filled_by(count + 1, i => Point {
     x: from.x + (to.x - from.x) / count * i,
@@ -106,7 +108,7 @@ fn unseen_pieces(line: [Point], edit seen: Set<(Point, Point)>) -> List<List<Poi
   if line.size == 1 { return [copy line] }
   var pieces = List<List<Point>>(), is_drawing = false
   for side in 1..line.size {
-    for i, (from, to) in steps(line[side - 1], line[side]) {
+    for i, (from, to) in unit_steps(line[side - 1], line[side]) {
       if seen.has((from, to)) {
         is_drawing = false
         continue
@@ -157,7 +159,7 @@ test "no key is longer than its drawing, with each stretch counted once" (seed: 
   var stretches = Set<(Point, Point)>()
   for line in lines {
     for side in 1..line.size {
-      for (from, to) in steps(line[side - 1], line[side]) {
+      for (from, to) in unit_steps(line[side - 1], line[side]) {
         stretches.extend([(from, to), (to, from)])
       }
     }
@@ -167,4 +169,119 @@ test "no key is longer than its drawing, with each stretch counted once" (seed: 
   key = read_sheet(key_page)
   once = stretches.keys().sum(((from, to)) => distance(from, to)) / 2 * square_size(lines, degrees)
   expect (key.drawn + key.printed).sum(((from, to)) => distance(from, to)) <= 1.01 * once
+}
+
+fn as_given(text: Str) -> Picture { page.fit(drawing.parse(text)).rounded() }
+
+test "the longer line keeps a stretch, then the earlier, then the first pass" {
+  (given, wanted) = each(
+    ("30,110 30,80 50,80 50,110 30,110\n{walls}", "30,110 30,80 50,80 50,110\n{walls}"),
+    (
+      "0,0 7,0 7,9 0,9 0,0\n7,0 14.001,0 14,9 7,9 7,0",
+      "0,0 7,0 7,9 0,9 0,0\n7,0 14.001,0 14,9 7,9",
+    ),
+    (
+      "0,0 7,0 7,9 0,9 0,0\n7,0 14.1,0 14,9 7,9 7,0",
+      "0,0 7,0\n7,9 0,9 0,0\n7,0 14.1,0 14,9 7,9 7,0",
+    ),
+    ("0,0 9,0 4,0 4,5", "0,0 9,0\n4,0 4,5"),
+    ("0,30 90,0\n20,23.3 20,5 40,5 40,16.7 20,23.3", "0,30 90,0\n20,23.3 20,5 40,5 40,16.7"),
+    ("{walls}\n40,110 40,109 41,109 41,110 40,110", "{walls}\n40,110 40,109 41,109 41,110"),
+  )
+  expect picture_of(given) == as_given(wanted)
+}
+
+test "a line that's given again is dropped, even if it's the longest" {
+  roofs = "0,0 50,9 49,9 49,8\n99,0 50,9 51,9 51,8"
+  expect picture_of("0,0 50,9 99,0\n{roofs}") == as_given(roofs)
+}
+
+// Points at equal steps along a curve, with two decimals.
+fn sampled(count: Int, curve: fn(F64) -> (F64, F64)) -> List<Text> {
+  List.filled_by(count + 1, i => {
+    (x, y) = curve(F64(i) / F64(count))
+    "{x.to_fixed(2)},{y.to_fixed(2)}"
+  })
+}
+
+// The points as one line, or else as a line for each side.
+fn written(points: [Text], is_whole: Bool) -> Text {
+  if is_whole { return points.join(" ") }
+  List.filled_by(points.size - 1, i => "{points[i]} {points[i + 1]}").join("\n")
+}
+
+test "a curve that's given with the same points is drawn once" {
+  count = each(8, 100, 1000, 5000)
+  wave = sampled(count, t => (100 * t, 60 + 20 * (tau * t).sin()))
+  middle = if each(true, false) { copy wave[count / 4..] } else { wave[..count / 2].reversed() }
+  sea = "0,250 {wave.join(" ")} 100,250"
+  expect picture_of("50,-40 {middle.join(" ")} 50,-40\n{sea}")
+    == as_given("50,-40 {middle[0]}\n{middle[middle.size - 1]} 50,-40\n{sea}")
+}
+
+test "a shaky curve that's given with the same points is drawn once" (seed: u32) {
+  var rng = random.new(seed)
+  (count, shake) = (rng.between(10, 1000), 0.2 * rng.float())
+  shakes = List.filled_by(count + 1, _ => (shake * rng.float(), shake * rng.float()))
+  wave = sampled(count, t => {
+    (across, down) = shakes[geometry.rounded(t * F64(count))]
+    (100 * t + across, 60 + 20 * (tau * t).sin() + down)
+  })
+
+  part = wave[count / 4..count / 2]
+  middle = if rng.chance(0.5) { copy part } else { part.reversed() }
+  sea = "0,250 {wave.join(" ")} 100,250"
+  kept = picture_of("50,-40 {middle.join(" ")} 50,-40\n{sea}").lines
+
+  // The two straight sides are all that's left. Either may start along a shake of the curve.
+  expect kept[..2].map(line => line.size) == [2, 2]
+  expect kept[2..] == picture_of("50,-40\n{sea}").lines[1..]
+}
+
+test "a slope is drawn once, however many points and lines it's given with" {
+  ramp = sampled(each(1, 70, 900), t => (90 * t, 100 - 31 * t)).join(" ") + " 90,0 0,0"
+  part = written(sampled(each(1, 50, 700), t => (18 + 54 * t, 93.8 - 18.6 * t)), each(true, false))
+  expect picture_of("{part}\n{ramp}") == as_given(ramp)
+}
+
+// Whether the picture has every side that it was given, and no other.
+fn is_unchanged(text: Str) -> Bool {
+  (given, kept) = (as_given(text).lines, picture_of(text).lines)
+  kept == without_repeats(given).map(index => given[index])
+}
+
+fn wheel(sides: Int, x: F64, y: F64, radius: F64) -> List<Text> {
+  sampled(
+    sides,
+    t => (x + radius * (tau * (t + 0.25)).cos(), y + radius * (tau * (t + 0.25)).sin()),
+  )
+}
+
+test "circles that only touch stay whole" {
+  (sides, radius) = (each(24, 48, 100, 180, 360, 2000), each(4.0, 15.0, 45.0))
+  circle = written(wheel(sides, 50, 100 - radius, radius), each(true, false))
+  other = each("0,100 100,100 100,0 0,0", wheel(sides, 50, 130, 30).join(" ") + "\n0,50")
+  expect is_unchanged("{circle}\n{other}")
+}
+
+test "lines that cross, fork or run side by side stay as they are" {
+  (points, rise) = (each(1, 37, 200, 3000), each(3.0, 10.0, 45.0, 100.0))
+  (start, end) = each((-rise / 2, rise / 2), (0.0, rise), (0.2, 0.2))
+  level = sampled(each(1, 150), t => (100 * t, 0.0)).join(" ")
+  other = sampled(points, t => (100 * t, start + (end - start) * t)).join(" ")
+  expect is_unchanged("{level}\n{other}")
+}
+
+test "a shape with round corners loses only the side that it stands on" {
+  (left, right) = (wheel(72, 30, 90, 10)[..37], wheel(72, 70, 90, 10)[36..])
+  (top, floor) = ((left + right).join(" "), "0,0 0,100 100,100 100,0")
+  expect picture_of("{top} {left[0]}\n{floor}") == as_given("{top}\n{floor}")
+}
+
+test "no part of a hatching goes missing, though each line is within rounding of the next" {
+  (count, shift) = (each(1, 20, 70, 200), each(-3.0, -2.0, -1.0, 0.0, 1.0, 1.5, 2.0, 4.0, 6.0))
+  rows = List.filled_by(40, i => sampled(count, t => (shift * F64(i) + 200 * t, F64(i))).join(" "))
+  text = rows.join("\n") + "\n0,2000"
+  kept = picture_of(text).lines.flat_map(line => segments(line))
+  expect as_given(text).lines.join([]).filter(point => not reader.is_near(point, kept, 4)) == []
 }
