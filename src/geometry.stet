@@ -32,9 +32,12 @@ pub spec fn are_apart(a: Point, b: Point, gap: Int) -> Bool {
 
 // How far `p` is from the nearest point of the straight line between `from` and `to`.
 pub fn distance_to_segment(p: Point, from: Point, to: Point) -> F64 {
-  if from == to { return distance(p, from) }
-  along = to.vector() - from.vector()
-  offset = p.vector() - from.vector()
+  distance_to_side(p.vector(), from.vector(), to.vector())
+}
+
+pub fn distance_to_side(p: Vec2<F64>, from: Vec2<F64>, to: Vec2<F64>) -> F64 {
+  (along, offset) = (to - from, p - from)
+  if from == to { return offset.length() }
   (offset - along * (offset.dot(along) / along.length_squared()).clamp(0.0, 1.0)).length()
 }
 

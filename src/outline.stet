@@ -149,9 +149,24 @@ fn fine_stretches(outline: Outline) -> List<(Size, Size)> {
   groups.filter(group => group.size >= fine_corners).map(group => (group[0], group[group.size - 1]))
 }
 
+// The points of a line that turn like a corner and aren't wobbles.
+pub fn corner_points(line: [Point]) -> List<Point> {
+  vertices = vertices_of(line)
+  var found = List<Point>()
+  for at, vertex in vertices {
+    if is_firm_corner(vertices, at) { found.push(vertex) }
+  }
+
+  found
+}
+
+// A line whose ends all but meet is closed.
+fn vertices_of(line: [Point]) -> List<Point> {
+  if distance(line[0], line[line.size - 1]) <= wobble { from_outermost(line) } else { copy line }
+}
+
 fn trace(source: Size, line: [Point], step: F64) -> Outline {
-  is_loop = distance(line[0], line[line.size - 1]) <= wobble
-  vertices = if is_loop { from_outermost(line) } else { copy line }
+  vertices = vertices_of(line)
   var points: List<Point> = [vertices[0]], positions: List<Size> = [0]
   for i in 1..vertices.size {
     geometry.walk(vertices[i - 1], vertices[i], step, p => points.push(p))

@@ -3,6 +3,7 @@ import random
 import ./geometry { Point, distance }
 import ./joining
 import ./likeness { Differences, dots_by_hand, strays }
+import ./loss { Shape }
 import ./maker
 import ./page { Picture }
 import ./protractor
@@ -69,6 +70,22 @@ fn check_smaller_lines(picture: Picture, key: Sheet) {
   expect strays(smaller, key, 60) == []
 }
 
+// The shape is said to be lost just when it is. The margins allow for this measuring at every
+// millimeter, and for a turn that's at the limit. Ends that all but meet may make a corner too.
+fn check_loss(picture: Picture, key: Sheet, is_lost: Bool) {
+  lines = whole_lines(picture)
+  if is_lost {
+    closed = lines
+      .filter(line => distance(line[0], line[line.size - 1]) <= 10)
+      .map(line => line + [line[0]])
+    corners = (lines + closed).flat_map(line => protractor.corners(line, -0.01))
+    expect missed(corners, key) != [] or strays(lines, key, 54) != []
+  } else {
+    expect missed(lines.flat_map(line => protractor.corners(line, 0.01)), key) == []
+    expect strays(lines, key, 61) == []
+  }
+}
+
 // All of each label is nearest to its own dot, on the page, and clear of all other ink.
 fn check_labels(picture: Picture, sheet: Sheet) {
   lines = sheet.printed + picture.lines.flat_map(line => segments(line))
@@ -123,6 +140,7 @@ fn check(picture: Picture, counting: Sequence, count: maker.DotCount) -> Sheet {
   check_labels(picture, sheet)
   check_corners(picture, count, key)
   check_smaller_lines(picture, key)
+  check_loss(picture, key, Shape(picture).is_lost_in(made))
   expect likeness.differences(whole_lines(picture), key) == Differences {}
   key
 }

@@ -8,7 +8,7 @@ import ./puzzle { Plan }
 pub const likeness = 3.0 * F64(mm)
 
 // One that cuts off a bend by more than this makes another shape.
-const lost_bend = 6.0 * F64(mm)
+pub const lost_bend = 6.0 * F64(mm)
 
 // A corner counts for this many times as much as a curve that strays as far from the pencil line.
 const corner_weight = 2.5

@@ -1,0 +1,69 @@
+// Judges whether a puzzle has lost some of its drawing's shape, from the lines of the key alone.
+import vectors { Vec2 }
+import ./geometry { Point, distance_to_side, mm }
+import ./grid { Grid, Side }
+import ./joining
+import ./outline
+import ./page { Page, Picture }
+import ./puzzle { Puzzle }
+import ./thread { likeness, lost_bend }
+
+// A side is searched in ever shorter parts, down to this length, which is a thousandth of a
+// millimeter.
+const finest = 0.01
+
+// What a key has to follow.
+pub type Shape { lines: List<List<Point>>, corners: List<Point> }
+
+pub fn Shape.new(picture: Picture) -> Shape {
+  lines = joining.join(picture.lines)
+  Shape { lines, corners: lines.flat_map(line => outline.corner_points(line)) }
+}
+
+// Whether a corner is over 3 mm from every line of the key, or any other part is over 6 mm.
+pub fn Shape.is_lost_in(self, puzzle: Puzzle) -> Bool {
+  var key = KeyLines(puzzle.page)
+  for (from, to) in puzzle.jumps() { key.add([from, to]) }
+  for line in puzzle.printed { key.add(line) }
+  @is_missed_by(key)
+}
+
+fn Shape.is_missed_by(self, key: KeyLines) -> Bool {
+  @corners.any(corner => not key.passes(corner.vector(), corner.vector(), likeness))
+    or @lines.any(line => sides(line).any(side => not key.follows(side.from, side.to)))
+}
+
+// A line of one point has one side, with no length.
+fn sides(line: [Point]) -> List<Side> {
+  List.filled_by(max(line.size - 1, 1), i => {
+    Side { from: line[i].vector(), to: line[min(i + 1, line.size - 1)].vector() }
+  })
+}
+
+// The lines of a key, drawn or printed.
+type KeyLines { sides: List<Side> = [], near: Grid }
+
+fn KeyLines.new(page: Page) -> KeyLines { KeyLines { near: Grid(page, 10 * mm) } }
+
+fn KeyLines.add(edit self, line: [Point]) {
+  for side in sides(line) {
+    @near.add(@sides.size, side, lost_bend)
+    @sides.push(side)
+  }
+}
+
+// Whether one side of the key is within `reach` of both points, and so of all that's between them.
+fn KeyLines.passes(self, a: Vec2<F64>, b: Vec2<F64>, reach: F64) -> Bool {
+  @near.at(a).any(id => {
+    Side { from, to } = @sides[id]
+    distance_to_side(a, from, to) <= reach and distance_to_side(b, from, to) <= reach
+  })
+}
+
+// Whether the key is within 6 mm of every point between these two.
+fn KeyLines.follows(self, from: Vec2<F64>, to: Vec2<F64>) -> Bool {
+  if @passes(from, to, lost_bend) { return true }
+  middle = from.mix(to, 0.5)
+  @passes(middle, middle, lost_bend)
+    and ((to - from).length() <= finest or (@follows(from, middle) and @follows(middle, to)))
+}
