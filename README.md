@@ -20,8 +20,15 @@ No corner is lost, which means left over 3 mm from every line of the key, unless
 dots than the longest line has corners. Any other line that would lose one, such as a small star, is
 printed whole, and so is one that the pencil would miss by over 6 mm. On the longest line, just the
 stretch that would lose a corner is printed. So is a bend of over 6 mm that has no room for its dot,
-as long as the child is left something to draw. With few dots that line is simplified without
-warning, so look at the key.
+as long as the child is left something to draw.
+
+With few dots that line is simplified. If the key loses a corner, or leaves any part of the drawing
+over 6 mm from every line, the pages are still saved, and the report ends with a warning:
+
+    Warning: some of the drawing's shape is lost. Try --dots 48.
+
+That count gives no warning, and one fewer wouldn't do. If no such count is found, the warning says
+"Look at the key."
 
 `--dots N` sets the number of dots, and `--count-by` is `ones`, `twos`, `fives` or `letters`:
 

@@ -1,6 +1,9 @@
 // Lays a key over its drawing, with none of the code that chose the dots.
 import ./geometry { Point, distance, distance_squared }
-import ./reader { Sheet, is_near, segments }
+import ./joining
+import ./page { Picture }
+import ./protractor
+import ./reader { Sheet, is_near, missed, segments }
 import ./shapes { at }
 
 // A line's own points, and more between them, so that they're about 1 mm apart or closer.
@@ -103,6 +106,22 @@ pub fn dots_by_hand(lines: [List<Point>]) -> Int {
 pub fn strays(lines: [List<Point>], key: Sheet, reach: F64) -> List<Point> {
   inked = key.drawn + key.printed
   lines.flat_map(line => finely(line)).filter(point => not is_near(point, inked, reach))
+}
+
+// The shape is said to be lost just when it is. The margins allow for this measuring at every
+// millimeter, and for a turn that's at the limit. Ends that all but meet may make a corner too.
+pub fn check_loss(picture: Picture, key: Sheet, is_lost: Bool) {
+  lines = joining.join(picture.lines)
+  if is_lost {
+    closed = lines
+      .filter(line => distance(line[0], line[line.size - 1]) <= 10)
+      .map(line => line + [line[0]])
+    corners = (lines + closed).flat_map(line => protractor.corners(line, -0.01))
+    expect missed(corners, key) != [] or strays(lines, key, 54) != []
+  } else {
+    expect missed(lines.flat_map(line => protractor.corners(line, 0.01)), key) == []
+    expect strays(lines, key, 61) == []
+  }
 }
 
 fn key_of(run: [(Int, Int)], printed: [(Int, Int)]) -> Sheet {

@@ -7,7 +7,7 @@ import system
 import ./drawing
 import ./geometry { mm }
 import ./grade
-import ./maker { DotCount, NoRoom }
+import ./maker { DotCount, NoRoom, Warning }
 import ./page
 import ./puzzle { Puzzle }
 import ./sequence { Sequence }
@@ -90,6 +90,12 @@ fn run(options: Options) {
   }
 
   Console.print(summary(puzzle))
+  if maker.warning(picture, puzzle) is some(warning) { Console.print(warning_line(warning)) }
+}
+
+fn warning_line(warning: Warning) -> Text {
+  advice = if warning.better is some(count) { "Try --dots {count}." } else { "Look at the key." }
+  "Warning: some of the drawing's shape is lost. {advice}"
 }
 
 fn summary(puzzle: Puzzle) -> Text {

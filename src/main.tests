@@ -1,9 +1,10 @@
 // These tests run the real main on a simulated machine.
 import random
 import server/scenarios { CommandResult, read_file, run_command, write_file }
+import ./likeness { check_loss }
 import ./reader { read_sheet, recount }
-import ./shapes { card, rocket, tree, walls }
-import ./sketches { scribble }
+import ./shapes { card, rocket, sun, tree, walls }
+import ./sketches { picture_of, scribble }
 
 fn with_tool(scene: fn()) {
   files = [("kite", "2,0 4,2 2,6 0,2 2,0\n2,6 3,7 2,8\n"), ("bad", "0,0 1,1\n2;2\n"), ("blank", "")]
@@ -119,6 +120,8 @@ test "a star that's printed adds no pencil lift, and one with dots does" with sc
   })
 }
 
+const warning_start = "Warning: some of the drawing's shape is lost. "
+
 // Runs the command, and counts everything in its report again on the key that it saved. Returns
 // the grade, or none if the dots don't fit.
 fn recounted_grade(text: Str, options: Str) -> Text? {
@@ -127,7 +130,9 @@ fn recounted_grade(text: Str, options: Str) -> Text? {
   if outcome.exit_code == 1 { return none }
   key = read_sheet(read_file("out/key.svg") else panic("the key is saved"))
   tally = recount(key)
-  expect outcome == CommandResult {
+  (report, advice) = outcome.stdout.cut_text(warning_start)
+  check_loss(picture_of(text), key, advice is not none)
+  expect CommandResult { ..outcome, stdout: report } == CommandResult {
     stdout: """
       Dots: {key.dots.size}, from {key.words[0].text} to {key.words[key.words.size - 1].text}
       Pencil lifts: {tally.lifts}
@@ -136,6 +141,10 @@ fn recounted_grade(text: Str, options: Str) -> Text? {
       Grade: {tally.grade}
 
       """,
+  }
+
+  if advice is some(rest) and rest != "Look at the key.\n" {
+    expect (rest.strip_prefix("Try --dots ")?.strip_suffix(".\n")?.to_int() else 0) > key.dots.size
   }
 
   tally.grade
@@ -194,5 +203,32 @@ test "a shared side gives the pages that I'd get by leaving it out" with scenari
 
     expect run_command("by_hand wanted{options}").exit_code == 0
     expect saved_pages("out") == saved_pages("wanted")
+  })
+}
+
+test "a sun that loses rays is warned of, with a count that keeps them" with scenarios {
+  (options, dots, warning) = each(
+    ("", "40, from 1 to 40", "{warning_start}Try --dots 48.\n"),
+    (" --dots 47 --count-by twos", "47, from 2 to 94", "{warning_start}Try --dots 48.\n"),
+    (" --dots 48", "48, from 1 to 48", ""),
+  )
+  with_tool(() => {
+    write_file("sun", sun)
+    expect run_command("sun out{options}") == CommandResult {
+      stdout: "Dots: {dots}\nPencil lifts: 0\nCrowded dots: 0 (less than 10 mm from another)\nLong jumps: 0 (over 60 mm)\nGrade: easy\n{warning}",
+    }
+
+    (puzzle, key) = saved_pages("out")
+    expect [puzzle, key].all(saved => saved?.contains("Warning") == false)
+  })
+}
+
+test "if no count keeps the shape, I'm told to look at the key" with scenarios {
+  with_tool(() => {
+    rays = shapes.ring(120, i => if i % 2 == 0 { 85 } else { 50 })
+    write_file("sun", rays.map(p => "{p.x},{p.y}").join(" "))
+    outcome = run_command("sun out --dots 86")
+    expect outcome.exit_code == 0
+      and outcome.stdout.lines()[5..] == ["{warning_start}Look at the key."]
   })
 }

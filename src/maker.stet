@@ -3,6 +3,7 @@ import ./board { Board, min_gap }
 import ./geometry { Point, distance_squared }
 import ./ink { Ink }
 import ./joining
+import ./loss { Shape }
 import ./outline { Outline, Parts }
 import ./page { Page, Picture }
 import ./puzzle { Plan, Puzzle }
@@ -21,13 +22,18 @@ const line_discount = 25.0
 pub fn make(picture: Picture, sequence: Sequence, count: DotCount) -> Puzzle {
   claim if succeeds { result.stops.size == count and result.sequence == sequence }
 
-  parts = outline.study(joining.join(picture.lines))
-  ink = Ink(picture.page, picture.lines)
-  job = Job { page: picture.page, ink, parts, sequence }
-  plan = job.choose(count) else fail NoRoom { placed: job.count_to_offer(count) }
-  made = Puzzle(picture.page, ink, sequence, plan)
-  if made.stops.size != count { panic("the plan has every dot that was placed") }
-  made
+  job = Job(picture, sequence)
+  job.puzzle(count) else fail NoRoom { placed: job.count_to_offer(count) }
+}
+
+// Some of the drawing's shape is lost. It isn't with `better` dots, if such a count was found.
+pub data Warning { better: DotCount? }
+
+// The warning for a puzzle that was made from this picture, if it needs one.
+pub fn warning(picture: Picture, made: Puzzle) -> Warning? {
+  shape = Shape(picture)
+  if not shape.is_lost_in(made) { return none }
+  Warning { better: Job(picture, made.sequence).count_to_suggest(shape, made.stops.size) }
 }
 
 // The count that a refusal offers is a smaller one, and asking for it isn't refused. The inner `if`
@@ -39,7 +45,65 @@ pub proof fn the_offer_is_accepted(picture: Picture, sequence: Sequence, count: 
 }
 
 // What stays the same, whichever count is tried.
-type Job { page: Page, ink: read Ink, parts: read Parts, sequence: Sequence }
+type Job { page: Page, ink: Ink, parts: Parts, sequence: Sequence }
+
+fn Job.new(picture: Picture, sequence: Sequence) -> Job {
+  parts = outline.study(joining.join(picture.lines))
+  Job { page: picture.page, ink: Ink(picture.page, picture.lines), parts, sequence }
+}
+
+// Returns none if it can't place every dot.
+fn Job.puzzle(self, count: DotCount) -> Puzzle? {
+  made = Puzzle(@page, @ink, @sequence, try @choose(count))
+  if made.stops.size != count { panic("the plan has every dot that was placed") }
+  made
+}
+
+type Outcome = refused | lost | kept
+
+fn Job.outcome(self, shape: Shape, count: DotCount) -> Outcome {
+  made = @puzzle(count) else return :refused
+  if shape.is_lost_in(made) { :lost } else { :kept }
+}
+
+// A count above `lossy` that keeps the shape, where one fewer doesn't.
+fn Job.count_to_suggest(self, shape: Shape, lossy: DotCount) -> DotCount? {
+  var low = lossy, high = try @any_that_keeps(shape, lossy)
+
+  // The first that's found is often the least, so the count below it is tried before halving.
+  var count = high - 1
+  while high - low > 1 {
+    if @outcome(shape, count) == :kept { high = count } else { low = count }
+    count = low + (high - low) / 2
+  }
+
+  high
+}
+
+// Tries a dot for each corner, and then half as many again each time, until they don't fit. The
+// last hope is the most that can keep every corner. Trying each count would take far longer.
+fn Job.any_that_keeps(self, shape: Shape, lossy: DotCount) -> DotCount? {
+  longest = try longest_line(@parts, try @blank_board(lossy))
+  var count = max(lossy + 1, corner_count(@parts.outlines, longest))
+  loop {
+    match @outcome(shape, count) {
+      :kept => return count
+      :lost => count += count / 2
+      :refused => break
+    }
+  }
+
+  for most in reverse lossy + 1..@most_with_room(Int.max_value()) + 1 {
+    if @try_count(most) is none { continue }
+    match @outcome(shape, most) {
+      :kept => return most
+      :lost => break
+      :refused => {}
+    }
+  }
+
+  none
+}
 
 // Returns none if it can't place every dot.
 fn Job.choose(self, count: DotCount) -> Plan? {

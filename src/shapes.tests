@@ -44,3 +44,5 @@ pub const card = """
 pub const walls = "0,40 80,40 80,110 0,110 0,40"
 
 pub const wand = "0,110 0,-6 -6,-2 -4,-9 -10,-13 -2,-13 0,-20 2,-13 10,-13 4,-9 6,-2 0,-6"
+
+pub const sun = "0,-100 9,-69 26,-97 27,-65 50,-87 43,-56 71,-71 56,-43 87,-50 65,-27 97,-26 69,-9 100,0 69,9 97,26 65,27 87,50 56,43 71,71 43,56 50,87 27,65 26,97 9,69 0,100 -9,69 -26,97 -27,65 -50,87 -43,56 -71,71 -56,43 -87,50 -65,27 -97,26 -69,9 -100,0 -69,-9 -97,-26 -65,-27 -87,-50 -56,-43 -71,-71 -43,-56 -50,-87 -27,-65 -26,-97 -9,-69 0,-100"

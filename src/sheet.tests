@@ -2,7 +2,7 @@
 import random
 import ./geometry { Point, distance }
 import ./joining
-import ./likeness { Differences, dots_by_hand, strays }
+import ./likeness { Differences, check_loss, dots_by_hand, strays }
 import ./loss { Shape }
 import ./maker
 import ./page { Picture }
@@ -68,22 +68,6 @@ fn check_smaller_lines(picture: Picture, key: Sheet) {
     else panic("the dots are on a line")
   smaller = lines.filter(line => geometry.length(line) < geometry.length(lines[first]))
   expect strays(smaller, key, 60) == []
-}
-
-// The shape is said to be lost just when it is. The margins allow for this measuring at every
-// millimeter, and for a turn that's at the limit. Ends that all but meet may make a corner too.
-fn check_loss(picture: Picture, key: Sheet, is_lost: Bool) {
-  lines = whole_lines(picture)
-  if is_lost {
-    closed = lines
-      .filter(line => distance(line[0], line[line.size - 1]) <= 10)
-      .map(line => line + [line[0]])
-    corners = (lines + closed).flat_map(line => protractor.corners(line, -0.01))
-    expect missed(corners, key) != [] or strays(lines, key, 54) != []
-  } else {
-    expect missed(lines.flat_map(line => protractor.corners(line, 0.01)), key) == []
-    expect strays(lines, key, 61) == []
-  }
 }
 
 // All of each label is nearest to its own dot, on the page, and clear of all other ink.
@@ -243,15 +227,18 @@ test "with ample dots, the child draws nearly all of a curve, within 3 mm" (seed
 
 type Style = by_hand | scribbled | stars
 
-test "with ample dots, any key stays within 6 mm" (seed: u32, style: Style, counting: Sequence) {
-  set_time_limit(120s)
-  var rng = random.new(seed)
-  picture = match style {
+fn any_picture(edit rng: random.Rng, style: Style) -> Picture {
+  match style {
     :by_hand => hand_drawn(edit rng)
     :scribbled => picture_of(scribble(edit rng))
     :stars => picture_of(starry(edit rng))
   }
+}
 
+test "with ample dots, any key stays within 6 mm" (seed: u32, style: Style, counting: Sequence) {
+  set_time_limit(120s)
+  var rng = random.new(seed)
+  picture = any_picture(edit rng, style)
   key = check(picture, counting, ample_dots(picture)) catch _ { return }
   expect strays(picture.lines, key, 60) == []
 }
@@ -416,4 +403,49 @@ test "a line that gets the dots that a longer one has no room for keeps its shap
   var rng = random.new(seed)
   picture = rosette(rng.between(0, 8), rng.between(170, 300))
   check_or_offer(picture, :ones, rng.between(2, 30))
+}
+
+// The count that the warning suggests, which has to keep the shape where one fewer doesn't.
+fn suggested(picture: Picture, counting: Sequence, count: maker.DotCount) -> Int? {
+  made = maker.make(picture, counting, count)
+  warning = maker.warning(picture, made)
+  check_loss(picture, read_sheet(svg.key_page(made)), warning is not none)
+  better = try warning?.better
+  expect better > count and keeps_shape(picture, counting, better)
+  expect not keeps_shape(picture, counting, better - 1)
+  _ = check(picture, counting, better)
+  better
+}
+
+fn keeps_shape(picture: Picture, counting: Sequence, count: maker.DotCount) -> Bool {
+  made = maker.make(picture, counting, count) catch _ { return false }
+  not Shape(picture).is_lost_in(made)
+}
+
+test "a count is suggested if the shape is lost and would be kept with the most that fit" (
+  seed: u32,
+  style: Style,
+  counting: Sequence,
+) {
+  set_time_limit(120s)
+  var rng = random.new(seed)
+  picture = any_picture(edit rng, style)
+  count = rng.between(2, 12)
+  better = suggested(picture, counting, count) catch _ { return }
+  if better is not none or keeps_shape(picture, counting, count) { return }
+  most = maker.make(picture, counting, 1000).stops.size catch e { e.placed }
+  expect most <= count or not keeps_shape(picture, counting, most)
+}
+
+test "a curve with no corners is warned of until the pencil is within 6 mm of it" {
+  circle_page = Picture { page: :portrait, lines: [ring(360, _ => 80)] }
+  expect suggested(circle_page, :ones, each(2..=9)) == 10
+  expect strays(circle_page.lines, check(circle_page, :ones, 9), 60) != []
+  expect suggested(circle_page, :ones, 10) is none
+}
+
+test "a sun with more corners than room for dots is given a count that keeps them" {
+  set_time_limit(120s)
+  sun = ring(108, i => if i % 2 == 0 { 85 } else { 45 })
+  expect suggested(Picture { page: :portrait, lines: [sun] }, :ones, 20) is not none
 }
