@@ -69,6 +69,9 @@ For every puzzle that's made, with each label taken as a box around its text:
 
 And for the command:
 - The count that's offered when the dots don't fit is 0, or else a smaller one that isn't refused.
+- A count that a warning suggests is larger than the one asked for, and is neither refused nor warned
+  of. One dot fewer is one or the other. Whether a key deserves the warning is only tested, and so
+  is that a count is found.
 - No file or folder is changed until the puzzle has been made, and no page until the folder has been
   locked. That the lock is held until both pages are saved is only tested.
 
@@ -100,4 +103,7 @@ curves, shaky hand-drawn shapes and pages of small shapes.
 - The report and the grade are what the tests count again on the saved key.
 - The count that's offered keeps the corners. On these drawings it's 0 only if they're all tiny
   details or have no room for labels, and about half as many again would be refused or lose a corner.
+- The warning is there when the tests, measuring the saved key, find a corner lost or a part missed by
+  over 6.1 mm, and not when they find every corner kept and every part within 5.4 mm. The exact
+  limits are tested on examples. A count is suggested whenever the most that fit would keep the shape.
 - Neither a save that fails nor two runs at once leave a key beside another puzzle.

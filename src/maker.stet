@@ -31,6 +31,8 @@ pub data Warning { better: DotCount? }
 
 // The warning for a puzzle that was made from this picture, if it needs one.
 pub fn warning(picture: Picture, made: Puzzle) -> Warning? {
+  claim (result is not none) == Shape(picture).is_lost_in(made)
+
   shape = Shape(picture)
   if not shape.is_lost_in(made) { return none }
   Warning { better: Job(picture, made.sequence).count_to_suggest(shape, made.stops.size) }
@@ -44,6 +46,24 @@ pub proof fn the_offer_is_accepted(picture: Picture, sequence: Sequence, count: 
   }
 }
 
+// A count that a warning suggests is a larger one, and it's neither refused nor warned of. One dot
+// fewer is one or the other.
+pub proof fn the_suggestion_helps(picture: Picture, sequence: Sequence, count: DotCount) {
+  claim if make(picture, sequence, count) returns made
+      and warning(picture, made) returns some(Warning { better: some(better) }) {
+    better > count
+      and (if make(picture, sequence, better) fails NoRoom { .. } { false })
+      and (if make(picture, sequence, better) returns more
+          and warning(picture, more) returns some(_) {
+            false
+          })
+      and (if make(picture, sequence, better - 1) returns fewer
+          and warning(picture, fewer) returns none {
+            false
+          })
+  }
+}
+
 // What stays the same, whichever count is tried.
 type Job { page: Page, ink: Ink, parts: Parts, sequence: Sequence }
 
@@ -54,6 +74,9 @@ fn Job.new(picture: Picture, sequence: Sequence) -> Job {
 
 // Returns none if it can't place every dot.
 fn Job.puzzle(self, count: DotCount) -> Puzzle? {
+  claim (result is none) == (@choose(count) is none)
+  claim if result is some(made) { made.stops.size == count and made.sequence == @sequence }
+
   made = Puzzle(@page, @ink, @sequence, try @choose(count))
   if made.stops.size != count { panic("the plan has every dot that was placed") }
   made
@@ -68,11 +91,21 @@ fn Job.outcome(self, shape: Shape, count: DotCount) -> Outcome {
 
 // A count above `lossy` that keeps the shape, where one fewer doesn't.
 fn Job.count_to_suggest(self, shape: Shape, lossy: DotCount) -> DotCount? {
+  claim if result is some(better) {
+    better > lossy
+      and @outcome(shape, better) == :kept
+      and (better - 1 == lossy or @outcome(shape, better - 1) != :kept)
+  }
+
   var low = lossy, high = try @any_that_keeps(shape, lossy)
 
   // The first that's found is often the least, so the count below it is tried before halving.
   var count = high - 1
   while high - low > 1 {
+    invariant lossy <= low <= count < high
+    invariant @outcome(shape, high) == :kept
+    invariant low == lossy or @outcome(shape, low) != :kept
+
     if @outcome(shape, count) == :kept { high = count } else { low = count }
     count = low + (high - low) / 2
   }
@@ -83,6 +116,8 @@ fn Job.count_to_suggest(self, shape: Shape, lossy: DotCount) -> DotCount? {
 // Tries a dot for each corner, and then half as many again each time, until they don't fit. The
 // last hope is the most that can keep every corner. Trying each count would take far longer.
 fn Job.any_that_keeps(self, shape: Shape, lossy: DotCount) -> DotCount? {
+  claim if result is some(count) { count > lossy and @outcome(shape, count) == :kept }
+
   longest = try longest_line(@parts, try @blank_board(lossy))
   var count = max(lossy + 1, corner_count(@parts.outlines, longest))
   loop {

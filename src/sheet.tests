@@ -432,9 +432,9 @@ test "a count is suggested if the shape is lost and would be kept with the most 
   picture = any_picture(edit rng, style)
   count = rng.between(2, 12)
   better = suggested(picture, counting, count) catch _ { return }
-  if better is not none or keeps_shape(picture, counting, count) { return }
+  if keeps_shape(picture, counting, count) { return }
   most = maker.make(picture, counting, 1000).stops.size catch e { e.placed }
-  expect most <= count or not keeps_shape(picture, counting, most)
+  if most > count and keeps_shape(picture, counting, most) { expect better is not none }
 }
 
 test "a curve with no corners is warned of until the pencil is within 6 mm of it" {
