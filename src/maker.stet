@@ -102,6 +102,7 @@ fn Job.count_to_suggest(self, shape: Shape, lossy: DotCount) -> DotCount? {
   // The first that's found is often the least, so the count below it is tried before halving.
   var count = high - 1
   while high - low > 1 {
+    // The search closes in between a count that keeps the shape and one that doesn't.
     invariant lossy <= low <= count < high
     invariant @outcome(shape, high) == :kept
     invariant low == lossy or @outcome(shape, low) != :kept

@@ -52,3 +52,19 @@ placed=$(sed -n 's/.*Try --dots \([0-9]*\)\./\1/p' error)
 grep -qx "Dots: $placed, from 1 to $placed" report
 grep -qx 'Pencil lifts: 0' report
 test "$(grep -c '<polyline' stars/puzzle.svg)" = 36
+
+# With too few dots the flower is warned of, and the count that's suggested isn't.
+"$PROGRAM" flower.txt few --dots 5 > report
+better=$(sed -n 's/^Warning: .* Try --dots \([0-9]*\)\.$/\1/p' report)
+"$PROGRAM" flower.txt few --dots "$better" > report
+test "$(wc -l < report)" = 5
+
+# A line that goes back and forth along its second side 200,000 times has just its first two sides.
+awk 'BEGIN {
+  printf "0,100 0,0 90,30"
+  for (i = 0; i < 200000; i++) { t = i * 7919 % 30011 / 30011; printf " %.4f,%.4f", 90 * t, 30 * t }
+}' > forth.txt
+echo '0,100 0,0 90,30' > once.txt
+"$PROGRAM" forth.txt forth > report
+"$PROGRAM" once.txt once > report
+diff -r forth once
