@@ -1,7 +1,7 @@
 # Notes
 
 ## Open questions
-None.
+- Should the pencil's shortcut be kept off a printed side? With very few dots it can lie along one: a triangle with two dots has one side printed, and the child joins that side's ends. That's against rule 8, but nothing is shared there, and such drawings have to keep their pages. So it's left as it was.
 
 ## Rules that must always hold
 1. My child never meets a missing or a repeated label: they follow the sequence that I chose.
@@ -38,6 +38,6 @@ None.
 - The grade adds the crowded dots to twice the long jumps. Under a quarter of the number of dots is easy, under half is medium, and the rest is hard.
 - The count that's offered when the dots don't fit is one that works, and loses no corner unless the count that was asked for was too few already. It isn't always the most that any layout could hold. It's 0 if no such count was found.
 - The longest line may have more corners than room for dots. Then a count that can keep them all by printing, where one more dot can't, does so although it's too few. That's the kind of count that's offered.
-- The count that a warning suggests is larger than mine, and one dot fewer would be warned of or refused. It isn't always the smallest such count. Finding it shouldn't take longer than a refusal, so not every count is tried.
+- The count that a warning suggests is larger than mine, and one dot fewer would be warned of or refused. It isn't always the smallest such count. Finding it shouldn't take longer than a refusal, so not every count is tried, and "Look at the key" doesn't mean that none would do.
 - The same drawing and options always give the same pages.
 - A run replaces the folder's puzzle.svg and key.svg, unless one of them is the drawing. If a save fails, the key may be missing, but it's never another puzzle's. Runs that save in the same folder take turns.
