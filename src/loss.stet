@@ -62,8 +62,13 @@ fn KeyLines.passes(self, a: Vec2<F64>, b: Vec2<F64>, reach: F64) -> Bool {
 
 // Whether the key is within 6 mm of every point between these two.
 fn KeyLines.follows(self, from: Vec2<F64>, to: Vec2<F64>) -> Bool {
-  if @passes(from, to, lost_bend) { return true }
-  middle = from.mix(to, 0.5)
-  @passes(middle, middle, lost_bend)
-    and ((to - from).length() <= finest or (@follows(from, middle) and @follows(middle, to)))
+  (middle, length) = (from.mix(to, 0.5), (to - from).length())
+
+  // A long part seldom has one printed side along all of it, and finding none is slow in a tangle.
+  if length <= lost_bend {
+    if @passes(from, to, lost_bend) { return true }
+    if not @passes(middle, middle, lost_bend) { return false }
+  }
+
+  length <= finest or (@follows(from, middle) and @follows(middle, to))
 }
