@@ -48,10 +48,10 @@ its first point. `#` starts a comment.
     2,0 4,2 2,6 0,2 2,0   # a kite
     2,6 3,7 2,8           # its tail
 
-Shapes may share a side, a part of one or a curve, and the child draws it once. The longer line keeps
-it, or the earlier if they're equally long, and a line that goes back over itself keeps its first
-pass. Sides are shared where they're within 0.2 mm of each other on the page. Lines that only come
-that close as they cross or touch, like a wheel and the ground, stay as they are.
+Shapes may share a side, a part of one or a curve, and the child draws it once. The longer line
+keeps it, or the earlier if they're equally long, and a line that goes back over itself keeps its
+first pass. Sides are shared where they're within 0.2 mm of each other on the page. Lines that only
+come that close as they cross or touch, like a wheel and the ground, stay as they are.
 
 ## What's proved
 For every puzzle that's made, with each label taken as a box around its text:
@@ -69,9 +69,9 @@ For every puzzle that's made, with each label taken as a box around its text:
 
 And for the command:
 - The count that's offered when the dots don't fit is 0, or else a smaller one that isn't refused.
-- A count that a warning suggests is larger than the one asked for, and is neither refused nor warned
-  of. One dot fewer is one or the other. Whether a key deserves the warning is only tested, and so
-  is that a count is found.
+- A count that a warning suggests is larger than the one asked for, and is neither refused nor
+  warned of. One dot fewer is one or the other. Whether a key deserves the warning is only tested,
+  and so is that a count is found.
 - No file or folder is changed until the puzzle has been made, and no page until the folder has been
   locked. That the lock is held until both pages are saved is only tested.
 
@@ -97,13 +97,14 @@ curves, shaky hand-drawn shapes and pages of small shapes.
   samples, and on every line but the longest that has dots.
 - A page of small, separate shapes takes any count from 8 to 49.
 - Giving a line or a part of it again doesn't change the puzzle.
-- A drawing with shared stretches has the pages of one that leaves them out by hand, and its key is no
-  longer than the drawing with each counted once. That's on squared paper at any angle. Shared
+- A drawing with shared stretches has the pages of one that leaves them out by hand, and its key is
+  no longer than the drawing with each counted once. That's on squared paper at any angle. Shared
   curves, crossings, circles that touch and fine hatching are tested on examples.
 - The report and the grade are what the tests count again on the saved key.
 - The count that's offered keeps the corners. On these drawings it's 0 only if they're all tiny
   details or have no room for labels, and about half as many again would be refused or lose a corner.
-- The warning is there when the tests, measuring the saved key, find a corner lost or a part missed by
-  over 6.1 mm, and not when they find every corner kept and every part within 5.4 mm. The exact
-  limits are tested on examples. A count is suggested whenever the most that fit would keep the shape.
+- The warning is there when the tests, measuring the saved key, find a corner lost or a part missed
+  by over 6.1 mm, and not when they find every corner kept and every part within 5.4 mm. The exact
+  limits are tested on examples. On these drawings a count is suggested whenever the most that fit
+  would keep the shape.
 - Neither a save that fails nor two runs at once leave a key beside another puzzle.

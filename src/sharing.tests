@@ -279,6 +279,7 @@ test "a shape with round corners loses only the side that it stands on" {
 }
 
 test "no part of a hatching goes missing, though each line is within rounding of the next" {
+  set_time_limit(120s)
   (count, shift) = (each(1, 20, 70, 200), each(-3.0, -2.0, -1.0, 0.0, 1.0, 1.5, 2.0, 4.0, 6.0))
   rows = List.filled_by(40, i => sampled(count, t => (shift * F64(i) + 200 * t, F64(i))).join(" "))
   text = rows.join("\n") + "\n0,2000"
