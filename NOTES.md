@@ -1,7 +1,9 @@
 # Notes
 
 ## Open questions
-- Should the pencil's shortcut be kept off a printed side? With very few dots it can lie along one: a triangle with two dots has one side printed, and the child joins that side's ends. That's against rule 8, but nothing is shared there, and such drawings have to keep their pages. So it's left as it was.
+- Should a broken `use` be refused even where it's hidden, or in a definition that nothing uses? It isn't, just as bad path data isn't refused there.
+- Should a shape in a see-through group cover the earlier shapes of that same group? It does, as in a browser. It covers nothing outside the group.
+- Should a clipped shape cover what's clipped along with it? It doesn't, as the ticket says. But some programs clip the whole picture to the canvas, and then nothing in it is covered.
 
 ## Rules that must always hold
 1. My child never meets a missing or a repeated label: they follow the sequence that I chose.
@@ -11,8 +13,11 @@
 5. I get exactly as many dots as I asked for, each joined to another, or I'm told a number that does fit.
 6. The finished puzzle looks like my drawing: it keeps its corners, and what gets no dots is printed.
 7. With enough dots for the longest line's corners, no corner of my drawing is lost: each is within 3 mm of a line of the key, drawn or printed.
-8. My child never draws a stretch twice, or draws one that's already printed, and no part of my drawing goes missing for being shared.
+8. My child never draws a stretch of my drawing twice, or draws one that's already printed, and no part of my drawing goes missing for being shared. The pencil's shortcuts aren't stretches of my drawing.
 9. I'm warned exactly when the key loses a corner or misses my drawing by over 6 mm, and a count that the warning suggests gives a puzzle with no warning.
+10. Every outline that shows in my SVG is in the drawing, unless it's the paper or the report says that it was left out. Nothing hidden or covered is drawn.
+11. An SVG of straight lines gives the same pages as its visible lines given as points.
+12. No file but my drawing is ever read.
 
 ## Other rules
 - A corner is any point of the drawing where it turns by 25 degrees or more, measured over 3 mm on each side, unless it's a wobble. A wobble stands less than 1 mm out over those 3 mm, and turns by less than 25 degrees over 6 mm.
@@ -41,3 +46,11 @@
 - The count that a warning suggests is larger than mine, and one dot fewer would be warned of or refused. It isn't always the smallest such count. Finding it shouldn't take longer than a refusal, so not every count is tried, and "Look at the key" doesn't mean that none would do.
 - The same drawing and options always give the same pages.
 - A run replaces the folder's puzzle.svg and key.svg, unless one of them is the drawing. If a save fails, the key may be missing, but it's never another puzzle's. Runs that save in the same folder take turns.
+- An SVG is in UTF-8, or in UTF-16 with a byte order mark. If it declares another encoding, it's read as Latin-1. It needn't declare its namespaces.
+- A DOCTYPE's own entities are expanded, and those in other files are empty. Entities that nest over 40 deep, or add over 10 MB and 100 times the file's size, are broken XML.
+- The 100,000 elements are all those in the file, and for each `use` that's followed, its target and all inside that again.
+- A negative size or radius is a bad length, and an odd count of numbers is bad points. A bad style, `viewBox` or canvas size is ignored, as in a browser.
+- A fill or a stroke that's wholly transparent, or names a missing gradient and no other color, is none. A fill whose points are all in a row shows nothing, and neither does a stroke of no length, unless its caps are round or square.
+- A `switch` shows the first child that an English-speaking browser would. An `em` is the font size, which starts at 16, and an `ex` is half that. With no `viewBox` and no size, percentages are of 300 by 150, and only a `rect` that's sized in them can be the paper.
+- The paper covers what came before it, like any other fill. A fill with a blend mode isn't plain.
+- A line is along a fill's edge where it would be shared with that edge. A fill that only grazes a line, by under 0.05 mm or for no more than 0.2 mm, doesn't cut it, and a piece that shows as little as that is dropped. A closed line's pieces go from its start, so the start may lie between two of them.
