@@ -19,10 +19,43 @@ data Flaw { reason: Text }
 
 const spaces = ascii_set(" \t\r\n")
 const markup_starts = ascii_set("<&")
+const declaration_stops = ascii_set("\"'[>")
+
+// A few entities that refer to each other can stand for more text than any machine holds.
+const max_entity_depth = 40
+fn max_entity_bytes(text: Str) -> Int { max(10_000_000, 100 * text.size) }
+
+// The text of a file that begins with <, after any white space or byte order mark, or else none.
+pub fn decode(file: [u8]) -> Text? {
+  if file.be16(0) is some(0xfeff | 0xfffe) { return decode_utf16(file) }
+  var bytes = file
+  while bytes.trim_start().strip_prefix("\u{feff}") is some(rest) { bytes = rest }
+  if not bytes.trim_start().starts_with("<") { return none }
+  if bytes.utf8() is some(text) { return text }
+  if declares_other_encoding(bytes) { return Text.from_latin1(bytes) }
+  fail Broken { line: 1, reason: "it isn't UTF-8, and declares no other encoding" }
+}
+
+fn decode_utf16(file: [u8]) -> Text? {
+  units = List.filled_by(file.size / 2, i => {
+    (if file[0] == 0xfe { file.be16(2 * i) } else { file.le16(2 * i) })
+      else panic("it's in the file")
+  })
+
+  text = Text.from_utf16(units[1..])
+  if text.trim_start().starts_with("<") { text } else { none }
+}
+
+fn declares_other_encoding(bytes: [u8]) -> Bool {
+  declaration = bytes.trim_start().cut('>').0.lower_ascii()
+  declaration.starts_with("<?xml")
+    and declaration.contains("encoding")
+    and not declaration.contains("utf-8")
+}
 
 // The first element is the root.
 pub fn parse(text: Str) -> List<Element> {
-  var input = scan.new(text), reader = Reader {}
+  var input = scan.new(text), reader = Reader { spare_bytes: max_entity_bytes(text) }
   lines = scan.LineIndex(text)
   if text.bytes.find_where(byte => byte < ' ' and not spaces.has(byte)) is some(at) {
     fail Broken { line: lines.line_at(at), reason: "it has a control character" }
@@ -49,15 +82,22 @@ pub fn children(elements: [Element], parent: Size) -> List<Size> {
 // An element that isn't closed yet, with its name as it was written and the prefixes it declared.
 data Open { index: Size, tag: Text, prefixes: List<Text> }
 
-// `namespaces` has each prefix's meanings, with the innermost last.
+// `namespaces` has each prefix's meanings, with the innermost last. `expanding` has, for each
+// entity that's being read, how many elements were open when it began.
 type Reader {
   elements: List<Element> = [],
   open: List<Open> = [],
   namespaces: Map<Text, List<Text>> = Map(),
   line: Int = 1,
+  entities: Map<Text, Text> = Map(),
+  has_outside_entities: Bool = false,
+  expanding: List<Size> = [],
+  spare_bytes: Int,
 }
 
 fn Reader.document(edit self, edit input: Scanner, lines: scan.LineIndex) {
+  skip_remarks(edit input)
+  if input.eat("<!DOCTYPE") { @doctype(edit input) }
   skip_remarks(edit input)
   @line = lines.line_at(input.offset())
   expect_text(edit input, "<")
@@ -72,6 +112,83 @@ fn Reader.document(edit self, edit input: Scanner, lines: scan.LineIndex) {
   if not input.is_at_end() { fail Flaw { reason: "there's more after the root element" } }
 }
 
+// Only the entities matter. Illustrator keeps its namespaces and styles in them.
+fn Reader.doctype(edit self, edit input: Scanner) {
+  @has_outside_entities = skip_declaration(edit input)
+  if input.eat("[") {
+    skip_remarks(edit input)
+    while not input.eat("]") {
+      @declaration(edit input)
+      skip_remarks(edit input)
+    }
+  }
+
+  input.skip_while(spaces)
+  expect_text(edit input, ">")
+}
+
+fn Reader.declaration(edit self, edit input: Scanner) {
+  if input.eat("%") {
+    _ = read_reference(edit input)
+    @has_outside_entities = true
+    return
+  }
+
+  expect_text(edit input, "<!")
+  if input.eat("ENTITY") and not input.eat_token("%") {
+    name = read_name(edit input)
+    input.skip_while(spaces)
+
+    // An entity that names another file is left empty.
+    value = if input.peek_byte() is some('"' | '\'') { read_quoted(edit input) } else { "" }
+    _ = @entities.get_or_insert(name, with_characters(value))
+  }
+
+  _ = skip_declaration(edit input)
+  expect_text(edit input, ">")
+}
+
+// Skips to the next [ or > that isn't in quotes, and returns whether anything was.
+fn skip_declaration(edit input: Scanner) -> Bool {
+  var has_quotes = false
+  loop {
+    _ = input.eat_until_one_of(declaration_stops)
+    if input.peek_byte() is none | some('[' | '>') { return has_quotes }
+    _ = read_quoted(edit input)
+    has_quotes = true
+  }
+}
+
+// Replaces the references that are by number, and leaves those to other entities.
+fn with_characters(value: Str) -> Text {
+  var input = scan.new(value), replaced = ""
+  loop {
+    replaced.add(input.eat_until_text("&#"))
+    if not input.eat("&") { return replaced }
+    replaced.add(character(read_reference(edit input)) else panic("it's by number"))
+  }
+}
+
+// Starts on an entity, and returns its text. `leave_entity` has to follow.
+fn Reader.enter_entity(edit self, name: Str) -> Text {
+  if not @entities.has(name) and not @has_outside_entities {
+    fail Flaw { reason: "&{name}; isn't defined" }
+  }
+
+  value: Text = @entities.get(name) else ""
+  @spare_bytes -= value.size
+  if @spare_bytes < 0 or @expanding.size == max_entity_depth {
+    fail Flaw { reason: "its entities expand too far" }
+  }
+
+  @expanding.push(@open.size)
+  value
+}
+
+fn Reader.leave_entity(edit self) {
+  if @expanding.pop() != @open.size { fail Flaw { reason: "an entity leaves an element open" } }
+}
+
 // Reads the next thing inside an element.
 fn Reader.node(edit self, edit input: Scanner) {
   if skip_remark(edit input) { return }
@@ -82,7 +199,12 @@ fn Reader.node(edit self, edit input: Scanner) {
   } else if input.eat("<") {
     @start_tag(edit input)
   } else if input.eat("&") {
-    @add_text(character(read_reference(edit input)))
+    reference = read_reference(edit input)
+    if character(reference) is some(text) { return @add_text(text) }
+    value = @enter_entity(reference)
+    var inner = scan.new(value)
+    while not inner.is_at_end() { @node(edit inner) }
+    @leave_entity()
   } else {
     text = input.eat_until_one_of(markup_starts)
     if text.contains("]]>") { fail Flaw { reason: "]]> closes nothing" } }
@@ -129,13 +251,19 @@ fn Reader.attributes(edit self, edit input: Scanner) -> Map<Text, Text> {
   found
 }
 
-fn Reader.attribute_value(self, written: Str) -> Text {
+fn Reader.attribute_value(edit self, written: Str) -> Text {
   var input = scan.new(written), value = ""
   loop {
     value.add(input.eat_until_one_of(markup_starts))
     if input.is_at_end() { return value }
     if not input.eat("&") { fail Flaw { reason: "an attribute has a < in it" } }
-    value.add(character(read_reference(edit input)))
+    reference = read_reference(edit input)
+    if character(reference) is some(text) {
+      value.add(text)
+    } else {
+      value.add(@attribute_value(@enter_entity(reference)))
+      @leave_entity()
+    }
   }
 }
 
@@ -151,6 +279,10 @@ fn Reader.resolve(self, name: Str) -> (Text, Text) {
 }
 
 fn Reader.end_tag(edit self, edit input: Scanner) {
+  if @expanding.last() == @open.size {
+    fail Flaw { reason: "an entity closes what it didn't open" }
+  }
+
   @close(read_name(edit input))
   input.skip_while(spaces)
   expect_text(edit input, ">")
@@ -163,22 +295,24 @@ fn Reader.close(edit self, tag: Str) {
   @elements[open.index].end = @elements.size
 }
 
-// What a reference such as `amp` or `#x41` stands for.
-fn character(reference: Str) -> Text {
-  code = match reference {
-    "lt" => 60
-    "gt" => 62
-    "amp" => 38
-    "quot" => 34
-    "apos" => 39
-    else => reference.strip_prefix("#x")?.parse_digits(16)
-      else reference.strip_prefix("#")?.parse_digits(10)
-      else fail Flaw { reason: "&{reference}; isn't defined" }
+// What a reference such as `amp` or `#x41` stands for, or none if it's to a DOCTYPE's entity.
+fn character(reference: Str) -> Text? {
+  number = match reference {
+    "lt" => return "<"
+    "gt" => return ">"
+    "amp" => return "&"
+    "quot" => return "\""
+    "apos" => return "'"
+    else => try reference.strip_prefix("#")
   }
 
-  if u32.of(code) is some(number)
-      and Char.of(number) is some(found)
-      and (code >= 32 or code is 9 | 10 | 13) {
+  code = if number.strip_prefix("x") is some(hex) {
+    hex.parse_digits(16)
+  } else {
+    number.parse_digits(10)
+  }
+
+  if code is some(n) and n is 9 | 10 | 13 | 32..=0x10ffff and Char.of(u32(n)) is some(found) {
     return "{found}"
   }
 
