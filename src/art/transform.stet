@@ -1,0 +1,125 @@
+// Moves, turns, scales and skews, as SVG's `transform` does.
+import math { tau }
+import scan
+import vectors { Vec2, vec2 }
+import ./numbers { Quantity, Units }
+
+// Where the two axes point, and where the origin goes.
+pub data Transform {
+  x: Vec2<F64> = vec2(1.0, 0.0),
+  y: Vec2<F64> = vec2(0.0, 1.0),
+  origin: Vec2<F64> = vec2(0.0, 0.0),
+}
+
+pub fn Transform.apply(self, point: Vec2<F64>) -> Vec2<F64> { @turn(point) + @origin }
+pub fn Transform.turn(self, way: Vec2<F64>) -> Vec2<F64> { @x * way.x + @y * way.y }
+
+// Applies `inner` first.
+pub fn Transform.around(self, inner: Transform) -> Transform {
+  Transform { x: @turn(inner.x), y: @turn(inner.y), origin: @apply(inner.origin) }
+}
+
+pub fn Transform.is_finite(self) -> Bool {
+  @x.is_finite() and @y.is_finite() and @origin.is_finite()
+}
+
+// A browser shows nothing that's squashed to a line or a point.
+pub fn Transform.is_flat(self) -> Bool {
+  (width, height) = (@x.max_abs_component(), @y.max_abs_component())
+  width == 0 or height == 0 or (@x / width).cross(@y / height) == 0
+}
+
+pub fn shift(origin: Vec2<F64>) -> Transform { Transform { origin } }
+pub fn scale(x: F64, y: F64) -> Transform { Transform { x: vec2(x, 0.0), y: vec2(0.0, y) } }
+
+// The last digit is rounded off, so that a quarter turn is exact.
+pub fn rotation(degrees: F64) -> Transform {
+  angle = degrees.floor_mod(360).to_radians()
+  x = vec2(angle.cos().round_to(15), angle.sin().round_to(15))
+  Transform { x, y: vec2(-x.y, x.x) }
+}
+
+fn skew(x_degrees: F64, y_degrees: F64) -> Transform {
+  slopes =
+    vec2(x_degrees, y_degrees).map(each => each.floor_mod(360).to_radians().tan().round_to(15))
+  Transform { x: vec2(1.0, slopes.y), y: vec2(slopes.x, 1.0) }
+}
+
+pub fn Transform.about(self, pivot: Vec2<F64>) -> Transform {
+  shift(pivot).around(self).around(shift(-pivot))
+}
+
+// Reads an attribute or a style. Percentages are of `whole`.
+pub fn parse(text: Str, units: Units, whole: Vec2<F64>) -> Transform? {
+  var input = scan.new(text.trim()), total = Transform {}, has_comma = false
+  if input.rest == "none" { return total }
+  while has_comma or not input.is_at_end() {
+    name = input.eat_until('(').trim_end().lower_ascii()
+    if not input.eat("(") { return none }
+    values = try numbers.quantities(input.eat_until(')'))
+    if not input.eat(")") { return none }
+    total = total.around(try function(name, values, units, whole))
+    has_comma = numbers.skip_separator(edit input)
+  }
+
+  total
+}
+
+fn function(name: Str, values: [Quantity], units: Units, whole: Vec2<F64>) -> Transform? {
+  match (name, values) {
+    ("matrix", [a, b, c, d, e, f]) => Transform {
+      x: try pair(a, b),
+      y: try pair(c, d),
+      origin: try pair(e, f),
+    }
+    ("translate" | "translatex", [x]) => shift(vec2(try units.convert(x, whole.x), 0.0))
+    ("translatey", [y]) => shift(vec2(0.0, try units.convert(y, whole.y)))
+    ("translate", [x, y]) =>
+      shift(vec2(try units.convert(x, whole.x), try units.convert(y, whole.y)))
+    ("scale", [both]) => scale(try plain(both), try plain(both))
+    ("scale", [x, y]) => scale(try plain(x), try plain(y))
+    ("scalex", [x]) => scale(try plain(x), 1)
+    ("scaley", [y]) => scale(1, try plain(y))
+    ("rotate", [angle]) => rotation(try degrees(angle))
+    ("rotate", [angle, x, y]) => rotation(try degrees(angle)).about(try pair(x, y))
+    ("skew" | "skewx", [x]) => skew(try degrees(x), 0)
+    ("skewy", [y]) => skew(0, try degrees(y))
+    ("skew", [x, y]) => skew(try degrees(x), try degrees(y))
+    else => none
+  }
+}
+
+fn plain(value: Quantity) -> F64? {
+  if value.unit == "" { value.number } else { none }
+}
+
+fn pair(x: Quantity, y: Quantity) -> Vec2<F64>? { vec2(try plain(x), try plain(y)) }
+
+fn degrees(angle: Quantity) -> F64? {
+  match angle.unit {
+    "" | "deg" => angle.number
+    "grad" => angle.number * 360 / 400
+    "rad" => angle.number * 360 / tau
+    "turn" => angle.number * 360
+    else => none
+  }
+}
+
+// Reads a `transform-origin`. Percentages are of `whole`.
+pub fn parse_origin(text: Str, units: Units, whole: Vec2<F64>) -> Vec2<F64>? {
+  lower = text.lower_ascii()
+  words = lower.words().list()
+  (first, second) = (try words.get(0), words.get(1) else "center")
+  is_swapped = first is "top" | "bottom" or second is "left" | "right"
+  (x, y) = if is_swapped { (second, first) } else { (first, second) }
+  vec2(try units.length(as_length(x), whole.x), try units.length(as_length(y), whole.y))
+}
+
+fn as_length(word: Str) -> Str {
+  match word {
+    "left" | "top" => "0"
+    "center" => "50%"
+    "right" | "bottom" => "100%"
+    else => word
+  }
+}
