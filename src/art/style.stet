@@ -1,0 +1,138 @@
+// The properties that say whether a shape shows, and whether it covers others.
+import colors
+import html/css_syntax
+import ./css { Declaration }
+import ./numbers { Units, usual_font_size }
+
+// All that matters about a value. A gradient, or a color that can be seen through, is `partly` on.
+// `current` is a paint that follows `color`.
+pub type Level = off | partly | on | current
+
+pub table Property | css_name: Str    | initial: Level | is_inherited: Bool {
+  display          | "display"        | :on            | false
+  visibility       | "visibility"     | :on            | true
+  opacity          | "opacity"        | :on            | false
+  color            | "color"          | :on            | true
+  fill             | "fill"           | :on            | true
+  fill_opacity     | "fill-opacity"   | :on            | true
+  even_odd         | "fill-rule"      | :off           | true
+  stroke           | "stroke"         | :off           | true
+  stroke_opacity   | "stroke-opacity" | :on            | true
+  caps             | "stroke-linecap" | :off           | true
+  clip             | "clip-path"      | :off           | false
+  mask             | "mask"           | :off           | false
+  filter           | "filter"         | :off           | false
+  blend            | "mix-blend-mode" | :off           | false
+  own_box          | "transform-box"  | :off           | false
+}
+
+// There's a level for each property, in order.
+pub type Style { levels: List<Level>, pub readonly font_size: F64 }
+
+pub fn Style.initial() -> Style {
+  Style { levels: Property.all.map(property => property.initial), font_size: usual_font_size }
+}
+
+pub fn Style.level(self, property: Property) -> Level { @levels[Int(property)] }
+pub fn Style.has(self, property: Property) -> Bool { @level(property) != :off }
+
+pub fn Style.fill(self) -> Level { @paint(:fill, :fill_opacity) }
+pub fn Style.is_stroked(self) -> Bool { @paint(:stroke, :stroke_opacity) != :off }
+
+fn Style.paint(self, paint: Property, opacity: Property) -> Level {
+  color = if @level(paint) == :current { @level(:color) } else { @level(paint) }
+  if color == :off or @level(opacity) == :on { color } else { @level(opacity) }
+}
+
+// The style of an element inside this one. `patterns` has the ids of the gradients and patterns.
+pub fn Style.child(self, declared: [Declaration], units: Units, patterns: Set<Text>) -> Style {
+  var style = Style {
+    levels: Property.all.map(property => @unset(property)),
+    font_size: @font_size,
+  }
+
+  for Declaration { name, value, .. } in declared {
+    if name == "font-size"
+        and Units { ..units, font_size: @font_size }.length(value, @font_size) is some(size)
+        and size >= 0 {
+      style.font_size = size
+    }
+
+    property = Property.all.first_where(each => each.css_name == name) else continue
+    style.levels[Int(property)] = match value.lower_ascii() {
+      "inherit" => @level(property)
+      "initial" => property.initial
+      "unset" | "revert" => @unset(property)
+      "currentcolor" if property == :color => @level(:color)
+      else => property.read(value, patterns) else continue
+    }
+  }
+
+  style
+}
+
+fn Style.unset(self, property: Property) -> Level {
+  if property.is_inherited { @level(property) } else { property.initial }
+}
+
+// Returns none for a value that a browser would ignore.
+fn Property.read(self, value: Str, patterns: Set<Text>) -> Level? {
+  if value.is_empty() { return none }
+  word = value.lower_ascii()
+  match self {
+    :display | :clip | :mask | :filter => if word == "none" { :off } else { :on }
+    :blend => if word == "normal" { :off } else { :on }
+    :visibility => choice(word, off: ["hidden", "collapse"], on: ["visible"])
+    :even_odd => choice(word, off: ["nonzero"], on: ["evenodd"])
+    :caps => choice(word, off: ["butt"], on: ["round", "square"])
+    :own_box => choice(word, off: ["view-box"], on: ["fill-box", "stroke-box"])
+    :opacity | :fill_opacity | :stroke_opacity => read_opacity(word)
+    :color => read_color(word)
+    :fill | :stroke => read_paint(value, patterns)
+  }
+}
+
+fn choice(word: Str, off: [Str], on: [Str]) -> Level? {
+  if off.has(word) { :off } else if on.has(word) { :on } else { none }
+}
+
+fn level_of(opacity: F64) -> Level {
+  if opacity <= 0 { :off } else if opacity < 1 { :partly } else { :on }
+}
+
+fn read_opacity(word: Str) -> Level? {
+  level_of(
+    if word.strip_suffix("%") is some(percent) {
+      (try percent.to_float()) / 100
+    } else {
+      try word.to_float()
+    }
+  )
+}
+
+// A color that has to be worked out is taken to show, and not to cover.
+fn read_color(word: Str) -> Level? {
+  if word is "canvas" | "canvastext" | "window" | "windowtext" { return :on }
+  if ["var(", "color-mix(", "light-dark("].any(start => word.starts_with(start)) { return :partly }
+  level_of(F64((try colors.parse(word)).alpha()) / 255)
+}
+
+const quotes = ascii_set(" \"'")
+
+fn read_paint(value: Str, patterns: Set<Text>) -> Level? {
+  if not value.bytes.starts_with_no_case_ascii("url(") { return read_plain_paint(value) }
+  (address, fallback) = css_syntax.cut_outside(value[4..], ")")
+  if address.trim_chars(quotes).strip_prefix("#") is some(id) and patterns.has(id) {
+    return :partly
+  }
+
+  if fallback is some(rest) and not rest.is_blank() { read_plain_paint(rest.trim()) } else { :off }
+}
+
+fn read_plain_paint(value: Str) -> Level? {
+  match value.lower_ascii() {
+    "none" => :off
+    "currentcolor" => :current
+    else => read_color(value.lower_ascii())
+  }
+}
