@@ -4,7 +4,8 @@
 import cli
 import io
 import system
-import ./drawing
+import ./art/artwork
+import ./drawing { Drawing }
 import ./geometry { mm }
 import ./grade
 import ./maker { DotCount, NoRoom, Warning }
@@ -15,7 +16,8 @@ import ./sharing
 import ./svg
 
 // Makes a dot-to-dot puzzle from a line drawing, and saves it as FOLDER/puzzle.svg and
-// FOLDER/key.svg. Each line of DRAWING is a list of points, such as: 0,0 4,0 2,3 0,0
+// FOLDER/key.svg. DRAWING is an SVG file, or has a list of points on each line, such as:
+// 0,0 4,0 2,3 0,0
 data Options {
   drawing: cli.File,
   folder: cli.File,
@@ -43,6 +45,16 @@ fn no_room_message(no_room: NoRoom, count: DotCount) -> Text {
   "could place only {no_room.placed} of {count} dots legibly. {advice}"
 }
 
+fn read_drawing(source: Path) -> Drawing {
+  file = io.read(source) catch e { fail Failure.bad_input("{e}") }
+  if (artwork.read(file) catch e { fail Failure.bad_input(e.message()) }) is some(found) {
+    return found.strokes
+  }
+
+  text = file.utf8() else fail Failure.bad_input("{io.error(source, :not_utf8)}")
+  drawing.parse(text) catch e { fail Failure.bad_input(e.message()) }
+}
+
 fn run(options: Options) {
   // A refusal changes no file.
   claim before io.make_folders(_) { maker.make returned _ }
@@ -50,7 +62,7 @@ fn run(options: Options) {
   claim before io.remove(_, _) { maker.make returned _ }
   claim before io.save(_, _, _) { maker.make returned _ and io.remove returned _ }
   claim never uses files except [
-    io.read_text,
+    io.read,
     io.is_same_file,
     io.make_folders,
     io.lock,
@@ -62,9 +74,11 @@ fn run(options: Options) {
   claim before io.remove(_, _) { io.lock returned _ }
   claim before io.save(_, _, _) { io.lock returned _ }
 
+  // Nothing that the drawing names is read.
+  claim io.read.calls.size <= 1
+
   source = options.drawing.path()
-  text = io.read_text(source) catch e { fail Failure.bad_input("{e}") }
-  strokes = drawing.parse(text) catch e { fail Failure.bad_input(e.message()) }
+  strokes = read_drawing(source)
   picture = sharing.draw_once(page.fit(strokes))
   count = options.dots else options.count_by.usual_dots
   puzzle = maker.make(picture, options.count_by, count) catch e {

@@ -232,3 +232,50 @@ test "if no count keeps the shape, I'm told to look at the key" with scenarios {
       and outcome.stdout.lines()[5..] == ["{warning_start}Look at the key."]
   })
 }
+
+fn report(dots: Str, lifts: Int, crowded: Int) -> Text {
+  "Dots: {dots}\nPencil lifts: {lifts}\nCrowded dots: {crowded} (less than 10 mm from another)\nLong jumps: 0 (over 60 mm)\nGrade: easy\n"
+}
+
+test "a tiny ball with an arc along it is one line of dots" with scenarios {
+  with_tool(() => {
+    write_file(
+      "ball.svg",
+      """
+        <svg xmlns="http://www.w3.org/2000/svg" viewBox="0 0 .04 .04">
+        <g style="fill:none;stroke:black;stroke-width:.0002">
+        <circle cx=".02" cy=".02" r=".01"/>
+        <path d="M.02.01a.01.01 0 01.01.01"/>
+        <path d="M0 0 .04.04" stroke="none"/>
+        <g visibility="hidden"><path d="M0 .04Q.02-.04.04.04"/><text y=".01">Ball</text></g>
+        </g>
+        </svg>
+        """,
+    )
+    expect run_command("ball.svg out --count-by letters")
+      == CommandResult { stdout: report("26, from A to Z", 0, 0) }
+  })
+}
+
+test "a bad SVG is refused, and nothing is saved" with scenarios {
+  with_tool(() => {
+    write_file(
+      "kite.svg",
+      """
+        <svg xmlns="http://www.w3.org/2000/svg" viewBox="0 0 60 140">
+        <polygon points="30,0 60,35 30,100 0,35"/>
+        <path id="ribbon" d="M30 100C40 110 20 120" fill="none" stroke="black"/>
+        </svg>
+        """,
+    )
+    expect run_command("kite.svg out") == refusal(2, `line 3: <path id="ribbon"> has bad path data`)
+    expect read_file("out/puzzle.svg") is none
+  })
+}
+
+test "points that aren't UTF-8 are refused" with scenarios {
+  with_tool(() => {
+    write_file("latin", concat(["0,0 1,1 # ", [0xe9]]))
+    expect run_command("latin out") == refusal(2, "\"latin\": it isn't UTF-8 text")
+  })
+}

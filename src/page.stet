@@ -61,6 +61,9 @@ pub fn fit(strokes: Drawing) -> Sketch {
   Sketch { page, lines }
 }
 
+// How much `fit` enlarges a drawing of this width and height, which aren't both 0.
+pub fn zoom_for(size: Vec2<F64>) -> F64 { max(scale(:portrait, size), scale(:landscape, size)) }
+
 // The most that a drawing of this width and height can be enlarged.
 fn scale(page: Page, shape: Vec2<F64>) -> F64 {
   area = page.drawing_area()

@@ -6,7 +6,7 @@ import ./path_data
 
 pub type Figure = path | line | polyline | polygon | rect | circle | ellipse
 
-// What's bad, such as "path data".
+// What the shape has, such as "bad points".
 pub data Bad { what: Text }
 
 // What an element says about its shape.
@@ -36,14 +36,14 @@ fn path_of(text: Str) -> List<Subpath> {
 
   // A style writes it as path("…").
   inner = text.strip_prefix("path(")?.strip_suffix(")")?.trim_chars(path_quotes) else text
-  path_data.parse(inner) else fail Bad { what: "path data" }
+  path_data.parse(inner) else fail Bad { what: "bad path data" }
 }
 
 const path_quotes = ascii_set(" \"'")
 
 fn polyline(given: Measures, is_closed: Bool) -> List<Subpath> {
-  values = numbers.list(given.values.get("points") else "") else fail Bad { what: "points" }
-  if values.size % 2 == 1 { fail Bad { what: "points" } }
+  values = numbers.list(given.values.get("points") else "") else fail Bad { what: "bad points" }
+  if values.size % 2 == 1 { fail Bad { what: "bad points" } }
   if values.is_empty() { return [] }
   var subpath = Subpath { start: vec2(values[0], values[1]) }
   for pair in values[2..].chunks(2) { subpath.line_to(vec2(pair[0], pair[1])) }
@@ -98,10 +98,10 @@ fn Measures.radii(self) -> Vec2<F64> {
 fn Measures.size(self, name: Str, whole: F64) -> F64? {
   if (try @values.get(name)).trim() == "auto" { return none }
   size = try @length(name, whole)
-  if size < 0 { fail Bad { what: "length for {name}" } }
+  if size < 0 { fail Bad { what: "a bad length for {name}" } }
   size
 }
 
 fn Measures.length(self, name: Str, whole: F64) -> F64? {
-  @units.length(try @values.get(name), whole) else fail Bad { what: "length for {name}" }
+  @units.length(try @values.get(name), whole) else fail Bad { what: "a bad length for {name}" }
 }

@@ -53,11 +53,11 @@ test "a shape with no size has no outline" {
 
 test "says what's bad" {
   (tag, what) = each(
-    (`path d="M1"`, "path data"),
-    (`polygon points="1 2 3"`, "points"),
-    (`polyline points="1 2 3 x"`, "points"),
-    (`circle r="-1"`, "length for r"),
-    (`rect x="left" width="1" height="1"`, "length for x"),
+    (`path d="M1"`, "bad path data"),
+    (`polygon points="1 2 3"`, "bad points"),
+    (`polyline points="1 2 3 x"`, "bad points"),
+    (`circle r="-1"`, "a bad length for r"),
+    (`rect x="left" width="1" height="1"`, "a bad length for x"),
   )
   expect outline_of(tag) fails Bad { what: found } and found == what
 }

@@ -19,10 +19,6 @@ pub fn Transform.around(self, inner: Transform) -> Transform {
   Transform { x: @turn(inner.x), y: @turn(inner.y), origin: @apply(inner.origin) }
 }
 
-pub fn Transform.is_finite(self) -> Bool {
-  @x.is_finite() and @y.is_finite() and @origin.is_finite()
-}
-
 // A browser shows nothing that's squashed to a line or a point.
 pub fn Transform.is_flat(self) -> Bool {
   (width, height) = (@x.max_abs_component(), @y.max_abs_component())
@@ -74,7 +70,7 @@ fn function(name: Str, values: [Quantity], units: Units, whole: Vec2<F64>) -> Tr
     }
     ("translate" | "translatex", [x]) => shift(vec2(try units.convert(x, whole.x), 0.0))
     ("translatey", [y]) => shift(vec2(0.0, try units.convert(y, whole.y)))
-    ("translate", [x, y]) =>
+    ("translate", [x, y]) | ("translate3d", [x, y, _]) =>
       shift(vec2(try units.convert(x, whole.x), try units.convert(y, whole.y)))
     ("scale", [both]) => scale(try plain(both), try plain(both))
     ("scale", [x, y]) => scale(try plain(x), try plain(y))

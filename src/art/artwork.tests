@@ -1,0 +1,39 @@
+import math { tau }
+import vectors { vec2 }
+import /src/sharing
+import ./curves { distance_to_line }
+import ./samples { points, sketch_of }
+
+test "a curve is followed within 0.1 mm on the page, at any scale" {
+  size = each("1e-200", ".004", "1", "7e5", "1e200")
+  content = each(
+    "<circle r='{size}'/>",
+    "<ellipse rx='4' ry='1' transform='scale({size}) rotate(20) scale(1 4)'/>",
+  )
+  [line] = sketch_of(content).rounded().lines else panic("there's one line")
+
+  // It fills the width of an upright page, or just as much of one that's turned.
+  box = geometry.bounds(line)
+  expect box.width() == 1700 and box.height() == 1700
+  middle = vec2(F64(box.left + box.right), F64(box.top + box.bottom)) / 2
+  printed = line.map(point => point.vector())
+  expect printed.all(point => ((point - middle).length() - 850).abs() < 1) and printed.size < 600
+  for i in 0..1000 {
+    angle = tau * F64(i) / 1000
+    expect distance_to_line(middle + vec2(angle.cos(), angle.sin()) * 850, printed) < 1
+  }
+}
+
+test "a curve that two shapes share is drawn once, however each gives it" {
+  (whole, part) = each(
+    ("<circle r='50'/>", "M30 40A50 50 0 0 0 14-48"),
+    ("<circle r='50' transform='rotate(7)'/>", "M50 0C50 27.61 27.61 50 0 50"),
+    ("<path d='M0 0C0 80 80 80 80 0'/>", "M40 60C20 60 0 40 0 0"),
+    ("<path d='M0 0Q40 80 80 0'/>", "M20 30Q40 50 60 30"),
+  )
+  root = "fill='none' stroke='red'"
+  expect sharing.draw_once(sketch_of("<path d='{part}'/>{whole}", root))
+    == sharing.draw_once(sketch_of(whole, root))
+}
+
+expect sketch_of("<path d='M0 0C1 0 5 0 9 0V9' stroke='red'/>") == points("0,0 9,0 9,9")

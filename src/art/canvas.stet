@@ -1,0 +1,46 @@
+// The area that an SVG says its picture takes up.
+import vectors { Vec2, vec2 }
+import ./curves { Bounds }
+import ./numbers { Units, usual_font_size }
+import ./transform { Transform }
+
+// `stretch` is how a browser distorts the picture to fit its size.
+pub data Canvas { area: Bounds, stretch: Transform = Transform {} }
+
+// What a browser gives a picture that has no size.
+const usual_size = vec2(300.0, 150.0)
+
+// `root` is what the root element declares.
+pub fn Canvas.new(root: Map<Text, Text>) -> Canvas {
+  (width, height) = (fixed_size(root, "width"), fixed_size(root, "height"))
+  if numbers.list(root.get("viewBox") else "") is some([x, y, across, down])
+      and across > 0
+      and down > 0 {
+    area = Bounds { low: vec2(x, y), high: vec2(x + across, y + down) }
+    is_stretched = (root.get("preserveAspectRatio") else "").words().has("none")
+    if is_stretched and (width, height) is (some(wide), some(high)) {
+      return Canvas { area, stretch: transform.scale(wide / across, high / down) }
+    }
+
+    return Canvas { area }
+  }
+
+  Canvas {
+    area: Bounds {
+      low: Vec2.zero(),
+      high: vec2(width else usual_size.x, height else usual_size.y),
+    },
+  }
+}
+
+// A percentage is of the browser's window, so it comes to nothing here.
+fn fixed_size(root: Map<Text, Text>, name: Str) -> F64? {
+  units = Units {
+    viewport: Vec2.zero(),
+    font_size: usual_font_size,
+    root_font_size: usual_font_size,
+  }
+
+  size = try units.length(try root.get(name), 0)
+  if size > 0 { size } else { none }
+}

@@ -1,0 +1,23 @@
+// Why an SVG can't be drawn.
+import ./xml { Element }
+
+pub type Problem =
+  | broken(xml.Broken)
+  | not_svg
+  | bad_element(line: Int, name: Text, id: Text?, fault: Text)
+  | no_lines
+
+// `fault` finishes the sentence, as in "has bad points".
+pub fn Problem.in_element(element: Element, fault: Str) -> Problem {
+  :bad_element(element.line, element.name, element.attributes.get("id"), fault)
+}
+
+pub fn Problem.message(self) -> Text {
+  match self {
+    :broken(xml.Broken { line, reason }) => "line {line}: broken XML: {reason}"
+    :not_svg => "the drawing is XML, but its root isn't an svg element"
+    :bad_element(line, name, none, fault) => "line {line}: <{name}> {fault}"
+    :bad_element(line, name, some(id), fault) => "line {line}: <{name} id=\"{id}\"> {fault}"
+    :no_lines => "the drawing has no lines"
+  }
+}
