@@ -279,3 +279,26 @@ test "points that aren't UTF-8 are refused" with scenarios {
     expect run_command("latin out") == refusal(2, "\"latin\": it isn't UTF-8 text")
   })
 }
+
+test "an SVG gives the pages of its lines as points, whatever its name" with scenarios {
+  with_tool(() => {
+    write_file(
+      "tree.txt",
+      """
+
+        <svg xmlns="http://www.w3.org/2000/svg" xmlns:xlink="http://www.w3.org/1999/xlink" viewBox="0 0 140 160">
+        <defs><polygon id="star" points="0,0 4,14 20,14 8,22 12,36 0,28 -12,36 -8,22 -20,14 -4,14"/><circle id="spare" r="300"/></defs>
+        <g transform="translate(70 30)" fill="green">
+        <path d="m0 0 25 30h-13l28 32H22l33 36H10v22h-20V98h-45l33-36h-18l28-32h-13"/>
+        <use xlink:href="#star" y="-40" transform="scale(.5)" fill="gold"/>
+        </g>
+        </svg>
+        """,
+    )
+    write_file("points", tree)
+    expect run_command("tree.txt out --count-by fives")
+      == CommandResult { stdout: report("40, from 5 to 200", 0, 0) }
+    expect run_command("points wanted --count-by fives").exit_code == 0
+    expect saved_pages("out") == saved_pages("wanted")
+  })
+}

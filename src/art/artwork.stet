@@ -4,7 +4,7 @@ import /src/drawing { Drawing, Stroke }
 import /src/geometry { mm }
 import /src/page
 import ./curves { Precision }
-import ./problem { Problem }
+import ./problem { Problem, max_elements }
 import ./scene { Scene, Shape }
 import ./xml
 
@@ -15,7 +15,13 @@ const tolerance = F64(mm) / 80
 
 // Returns none if the file doesn't begin like an SVG.
 pub fn read(file: [u8]) -> Artwork? {
-  elements = xml.parse(try xml.decode(file)) catch e { fail Problem.broken(e) }
+  elements = xml.parse(try xml.decode(file), max_elements) catch e {
+    fail match e {
+      xml.Broken(broken) => Problem.broken(broken)
+      xml.TooManyElements(_) => Problem.too_many_elements
+    }
+  }
+
   scene = Scene(elements)
   strokes = lines(near_unit_size(scene.shapes)).map(points => Stroke { points })
   if strokes.is_empty() { fail Problem.no_lines }

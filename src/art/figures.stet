@@ -3,11 +3,9 @@ import vectors { Vec2, vec2 }
 import ./curves { Arc, Subpath }
 import ./numbers { Units }
 import ./path_data
+import ./problem { Fault }
 
 pub type Figure = path | line | polyline | polygon | rect | circle | ellipse
-
-// What the shape has, such as "bad points".
-pub data Bad { what: Text }
 
 // What an element says about its shape.
 pub data Measures { values: Map<Text, Text>, units: Units }
@@ -36,14 +34,15 @@ fn path_of(text: Str) -> List<Subpath> {
 
   // A style writes it as path("…").
   inner = text.strip_prefix("path(")?.strip_suffix(")")?.trim_chars(path_quotes) else text
-  path_data.parse(inner) else fail Bad { what: "bad path data" }
+  path_data.parse(inner) else fail Fault { what: "has bad path data" }
 }
 
 const path_quotes = ascii_set(" \"'")
 
 fn polyline(given: Measures, is_closed: Bool) -> List<Subpath> {
-  values = numbers.list(given.values.get("points") else "") else fail Bad { what: "bad points" }
-  if values.size % 2 == 1 { fail Bad { what: "bad points" } }
+  values = numbers.list(given.values.get("points") else "")
+    else fail Fault { what: "has bad points" }
+  if values.size % 2 == 1 { fail Fault { what: "has bad points" } }
   if values.is_empty() { return [] }
   var subpath = Subpath { start: vec2(values[0], values[1]) }
   for pair in values[2..].chunks(2) { subpath.line_to(vec2(pair[0], pair[1])) }
@@ -98,10 +97,11 @@ fn Measures.radii(self) -> Vec2<F64> {
 fn Measures.size(self, name: Str, whole: F64) -> F64? {
   if (try @values.get(name)).trim() == "auto" { return none }
   size = try @length(name, whole)
-  if size < 0 { fail Bad { what: "a bad length for {name}" } }
+  if size < 0 { fail Fault { what: "has a bad length for {name}" } }
   size
 }
 
 fn Measures.length(self, name: Str, whole: F64) -> F64? {
-  @units.length(try @values.get(name), whole) else fail Bad { what: "a bad length for {name}" }
+  @units.length(try @values.get(name), whole)
+    else fail Fault { what: "has a bad length for {name}" }
 }

@@ -59,5 +59,5 @@ test "says what's bad" {
     (`circle r="-1"`, "a bad length for r"),
     (`rect x="left" width="1" height="1"`, "a bad length for x"),
   )
-  expect outline_of(tag) fails Bad { what: found } and found == what
+  expect outline_of(tag) fails Fault { what: found } and found == "has {what}"
 }

@@ -5,7 +5,7 @@ import ./css { Sheet }
 import ./curves { Subpath }
 import ./figures { Figure, Measures }
 import ./numbers { Units }
-import ./problem { Problem }
+import ./problem { Fault, Problem, max_elements }
 import ./style { Style }
 import ./transform { Transform }
 import ./xml { Element }
@@ -18,10 +18,12 @@ pub data Scene { shapes: List<Shape> }
 pub fn Scene.new(elements: [Element]) -> Scene {
   if not is_svg(elements[0]) or elements[0].name != "svg" { fail Problem.not_svg }
   document = Document(elements)
-  var walk = Walk { tasks: [:visit(0, Context { style: Style.initial() })] }
+  var walk = Walk { count: elements.size, tasks: [:visit(0, Context { style: Style.initial() })] }
   while walk.tasks.pop() is some(task) {
     match take task {
       :visit(index, context) => walk.visit(document, index, context)
+      :leave(index) => { _ = walk.following.swap_remove(index) }
+      :place(placing) => walk.place(document, placing)
     }
   }
 
@@ -36,14 +38,16 @@ fn is_svg(element: Element) -> Bool { element.namespace is "" | "http://www.w3.o
 type Document {
   elements: [Element],
   sheet: Sheet,
+  ids: Map<Text, Size>,
   patterns: Set<Text>,
   canvas: Canvas,
   units: Units,
 }
 
 fn Document.new(elements: [Element]) -> Document {
-  var sheet = Sheet(), patterns = Set<Text>()
-  for element in elements {
+  var sheet = Sheet(), ids = Map<Text, Size>(), patterns = Set<Text>()
+  for index, element in elements {
+    if element.attributes.get("id") is some(id) and id != "" { _ = ids.get_or_insert(id, index) }
     if not is_svg(element) { continue }
     if element.name == "style" and is_for_screens(element) { sheet.add(element.text) }
     if element.name is "linearGradient" | "radialGradient" | "pattern"
@@ -61,7 +65,7 @@ fn Document.new(elements: [Element]) -> Document {
   }
 
   units = Units { ..usual, root_font_size: Style.initial().child(root, usual, patterns).font_size }
-  Document { elements, sheet, patterns, canvas, units }
+  Document { elements, sheet, ids, patterns, canvas, units }
 }
 
 fn is_for_screens(sheet: Element) -> Bool {
@@ -71,7 +75,7 @@ fn is_for_screens(sheet: Element) -> Bool {
 }
 
 // What's done with an element. Those with no role, such as definitions, show nothing by themselves.
-type Role = group | switch | figure(Figure)
+type Role = group | switch | reuse | figure(Figure)
 
 fn Document.role(self, index: Size) -> Role? {
   element = @elements[index]
@@ -80,6 +84,7 @@ fn Document.role(self, index: Size) -> Role? {
     "svg" if index == 0 => :group
     "g" | "a" => :group
     "switch" => :switch
+    "use" => :reuse
     else => :figure(try Figure.from_name(element.name))
   }
 }
@@ -96,10 +101,16 @@ fn meets_conditions(element: Element) -> Bool {
 // with it, so the `problem` waits until then.
 data Context { style: Style, transform: Transform = Transform {}, problem: Problem? = none }
 
-type Task = visit(Size, Context)
+// The last two come after all that's inside an element.
+type Task = visit(Size, Context) | leave(Size) | place(Placing)
+
+// A transform that's measured from the element's own box, so it has to wait for its shapes. They
+// start at `first`.
+data Placing { element: Size, given: Measures, first: Size, outer: Transform }
 
 // The next task is the last. They stand in for recursion, as a file may nest to any depth.
-type Walk { tasks: List<Task>, shapes: List<Shape> = [] }
+// `following` has the `use` elements that it's inside, and `count` is of elements.
+type Walk { tasks: List<Task>, shapes: List<Shape> = [], following: Set<Size> = Set(), count: Int }
 
 fn Walk.visit(edit self, document: Document, index: Size, parent: Context) {
   role = document.role(index) else return
@@ -113,7 +124,16 @@ fn Walk.visit(edit self, document: Document, index: Size, parent: Context) {
   }
 
   var context = Context { ..parent, style }
-  if own_transform(given, document.canvas.area.size()) is some(own) {
+  if style.has(:own_box) {
+    @tasks.push(:place(Placing {
+      element: index,
+      given,
+      first: @shapes.size,
+      outer: parent.transform,
+    }))
+
+    context.transform = Transform {}
+  } else if own_transform(given, Vec2.zero(), document.canvas.area.size()) is some(own) {
     if own.is_flat() { return }
     context.transform = parent.transform.around(own)
   } else {
@@ -129,6 +149,7 @@ fn Walk.visit(edit self, document: Document, index: Size, parent: Context) {
         context,
       )
     }
+    :reuse => @follow(document, index, given, context)
     :figure(figure) => @draw(document, index, figure, given, context)
   }
 }
@@ -137,11 +158,59 @@ fn Walk.visit_later(edit self, indexes: [Size], context: Context) {
   for index in reverse indexes { @tasks.push(:visit(index, context)) }
 }
 
-// Percentages are of `whole`. Returns none if it's bad.
-fn own_transform(given: Measures, whole: Vec2<F64>) -> Transform? {
+fn Walk.follow(edit self, document: Document, index: Size, given: Measures, take context: Context) {
+  element = document.elements[index]
+  target = @target(document, index) catch Fault { what } {
+    if not context.style.has(:visibility) { return }
+    fail Problem.in_element(element, what)
+  }
+
+  @count += document.elements[target].end - target
+  if @count > max_elements { fail Problem.too_many_elements }
+
+  var inner = context
+  offset = given.point("x", "y") catch Fault { what } {
+    inner.problem = Problem.in_element(element, what)
+    Vec2.zero()
+  }
+
+  inner.transform = inner.transform.around(transform.shift(offset))
+  @following.add(index)
+  @tasks.extend([:leave(index), :visit(target, inner)])
+}
+
+// The element that a `use` leads to.
+fn Walk.target(self, document: Document, index: Size) -> Size {
+  attributes = document.elements[index].attributes
+  address = attributes.get("href")
+    else attributes.get("http://www.w3.org/1999/xlink:href")
+    else attributes.get("xlink:href")
+    else ""
+  (file, fragment) = address.trim().cut('#')
+  if not file.is_empty() { fail Fault { what: "leads to another file" } }
+  target = document.ids.get(fragment else "")
+    else document.ids.get(fragment?.percent_decode() else "")
+    else fail Fault { what: "leads to nothing" }
+  if @following.has(index) or target <= index < document.elements[target].end {
+    fail Fault { what: "leads back to itself" }
+  }
+
+  target
+}
+
+fn Walk.place(edit self, document: Document, placing: Placing) {
+  box = curves.bounds(@shapes[placing.first..].flat_map(shape => shape.subpaths)) else return
+  own = own_transform(placing.given, box.low, box.size())
+    else fail Problem.in_element(document.elements[placing.element], "has a bad transform")
+  if own.is_flat() { @shapes.truncate(placing.first) }
+  for edit shape in @shapes[placing.first..] { shape.move(placing.outer.around(own), document) }
+}
+
+// It's measured from `corner`, and percentages are of `whole`. Returns none if it's bad.
+fn own_transform(given: Measures, corner: Vec2<F64>, whole: Vec2<F64>) -> Transform? {
   text = given.values.get("transform") else return Transform {}
   pivot = transform.parse_origin(given.values.get("transform-origin") else "", given.units, whole)
-  (try transform.parse(text, given.units, whole)).about(pivot else Vec2.zero())
+  (try transform.parse(text, given.units, whole)).about(corner + (pivot else Vec2.zero()))
 }
 
 fn Walk.draw(
@@ -155,8 +224,8 @@ fn Walk.draw(
   style = context.style
   is_filled = style.fill() != :off and figure != :line
   if not style.has(:visibility) or not (is_filled or style.is_stroked()) { return }
-  var subpaths = figure.outline(given) catch figures.Bad { what } {
-    fail Problem.in_element(document.elements[index], "has {what}")
+  var subpaths = figure.outline(given) catch Fault { what } {
+    fail Problem.in_element(document.elements[index], what)
   }
 
   subpaths.retain(subpath => shows(subpath, style))

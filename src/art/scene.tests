@@ -84,3 +84,69 @@ test "a refusal names the element" {
 }
 
 expect Scene(xml.parse(each("<html/>", "<svg xmlns='other'/>"))) fails Problem.not_svg
+
+test "a transform may be measured from the element's own box" {
+  style = "transform='scale(2)' style='transform-box: fill-box; transform-origin: center'"
+  content = each("<path d='M10 10H14V12' {style}/>", "<g {style}><path d='M10 10H14V12'/></g>")
+  expect sketch_of("{ruler}<g transform='translate(1)'>{content}</g>")
+    == points("{ruler_points} | 9,9 17,9 17,13 9,9")
+}
+
+test "a use draws its target there, with the use's styles and not its parent's" {
+  (content, wanted) = each(
+    ("<use href='#a' stroke='red'/>", "0,0 4,0 4,3"),
+    ("<use xlink:href='#a' x='1' y='2' transform='scale(2)'/>", "2,4 10,4 10,10 2,4"),
+    ("<use xmlns:l='http://www.w3.org/1999/xlink' l:href='#b'/>", "5,0 9,0 9,3 5,0"),
+    (
+      "<use href='#%61' xlink:href='#b'/><use href='#a' x='9'/>",
+      "0,0 4,0 4,3 0,0 | 9,0 13,0 13,3 9,0",
+    ),
+    (
+      "<use href='#b' stroke='red'/><use href='#b' y='5' stroke='red'/>",
+      "5,0 9,0 9,3 | 5,5 9,5 9,8",
+    ),
+    ("<use href='#a' fill='none'/><use href='#hidden'/><use href='#x' display='none'/>", ""),
+    ("<use href='#x' visibility='hidden'/><defs><use href='#x'/></defs>", ""),
+  )
+  definitions = """
+    <g id='hidden' display='none' fill='none' transform='scale(9)'>
+    <path id='a' d='M0 0H4V3'/><g id='b'><use href='#a' x='5'/></g><circle id='a' r='1'/>
+    </g>
+    """
+  expect sketch_of(ruler + content + definitions) == points("{ruler_points} | {wanted}")
+}
+
+test "a use has to lead to another element of this file" {
+  (content, fault) = each(
+    ("<use id='u' href='#u'/>", "leads back to itself"),
+    ("<g id='g'><use id='u' href='#g'/></g>", "leads back to itself"),
+    ("<use id='u' href='#v'/><use id='v' href='#u'/>", "leads back to itself"),
+    ("<use id='u' href='#x'/>", "leads to nothing"),
+    ("<use id='u'/>", "leads to nothing"),
+    ("<use id='u' href='other.svg#u'/>", "leads to another file"),
+    ("<use id='u' href='#w' x='far'/><g id='w'>{wedge}</g>", "has a bad length for x"),
+  )
+  expect refusal(ruler + content) == "line 1: <use id=\"u\"> {fault}"
+}
+
+const too_many = "the drawing has over 100,000 elements, counting each use"
+
+test "there may be 100,000 elements, counting each use" {
+  set_time_limit(120s)
+
+  // The root, the ruler and a group of 1,000 come to 1,002. Each use adds itself and the group.
+  content =
+    "{ruler}<g id='a'>{"<g/>".repeat(999)}</g>" + "<use href='#a'/>".repeat(98) + "<g/>".repeat(900)
+  expect refusal(content) == ""
+  expect refusal(each(content + "<desc/>", ruler + "<g/>".repeat(99_999))) == too_many
+}
+
+test "uses that multiply are refused before they fill the memory" {
+  set_time_limit(120s)
+  var content = "<g id='0'/>"
+  for i in 1..=50 {
+    content.add("<g id='{i}'>{"<use href='#{i - 1}'/>".repeat(10)}</g>")
+  }
+
+  expect refusal("<defs>{content}</defs><use href='#50'/>") == too_many
+}

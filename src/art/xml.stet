@@ -14,6 +14,8 @@ pub data Element {
 
 pub data Broken { line: Int, reason: Text }
 
+pub data TooManyElements {}
+
 // A reason that has no line yet.
 data Flaw { reason: Text }
 
@@ -54,8 +56,8 @@ fn declares_other_encoding(bytes: [u8]) -> Bool {
 }
 
 // The first element is the root.
-pub fn parse(text: Str) -> List<Element> {
-  var input = scan.new(text), reader = Reader { spare_bytes: max_entity_bytes(text) }
+pub fn parse(text: Str, max_elements: Int = Int.max_value()) -> List<Element> {
+  var input = scan.new(text), reader = Reader { max_elements, spare_bytes: max_entity_bytes(text) }
   lines = scan.LineIndex(text)
   if text.bytes.find_where(byte => byte < ' ' and not spaces.has(byte)) is some(at) {
     fail Broken { line: lines.line_at(at), reason: "it has a control character" }
@@ -92,6 +94,7 @@ type Reader {
   entities: Map<Text, Text> = Map(),
   has_outside_entities: Bool = false,
   expanding: List<Size> = [],
+  max_elements: Int,
   spare_bytes: Int,
 }
 
@@ -215,6 +218,7 @@ fn Reader.node(edit self, edit input: Scanner) {
 fn Reader.add_text(edit self, text: Str) { @elements[@open[@open.size - 1].index].text.add(text) }
 
 fn Reader.start_tag(edit self, edit input: Scanner) {
+  if @elements.size >= @max_elements { fail TooManyElements {} }
   tag = read_name(edit input)
   written = @attributes(edit input)
   var prefixes = List<Text>()
