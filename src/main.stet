@@ -4,8 +4,9 @@
 import cli
 import io
 import system
-import ./art/artwork
-import ./drawing { Drawing }
+import ./art/artwork { Artwork }
+import ./art/omission
+import ./drawing
 import ./geometry { mm }
 import ./grade
 import ./maker { DotCount, NoRoom, Warning }
@@ -45,14 +46,14 @@ fn no_room_message(no_room: NoRoom, count: DotCount) -> Text {
   "could place only {no_room.placed} of {count} dots legibly. {advice}"
 }
 
-fn read_drawing(source: Path) -> Drawing {
+fn read_drawing(source: Path) -> Artwork {
   file = io.read(source) catch e { fail Failure.bad_input("{e}") }
   if (artwork.read(file) catch e { fail Failure.bad_input(e.message()) }) is some(found) {
-    return found.strokes
+    return found
   }
 
   text = file.utf8() else fail Failure.bad_input("{io.error(source, :not_utf8)}")
-  drawing.parse(text) catch e { fail Failure.bad_input(e.message()) }
+  Artwork { strokes: drawing.parse(text) catch e { fail Failure.bad_input(e.message()) } }
 }
 
 fn run(options: Options) {
@@ -78,7 +79,7 @@ fn run(options: Options) {
   claim io.read.calls.size <= 1
 
   source = options.drawing.path()
-  strokes = read_drawing(source)
+  Artwork { strokes, left_out } = read_drawing(source)
   picture = sharing.draw_once(page.fit(strokes))
   count = options.dots else options.count_by.usual_dots
   puzzle = maker.make(picture, options.count_by, count) catch e {
@@ -104,6 +105,7 @@ fn run(options: Options) {
   }
 
   Console.print(summary(puzzle))
+  if omission.notice(left_out) is some(notice) { Console.print(notice) }
   if maker.warning(picture, puzzle) is some(warning) { Console.print(warning_line(warning)) }
 }
 

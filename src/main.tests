@@ -302,3 +302,61 @@ test "an SVG gives the pages of its lines as points, whatever its name" with sce
     expect saved_pages("out") == saved_pages("wanted")
   })
 }
+
+test "the paper and a hidden guide aren't in the puzzle" with scenarios {
+  with_tool(() => {
+    write_file(
+      "house.svg",
+      """
+        <?xml version="1.0" encoding="UTF-8"?>
+        <!-- a house -->
+        <!DOCTYPE svg PUBLIC "-//W3C//DTD SVG 1.1//EN" "svg11.dtd">
+        <svg xmlns="http://www.w3.org/2000/svg" width="100mm" height="130mm" viewBox="0 0 100 130">
+        <title>House</title>
+        <style>.wall, .roof \{ fill: #fc9; stroke: #000 } .guide \{ display: none }</style>
+        <rect width="100%" height="100%" fill="white"/>
+        <rect class="wall" x="10" y="50" width="80" height="70"/>
+        <polygon class="roof" points="10,50 50,10 90,50"/>
+        <line class="guide" x1="0" y1="0" x2="100" y2="130" stroke="blue"/>
+        </svg>
+        """,
+    )
+    expect run_command("house.svg out")
+      == CommandResult { stdout: report("40, from 1 to 40", 1, 4) }
+  })
+}
+
+test "what's left out is reported after the grade and before a warning" with scenarios {
+  with_tool(() => {
+    write_file(
+      "sun.svg",
+      """
+        <svg xmlns="http://www.w3.org/2000/svg" viewBox="-110 -110 220 260">
+        <polygon points="{sun.trim_suffix(" 0,-100")}" fill="gold"/>
+        <text x="-100" y="120">Good</text><text x="-100" y="140">morning</text>
+        <image x="60" y="105" width="40" height="40" href="bird.png"/>
+        </svg>
+        """,
+    )
+    expect run_command("sun.svg out") == CommandResult {
+      stdout: report("40, from 1 to 40", 0, 0)
+        + "Left out: image, text\n{warning_start}Try --dots 48.\n",
+    }
+  })
+}
+
+test "a photo on paper has no lines" with scenarios {
+  with_tool(() => {
+    write_file(
+      "photo.svg",
+      """
+        <svg xmlns="http://www.w3.org/2000/svg" width="400" height="300">
+        <rect width="400" height="300" fill="white"/>
+        <image width="400" height="300" href="photo.png"/>
+        </svg>
+        """,
+    )
+    expect run_command("photo.svg out") == refusal(2, "the drawing has no lines. Left out: image")
+    expect read_file("out/puzzle.svg") is none
+  })
+}

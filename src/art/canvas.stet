@@ -1,14 +1,18 @@
 // The area that an SVG says its picture takes up.
 import vectors { Vec2, vec2 }
-import ./curves { Bounds }
+import ./curves { Bounds, Precision, Subpath }
 import ./numbers { Units, usual_font_size }
 import ./transform { Transform }
 
-// `stretch` is how a browser distorts the picture to fit its size.
-pub data Canvas { area: Bounds, stretch: Transform = Transform {} }
+// `stretch` is how a browser distorts the picture to fit its size. The `loose` sides, "width" or
+// "height", are those that the file leaves to the browser.
+pub data Canvas { area: Bounds, stretch: Transform = Transform {}, loose: List<Text> = [] }
 
 // What a browser gives a picture that has no size.
 const usual_size = vec2(300.0, 150.0)
+
+// Sizes in different units seldom agree in every digit.
+const slack = 1e-5
 
 // `root` is what the root element declares.
 pub fn Canvas.new(root: Map<Text, Text>) -> Canvas {
@@ -30,6 +34,7 @@ pub fn Canvas.new(root: Map<Text, Text>) -> Canvas {
       low: Vec2.zero(),
       high: vec2(width else usual_size.x, height else usual_size.y),
     },
+    loose: [Text("width"), Text("height")].filter(name => fixed_size(root, name) is none),
   }
 }
 
@@ -43,4 +48,24 @@ fn fixed_size(root: Map<Text, Text>, name: Str) -> F64? {
 
   size = try units.length(try root.get(name), 0)
   if size > 0 { size } else { none }
+}
+
+// Whether the outline of a rect, which may be turned or rounded, has all of the canvas inside it.
+pub fn Canvas.is_within(self, rect: Subpath) -> Bool {
+  (low, size) = (@stretch.apply(@area.low), @stretch.turn(@area.size()))
+  square = Bounds { low: vec2(0.0, 0.0), high: vec2(1.0, 1.0) }
+  line = rect
+    .map(point => (point - low).over(size))
+    .flatten(Precision { fine: slack, coarse: 1, window: square })
+
+  // Inside a convex outline, every side goes the same way round.
+  var turns = List<F64>()
+  for corner in square.grown(-slack).corners() {
+    for i in 1..line.size {
+      side = line[i] - line[i - 1]
+      if side.length() > slack { turns.push(side.cross(corner - line[i])) }
+    }
+  }
+
+  turns.any(turn => turn > 0) != turns.any(turn => turn < 0)
 }

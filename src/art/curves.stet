@@ -103,6 +103,10 @@ pub fn Bounds.of(points: [Vec2<F64>]) -> Bounds {
 
 pub fn Bounds.size(self) -> Vec2<F64> { @high - @low }
 
+pub fn Bounds.corners(self) -> [Vec2<F64>; 4] {
+  [@low, vec2(@high.x, @low.y), @high, vec2(@low.x, @high.y)]
+}
+
 pub fn Bounds.grown(self, margin: F64) -> Bounds {
   Bounds { low: @low - vec2(margin, margin), high: @high + vec2(margin, margin) }
 }

@@ -1,4 +1,5 @@
 // Why an SVG can't be drawn.
+import ./omission { Omission }
 import ./xml { Element }
 
 // Each use of an element counts again.
@@ -9,7 +10,7 @@ pub type Problem =
   | not_svg
   | bad_element(line: Int, name: Text, id: Text?, fault: Text)
   | too_many_elements
-  | no_lines
+  | no_lines(left_out: Set<Omission>)
 
 // What's wrong with an element, as in "has bad points", before it's known which.
 pub data Fault { what: Text }
@@ -26,6 +27,7 @@ pub fn Problem.message(self) -> Text {
     :bad_element(line, name, some(id), fault) => "line {line}: <{name} id=\"{id}\"> {fault}"
     :too_many_elements =>
       "the drawing has over {max_elements.with_commas()} elements, counting each use"
-    :no_lines => "the drawing has no lines"
+    :no_lines(left_out) =>
+      "the drawing has no lines" + (omission.notice(left_out).map(notice => ". {notice}") else "")
   }
 }

@@ -5,15 +5,17 @@ import ./css { Sheet }
 import ./curves { Subpath }
 import ./figures { Figure, Measures }
 import ./numbers { Units }
+import ./omission { Omission }
 import ./problem { Fault, Problem, max_elements }
 import ./style { Style }
 import ./transform { Transform }
 import ./xml { Element }
 
-// `element` is the index of the one that it's from.
-pub data Shape { element: Size, subpaths: List<Subpath> }
+// `element` is the index of the one that it's from. Until the walk ends, `is_paper` marks each
+// shape that would be the paper if it were large enough.
+pub data Shape { element: Size, subpaths: List<Subpath>, is_paper: Bool }
 
-pub data Scene { shapes: List<Shape> }
+pub data Scene { shapes: List<Shape>, left_out: Set<Omission> }
 
 pub fn Scene.new(elements: [Element]) -> Scene {
   if not is_svg(elements[0]) or elements[0].name != "svg" { fail Problem.not_svg }
@@ -23,12 +25,12 @@ pub fn Scene.new(elements: [Element]) -> Scene {
     match take task {
       :visit(index, context) => walk.visit(document, index, context)
       :leave(index) => { _ = walk.following.swap_remove(index) }
+      :find_paper => walk.find_paper(document.canvas)
       :place(placing) => walk.place(document, placing)
     }
   }
 
-  for edit shape in walk.shapes { shape.move(document.canvas.stretch, document) }
-  Scene { shapes: take walk.shapes }
+  Scene { shapes: take walk.shapes, left_out: take walk.left_out }
 }
 
 // Others are an editor's own data.
@@ -75,9 +77,9 @@ fn is_for_screens(sheet: Element) -> Bool {
 }
 
 // What's done with an element. Those with no role, such as definitions, show nothing by themselves.
-type Role = group | switch | reuse | figure(Figure)
+type Role = group | switch | reuse | figure(Figure) | omitted(Omission)
 
-fn Document.role(self, index: Size) -> Role? {
+fn Document.role(self, index: Size, context: Context) -> Role? {
   element = @elements[index]
   if not is_svg(element) or not meets_conditions(element) { return none }
   match element.name {
@@ -85,6 +87,12 @@ fn Document.role(self, index: Size) -> Role? {
     "g" | "a" => :group
     "switch" => :switch
     "use" => :reuse
+    "foreignObject" => :omitted(:foreign_object)
+    "image" => :omitted(:image)
+    "svg" => :omitted(:svg)
+    "symbol" if context.is_used => :omitted(:symbol)
+    "text" => :omitted(:text)
+    "tspan" | "textPath" if context.omitted is not none => :omitted(:text)
     else => :figure(try Figure.from_name(element.name))
   }
 }
@@ -98,11 +106,18 @@ fn meets_conditions(element: Element) -> Bool {
 }
 
 // What an element passes on to those inside it. A bad transform matters only if something is drawn
-// with it, so the `problem` waits until then.
-data Context { style: Style, transform: Transform = Transform {}, problem: Problem? = none }
+// with it, so the `problem` waits until then. `is_used` is for the target of a `use` alone.
+// `omitted` is the outermost element around them that can't be drawn.
+data Context {
+  style: Style,
+  transform: Transform = Transform {},
+  problem: Problem? = none,
+  is_used: Bool = false,
+  omitted: Omission? = none,
+}
 
-// The last two come after all that's inside an element.
-type Task = visit(Size, Context) | leave(Size) | place(Placing)
+// All but a visit come after all that's inside an element.
+type Task = visit(Size, Context) | leave(Size) | find_paper | place(Placing)
 
 // A transform that's measured from the element's own box, so it has to wait for its shapes. They
 // start at `first`.
@@ -110,10 +125,16 @@ data Placing { element: Size, given: Measures, first: Size, outer: Transform }
 
 // The next task is the last. They stand in for recursion, as a file may nest to any depth.
 // `following` has the `use` elements that it's inside, and `count` is of elements.
-type Walk { tasks: List<Task>, shapes: List<Shape> = [], following: Set<Size> = Set(), count: Int }
+type Walk {
+  tasks: List<Task>,
+  shapes: List<Shape> = [],
+  left_out: Set<Omission> = Set(),
+  following: Set<Size> = Set(),
+  count: Int,
+}
 
 fn Walk.visit(edit self, document: Document, index: Size, parent: Context) {
-  role = document.role(index) else return
+  role = document.role(index, parent) else return
   declared = document.sheet.declared(document.elements[index])
   style = parent.style.child(declared, document.units, document.patterns)
   if not style.has(:display) or not style.has(:opacity) { return }
@@ -123,8 +144,10 @@ fn Walk.visit(edit self, document: Document, index: Size, parent: Context) {
     units: Units { ..document.units, font_size: style.font_size },
   }
 
-  var context = Context { ..parent, style }
-  if style.has(:own_box) {
+  var context = Context { ..parent, style, is_used: false }
+
+  // The root's transform waits too, as it moves the canvas along with the shapes.
+  if index == 0 or style.has(:own_box) {
     @tasks.push(:place(Placing {
       element: index,
       given,
@@ -132,7 +155,8 @@ fn Walk.visit(edit self, document: Document, index: Size, parent: Context) {
       outer: parent.transform,
     }))
 
-    context.transform = Transform {}
+    if index == 0 { @tasks.push(:find_paper) }
+    context.transform = if index == 0 { document.canvas.stretch } else { Transform {} }
   } else if own_transform(given, Vec2.zero(), document.canvas.area.size()) is some(own) {
     if own.is_flat() { return }
     context.transform = parent.transform.around(own)
@@ -145,12 +169,25 @@ fn Walk.visit(edit self, document: Document, index: Size, parent: Context) {
     :switch => {
       children = xml.children(document.elements, index)
       @visit_later(
-        children.filter(child => document.role(child) is not none).first_items(1),
+        children.filter(child => document.role(child, context) is not none).first_items(1),
         context,
       )
     }
     :reuse => @follow(document, index, given, context)
     :figure(figure) => @draw(document, index, figure, given, context)
+    :omitted(kind) => {
+      outermost = parent.omitted else kind
+      is_painted = kind != :text or style.fill() != :off or style.is_stroked()
+      if style.has(:visibility) and is_painted {
+        @left_out.add(outermost)
+      } else if kind is not (:image | :foreign_object) {
+        // Something inside it may show all the same.
+        @visit_later(xml.children(document.elements, index), Context {
+          ..context,
+          omitted: outermost,
+        })
+      }
+    }
   }
 }
 
@@ -158,7 +195,7 @@ fn Walk.visit_later(edit self, indexes: [Size], context: Context) {
   for index in reverse indexes { @tasks.push(:visit(index, context)) }
 }
 
-fn Walk.follow(edit self, document: Document, index: Size, given: Measures, take context: Context) {
+fn Walk.follow(edit self, document: Document, index: Size, given: Measures, context: Context) {
   element = document.elements[index]
   target = @target(document, index) catch Fault { what } {
     if not context.style.has(:visibility) { return }
@@ -168,7 +205,7 @@ fn Walk.follow(edit self, document: Document, index: Size, given: Measures, take
   @count += document.elements[target].end - target
   if @count > max_elements { fail Problem.too_many_elements }
 
-  var inner = context
+  var inner = Context { ..context, is_used: true }
   offset = given.point("x", "y") catch Fault { what } {
     inner.problem = Problem.in_element(element, what)
     Vec2.zero()
@@ -198,6 +235,12 @@ fn Walk.target(self, document: Document, index: Size) -> Size {
   target
 }
 
+fn Walk.find_paper(edit self, canvas: Canvas) {
+  for edit shape in @shapes {
+    shape.is_paper = shape.is_paper and canvas.is_within(shape.subpaths[0])
+  }
+}
+
 fn Walk.place(edit self, document: Document, placing: Placing) {
   box = curves.bounds(@shapes[placing.first..].flat_map(shape => shape.subpaths)) else return
   own = own_transform(placing.given, box.low, box.size())
@@ -224,6 +267,11 @@ fn Walk.draw(
   style = context.style
   is_filled = style.fill() != :off and figure != :line
   if not style.has(:visibility) or not (is_filled or style.is_stroked()) { return }
+  if context.omitted is some(kind) {
+    @left_out.add(kind)
+    return
+  }
+
   var subpaths = figure.outline(given) catch Fault { what } {
     fail Problem.in_element(document.elements[index], what)
   }
@@ -235,7 +283,10 @@ fn Walk.draw(
     for edit subpath in subpaths { subpath.close() }
   }
 
-  var shape = Shape { element: index, subpaths }
+  is_paper = figure == :rect
+    and not style.is_stroked()
+    and document.canvas.loose.all(side => given.values.get(side)?.ends_with("%") == true)
+  var shape = Shape { element: index, subpaths, is_paper }
   shape.move(context.transform, document)
   @shapes.push(shape)
 }

@@ -1,3 +1,4 @@
+import ./omission
 import ./samples { points, refusal, ruler, ruler_points, sketch_of }
 
 const wedge = "<path d='M0 0H4V3'/>"
@@ -149,4 +150,51 @@ test "uses that multiply are refused before they fill the memory" {
   }
 
   expect refusal("<defs>{content}</defs><use href='#50'/>") == too_many
+}
+
+test "a rect with no stroke that covers the canvas is the paper" {
+  box = "viewBox='10 10 40 20'"
+  (root, content, is_paper) = each(
+    (box, "<rect x='10' y='10' width='100%' height='100%'/>", true),
+    (box, "<rect width='99' height='99' rx='5' fill-opacity='.5'/>", true),
+    (box, "<rect x='10' y='-50' width='20' height='40' transform='rotate(90)'/>", true),
+    (box, "<rect width='5' height='3' transform='scale(-10 10) translate(-5)'/>", true),
+    ("{box} transform='rotate(30)'", "<rect x='10' y='10' width='40' height='20'/>", true),
+    (
+      "{box} width='1' height='9' preserveAspectRatio='none'",
+      "<rect width='50' height='30'/>",
+      true,
+    ),
+    ("width='210mm' height='1in'", "<rect width='793.7' height='96'/>", true),
+    ("", "<rect width='100%' height='100%'/>", true),
+    ("", "<rect width='900' height='900'/>", false),
+    (box, "<rect width='100%' height='100%'/>", false),
+    (box, "<rect x='10' y='10' width='39.9' height='20'/>", false),
+    (box, "<rect x='10' y='10' width='40' height='20' rx='1'/>", false),
+    (box, "<rect x='10' y='10' width='40' height='20' transform='rotate(5 30 20)'/>", false),
+    (box, "<rect width='99' height='99' stroke='red'/>", false),
+    (box, "<path d='M0 0H99V99H0'/>", false),
+  )
+  expect samples.artwork_of(content + ruler, root).strokes.size == if is_paper { 1 } else { 2 }
+}
+
+test "what can't be drawn is named, unless it's hidden" {
+  (content, wanted) = each(
+    ("<text>a</text><image/><text>b</text><foreignObject/>", "foreignObject, image, text"),
+    ("<svg><text>a</text><path d='bad'/></svg>", "svg"),
+    ("<symbol id='s'>{wedge}</symbol><use href='#s'/>", "symbol"),
+    ("<defs><text id='t'>a</text></defs><use href='#t'/>", "text"),
+    ("<text visibility='hidden'><tspan visibility='visible'>a</tspan></text>", "text"),
+    ("<text fill='none'><tspan fill='red'>a</tspan></text>", "text"),
+    ("<svg visibility='hidden'><g visibility='visible'>{wedge}</g></svg>", "svg"),
+    ("<g fill='none'><image/></g>", "image"),
+    ("<symbol>{wedge}</symbol><defs><image/></defs><tspan>a</tspan>", ""),
+    ("<defs><g id='g'><symbol/></g></defs><use href='#g'/>", ""),
+    ("<text fill='none'>a</text><image opacity='0'/><svg display='none'/>", ""),
+    ("<g visibility='hidden'><text><tspan>a</tspan></text><svg>{wedge}</svg></g>", ""),
+    ("<switch><foreignObject requiredExtensions='ai'/><g/></switch>", ""),
+  )
+  found = samples.artwork_of(ruler + content)
+  expect found.strokes.size == 1
+  expect (omission.notice(found.left_out) else "").trim_prefix("Left out: ") == wanted
 }
