@@ -8,7 +8,7 @@ import ./page { Page }
 pub const rounding = 0.2 * F64(mm)
 
 // A length that's this small comes from the arithmetic, and not from the drawing.
-const sliver = 1e-6
+pub const sliver = 1e-6
 
 // One end of an overlap. It's `along` from the start of the side, and the earlier side is `gap`
 // away. `at` is the point of the drawing at which to cut the side there.

@@ -1,0 +1,130 @@
+// The area that a shape fills, and the parts of a straight side that lie under it.
+import vectors { Vec2, vec2 }
+import /src/grid { Side }
+import /src/overlap { sliver }
+import ./curves { Bounds }
+
+// Each of the level `bands` lists the edges that reach into it.
+pub type Fill {
+  pub readonly edges: List<Side>,
+  pub readonly bounds: Bounds,
+  is_even_odd: Bool,
+  bands: List<List<Size>>,
+}
+
+// A ring that's open is filled as if it were closed. There has to be one.
+pub fn Fill.new(rings: [List<Vec2<F64>>], is_even_odd: Bool) -> Fill {
+  var edges = List<Side>()
+  for ring in rings {
+    for i, from in ring { edges.push(Side { from, to: ring[(i + 1) % ring.size] }) }
+  }
+
+  // Tall edges get fewer bands, so that an edge is in about two of them on average.
+  bounds = Bounds.of(rings.join([]))
+  heights = edges.sum(edge => (edge.to.y - edge.from.y).abs()) / bounds.size().y
+  count = (F64(edges.size) / heights).to_int_clamped(1, edges.size)
+  var fill = Fill { edges, bounds, is_even_odd, bands: List.filled(count, []) }
+  for id, edge in fill.edges {
+    for band in fill.band(min(edge.from.y, edge.to.y))..=fill.band(max(edge.from.y, edge.to.y)) {
+      fill.bands[band].push(id)
+    }
+  }
+
+  fill
+}
+
+fn Fill.band(self, y: F64) -> Size {
+  ((y - @bounds.low.y) / @bounds.size().y * F64(@bands.size)).to_int_clamped(0, @bands.size - 1)
+}
+
+// A point on an edge may go either way.
+pub fn Fill.has(self, point: Vec2<F64>) -> Bool {
+  var winding = 0
+  for id in @bands[@band(point.y)] {
+    Side { from, to } = @edges[id]
+    if (from.y <= point.y) == (to.y <= point.y) { continue }
+    way = if from.y < to.y { 1 } else { -1 }
+    if (to - from).cross(point - from) * F64(way) > 0 { winding += way }
+  }
+
+  if @is_even_odd { winding % 2 != 0 } else { winding != 0 }
+}
+
+// The edges that come within `reach` of the side, and some others.
+pub fn Fill.edges_near(self, side: Side, reach: F64) -> List<Side> {
+  box = Bounds.of([side.from, side.to]).grown(reach)
+  var found = List<Side>()
+  if not box.meets(@bounds) { return found }
+  first = @band(box.low.y)
+  for band in first..=@band(box.high.y) {
+    for id in @bands[band] {
+      edge = @edges[id]
+      edge_box = Bounds { low: edge.from.min(edge.to), high: edge.from.max(edge.to) }
+      if edge_box.meets(box) and band == max(first, @band(edge_box.low.y)) { found.push(edge) }
+    }
+  }
+
+  found
+}
+
+// A point of a side, and how far `along` it that is on the page.
+pub data Mark { along: F64, at: Vec2<F64> }
+
+pub data Span { start: Mark, end: Mark }
+
+// The parts of the side that have the fill on both sides of them, in order. `zoom` is the size on
+// the page of one of the drawing's units.
+pub fn Fill.over(self, side: Side, zoom: F64) -> List<Span> {
+  marks = crossings(side, @edges_near(side, sliver / zoom), zoom)
+  across = ((side.to - side.from).normalize() else vec2(1.0, 0.0)).perpendicular() / zoom
+  var spans = List<Span>()
+  for i in 1..marks.size {
+    (start, end) = (marks[i - 1], marks[i])
+    if @has_both(start.at.mix(end.at, 0.5), across * (2 * sliver)) {
+      spans.push(Span { start, end })
+    }
+  }
+
+  spans
+}
+
+fn Fill.has_both(self, middle: Vec2<F64>, offset: Vec2<F64>) -> Bool {
+  @has(middle + offset) and @has(middle - offset)
+}
+
+// The side's ends, and the points between them where an edge meets it, in order.
+fn crossings(side: Side, edges: [Side], zoom: F64) -> List<Mark> {
+  way = side.to - side.from
+  length = way.length()
+  var inner = List<Mark>()
+  for edge in edges {
+    at = meeting(side, edge, sliver / zoom * length) else continue
+    inner.push(Mark { along: (at - side.from).dot(way) / length * zoom, at })
+  }
+
+  var marks: List<Mark> = [Mark { along: 0.0, at: side.from }]
+  inner.retain(mark => sliver < mark.along < length * zoom - sliver)
+  for mark in inner.sorted_by(each => each.along) {
+    if mark.along > marks[marks.size - 1].along + sliver { marks.push(mark) }
+  }
+
+  marks.push(Mark { along: length * zoom, at: side.to })
+  marks
+}
+
+// Where an edge starts on the side's straight line, or crosses it. It's worked out so that simple
+// numbers give exactly the point that a parent would write, as one digit can move a dot.
+fn meeting(side: Side, edge: Side, slack: F64) -> Vec2<F64>? {
+  way = side.to - side.from
+  (before, after) = ((edge.from - side.from).cross(way), (edge.to - side.from).cross(way))
+  if before.abs() <= slack { return edge.from }
+  if after.abs() <= slack or (before < 0) == (after < 0) { return none }
+
+  var at = (edge.from * after - edge.to * before) / (after - before)
+  for Side { from, to } in [side, edge] {
+    if from.x == to.x { at.x = from.x }
+    if from.y == to.y { at.y = from.y }
+  }
+
+  at
+}
