@@ -1,5 +1,5 @@
 // Finds the straight sides that are near a place on the page, without looking at all the others.
-import vectors { Vec2 }
+import vectors { Vec2, vec2 }
 import ./page { Page }
 
 pub data Side { from: Vec2<F64>, to: Vec2<F64> }
@@ -13,9 +13,12 @@ pub fn Grid.new(page: Page, cell: Int) -> Grid {
   Grid { cell: F64(cell), columns, rows, cells: List.filled(columns * rows, []) }
 }
 
-// Makes `at` list this id for every point within `reach` of the side, and for some others.
+// Makes `at` list this id for every point within `reach` of the side, and for some others. Sides
+// that are added in a row with the same id list it once.
 pub fn Grid.add(edit self, id: Size, side: Side, reach: F64) {
-  for index in @cells_along(side, reach) { @cells[index].push(id) }
+  for index in @cells_along(side, reach) {
+    if @cells[index].last() != id { @cells[index].push(id) }
+  }
 }
 
 pub fn Grid.at(self, point: Vec2<F64>) -> [Size] {
@@ -29,10 +32,27 @@ pub fn Grid.visit_along(self, side: Side, reach: F64, visit: fn(Size)) {
   }
 }
 
+pub fn Grid.cell_count(self) -> Size { @cells.size }
+pub fn Grid.ids(self, cell: Size) -> [Size] { @cells[cell] }
+
+pub fn Grid.middle(self, cell: Size) -> Vec2<F64> {
+  vec2(F64(cell / @rows) + 0.5, F64(cell % @rows) + 0.5) * @cell
+}
+
+// The cells of the box that goes from a top left corner to a bottom right one.
+pub fn Grid.cells_around(self, diagonal: Side) -> List<Size> {
+  var found = List<Size>()
+  for column in @column(diagonal.from.x)..=@column(diagonal.to.x) {
+    for row in @row(diagonal.from.y)..=@row(diagonal.to.y) { found.push(column * @rows + row) }
+  }
+
+  found
+}
+
 fn Grid.column(self, x: F64) -> Int { (x / @cell).to_int_clamped(0, @columns - 1) }
 fn Grid.row(self, y: F64) -> Int { (y / @cell).to_int_clamped(0, @rows - 1) }
 
-fn Grid.cells_along(self, side: Side, reach: F64) -> List<Size> {
+pub fn Grid.cells_along(self, side: Side, reach: F64) -> List<Size> {
   (left, right) = if side.from.x <= side.to.x { (side.from, side.to) } else { (side.to, side.from) }
   width = right.x - left.x
   var found = List<Size>()

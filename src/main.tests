@@ -360,3 +360,22 @@ test "a photo on paper has no lines" with scenarios {
     expect read_file("out/puzzle.svg") is none
   })
 }
+
+test "a box hides part of the one behind it, unless it can be seen through" with scenarios {
+  (opacity, crowded) = each(("", 2), (` fill-opacity="0.5"`, 0))
+  with_tool(() => {
+    write_file(
+      "boxes.svg",
+      """
+        <svg xmlns="http://www.w3.org/2000/svg" viewBox="-5 -5 100 130">
+        <g fill="white" stroke="black">
+        <rect width="60" height="80"/>
+        <rect x="30" y="40" width="60" height="80"{opacity}/>
+        </g>
+        </svg>
+        """,
+    )
+    expect run_command("boxes.svg out --dots 26")
+      == CommandResult { stdout: report("26, from 1 to 26", 1, crowded) }
+  })
+}

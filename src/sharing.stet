@@ -73,7 +73,7 @@ fn by_priority(lines: [Line]) -> List<Size> {
   indexes.sorted_by(each => -ranks[each])
 }
 
-fn length(line: [Vec2<F64>]) -> F64 {
+pub fn length(line: [Vec2<F64>]) -> F64 {
   var total = 0.0
   for i in 1..line.size { total += (line[i] - line[i - 1]).length() }
   total

@@ -1,9 +1,10 @@
 // Turns an SVG file into the drawing that its outlines would give as points.
-import vectors { Vec2 }
+import vectors { vec2 }
 import /src/drawing { Drawing, Stroke }
 import /src/geometry { mm }
 import /src/page
-import ./curves { Precision }
+import ./cover { Layer, Line }
+import ./curves { Bounds, Precision }
 import ./omission { Omission }
 import ./problem { Problem, max_elements }
 import ./scene { Scene, Shape }
@@ -13,6 +14,11 @@ pub data Artwork { strokes: Drawing, left_out: Set<Omission> = Set() }
 
 // How closely curves are followed on the page. Rounding to the page takes up the rest of 0.1 mm.
 const tolerance = F64(mm) / 80
+
+// The scale is settled once the drawing's corners move less than this on the page. Each round finds
+// them some ten thousand times more exactly, so a few rounds use up every digit.
+const margin = 1.0 * F64(mm)
+const max_rounds = 8
 
 // Returns none if the file doesn't begin like an SVG.
 pub fn read(file: [u8]) -> Artwork? {
@@ -51,9 +57,36 @@ fn near_unit_size(take shapes: List<Shape>) -> List<Shape> {
   scaled
 }
 
-fn lines(shapes: [Shape]) -> List<List<Vec2<F64>>> {
-  subpaths = shapes.filter(shape => not shape.is_paper).flat_map(shape => shape.subpaths)
-  window = curves.bounds(subpaths) else return []
-  fine = tolerance / page.zoom_for(window.size())
-  subpaths.map(subpath => subpath.flatten(Precision { fine, coarse: fine, window }))
+// What's left of the outlines. Only that is scaled to fill the page, so if the paper has covered
+// some of them, the rest have to be followed again more closely.
+fn lines(shapes: [Shape]) -> List<Line> {
+  drawn = shapes.filter(shape => not shape.is_paper).flat_map(shape => shape.subpaths)
+  whole = curves.bounds(drawn) else return []
+  var window = whole, left = List<Line>()
+  for _ in 0..max_rounds {
+    zoom = zoom_for(window)
+    precision = Precision {
+      fine: tolerance / zoom,
+      coarse: tolerance / zoom_for(whole),
+      window: window.grown(margin / zoom),
+    }
+
+    layers = shapes.map(shape => Layer {
+      lines: shape.subpaths.map(subpath => subpath.flatten(precision)),
+      is_drawn: not shape.is_paper,
+      cover: shape.cover,
+    })
+
+    left = cover.uncovered(layers, whole, zoom)
+    if left.is_empty() { break }
+    found = Bounds.of(left.flatten())
+    moved = max((found.low - window.low).length(), (found.high - window.high).length())
+    if moved * zoom <= margin { break }
+    window = found
+  }
+
+  left
 }
+
+// A lone point has no size to scale by, so it's given a little.
+fn zoom_for(window: Bounds) -> F64 { page.zoom_for(window.size().max(vec2(1e-100, 1e-100))) }

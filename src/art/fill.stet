@@ -20,7 +20,7 @@ pub fn Fill.new(rings: [List<Vec2<F64>>], is_even_odd: Bool) -> Fill {
   }
 
   // Tall edges get fewer bands, so that an edge is in about two of them on average.
-  bounds = Bounds.of(rings.join([]))
+  bounds = Bounds.of(rings.flatten())
   heights = edges.sum(edge => (edge.to.y - edge.from.y).abs()) / bounds.size().y
   count = (F64(edges.size) / heights).to_int_clamped(1, edges.size)
   var fill = Fill { edges, bounds, is_even_odd, bands: List.filled(count, []) }

@@ -1,6 +1,7 @@
 // Finds the shapes that a browser would show, in the order that it would paint them.
 import vectors { Vec2 }
 import ./canvas { Canvas }
+import ./cover { Cover }
 import ./css { Sheet }
 import ./curves { Subpath }
 import ./figures { Figure, Measures }
@@ -13,7 +14,7 @@ import ./xml { Element }
 
 // `element` is the index of the one that it's from. Until the walk ends, `is_paper` marks each
 // shape that would be the paper if it were large enough.
-pub data Shape { element: Size, subpaths: List<Subpath>, is_paper: Bool }
+pub data Shape { element: Size, subpaths: List<Subpath>, is_paper: Bool, cover: Cover? }
 
 pub data Scene { shapes: List<Shape>, left_out: Set<Omission> }
 
@@ -108,12 +109,17 @@ fn meets_conditions(element: Element) -> Bool {
 // What an element passes on to those inside it. A bad transform matters only if something is drawn
 // with it, so the `problem` waits until then. `is_used` is for the target of a `use` alone.
 // `omitted` is the outermost element around them that can't be drawn.
+//
+// A fill that `is_altered` by a clip, a mask or a filter covers nothing. One in a group that can be
+// seen through covers only that group's shapes, which start at `first_covered`.
 data Context {
   style: Style,
   transform: Transform = Transform {},
   problem: Problem? = none,
   is_used: Bool = false,
   omitted: Omission? = none,
+  is_altered: Bool = false,
+  first_covered: Size = 0,
 }
 
 // All but a visit come after all that's inside an element.
@@ -145,6 +151,8 @@ fn Walk.visit(edit self, document: Document, index: Size, parent: Context) {
   }
 
   var context = Context { ..parent, style, is_used: false }
+  if style.has(:clip) or style.has(:mask) or style.has(:filter) { context.is_altered = true }
+  if style.level(:opacity) == :partly or style.has(:blend) { context.first_covered = @shapes.size }
 
   // The root's transform waits too, as it moves the canvas along with the shapes.
   if index == 0 or style.has(:own_box) {
@@ -286,7 +294,17 @@ fn Walk.draw(
   is_paper = figure == :rect
     and not style.is_stroked()
     and document.canvas.loose.all(side => given.values.get(side)?.ends_with("%") == true)
-  var shape = Shape { element: index, subpaths, is_paper }
+  covers = is_filled
+    and style.fill() == :on
+    and not context.is_altered
+    and context.first_covered < @shapes.size
+  cover: Cover? = if covers {
+    Cover { is_even_odd: style.has(:even_odd), first: context.first_covered }
+  } else {
+    none
+  }
+
+  var shape = Shape { element: index, subpaths, is_paper, cover }
   shape.move(context.transform, document)
   @shapes.push(shape)
 }

@@ -1,0 +1,70 @@
+import ./samples { points, refusal, sketch_of }
+
+const wire = "<path d='M0 5H30' stroke='red'/>"
+const block = "d='M10 0H20V10H10z'"
+const block_points = "10,0 20,0 20,10 10,10 10,0"
+
+test "a later fill covers a line, whose pieces take its place" {
+  (content, wanted) = each(
+    ("{wire}<path {block}/>", "0,5 10,5 | 20,5 30,5 | {block_points}"),
+    ("<path {block}/>{wire}", "{block_points} | 0,5 30,5"),
+    ("<circle cx='15' cy='5' r='4'/><path {block}/>", block_points),
+    ("<path d='M15 5z' stroke='red' stroke-linecap='round'/><path {block}/>", block_points),
+    (
+      "{wire}<path d='M10 0H20V10H10' stroke='red'/>",
+      "0,5 10,5 | 20,5 30,5 | 10,0 20,0 20,10 10,10",
+    ),
+    ("<path d='M0 2H15V8H0z'/><path {block}/>", "0,2 10,2 | 10,8 0,8 0,2 | {block_points}"),
+    ("<path d='M0 0H9V9H0zM3 3H6V6H3z'/>", "0,0 9,0 9,9 0,9 0,0 | 3,3 6,3 6,6 3,6 3,3"),
+    (
+      "{wire}<path d='M10 0H20V10H10zM12 2H18V8H12z' fill-rule='evenodd'/>",
+      "0,5 10,5 | 12,5 18,5 | 20,5 30,5 | {block_points} | 12,2 18,2 18,8 12,8 12,2",
+    ),
+  )
+  expect sketch_of(content) == points(wanted)
+}
+
+test "only a plain, opaque color covers" {
+  attribute = each(
+    "fill='none' stroke='red'",
+    "fill='#fff8'",
+    "fill='url(#sky)'",
+    "fill-opacity='.99'",
+    "opacity='.99'",
+    "clip-path='url(#c)'",
+    "mask='url(#m)'",
+    "style='filter: blur(1px)'",
+    "style='mix-blend-mode: multiply'",
+  )
+  front = each("<path {block} {attribute}/>", "<g {attribute}><g><path {block}/></g></g>")
+  expect sketch_of("{wire}{front}<linearGradient id='sky'/>") == points("0,5 30,5 | {block_points}")
+}
+
+test "a group that can be seen through covers only its own shapes" {
+  expect sketch_of("<path d='M12 2H18' stroke='red'/><g opacity='.5'>{wire}<path {block}/></g>")
+    == points("12,2 18,2 | 0,5 10,5 | 20,5 30,5 | {block_points}")
+}
+
+test "the paper covers what came before it, and only what remains fills the page" {
+  size = each("1e3", "1e9")
+  paper = "<rect x='-{size}' y='-{size}' width='2{size}' height='2{size}'/>"
+  drawing = "<circle r='1'/><circle cx='1' r='.5'/>"
+  expect sketch_of(
+    "<circle r='{size}' transform='scale(.9)'/>{paper}{drawing}",
+    "viewBox='0 0 1 1'",
+  ).rounded() == sketch_of(drawing).rounded()
+  expect refusal(drawing + paper, "viewBox='0 0 1 1'") == "the drawing has no lines"
+}
+
+test "a curve that only just shows beyond the paper is followed closely" {
+  // The cap is 200 wide and 1 high, so it's drawn 239 mm wide.
+  [line] = sketch_of(
+    "<circle cx='6000' cy='4999.5' r='5000.5'/><rect width='2e4' height='2e4'/>",
+    "viewBox='0 0 9 9'",
+  ).lines else panic("the cap is one line")
+  (radius, top) = (5000.5 * 11.95, 960 - 11.95 / 2)
+  for i in 1..line.size {
+    point = line[i].mix(line[i - 1], 0.5)
+    expect ((point - vec2(1395.0, top + radius)).length() - radius).abs() < 0.29
+  }
+}
