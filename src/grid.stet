@@ -4,6 +4,8 @@ import ./page { Page }
 
 pub data Side { from: Vec2<F64>, to: Vec2<F64> }
 
+pub fn Side.length(self) -> F64 { (@to - @from).length() }
+
 // Each square cell lists the ids that were put in it. Those at the edge take in what's off the
 // page.
 pub type Grid { cell: F64, columns: Size, rows: Size, cells: List<List<Size>> }

@@ -46,20 +46,36 @@ pub fn Tracing.new(page: Page) -> Tracing {
 pub fn Tracing.add(edit self, side: Side) -> List<Overlap> {
   if (side.from - replace(edit @pen, side.to)).length() > rounding { @end_run() }
   ruler = Ruler(side)
-  var overlaps = List<Overlap>(), reached = 0.0
 
   // A shaky line overlaps itself, so little of it may be there to find when it's given again.
   found: List<Overlap> = if @given.add(identity(side)) { @overlaps(ruler) } else { [ruler.whole()] }
-  for overlap in found.sorted_by(each => (each.first.along, -each.last.along)) {
-    if overlap.last.along <= reached { continue }
+  overlaps = in_order(found)
+  var reached = 0.0
+  for overlap in overlaps {
     @keep(ruler, reached, overlap.first.along)
     @end_run()
-    overlaps.push(overlap)
     reached = overlap.last.along
   }
 
   @keep(ruler, reached, ruler.length)
   overlaps
+}
+
+// The overlaps that cover the parts of a side that lie along any of the others.
+pub fn along(side: Side, others: [Side]) -> List<Overlap> {
+  if side.from == side.to { return [] }
+  ruler = Ruler(side)
+  in_order(others.filter_map(other => ruler.overlap(other)))
+}
+
+// Keeps those that start and end farther along than the last.
+fn in_order(found: [Overlap]) -> List<Overlap> {
+  var kept = List<Overlap>()
+  for overlap in found.sorted_by(each => (each.first.along, -each.last.along)) {
+    if overlap.last.along > (kept.last()?.last.along else 0) { kept.push(overlap) }
+  }
+
+  kept
 }
 
 // The same for two sides with exactly the same ends, in either order.

@@ -6,7 +6,7 @@ import ./overlap { End, Overlap, Tracing, rounding }
 import ./page { Page, Picture, Sketch }
 
 // Lines that are together for less than this, which a dot would hide, touch at a point.
-const point_size = 1.0 * F64(mm)
+pub const point_size = 1.0 * F64(mm)
 
 // Lines that draw apart by more than this, for each unit along them, are leaving each other.
 const parting = 0.01
@@ -26,6 +26,23 @@ pub fn draw_once(sketch: Sketch) -> Picture {
 
   kept = List.filled_by(lines.size, index => pieces(lines[index], cuts[index]))
   Picture { page: sketch.page, lines: kept.join([]) }
+}
+
+// Given the overlaps of each side of a line, keeps those that are shared and not just a crossing or
+// a touch.
+pub fn shared_overlaps(line: [Vec2<F64>], overlaps: [List<Overlap>]) -> List<List<Overlap>> {
+  var all = List<Step>(), offset = 0.0
+  for side, found in overlaps {
+    all.extend(found.map(overlap => Step(0, side, overlap, offset)))
+    offset += (line[side + 1] - line[side]).length()
+  }
+
+  var kept = overlaps.map(_ => List<Overlap>())
+  for stretch in stretches(all) {
+    for step in shared_part(stretch) { kept[step.side].push(step.overlap) }
+  }
+
+  kept
 }
 
 // The indexes of all but the lines that only go over what others have drawn, as drawing programs
@@ -83,6 +100,17 @@ pub fn length(line: [Vec2<F64>]) -> F64 {
 // along one path through all the lines, so that a curve that's given as many lines is judged whole.
 data Step { line: Size, side: Size, overlap: Overlap, start: F64, end: F64 }
 
+// The side starts `offset` along the path.
+fn Step.new(line: Size, side: Size, overlap: Overlap, offset: F64) -> Step {
+  Step {
+    line,
+    side,
+    overlap,
+    start: offset + overlap.first.along,
+    end: offset + overlap.last.along,
+  }
+}
+
 // Every overlap with a line that comes first, or with an earlier pass, in the order of the file.
 fn steps(page: Page, lines: [Line]) -> List<Step> {
   var offsets: List<F64> = [0.0]
@@ -97,8 +125,7 @@ fn steps(page: Page, lines: [Line]) -> List<Step> {
     for side in 0..lines[line].size - 1 {
       (from, to) = (lines[line][side], lines[line][side + 1])
       for overlap in tracing.add(Side { from, to }) {
-        (start, end) = (offset + overlap.first.along, offset + overlap.last.along)
-        found.push(Step { line, side, overlap, start, end })
+        found.push(Step(line, side, overlap, offset))
       }
 
       offset += (to - from).length()

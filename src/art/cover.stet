@@ -2,11 +2,11 @@
 import vectors { Vec2, vec2 }
 import /src/geometry { mm }
 import /src/grid { Grid, Side }
-import /src/overlap { rounding }
+import /src/overlap { Overlap, rounding, sliver }
 import /src/page { Page }
-import /src/sharing
+import /src/sharing { point_size }
 import ./curves { Bounds }
-import ./fill { Fill, Mark, Span }
+import ./fill { Fill, Mark, Span, graze }
 
 pub type Line = List<Vec2<F64>>
 
@@ -22,7 +22,7 @@ pub fn uncovered(layers: [Layer], whole: Bounds, zoom: F64) -> List<Line> {
   var above = Above(whole, zoom), left = layers.map(_ => List<Line>())
   for index, layer in reverse layers {
     if layer.is_drawn {
-      left[index] = layer.lines.flat_map(line => pieces(line, above.cuts(line, index), zoom))
+      left[index] = layer.lines.flat_map(line => above.leaves(line, index))
     }
 
     if layer.cover is some(cover) { above.add(layer.lines, cover) }
@@ -71,34 +71,78 @@ fn Above.add(edit self, rings: [Line], cover: Cover) {
 // A point on the side that starts at index `side`. It's `along` the whole line, on the page.
 data Place { side: Size, along: F64, at: Vec2<F64> }
 
-data Cut { start: Place, end: Place }
+data Cut { start: Place, end: Place, is_deep: Bool }
 
-// The stretches of a line of this layer that are covered, in order.
+// What's left of a line of this layer.
+fn Above.leaves(self, line: Line, layer: Size) -> List<Line> {
+  cuts = @cuts(line, layer)
+  if cuts.is_empty() { return [line] }
+  var left = List<Line>(), from = line[0], next = 1
+  for Cut { start, end, .. } in cuts {
+    left.push([from] + line[next..start.side + 1] + [start.at])
+    from = end.at
+    next = end.side + 1
+  }
+
+  left.push([from] + line[next..])
+  for edit piece in left { piece.dedup() }
+  left.filter(piece => not @is_speck(piece, layer))
+}
+
+// Whether a piece is left only by rounding, or by a hidden curve that touches a fill's edge.
+fn Above.is_speck(self, piece: Line, layer: Size) -> Bool {
+  length = sharing.length(piece) * @zoom
+  if length <= rounding or length >= point_size { return length <= rounding }
+  offsets = Bounds.of([Vec2.zero()]).grown(graze / @zoom).corners()
+  (piece + [piece[0].mix(piece[1], 0.5)]).all(
+    point => offsets.any(offset => @hides(point + offset, layer))
+  )
+}
+
+fn Above.hides(self, point: Vec2<F64>, layer: Size) -> Bool {
+  @grid.at((point - @corner) * @grid_zoom)
+    .any(id => @fills[id].1 <= layer and @fills[id].0.has(point))
+}
+
+// The stretches of a line of this layer that are covered, and not just grazed, in order.
 fn Above.cuts(self, line: Line, layer: Size) -> List<Cut> {
-  var cuts = List<Cut>(), offset = 0.0
+  var cuts = List<Cut>(), runs = Map<Size, Run>(), offset = 0.0
   for index in 0..line.size - 1 {
-    side = Side { from: line[index], to: line[index + 1] }
-    for span in @spans(side, layer).sorted_by(each => each.start.along) {
+    for span in @spans(line, index, layer, edit runs).sorted_by(each => each.start.along) {
       start = Place { side: index, along: offset + span.start.along, at: span.start.at }
       end = Place { side: index, along: offset + span.end.along, at: span.end.at }
       if edit cuts.last() is some(last) and start.along <= last.end.along + rounding {
         if end.along >= last.end.along { last.end = end }
+        if span.is_deep { last.is_deep = true }
       } else {
-        cuts.push(Cut { start, end })
+        cuts.push(Cut { start, end, is_deep: span.is_deep })
       }
     }
 
-    offset += (side.to - side.from).length() * @zoom
+    offset += side_of(line, index).length() * @zoom
   }
 
-  cuts
+  cuts.filter(
+    cut => cut.is_deep and cut.end.along - cut.start.along > min(rounding, offset - sliver)
+  )
 }
 
-// The parts of a side that are covered, which may overlap.
-fn Above.spans(self, side: Side, layer: Size) -> List<Span> {
+fn side_of(line: Line, index: Size) -> Side { Side { from: line[index], to: line[index + 1] } }
+
+// The parts of one side that are covered, which may overlap. `runs` has the line's latest for each
+// fill, which saves finding it again for each of its sides.
+fn Above.spans(
+  self,
+  line: Line,
+  index: Size,
+  layer: Size,
+  edit runs: Map<Size, Run>,
+) -> List<Span> {
+  side = side_of(line, index)
   whole = Span {
     start: Mark { along: 0.0, at: side.from },
-    end: Mark { along: (side.to - side.from).length() * @zoom, at: side.to },
+    end: Mark { along: side.length() * @zoom, at: side.to },
+    is_deep: true,
   }
 
   cells = @grid.cells_along(@on_grid(side), 0)
@@ -109,7 +153,12 @@ fn Above.spans(self, side: Side, layer: Size) -> List<Span> {
     for id in @grid.ids(cell) {
       (fill, first) = @fills[id]
       if first > layer or not seen.add(id) { continue }
-      found = fill.over(side, @zoom)
+      var found = fill.over(side, @zoom)
+      if found.is_empty() { continue }
+
+      if runs.get(id)?.reaches(index) != true { runs[id] = Run(line, index, fill, @zoom) }
+      shared = runs[id].shared[index - runs[id].first]
+      if not shared.is_empty() { found = fill.over(side, @zoom, shared) }
       if found == [whole] { return found }
       spans.extend(found)
     }
@@ -118,17 +167,36 @@ fn Above.spans(self, side: Side, layer: Size) -> List<Span> {
   spans
 }
 
-// What's left of a line between its cuts.
-fn pieces(line: Line, cuts: [Cut], zoom: F64) -> List<Line> {
-  if cuts.is_empty() { return [line] }
-  var left = List<Line>(), from = line[0], next = 1
-  for Cut { start, end } in cuts {
-    left.push([from] + line[next..start.side + 1] + [start.at])
-    from = end.at
-    next = end.side + 1
+// Sides in a row that lie near a fill's edge, from index `first`, with what each shares with it. It
+// takes all of them to tell sharing from a crossing or a touch.
+data Run { first: Size, shared: List<List<Overlap>> }
+
+// The run that has this side in it.
+fn Run.new(line: Line, index: Size, fill: Fill, zoom: F64) -> Run {
+  var found = List<List<Overlap>>(), first = index
+  here = fill.overlaps(side_of(line, index), zoom)
+  if here.is_empty() { return Run { first, shared: [[]] } }
+  while first > 0 and near_edge(line, first - 1, fill, zoom) is some(overlaps) {
+    found.push(overlaps)
+    first -= 1
   }
 
-  left.push([from] + line[next..])
-  for edit piece in left { piece.dedup() }
-  left.filter(piece => sharing.length(piece) * zoom > rounding)
+  found.reverse()
+  found.push(here)
+  while first + found.size < line.size - 1
+      and near_edge(line, first + found.size, fill, zoom) is some(overlaps) {
+    found.push(overlaps)
+  }
+
+  points = line[first..first + found.size + 1].map(point => point * zoom)
+  Run { first, shared: sharing.shared_overlaps(points, found) }
+}
+
+fn Run.reaches(self, index: Size) -> Bool { index < @first + @shared.size }
+
+// A side's overlaps, or none if it ends a run. A point that's given twice doesn't.
+fn near_edge(line: Line, index: Size, fill: Fill, zoom: F64) -> List<Overlap>? {
+  side = side_of(line, index)
+  overlaps = fill.overlaps(side, zoom)
+  if overlaps.is_empty() and side.length() * zoom > sliver { none } else { overlaps }
 }

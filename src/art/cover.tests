@@ -68,3 +68,53 @@ test "a curve that only just shows beyond the paper is followed closely" {
     expect ((point - vec2(1395.0, top + radius)).length() - radius).abs() < 0.29
   }
 }
+
+test "a line along a fill's edge is shared, even if rounding puts it just inside" {
+  (y, slope) = (each("0", ".01", "-.01", ".02"), each("", "skewY(10)"))
+  content = "<g transform='{slope}'><path d='M0 {y}H30' stroke='red'/><path {block} FILL/></g>"
+  expect sketch_of(content.replace("FILL", ""))
+    == sketch_of(content.replace("FILL", "fill-opacity='.5'"))
+}
+
+test "a line that follows an edge is cut where it goes under the fill" {
+  y = each("5", "5.01")
+  expect sketch_of("<path d='M0 {y}H30' stroke='red'/><path d='M5 5H15V0H25V10H5'/>").rounded()
+    == points("0,{y} 15,{y} | 25,{y} 30,{y} | 5,5 15,5 15,0 25,0 25,10 5,10 5,5").rounded()
+}
+
+test "a line along an edge that has the fill on both sides is covered" {
+  expect sketch_of("{wire}<path d='M10 0H20V10H10zM12 5H18V8H12z'/>")
+    == points("0,5 10,5 | 20,5 30,5 | {block_points} | 12,5 18,5 18,8 12,8 12,5")
+}
+
+test "a line that crosses an edge at a slight angle is cut just where it crosses" {
+  expect sketch_of("<path d='M0-1 100 1' stroke='red'/><path d='M0 0H100V9H0'/>")
+    == points("0,-1 50,0 | 0,0 100,0 100,9 0,9 0,0")
+}
+
+test "a curve along a fill's edge isn't covered, however each is given" {
+  content = "<circle r='50' transform='rotate({each(0, 7, 100)})'/><path d='M30 40A50 50 0 0 0 14-48V-90' fill='none' stroke='red'/>"
+  front = "<circle r='50' transform='rotate(-3)' FILL/>"
+  expect sketch_of(content + front.replace("FILL", ""))
+    == sketch_of(content + front.replace("FILL", "fill-opacity='.5'"))
+}
+
+test "shapes that only touch a circle don't cut it, and leave nothing if they're behind it" {
+  (degrees, radius) = (each(0..40) * 7, each(2, 10, 30, 45))
+  shape = each("<circle cx='{50 - radius}' r='{radius}'/>", "<path d='M50 0 0 9V-{radius}'/>")
+  (small, large) = ("<g transform='rotate({degrees})'>{shape}</g>", "<circle r='50'/>")
+  expect sketch_of(large + small).lines[..1] == sketch_of(large).lines
+  expect sharing.draw_once(sketch_of(small + large)) == sharing.draw_once(sketch_of(large))
+}
+
+test "thin strips cover a line between them, and a slit shows it" {
+  strips =
+    List.filled_by(200, i => "<rect x='{10 + F64(i) / 100}' width='.01' height='10'/>").join("")
+  [before, slit, after, ..] = samples.artwork_of(
+    "{wire}{strips}<rect x='12.1' width='9' height='10'/>"
+  ).strokes else panic("there are many lines")
+  (start, end) = (before.points[0].x, after.points[1].x)
+  ends = [before.points[1], slit.points[0], slit.points[1], after.points[0]]
+  expect ends.list().map(point => (point.x / (end - start) * 30).round_to(6))
+    == [10.0, 12.0, 12.1, 21.1]
+}

@@ -1,7 +1,7 @@
 // The area that a shape fills, and the parts of a straight side that lie under it.
 import vectors { Vec2, vec2 }
 import /src/grid { Side }
-import /src/overlap { sliver }
+import /src/overlap { Overlap, rounding, sliver }
 import ./curves { Bounds }
 
 // Each of the level `bands` lists the edges that reach into it.
@@ -70,36 +70,63 @@ pub fn Fill.edges_near(self, side: Side, reach: F64) -> List<Side> {
 // A point of a side, and how far `along` it that is on the page.
 pub data Mark { along: F64, at: Vec2<F64> }
 
-pub data Span { start: Mark, end: Mark }
+// Following a curve with straight sides can put it this far over one that it only touches.
+pub const graze = rounding / 4
+
+// A span `is_deep` if the fill reaches more than a graze past it.
+pub data Span { start: Mark, end: Mark, is_deep: Bool }
+
+// Where the side lies along an edge, on the page.
+pub fn Fill.overlaps(self, side: Side, zoom: F64) -> List<Overlap> {
+  edges = @edges_near(side, rounding / zoom)
+    .map(edge => Side { from: edge.from * zoom, to: edge.to * zoom })
+  overlap.along(Side { from: side.from * zoom, to: side.to * zoom }, edges)
+}
 
 // The parts of the side that have the fill on both sides of them, in order. `zoom` is the size on
-// the page of one of the drawing's units.
-pub fn Fill.over(self, side: Side, zoom: F64) -> List<Span> {
-  marks = crossings(side, @edges_near(side, sliver / zoom), zoom)
+// the page of one of the drawing's units. Where the side is `shared` with an edge, the fill has to
+// be beyond that edge too.
+pub fn Fill.over(self, side: Side, zoom: F64, shared: [Overlap] = []) -> List<Span> {
+  marks = marks_on(side, @edges_near(side, sliver / zoom), shared, zoom)
   across = ((side.to - side.from).normalize() else vec2(1.0, 0.0)).perpendicular() / zoom
   var spans = List<Span>()
   for i in 1..marks.size {
     (start, end) = (marks[i - 1], marks[i])
-    if @has_both(start.at.mix(end.at, 0.5), across * (2 * sliver)) {
-      spans.push(Span { start, end })
+    middle = start.at.mix(end.at, 0.5)
+    if @has_both(middle, across * (gap_at(shared, (start.along + end.along) / 2) + 2 * sliver)) {
+      spans.push(Span { start, end, is_deep: @has_both(middle, across * graze) })
     }
   }
 
   spans
 }
 
+// The most that a shared edge is from the side here, or 0 if none is shared.
+fn gap_at(shared: [Overlap], along: F64) -> F64 {
+  next = shared.get(shared.partition_point(each => each.last.along < along)) else return 0
+  if next.first.along <= along { max(next.first.gap, next.last.gap) } else { 0 }
+}
+
 fn Fill.has_both(self, middle: Vec2<F64>, offset: Vec2<F64>) -> Bool {
   @has(middle + offset) and @has(middle - offset)
 }
 
-// The side's ends, and the points between them where an edge meets it, in order.
-fn crossings(side: Side, edges: [Side], zoom: F64) -> List<Mark> {
+// The side's ends, and the points between them where an edge meets it or a shared one ends, in
+// order.
+fn marks_on(side: Side, edges: [Side], shared: [Overlap], zoom: F64) -> List<Mark> {
   way = side.to - side.from
   length = way.length()
   var inner = List<Mark>()
   for edge in edges {
     at = meeting(side, edge, sliver / zoom * length) else continue
     inner.push(Mark { along: (at - side.from).dot(way) / length * zoom, at })
+  }
+
+  // An end that has no gap has been met already, and more exactly.
+  for end in shared.flat_map(each => [each.first, each.last].list()) {
+    if end.gap > sliver {
+      inner.push(Mark { along: end.along, at: side.from + way * (end.along / zoom / length) })
+    }
   }
 
   var marks: List<Mark> = [Mark { along: 0.0, at: side.from }]
