@@ -1,0 +1,138 @@
+// Random piles of shapes, against slow and plain ways of seeing what shows.
+import math { tau }
+import random
+import vectors { Vec2, vec2 }
+import /src/geometry { Point }
+import ./curves { distance_to_line }
+import ./samples { points, sketch_of }
+
+data Cutout { rings: List<List<Point>>, is_opaque: Bool, is_even_odd: Bool }
+
+// Its sides are level, upright or diagonal, between even numbers. So they cross at whole numbers,
+// and often run along each other.
+fn ring(edit rng: random.Rng) -> List<Point> {
+  start = Point { x: 2 * rng.below(6), y: 2 * rng.below(6) }
+  var line: List<Point> = [start]
+  for _ in 0..rng.between(1, 5) {
+    (last, squares) = (line[line.size - 1], 2 * rng.between(1, 3))
+    line.push(Point {
+      x: last.x + squares * rng.between(-1, 1),
+      y: last.y + squares * rng.between(-1, 1),
+    })
+  }
+
+  line.extend([
+    Point { x: start.x + 2, y: line[line.size - 1].y },
+    Point { x: start.x + 2, y: start.y },
+    start,
+  ])
+  line.dedup()
+  line
+}
+
+// Counts the turns that the outline makes around the point.
+fn Cutout.hides(self, point: Vec2<F64>) -> Bool {
+  var angle = 0.0
+  for line in @rings {
+    for i in 1..line.size {
+      (a, b) = (line[i - 1].vector() - point, line[i].vector() - point)
+      angle += a.cross(b).atan2(a.dot(b))
+    }
+  }
+
+  turns = geometry.rounded(angle / tau)
+  @is_opaque and if @is_even_odd { turns % 2 != 0 } else { turns != 0 }
+}
+
+// Goes along the line a step at a time, and lifts the pen where one fill lies on both sides.
+fn visible_pieces(line: [Point], above: [Cutout]) -> List<List<Point>> {
+  var pieces = List<List<Point>>(), is_drawing = false
+  for side in 1..line.size {
+    step = Point {
+      x: (line[side].x - line[side - 1].x).sign(),
+      y: (line[side].y - line[side - 1].y).sign(),
+    }
+
+    var from = line[side - 1]
+    while from != line[side] {
+      to = Point { x: from.x + step.x, y: from.y + step.y }
+      (middle, aside) = (from.vector().mix(to.vector(), 0.5), step.vector().perpendicular() / 100)
+      is_hidden = above.any(shape => shape.hides(middle + aside) and shape.hides(middle - aside))
+      if not is_hidden {
+        if not is_drawing { pieces.push([from]) }
+        edit piece = pieces[pieces.size - 1]
+        if is_drawing and from != line[side - 1] { piece.pop() }
+        piece.push(to)
+      }
+
+      is_drawing = not is_hidden
+      from = to
+    }
+  }
+
+  pieces
+}
+
+fn written(line: [Point]) -> Text { line.map(p => "{p.x},{p.y}").join(" ") }
+
+test "straight shapes give exactly the drawing of their visible lines" (seed: u32) {
+  set_time_limit(120s)
+  var rng = random.new(seed)
+  pile = List.filled_by(rng.between(1, 8), _ => Cutout {
+    rings: List.filled_by(rng.between(1, 2), _ => ring(edit rng)),
+    is_opaque: rng.chance(0.8),
+    is_even_odd: rng.chance(0.5),
+  })
+
+  var content = "", wanted = List<List<Point>>()
+  for i, shape in pile {
+    (fill, rule) = (
+      if shape.is_opaque { "red" } else { "none" },
+      if shape.is_even_odd { "evenodd" } else { "nonzero" },
+    )
+    content.add(
+      "<path d='{shape.rings.map(line => "M{written(line)}").join("")}' fill='{fill}' fill-rule='{rule}'/>"
+    )
+    for line in shape.rings { wanted.extend(visible_pieces(line, pile[i + 1..])) }
+  }
+
+  expect sketch_of(content, "stroke='black'") == points(wanted.map(line => written(line)).join("|"))
+}
+
+data Disk { center: Vec2<F64>, radius: F64 }
+
+// How far the point is inside the deepest of the disks. It's negative outside them all.
+fn depth(point: Vec2<F64>, disks: [Disk]) -> F64 {
+  disks.map(disk => disk.radius - (point - disk.center).length()).max_by(each => each) else -1e9
+}
+
+test "whatever shows of a pile of disks is drawn, and nothing else" (seed: u32) {
+  set_time_limit(120s)
+  var rng = random.new(seed)
+  pile = List.filled_by(rng.between(2, 12), _ => Disk {
+    center: vec2(650 + 800 * rng.float(), 630 + 1350 * rng.float()),
+    radius: 5 + 440 * rng.float(),
+  })
+
+  // The last line goes from corner to corner, so the drawing's units are the page's.
+  content = pile
+    .map(disk => "<circle cx='{disk.center.x}' cy='{disk.center.y}' r='{disk.radius}'/>")
+    .join("")
+  all = sketch_of(content + "<path d='M200 180 1900 2430' stroke='red'/>").lines
+  lines = all[..all.size - 1]
+
+  for i, disk in pile {
+    for step in 0..40 {
+      point = disk.center + vec2(F64(step).cos(), F64(step).sin()) * disk.radius
+      if depth(point, pile[i + 1..]) < -2 {
+        expect lines.any(line => distance_to_line(point, line) < 0.2)
+      }
+    }
+  }
+
+  for point in lines.flatten() {
+    expect any i in 0..pile.size {
+      depth(point, pile[i..i + 1]).abs() < 0.2 and depth(point, pile[i + 1..]) < 2.2
+    }
+  }
+}
