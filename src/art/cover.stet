@@ -44,7 +44,7 @@ type Above {
 }
 
 fn Above.new(whole: Bounds, zoom: F64) -> Above {
-  grid = Grid(:portrait, 2 * mm)
+  grid = Grid(:portrait, mm)
   hidden_from = List.filled(grid.cell_count(), Int.max_value())
   grid_zoom = min(F64(Page.portrait.width) / whole.size().max_abs_component(), zoom)
   Above { zoom, grid, hidden_from, corner: whole.low, grid_zoom }
@@ -56,7 +56,11 @@ fn Above.on_grid(self, side: Side) -> Side {
 
 fn Above.add(edit self, rings: [Line], cover: Cover) {
   (id, fill) = (@fills.size, Fill(rings, cover.is_even_odd))
-  for edge in fill.edges { @grid.add(id, @on_grid(edge), 2 * rounding) }
+
+  // A pile of copies, or the steps of a blend, would each be compared with all the others. One
+  // that's within a graze of another has no more to cover.
+  if @any_near(rings[0][0], cover.first, other => other.is_like(fill, graze / @zoom)) { return }
+  for edge in fill.edges { @grid.add(id, @on_grid(edge), rounding + sliver) }
   for cell in @grid.cells_around(@on_grid(Side { from: fill.bounds.low, to: fill.bounds.high })) {
     if @hidden_from[cell] > cover.first
         and @grid.ids(cell).last() != id
@@ -100,8 +104,12 @@ fn Above.is_speck(self, piece: Line, layer: Size) -> Bool {
 }
 
 fn Above.hides(self, point: Vec2<F64>, layer: Size) -> Bool {
-  @grid.at((point - @corner) * @grid_zoom)
-    .any(id => @fills[id].1 <= layer and @fills[id].0.has(point))
+  @any_near(point, layer, fill => fill.has(point))
+}
+
+// Whether any fill passes the test, of those that cover this layer and have an edge near the point.
+fn Above.any_near(self, point: Vec2<F64>, layer: Size, passes: fn(Fill) -> Bool) -> Bool {
+  @grid.at((point - @corner) * @grid_zoom).any(id => @fills[id].1 <= layer and passes(@fills[id].0))
 }
 
 // The stretches of a line of this layer that are covered, and not just grazed, in order.
@@ -148,20 +156,24 @@ fn Above.spans(
   cells = @grid.cells_along(@on_grid(side), 0)
   if cells.all(cell => @hidden_from[cell] <= layer) { return [whole] }
 
-  var spans = List<Span>(), seen = Set<Size>()
+  var partial = List<(Size, List<Span>)>(), seen = Set<Size>()
   for cell in cells {
     for id in @grid.ids(cell) {
       (fill, first) = @fills[id]
       if first > layer or not seen.add(id) { continue }
-      var found = fill.over(side, @zoom)
-      if found.is_empty() { continue }
-
-      if runs.get(id)?.reaches(index) != true { runs[id] = Run(line, index, fill, @zoom) }
-      shared = runs[id].shared[index - runs[id].first]
-      if not shared.is_empty() { found = fill.over(side, @zoom, shared) }
-      if found == [whole] { return found }
-      spans.extend(found)
+      found = fill.over(side, @zoom)
+      if found == [whole] and fill.overlaps(side, @zoom).is_empty() { return found }
+      if not found.is_empty() { partial.push((id, found)) }
     }
+  }
+
+  // Finding what's shared is slow, so it waits until no fill has simply covered the side.
+  var spans = List<Span>()
+  for (id, found) in partial {
+    fill = @fills[id].0
+    if runs.get(id)?.reaches(index) != true { runs[id] = Run(line, index, fill, @zoom) }
+    shared = runs[id].shared[index - runs[id].first]
+    spans.extend(if shared.is_empty() { found } else { fill.over(side, @zoom, shared) })
   }
 
   spans

@@ -118,3 +118,14 @@ test "thin strips cover a line between them, and a slit shows it" {
   expect ends.list().map(point => (point.x / (end - start) * 30).round_to(6))
     == [10.0, 12.0, 12.1, 21.1]
 }
+
+test "a fill that's given again covers no more, but one with another rule or group does" {
+  holed = "<path d='M10 0H20V10H10zM12 2H18V8H12z' fill-rule='evenodd'/>"
+  content = each(
+    "{wire}{holed.replace("evenodd", "nonzero")}{holed}",
+    "{wire}<path {block}/><g opacity='.5'><circle cx='15' cy='5' r='1'/><path {block}/></g>",
+    wire + "<path {block}/>".repeat(50),
+  )
+  [before, after, ..] = sketch_of(content).lines else panic("the wire is in two pieces")
+  expect [before, after].list() == points("0,5 10,5 | 20,5 30,5 | {block_points}").lines[..2]
+}

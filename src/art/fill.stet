@@ -9,7 +9,8 @@ pub type Fill {
   pub readonly edges: List<Side>,
   pub readonly bounds: Bounds,
   is_even_odd: Bool,
-  bands: List<List<Size>>,
+  bands: List<List<Side>>,
+  band_zoom: F64,
 }
 
 // A ring that's open is filled as if it were closed. There has to be one.
@@ -23,10 +24,11 @@ pub fn Fill.new(rings: [List<Vec2<F64>>], is_even_odd: Bool) -> Fill {
   bounds = Bounds.of(rings.flatten())
   heights = edges.sum(edge => (edge.to.y - edge.from.y).abs()) / bounds.size().y
   count = (F64(edges.size) / heights).to_int_clamped(1, edges.size)
-  var fill = Fill { edges, bounds, is_even_odd, bands: List.filled(count, []) }
-  for id, edge in fill.edges {
+  band_zoom = F64(count) / bounds.size().y
+  var fill = Fill { edges, bounds, is_even_odd, bands: List.filled(count, []), band_zoom }
+  for edge in fill.edges {
     for band in fill.band(min(edge.from.y, edge.to.y))..=fill.band(max(edge.from.y, edge.to.y)) {
-      fill.bands[band].push(id)
+      fill.bands[band].push(edge)
     }
   }
 
@@ -34,14 +36,13 @@ pub fn Fill.new(rings: [List<Vec2<F64>>], is_even_odd: Bool) -> Fill {
 }
 
 fn Fill.band(self, y: F64) -> Size {
-  ((y - @bounds.low.y) / @bounds.size().y * F64(@bands.size)).to_int_clamped(0, @bands.size - 1)
+  ((y - @bounds.low.y) * @band_zoom).to_int_clamped(0, @bands.size - 1)
 }
 
 // A point on an edge may go either way.
 pub fn Fill.has(self, point: Vec2<F64>) -> Bool {
   var winding = 0
-  for id in @bands[@band(point.y)] {
-    Side { from, to } = @edges[id]
+  for Side { from, to } in @bands[@band(point.y)] {
     if (from.y <= point.y) == (to.y <= point.y) { continue }
     way = if from.y < to.y { 1 } else { -1 }
     if (to - from).cross(point - from) * F64(way) > 0 { winding += way }
@@ -57,14 +58,31 @@ pub fn Fill.edges_near(self, side: Side, reach: F64) -> List<Side> {
   if not box.meets(@bounds) { return found }
   first = @band(box.low.y)
   for band in first..=@band(box.high.y) {
-    for id in @bands[band] {
-      edge = @edges[id]
-      edge_box = Bounds { low: edge.from.min(edge.to), high: edge.from.max(edge.to) }
-      if edge_box.meets(box) and band == max(first, @band(edge_box.low.y)) { found.push(edge) }
+    for edge in @bands[band] {
+      if is_beyond(edge.from.x, edge.to.x, box.low.x, box.high.x)
+          or is_beyond(edge.from.y, edge.to.y, box.low.y, box.high.y) {
+        continue
+      }
+
+      if band == first or band == @band(min(edge.from.y, edge.to.y)) { found.push(edge) }
     }
   }
 
   found
+}
+
+fn is_beyond(a: F64, b: F64, low: F64, high: F64) -> Bool {
+  (a < low and b < low) or (a > high and b > high)
+}
+
+// Whether the two have the same rule, and each point of one is within `reach` of the other's.
+pub fn Fill.is_like(self, other: Fill, reach: F64) -> Bool {
+  @is_even_odd == other.is_even_odd
+    and @edges.size == other.edges.size
+    and every i in 0..@edges.size {
+      (@edges[i].from - other.edges[i].from).length() <= reach
+        and (@edges[i].to - other.edges[i].to).length() <= reach
+    }
 }
 
 // A point of a side, and how far `along` it that is on the page.
@@ -87,7 +105,9 @@ pub fn Fill.overlaps(self, side: Side, zoom: F64) -> List<Overlap> {
 // the page of one of the drawing's units. Where the side is `shared` with an edge, the fill has to
 // be beyond that edge too.
 pub fn Fill.over(self, side: Side, zoom: F64, shared: [Overlap] = []) -> List<Span> {
-  marks = marks_on(side, @edges_near(side, sliver / zoom), shared, zoom)
+  edges = @edges_near(side, sliver / zoom)
+  if edges.is_empty() and not @has(side.from) { return [] }
+  marks = marks_on(side, edges, shared, zoom)
   across = ((side.to - side.from).normalize() else vec2(1.0, 0.0)).perpendicular() / zoom
   var spans = List<Span>()
   for i in 1..marks.size {
