@@ -65,16 +65,20 @@ fn lines(shapes: [Shape]) -> List<Line> {
   var window = whole, left = List<Line>()
   for _ in 0..max_rounds {
     zoom = zoom_for(window)
-    precision = Precision {
-      fine: tolerance / zoom,
-      coarse: tolerance / zoom_for(whole),
-      window: window.grown(margin / zoom),
-    }
+    layers = shapes.map(shape => {
+      // The paper may be far larger than all the rest.
+      extent = if shape.is_paper { Bounds.of(shape.subpaths[0].points()) } else { whole }
+      precision = Precision {
+        fine: tolerance / zoom,
+        coarse: tolerance / zoom_for(extent),
+        window: window.grown(margin / zoom),
+      }
 
-    layers = shapes.map(shape => Layer {
-      lines: shape.subpaths.map(subpath => subpath.flatten(precision)),
-      is_drawn: not shape.is_paper,
-      cover: shape.cover,
+      Layer {
+        lines: shape.subpaths.map(subpath => subpath.flatten(precision)),
+        is_drawn: not shape.is_paper,
+        cover: shape.cover,
+      }
     })
 
     left = cover.uncovered(layers, whole, zoom)

@@ -1,5 +1,6 @@
 import math { tau }
-import vectors { vec2 }
+import random
+import vectors { Vec2, vec2 }
 import /src/sharing
 import ./curves { distance_to_line }
 import ./samples { points, sketch_of }
@@ -37,3 +38,33 @@ test "a curve that two shapes share is drawn once, however each gives it" {
 }
 
 expect sketch_of("<path d='M0 0C1 0 5 0 9 0V9' stroke='red'/>") == points("0,0 9,0 9,9")
+
+fn written(p: [Vec2<F64>]) -> Text {
+  p.map(each => "{each.x.to_fixed(2)},{each.y.to_fixed(2)}").join(" ")
+}
+
+test "two filled shapes that meet along any curve draw it once, and all of it" (seed: u32) {
+  set_time_limit(120s)
+  var rng = random.new(seed)
+  (height, t) = (F64(rng.between(10, 100)), 0.1 + 0.8 * rng.float())
+  p = List.filled_by(
+    4,
+    i => vec2(if i is 1 | 2 { height * (rng.float() - 0.5) } else { 0.0 }, height * F64(i) / 3),
+  )
+
+  // The shape on the right gives the curve backward, in two parts, with two decimals.
+  (a, b, c) = (p[0].mix(p[1], t), p[1].mix(p[2], t), p[2].mix(p[3], t))
+  (d, e) = (a.mix(b, t), b.mix(c, t))
+  left = "<path d='M0 0C{written(p[1..])}H-60V0z'/>"
+  right = "<path d='M0 {height}C{written([c, e, d.mix(e, t), d, a, p[0]])}H60V{height}z'/>"
+  both = sharing.draw_once(sketch_of(if rng.chance(0.5) { left + right } else { right + left }))
+  once = sketch_of("{left}<path d='M0 0H60V{height}H0' fill='none' stroke='red'/>").rounded()
+  (found, wanted) =
+    (both.lines.sum(line => geometry.length(line)), once.lines.sum(line => geometry.length(line)))
+  expect both.lines.size == 2 and found.is_near(wanted, 10)
+}
+
+test "a lone point on rounded paper is quick" {
+  content = "<rect x='-9' y='-9' width='30' height='30' rx='5'/><path d='M1 1z' stroke='red' stroke-linecap='round'/>"
+  expect sketch_of(content, "viewBox='0 0 9 9'") == points("1,1 1,1")
+}
