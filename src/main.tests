@@ -379,3 +379,12 @@ test "a box hides part of the one behind it, unless it can be seen through" with
       == CommandResult { stdout: report("26, from 1 to 26", 1, crowded) }
   })
 }
+
+const bear: [u8] = embed "../examples/bear.svg"
+
+test "the sample SVG's report is what the saved key shows" with scenarios {
+  with_tool(() => {
+    expect recounted_grade(bear.utf8_lossy().replace("<text", "<text display='none'"), "-n 40")
+      == "medium"
+  })
+}

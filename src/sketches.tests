@@ -1,12 +1,15 @@
 // Random drawings for the tests.
 import math { tau }
 import random
+import ./art/artwork
 import ./drawing
 import ./geometry { Point, distance, rounded }
 import ./page { Picture, Sketch }
 import ./sharing
 
-pub fn picture_of(text: Str) -> Picture { sharing.draw_once(page.fit(drawing.parse(text))) }
+pub fn picture_of(text: Str) -> Picture {
+  sharing.draw_once(page.fit(artwork.read(text)?.strokes else drawing.parse(text)))
+}
 
 // The picture of lines that are on the page already.
 pub fn drawn_once(picture: Picture) -> Picture {
