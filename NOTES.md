@@ -49,8 +49,8 @@
 - An SVG is in UTF-8, or in UTF-16 with a byte order mark. If it declares another encoding, it's read as Latin-1. It needn't declare its namespaces.
 - A DOCTYPE's own entities are expanded, and those in other files are empty. Entities that nest over 40 deep, or add over 10 MB and 100 times the file's size, are broken XML.
 - The 100,000 elements are all those in the file, and for each `use` that's followed, its target and all inside that again.
-- A negative size or radius is a bad length, and an odd count of numbers is bad points. A bad style, `viewBox` or canvas size is ignored, as in a browser.
-- A fill or a stroke that's wholly transparent, or names a missing gradient and no other color, is none. A fill whose points are all in a row shows nothing, and neither does a stroke of no length, unless its caps are round or square.
+- A negative size or radius is a bad length, and an odd count of numbers is bad points. Any other bad style, and a bad `viewBox` or canvas size, is ignored as in a browser.
+- A fill or a stroke that's wholly transparent, or names a missing gradient and no other color, is none. A color such as `var(--fur)` shows, and doesn't cover. A fill whose points are all in a row shows nothing, and neither does a stroke of no length, unless its caps are round or square.
 - A `switch` shows the first child that an English-speaking browser would. An `em` is the font size, which starts at 16, and an `ex` is half that. With no `viewBox` and no size, percentages are of 300 by 150, and only a `rect` that's sized in them can be the paper.
 - The paper covers what came before it, like any other fill. A fill with a blend mode isn't plain.
-- A line is along a fill's edge where it would be shared with that edge. A fill that only grazes a line, by under 0.05 mm or for no more than 0.2 mm, doesn't cut it, and a piece that shows as little as that is dropped. A closed line's pieces go from its start, so the start may lie between two of them.
+- A line is along a fill's edge where it would be shared with that edge. A fill that only grazes a line, by under 0.05 mm or for no more than 0.2 mm, doesn't cut it, and a piece that shows as little as that is dropped. A fill that's within 0.05 mm of a later one, point for point, covers no more than that one. A closed line's pieces go from its start, so the start may lie between two of them.

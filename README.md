@@ -41,9 +41,10 @@ That count works, but a larger one may work too.
 It exits with 1 if the dots don't fit, 2 for a bad drawing or option, and 3 if it can't save.
 
 ## Drawings
-Each line of the file is one line of the drawing, as `x,y` points with spaces between them. y grows
-downward. Any units will do, since the drawing is scaled to fill the page. To close a shape, repeat
-its first point. `#` starts a comment.
+A drawing is an [SVG file](#svg-drawings) or lists of points. In those, each line of the file is one
+line of the drawing, as `x,y` points with spaces between them. y grows downward. Any units will do,
+since the drawing is scaled to fill the page. To close a shape, repeat its first point. `#` starts a
+comment.
 
     2,0 4,2 2,6 0,2 2,0   # a kite
     2,6 3,7 2,8           # its tail
@@ -52,6 +53,49 @@ Shapes may share a side, a part of one or a curve, and the child draws it once. 
 keeps it, or the earlier if they're equally long, and a line that goes back over itself keeps its
 first pass. Sides are shared where they're within 0.2 mm of each other on the page. Lines that only
 come that close as they cross or touch, like a wheel and the ground, stay as they are.
+
+## SVG drawings
+A file that begins with `<` is SVG, whatever its name. It gives the pages that its outlines would
+give as points. Here the head hides part of the ear, and the paper isn't drawn:
+
+    <svg xmlns="http://www.w3.org/2000/svg" viewBox="0 0 100 100">
+      <rect width="100%" height="100%" fill="white"/>
+      <g fill="tan" stroke="black">
+        <circle cx="25" cy="25" r="15"/>
+        <ellipse cx="50" cy="55" rx="40" ry="35"/>
+      </g>
+    </svg>
+
+For a larger one, try `tmp/main examples/bear.svg tmp/bear`.
+
+**Drawn:** `path`, `line`, `polyline`, `polygon`, `rect`, `circle` and `ellipse`, with groups,
+transforms and `use`. Lengths may have units or be percentages. Each shape or subpath is one line,
+and an open one with a fill and no stroke is closed. Curves are followed within 0.1 mm on the page.
+
+**Not drawn:**
+- What a browser wouldn't show: unused definitions, an editor's own data, and shapes that are hidden
+  by `display`, `visibility` or zero opacity, or have neither fill nor stroke.
+- The paper, which is a `rect` with no stroke that covers the whole `viewBox`, or without one the
+  width and height.
+- Whatever a later shape's fill covers. Only a plain, opaque color covers, and not if it's clipped,
+  masked or filtered. A line along the fill's edge is shared.
+
+**Limits:**
+- Only what remains is scaled to fill the page. Colors, stroke widths, dashes, markers, clipping,
+  masks, filters and the canvas's edges are otherwise ignored.
+- Styles come from attributes, `style`, and a style sheet's rules for a plain class, id or element
+  name. Other rules, such as `g > .fur` or those under `@media`, are ignored.
+- No other file is ever read.
+- A `text`, `image`, `foreignObject`, nested `svg` or used `symbol` is left out. Unless it's hidden,
+  the report says so after the grade, as in `Left out: image, text`. Most drawing programs can turn
+  text into paths.
+
+The command exits with 2, saves nothing and says why, for:
+- Broken XML, or a root that isn't `svg`.
+- Bad path data, points, lengths or transforms in something that's drawn, or a `use` that leads back
+  to itself, to nothing or to another file.
+- No outline remaining.
+- Over 100,000 elements, counting each use.
 
 ## What's proved
 For every puzzle that's made, with each label taken as a box around its text:
@@ -74,9 +118,11 @@ And for the command:
   and so is that a count is found.
 - No file or folder is changed until the puzzle has been made, and no page until the folder has been
   locked. That the lock is held until both pages are saved is only tested.
+- The command reads the contents of at most one file, so never one that an SVG names.
 
-The proofs stop at the puzzle's dots, labels and marks, before they're written as SVG. They don't
-say that the command ends, that it never panics, or that it accepts any drawing.
+Nothing about how a drawing is read is proved. The proofs stop at the puzzle's dots, labels and
+marks, before they're written as SVG. They don't say that the command ends, that it never panics, or
+that it accepts any drawing.
 
 ## What's checked on every run
 The puzzle has exactly the dots asked for, they're at least 6 mm apart, each run has two or more,
@@ -107,4 +153,11 @@ curves, shaky hand-drawn shapes and pages of small shapes.
   by over 6.1 mm, and not when they find every corner kept and every part within 5.4 mm. The exact
   limits are tested on examples. On these drawings a count is suggested whenever the most that fit
   would keep the shape.
+- An SVG of random straight shapes on squared paper gives exactly the lines that a slow model finds
+  visible. Of a random pile of disks, what shows is drawn and nothing else, give or take about
+  0.2 mm at a fill's edge.
+- Random curves and arcs are followed within the tolerance, and a random curve between two fills is
+  drawn once. The 0.1 mm on the page is measured on circles, at sizes from 1e-200 to 1e200.
+- The rest of SVG is tested on examples: its XML, shapes, transforms, styles, paper, what's left out
+  and each refusal.
 - Neither a save that fails nor two runs at once leave a key beside another puzzle.
