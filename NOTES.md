@@ -1,9 +1,7 @@
 # Notes
 
 ## Open questions
-- Should a broken `use` be refused even where it's hidden, or in a definition that nothing uses? It isn't, just as bad path data isn't refused there.
-- Should a shape in a see-through group cover the earlier shapes of that same group? It does, as in a browser. It covers nothing outside the group.
-- Should a clipped shape cover what's clipped along with it? It doesn't, as the ticket says. But some programs clip the whole picture to the canvas, and then nothing in it is covered.
+- What if the labels from `--start` are too long for the dots that I'd get without it? Those dots can't move, and rules 2 and 3 have to hold, so the run is refused with a count that fits. Should it move the dots instead, and say that it's another puzzle?
 
 ## Rules that must always hold
 1. My child never meets a missing or a repeated label: they follow the sequence that I chose.
@@ -18,6 +16,8 @@
 10. Every outline that shows in my SVG is in the drawing, unless it's the paper or the report says that it was left out. Nothing hidden or covered is drawn.
 11. An SVG of straight lines gives the same pages as its visible lines given as points.
 12. No file but my drawing is ever read.
+13. The labels begin at my number and go up by the chosen step, and the report and both pages agree on them.
+14. `--start` changes only the labels. Starting at the usual first number gives the very same pages as leaving it out.
 
 ## Other rules
 - A corner is any point of the drawing where it turns by 25 degrees or more, measured over 3 mm on each side, unless it's a wobble. A wobble stands less than 1 mm out over those 3 mm, and turns by less than 25 degrees over 6 mm.
@@ -26,7 +26,7 @@
 - Letters go on with AA, AB and so on. A puzzle has forty dots however it counts, or 26 in letters, unless another number is asked for.
 - The grade is how hard the puzzle is for the child. A refusal saves nothing.
 - The page is 210 by 279 mm, and is turned sideways if that makes the drawing larger. The sizes below are on that page.
-- Dots are at least 6 mm apart. Labels are 12 points, and every dot keeps room for the puzzle's longest label, so a drawing may take 99 dots and not 100.
+- Dots are at least 6 mm apart. Labels are 12 points, and every dot keeps room for the puzzle's longest label, so a drawing may take 99 dots and not 100. That's the longest without `--start`, so a start with shorter labels makes room for no more dots.
 - A line of the file ends with LF, CR LF or CR.
 - Lines that meet end to end are joined, and a line that's given twice is drawn once. So a line is dropped if other lines already have each of its points and sides, whatever their direction or start. That comes first, so it's dropped even if it's longer than they are.
 - Which line keeps a shared stretch goes by the lengths of the file's lines, before any is cut or joined. Lengths within 0.2 mm are equal. The other line is cut at its own point if it has one within 0.2 mm, and its pieces take its place in the file.
@@ -52,5 +52,7 @@
 - A negative size or radius is a bad length, and an odd count of numbers is bad points. Any other bad style, and a bad `viewBox` or canvas size, is ignored as in a browser.
 - A fill or a stroke that's wholly transparent, or names a missing gradient and no other color, is none. A color such as `var(--fur)` shows, and doesn't cover. A fill whose points are all in a row shows nothing, and neither does a stroke of no length, unless its caps are round or square.
 - A `switch` shows the first child that an English-speaking browser would. An `em` is the font size, which starts at 16, and an `ex` is half that. With no `viewBox` and no size, percentages are of 300 by 150, and only a `rect` that's sized in them can be the paper.
+- A broken `use` isn't refused if it's hidden, or in a definition that nothing uses.
+- A shape in a group that's see-through, blended, clipped, masked or filtered covers that group's earlier shapes, and nothing outside it. A `use` and the root are groups too.
 - The paper covers what came before it, like any other fill. A fill with a blend mode isn't plain.
 - A line is along a fill's edge where it would be shared with that edge. A fill that only grazes a line, by under 0.05 mm or for no more than 0.2 mm, doesn't cut it, and a piece that shows as little as that is dropped. A fill that's within 0.05 mm of a later one, point for point, covers no more than that one. A closed line's pieces go from its start, so the start may lie between two of them.
