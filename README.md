@@ -77,8 +77,9 @@ and an open one with a fill and no stroke is closed. Curves are followed within 
   by `display`, `visibility` or zero opacity, or have neither fill nor stroke.
 - The paper, which is a `rect` with no stroke that covers the whole `viewBox`, or without one the
   width and height.
-- Whatever a later shape's fill covers. Only a plain, opaque color covers, and not if it's clipped,
-  masked or filtered. A line along the fill's edge is shared.
+- Whatever a later shape's fill covers. Only a plain, opaque color covers, and not if the shape has
+  its own clip, mask or filter. In a group that's see-through, clipped, masked or filtered, it
+  covers only that group's shapes. A line along the fill's edge is shared.
 
 **Limits:**
 - Only what remains is scaled to fill the page. Colors, stroke widths, dashes, markers, clipping,
@@ -154,8 +155,8 @@ curves, shaky hand-drawn shapes and pages of small shapes.
   limits are tested on examples. On these drawings a count is suggested whenever the most that fit
   would keep the shape.
 - An SVG of random straight shapes on squared paper gives exactly the lines that a slow model finds
-  visible. Of a random pile of disks, what shows is drawn and nothing else, give or take about
-  0.2 mm at a fill's edge.
+  visible, also in nested groups that are clipped, masked or filtered. Of a random pile of disks,
+  what shows is drawn and nothing else, give or take about 0.2 mm at a fill's edge.
 - Random curves and arcs are followed within the tolerance, and a random curve between two fills is
   drawn once. The 0.1 mm on the page is measured on circles, at sizes from 1e-200 to 1e200.
 - The rest of SVG is tested on examples: its XML, shapes, transforms, styles, paper, what's left out

@@ -388,3 +388,35 @@ test "the sample SVG's report is what the saved key shows" with scenarios {
       == "medium"
   })
 }
+
+test "the bear gives the same pages when it's clipped to its canvas" with scenarios {
+  first_inside = each("<rect width=\"100%\"", "<path class=\"fur\"")
+  clip = "<clipPath id='c'><rect width='200' height='240'/></clipPath><g clip-path='url(#c)'>"
+  clipped = bear.utf8_lossy().replace(first_inside, clip + first_inside)
+  with_tool(() => {
+    write_file("bear.svg", bear)
+    write_file("clipped.svg", clipped.replace("</svg>", "</g></svg>"))
+    wanted = run_command("bear.svg wanted")
+    expect wanted.exit_code == 0 and run_command("clipped.svg out") == wanted
+    expect saved_pages("out") == saved_pages("wanted")
+  })
+}
+
+test "a box in a clipped group hides part of the one behind it" with scenarios {
+  with_tool(() => {
+    write_file(
+      "boxes.svg",
+      """
+        <svg xmlns="http://www.w3.org/2000/svg" viewBox="-5 -5 100 130">
+        <clipPath id="canvas"><rect x="-5" y="-5" width="100" height="130"/></clipPath>
+        <g clip-path="url(#canvas)" fill="white" stroke="black">
+        <rect width="60" height="80"/>
+        <rect x="30" y="40" width="60" height="80"/>
+        </g>
+        </svg>
+        """,
+    )
+    expect run_command("boxes.svg out --dots 26")
+      == CommandResult { stdout: report("26, from 1 to 26", 1, 2) }
+  })
+}

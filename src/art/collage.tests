@@ -99,6 +99,41 @@ test "straight shapes give exactly the drawing of their visible lines" (seed: u3
   expect sketch_of(content, "stroke='black'") == points(wanted.map(line => written(line)).join("|"))
 }
 
+const effects: List<Text> = ["clip-path='url(#c)'", "mask='url(#m)'", "filter='url(#f)'"]
+
+test "in nested groups, a shape covers only what's in every altered group around it" (seed: u32) {
+  set_time_limit(120s)
+  var rng = random.new(seed)
+
+  // Each shape comes with the numbers of the altered groups that it's in, from the outermost.
+  var content = "", pile = List<(Cutout, List<Int>)>(), groups = List<Int>()
+  for i in 0..rng.between(2, 10) {
+    while not groups.is_empty() and rng.chance(0.3) {
+      groups.pop()
+      content.add("</g>")
+    }
+
+    if rng.chance(0.4) {
+      groups.push(i)
+      content.add("<g {effects[rng.below(3)]}>")
+    }
+
+    line = ring(edit rng)
+    own = if rng.chance(0.2) { effects[rng.below(3)] } else { "" }
+    content.add("<path d='M{written(line)}' {own}/>")
+    pile.push((Cutout { rings: [line], is_opaque: own == "", is_even_odd: false }, groups))
+  }
+
+  var wanted = List<List<Point>>()
+  for i, (shape, around) in pile {
+    above = pile[i + 1..].filter(later => later.1.all(group => around.has(group)))
+    wanted.extend(visible_pieces(shape.rings[0], above.map(later => later.0)))
+  }
+
+  expect sketch_of(content + "</g>".repeat(groups.size), "stroke='black'")
+    == points(wanted.map(line => written(line)).join("|"))
+}
+
 data Disk { center: Vec2<F64>, radius: F64 }
 
 // How far the point is inside the deepest of the disks. It's negative outside them all.

@@ -40,9 +40,32 @@ test "only a plain, opaque color covers" {
   expect sketch_of("{wire}{front}<linearGradient id='sky'/>") == points("0,5 30,5 | {block_points}")
 }
 
-test "a group that can be seen through covers only its own shapes" {
-  expect sketch_of("<path d='M12 2H18' stroke='red'/><g opacity='.5'>{wire}<path {block}/></g>")
+const effects: List<Text> = [
+  "opacity='.5'",
+  "clip-path='url(#c)'",
+  "mask='url(#m)'",
+  "style='filter: blur(1px)'",
+]
+
+test "a see-through, clipped, masked or filtered group covers only its own shapes" {
+  (effect, inside) = (each(effects), "{wire}<path {block}/>")
+  group = each(
+    "<g {effect}>{inside}</g>",
+    "<g {effect}><g>{wire}</g><g><path {block}/></g></g>",
+    "<defs><g id='g'>{inside}</g></defs><use href='#g' {effect}/>",
+  )
+  expect sketch_of("<path d='M12 2H18' stroke='red'/>{group}")
     == points("12,2 18,2 | 0,5 10,5 | 20,5 30,5 | {block_points}")
+}
+
+test "the root may be such a group" {
+  expect sketch_of("{wire}<path {block}/>", each(effects))
+    == points("0,5 10,5 | 20,5 30,5 | {block_points}")
+}
+
+test "a shape with an effect of its own covers nothing, even in such a group" {
+  expect sketch_of("<g {each(effects)}>{wire}<path {block} {each(effects)}/></g>")
+    == points("0,5 30,5 | {block_points}")
 }
 
 test "the paper covers what came before it, and only what remains fills the page" {

@@ -110,15 +110,14 @@ fn meets_conditions(element: Element) -> Bool {
 // with it, so the `problem` waits until then. `is_used` is for the target of a `use` alone.
 // `omitted` is the outermost element around them that can't be drawn.
 //
-// A fill that `is_altered` by a clip, a mask or a filter covers nothing. One in a group that can be
-// seen through covers only that group's shapes, which start at `first_covered`.
+// A fill in a group that's see-through, blended, clipped, masked or filtered covers only that
+// group's shapes, which start at `first_covered`. A shape like that is a group of one.
 data Context {
   style: Style,
   transform: Transform = Transform {},
   problem: Problem? = none,
   is_used: Bool = false,
   omitted: Omission? = none,
-  is_altered: Bool = false,
   first_covered: Size = 0,
 }
 
@@ -151,8 +150,8 @@ fn Walk.visit(edit self, document: Document, index: Size, parent: Context) {
   }
 
   var context = Context { ..parent, style, is_used: false }
-  if style.has(:clip) or style.has(:mask) or style.has(:filter) { context.is_altered = true }
-  if style.level(:opacity) == :partly or style.has(:blend) { context.first_covered = @shapes.size }
+  is_altered = style.has(:blend) or style.has(:clip) or style.has(:mask) or style.has(:filter)
+  if is_altered or style.level(:opacity) == :partly { context.first_covered = @shapes.size }
 
   // The root's transform waits too, as it moves the canvas along with the shapes.
   if index == 0 or style.has(:own_box) {
@@ -294,10 +293,7 @@ fn Walk.draw(
   is_paper = figure == :rect
     and not style.is_stroked()
     and document.canvas.loose.all(side => given.values.get(side)?.ends_with("%") == true)
-  covers = is_filled
-    and style.fill() == :on
-    and not context.is_altered
-    and context.first_covered < @shapes.size
+  covers = is_filled and style.fill() == :on and context.first_covered < @shapes.size
   cover: Cover? = if covers {
     Cover { is_even_odd: style.has(:even_odd), first: context.first_covered }
   } else {
