@@ -11,6 +11,6 @@ test "dots on different lines crowd each other, and a lift isn't a jump" {
     printed: [],
   }
 
-  expect of(Puzzle(:portrait, Ink(:portrait, []), :ones, plan))
+  expect of(Puzzle(:portrait, Ink(:portrait, []), :ones, plan) else panic("the labels fit"))
     == Grade { level: :hard, crowded_dots: 2, long_jumps: 1 }
 }

@@ -12,7 +12,7 @@ import ./grade
 import ./maker { DotCount, NoRoom, Warning }
 import ./page
 import ./puzzle { Puzzle }
-import ./sequence { Sequence }
+import ./sequence { Sequence, Start }
 import ./sharing
 import ./svg
 
@@ -22,15 +22,17 @@ import ./svg
 data Options {
   drawing: cli.File,
   folder: cli.File,
-  dots: DotCount?,             // how many dots to place (default: 40, or 26 with letters)
+  dots: DotCount?,  // how many dots to place (default: 40, or 26 with letters)
   count_by: Sequence = :ones,  // how the labels go on
-}
+  start: Start?,  // the first label, from 0 to 1000, for the same dots (not with letters)
+} where start is none or count_by != :letters, "--start can't be used with letters"
 
 Options is cli.Cli {
   drawing as "DRAWING"
   folder as "FOLDER"
   dots as "-n --dots N"
   count_by as "-c --count-by"
+  start as "--start N"
 }
 
 // Each holds the message for the user.
@@ -82,7 +84,7 @@ fn run(options: Options) {
   Artwork { strokes, left_out } = read_drawing(source)
   picture = sharing.draw_once(page.fit(strokes))
   count = options.dots else options.count_by.usual_dots
-  puzzle = maker.make(picture, options.count_by, count) catch e {
+  puzzle = maker.make(picture, options.count_by, count, options.start) catch e {
     fail Failure.no_room(no_room_message(e, count))
   }
 

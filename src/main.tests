@@ -300,6 +300,8 @@ test "an SVG gives the pages of its lines as points, whatever its name" with sce
       == CommandResult { stdout: report("40, from 5 to 200", 0, 0) }
     expect run_command("points wanted --count-by fives").exit_code == 0
     expect saved_pages("out") == saved_pages("wanted")
+    expect run_command("tree.txt out --start 0 --count-by fives")
+      == CommandResult { stdout: report("40, from 0 to 195", 0, 0) }
   })
 }
 
@@ -323,10 +325,13 @@ test "the paper and a hidden guide aren't in the puzzle" with scenarios {
     )
     expect run_command("house.svg out")
       == CommandResult { stdout: report("40, from 1 to 40", 1, 4) }
+    expect run_command("house.svg odd --start 1 --count-by twos")
+      == CommandResult { stdout: report("40, from 1 to 79", 1, 4) }
   })
 }
 
 test "what's left out is reported after the grade and before a warning" with scenarios {
+  (options, dots) = each(("", "40, from 1 to 40"), (" --start 21", "40, from 21 to 60"))
   with_tool(() => {
     write_file(
       "sun.svg",
@@ -338,9 +343,8 @@ test "what's left out is reported after the grade and before a warning" with sce
         </svg>
         """,
     )
-    expect run_command("sun.svg out") == CommandResult {
-      stdout: report("40, from 1 to 40", 0, 0)
-        + "Left out: image, text\n{warning_start}Try --dots 48.\n",
+    expect run_command("sun.svg out{options}") == CommandResult {
+      stdout: report(dots, 0, 0) + "Left out: image, text\n{warning_start}Try --dots 48.\n",
     }
   })
 }
@@ -418,5 +422,64 @@ test "a box in a clipped group hides part of the one behind it" with scenarios {
     )
     expect run_command("boxes.svg out --dots 26")
       == CommandResult { stdout: report("26, from 1 to 26", 1, 2) }
+  })
+}
+
+const cat: [u8] = embed "../examples/cat.txt"
+
+test "the report and both pages count from my number" with scenarios {
+  star = "0,-100 22,-31 95,-31 36,12 59,81 0,38 -59,81 -36,12 -95,-31 -22,-31 0,-100"
+  (options, first, last, lifts, crowded, long, level) = each(
+    ("cat out --start 41", 41, 80, 2, 6, 5, "medium"),
+    ("star out --start 1000 --dots 10", 1000, 1009, 0, 0, 9, "hard"),
+  )
+  with_tool(() => {
+    write_file("cat", cat)
+    write_file("star", star)
+    expect run_command(options) == CommandResult {
+      stdout: """
+        Dots: {last - first + 1}, from {first} to {last}
+        Pencil lifts: {lifts}
+        Crowded dots: {crowded} (less than 10 mm from another)
+        Long jumps: {long} (over 60 mm)
+        Grade: {level}
+
+        """,
+    }
+
+    for name in ["puzzle", "key"] {
+      sheet = read_sheet(read_file("out/{name}.svg") else panic("it's saved"))
+      expect sheet.words.map(word => word.text)
+        == List.filled_by(last - first + 1, i => "{first + i}")
+      expect sheet.instructions[0] == "Join the dots from {first} to {last}. Count by ones."
+    }
+  })
+}
+
+test "a bad start is named, and nothing is saved" with scenarios {
+  (value, message) = each(
+    ("3 --count-by letters", "--start can't be used with letters"),
+    ("1001", "--start: has to be from 0 to 1000"),
+    ("-1", "--start: has to be from 0 to 1000"),
+    ("4.5", "--start has to be an integer"),
+    ("1,000", "--start has to be an integer"),
+    ("A", "--start has to be an integer"),
+    ("99999999999999999999", "--start is out of range"),
+    ("", "--start needs a value after it: N"),
+  )
+  with_tool(() => {
+    expect run_command("kite out --start {value}") == refusal(2, "{message} (see --help)")
+    expect saved_pages("out") == (none, none)
+  })
+}
+
+test "labels that are too long for the dots are refused, with a count that fits" with scenarios {
+  with_tool(() => {
+    write_file("stick", "0,0 1,0")
+    expect run_command("stick usual --dots 30").exit_code == 0
+    expect run_command("stick out --dots 30 --start 1000")
+      == refusal(1, "could place only 17 of 30 dots legibly. Try --dots 17.")
+    expect saved_pages("out") == (none, none)
+    expect run_command("stick out --dots 17 --start 1000").exit_code == 0
   })
 }

@@ -8,7 +8,7 @@ import ./outline { Outline, Parts }
 import ./page { Page, Picture }
 import ./puzzle { Plan, Puzzle }
 import ./route
-import ./sequence { Sequence }
+import ./sequence { Sequence, Start }
 import ./thread { Thread, likeness }
 
 pub type DotCount = Int where it >= 2, "has to be at least 2"
@@ -19,11 +19,14 @@ pub data NoRoom { placed: Int }
 // A new line counts for as much as a bend that's this many times smaller than the line.
 const line_discount = 25.0
 
-pub fn make(picture: Picture, sequence: Sequence, count: DotCount) -> Puzzle {
-  claim if succeeds { result.stops.size == count and result.sequence == sequence }
+// A `start` changes only the labels, so it's refused if they're too long for the usual dots.
+pub fn make(picture: Picture, sequence: Sequence, count: DotCount, start: Start? = none) -> Puzzle {
+  claim if succeeds {
+    result.stops.size == count and result.sequence == sequence and result.start == start
+  }
 
   job = Job(picture, sequence)
-  job.puzzle(count) else fail NoRoom { placed: job.count_to_offer(count) }
+  job.puzzle(count, start) else fail NoRoom { placed: job.count_to_offer(count, start) }
 }
 
 // Some of the drawing's shape is lost. It isn't with `better` dots, if such a count was found.
@@ -35,36 +38,48 @@ pub fn warning(picture: Picture, made: Puzzle) -> Warning? {
 
   shape = Shape(picture)
   if not shape.is_lost_in(made) { return none }
-  Warning { better: Job(picture, made.sequence).count_to_suggest(shape, made.stops.size) }
+  Warning {
+    better: Job(picture, made.sequence).count_to_suggest(shape, made.stops.size, made.start),
+  }
 }
 
 // The count that a refusal offers is a smaller one, and asking for it isn't refused. The inner `if`
 // says that without also claiming that the second call can't panic.
-pub proof fn the_offer_is_accepted(picture: Picture, sequence: Sequence, count: DotCount) {
-  claim if make(picture, sequence, count) fails NoRoom { placed } and placed != 0 {
-    2 <= placed < count and if make(picture, sequence, placed) fails NoRoom { .. } { false }
+pub proof fn the_offer_is_accepted(
+  picture: Picture,
+  sequence: Sequence,
+  count: DotCount,
+  start: Start?,
+) {
+  claim if make(picture, sequence, count, start) fails NoRoom { placed } and placed != 0 {
+    2 <= placed < count and if make(picture, sequence, placed, start) fails NoRoom { .. } { false }
   }
 }
 
 // A count that a warning suggests is a larger one, and it's neither refused nor warned of. One dot
 // fewer is one or the other.
-pub proof fn the_suggestion_helps(picture: Picture, sequence: Sequence, count: DotCount) {
-  claim if make(picture, sequence, count) returns made
+pub proof fn the_suggestion_helps(
+  picture: Picture,
+  sequence: Sequence,
+  count: DotCount,
+  start: Start?,
+) {
+  claim if make(picture, sequence, count, start) returns made
       and warning(picture, made) returns some(Warning { better: some(better) }) {
     better > count
-      and (if make(picture, sequence, better) fails NoRoom { .. } { false })
-      and (if make(picture, sequence, better) returns more
+      and (if make(picture, sequence, better, start) fails NoRoom { .. } { false })
+      and (if make(picture, sequence, better, start) returns more
           and warning(picture, more) returns some(_) {
             false
           })
-      and (if make(picture, sequence, better - 1) returns fewer
+      and (if make(picture, sequence, better - 1, start) returns fewer
           and warning(picture, fewer) returns none {
             false
           })
   }
 }
 
-// What stays the same, whichever count is tried.
+// What stays the same, whichever count is tried. It has no start, so no plan can depend on one.
 type Job { page: Page, ink: Ink, parts: Parts, sequence: Sequence }
 
 fn Job.new(picture: Picture, sequence: Sequence) -> Job {
@@ -72,42 +87,48 @@ fn Job.new(picture: Picture, sequence: Sequence) -> Job {
   Job { page: picture.page, ink: Ink(picture.page, picture.lines), parts, sequence }
 }
 
-// Returns none if it can't place every dot.
-fn Job.puzzle(self, count: DotCount) -> Puzzle? {
-  claim (result is none) == (@choose(count) is none)
-  claim if result is some(made) { made.stops.size == count and made.sequence == @sequence }
+// Returns none if it can't place every dot and its label.
+fn Job.puzzle(self, count: DotCount, start: Start?) -> Puzzle? {
+  claim if start is none { (result is none) == (@choose(count) is none) }
+  claim if result is some(made) {
+    made.stops.size == count and made.sequence == @sequence and made.start == start
+  }
 
-  made = Puzzle(@page, @ink, @sequence, try @choose(count))
+  made = Puzzle(@page, @ink, @sequence, try @choose(count), start) else {
+    if start is none { panic("every dot was given room for its usual label") }
+    return none
+  }
+
   if made.stops.size != count { panic("the plan has every dot that was placed") }
   made
 }
 
 type Outcome = refused | lost | kept
 
-fn Job.outcome(self, shape: Shape, count: DotCount) -> Outcome {
-  made = @puzzle(count) else return :refused
+fn Job.outcome(self, shape: Shape, count: DotCount, start: Start?) -> Outcome {
+  made = @puzzle(count, start) else return :refused
   if shape.is_lost_in(made) { :lost } else { :kept }
 }
 
 // A count above `lossy` that keeps the shape, where one fewer doesn't.
-fn Job.count_to_suggest(self, shape: Shape, lossy: DotCount) -> DotCount? {
+fn Job.count_to_suggest(self, shape: Shape, lossy: DotCount, start: Start?) -> DotCount? {
   claim if result is some(better) {
     better > lossy
-      and @outcome(shape, better) == :kept
-      and (better - 1 == lossy or @outcome(shape, better - 1) != :kept)
+      and @outcome(shape, better, start) == :kept
+      and (better - 1 == lossy or @outcome(shape, better - 1, start) != :kept)
   }
 
-  var low = lossy, high = try @any_that_keeps(shape, lossy)
+  var low = lossy, high = try @any_that_keeps(shape, lossy, start)
 
   // The first that's found is often the least, so the count below it is tried before halving.
   var count = high - 1
   while high - low > 1 {
     // The search closes in between a count that keeps the shape and one that doesn't.
     invariant lossy <= low <= count < high
-    invariant @outcome(shape, high) == :kept
-    invariant low == lossy or @outcome(shape, low) != :kept
+    invariant @outcome(shape, high, start) == :kept
+    invariant low == lossy or @outcome(shape, low, start) != :kept
 
-    if @outcome(shape, count) == :kept { high = count } else { low = count }
+    if @outcome(shape, count, start) == :kept { high = count } else { low = count }
     count = low + (high - low) / 2
   }
 
@@ -116,13 +137,13 @@ fn Job.count_to_suggest(self, shape: Shape, lossy: DotCount) -> DotCount? {
 
 // Tries a dot for each corner, and then half as many again each time, until they don't fit. The
 // last hope is the most that can keep every corner. Trying each count would take far longer.
-fn Job.any_that_keeps(self, shape: Shape, lossy: DotCount) -> DotCount? {
-  claim if result is some(count) { count > lossy and @outcome(shape, count) == :kept }
+fn Job.any_that_keeps(self, shape: Shape, lossy: DotCount, start: Start?) -> DotCount? {
+  claim if result is some(count) { count > lossy and @outcome(shape, count, start) == :kept }
 
   longest = try longest_line(@parts, try @blank_board(lossy))
   var count = max(lossy + 1, corner_count(@parts.outlines, longest))
   loop {
-    match @outcome(shape, count) {
+    match @outcome(shape, count, start) {
       :kept => return count
       :lost => count += count / 2
       :refused => break
@@ -131,7 +152,7 @@ fn Job.any_that_keeps(self, shape: Shape, lossy: DotCount) -> DotCount? {
 
   for most in reverse lossy + 1..@most_with_room(Int.max_value()) + 1 {
     if @try_count(most) is none { continue }
-    match @outcome(shape, most) {
+    match @outcome(shape, most, start) {
       :kept => return most
       :lost => break
       :refused => {}
@@ -159,28 +180,30 @@ fn Job.choose(self, count: DotCount) -> Plan? {
 
 // A count that fits with no corner lost, or 0 for none. Printing takes room away unevenly, as a
 // line may be printed at one count and keep its dots at the next. So this tries each count in turn.
-fn Job.count_to_offer(self, too_many: DotCount) -> Int {
+fn Job.count_to_offer(self, too_many: DotCount, start: Start?) -> Int {
   claim result == 0 or 2 <= result < too_many
-  claim result == 0 or @choose(result) is not none
+  claim result == 0 or @puzzle(result, start) is not none
 
   // It passes over no larger count that would do, up to the most that have room.
-  claim every count in max(result + 1, 2)..@most_with_room(too_many) + 1 { not @can_offer(count) }
+  claim every count in max(result + 1, 2)..@most_with_room(too_many) + 1 {
+    not @can_offer(count, start)
+  }
 
   most = @most_with_room(too_many)
   for count in reverse 2..most + 1 {
-    if not @can_offer(count) { continue }
+    if not @can_offer(count, start) { continue }
 
     // If this is too few and enough do fit, `choose` would simplify it.
     enough = @try_count(count, may_simplify: true)?.enough else return count
-    return if count < enough < too_many and @can_offer(enough) { enough } else { count }
+    return if count < enough < too_many and @can_offer(enough, start) { enough } else { count }
   }
 
   0
 }
 
 // Whether this many dots can keep every corner, and would be accepted.
-fn Job.can_offer(self, count: DotCount) -> Bool {
-  @try_count(count) is not none and @choose(count) is not none
+fn Job.can_offer(self, count: DotCount, start: Start?) -> Bool {
+  @try_count(count) is not none and @puzzle(count, start) is not none
 }
 
 // Fewer dots have shorter labels and are shared differently, so how far a failed try got says

@@ -4,7 +4,7 @@ import ./geometry { Point, Rect, are_apart, distance, distance_squared, passes_w
 import ./ink { Ink }
 import ./labels { Spot, belongs, clears_mark, is_closer }
 import ./page { Page }
-import ./sequence { Sequence }
+import ./sequence { Sequence, Start }
 
 // Dots that are joined without lifting the pencil.
 pub type Run = List<Point> where it.size >= 2
@@ -27,12 +27,13 @@ pub data Label { text: Text, box: Rect }
 pub type Puzzle {
   pub readonly page: Page,
   pub readonly sequence: Sequence,
+  pub readonly start: Start?,
   pub readonly stops: List<Stop>,
   pub readonly labels: List<Label>,
   pub readonly printed: List<List<Point>>,
 }
   claim @labels.size == @stops.size
-  claim every i, label in @labels { label.text == @sequence.label(i) }
+  claim every i, label in @labels { label.text == @sequence.label(i, @start) }
   claim every label in @labels { @page.label_area().encloses(label.box) }
   claim every i, label in @labels { is_unmistakable(label.box, @stops, i) }
   claim every i, label in @labels { clears_mark(label.box, @stops[i].at) }
@@ -105,11 +106,22 @@ pub proof fn labels_differ(puzzle: Puzzle, i: Size, j: Size) {
   claim puzzle.labels[i].text != puzzle.labels[j].text
 }
 
-// Labels the plan's dots in order. The plan has to keep them apart, and leave each of them room for
-// its label. `ink` is the whole drawing.
-pub fn Puzzle.new(page: Page, ink: Ink, sequence: Sequence, plan: Plan) -> Puzzle {
-  claim result.page == page and result.sequence == sequence and result.printed == plan.printed
-  claim result.stops == plan.runs.flat_map(run => stops_of(run))
+// Labels the plan's dots in order, or returns none if one has no room for its label. The plan has
+// to keep them apart. `ink` is the whole drawing.
+pub fn Puzzle.new(
+  page: Page,
+  ink: Ink,
+  sequence: Sequence,
+  plan: Plan,
+  start: Start? = none,
+) -> Puzzle? {
+  claim if result is some(made) {
+    made.page == page and made.sequence == sequence and made.start == start
+  }
+
+  claim if result is some(made) {
+    made.stops == plan.runs.flat_map(run => stops_of(run)) and made.printed == plan.printed
+  }
 
   stops = stops_along(plan.runs)
   if has_close_pair(stops) { panic("the plan keeps its dots apart") }
@@ -118,18 +130,18 @@ pub fn Puzzle.new(page: Page, ink: Ink, sequence: Sequence, plan: Plan) -> Puzzl
   for own, stop in stops {
     // Each label is judged against all the dots, so a later one never spoils an earlier one.
     invariant every i, label in placed {
-      label.text == sequence.label(i)
+      label.text == sequence.label(i, start)
         and page.label_area().encloses(label.box)
         and is_unmistakable(label.box, stops, i)
         and clears_mark(label.box, stops[i].at)
     }
 
-    text = sequence.label(own)
-    box = best_box(labels.open_spots(page, ink, stop.at, text), stops, own, pencil_lines)
+    text = sequence.label(own, start)
+    box = try best_box(labels.open_spots(page, ink, stop.at, text), stops, own, pencil_lines)
     placed.push(Label { text, box })
   }
 
-  Puzzle { page, sequence, stops, labels: placed, printed: plan.printed }
+  Puzzle { page, sequence, start, stops, labels: placed, printed: plan.printed }
 }
 
 fn has_close_pair(stops: [Stop]) -> Bool {
@@ -183,15 +195,16 @@ pub fn Puzzle.jumps(self) -> List<(Point, Point)> {
   jumps
 }
 
-fn best_box(spots: [Spot], stops: [Stop], own: Size, pencil_lines: Ink) -> Rect {
+fn best_box(spots: [Spot], stops: [Stop], own: Size, pencil_lines: Ink) -> Rect? {
   require own < stops.size
-  claim any spot in spots { spot.box == result }
-  claim is_unmistakable(result, stops, own)
+  claim if result is some(box) {
+    any spot in spots { spot.box == box }
+  }
+
+  claim if result is some(box) { is_unmistakable(box, stops, own) }
 
   usable = spots.filter(spot => is_usable(spot.box, stops, own))
-  best = usable.min_by(spot => awkwardness(spot, stops, own, pencil_lines))
-    else panic("every dot was given room for its label")
-  best.box
+  usable.min_by(spot => awkwardness(spot, stops, own, pencil_lines))?.box
 }
 
 fn is_usable(box: Rect, stops: [Stop], own: Size) -> Bool {

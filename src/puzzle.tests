@@ -2,6 +2,7 @@ fn point(x: Int, y: Int) -> Point { Point { x, y } }
 
 fn puzzle_of(runs: List<Run>, sequence: Sequence = :ones) -> Puzzle {
   Puzzle(:portrait, Ink(:portrait, []), sequence, Plan { runs, printed: [] })
+    else panic("the labels fit")
 }
 
 const roof: Run = [point(500, 900), point(1000, 400), point(1500, 900)]

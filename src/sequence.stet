@@ -7,16 +7,21 @@ pub table Sequence | step: Int? | usual_dots: Int | instruction: Str {
   letters          | none       | 26              | "Follow the alphabet."
 }
 
-// The label of the dot at this position. The first dot is at 0.
-pub fn Sequence.label(self, position: Size) -> Text {
-  claim if self == :ones { result.to_int() == position + 1 }
-  claim if self == :twos { result.to_int() == 2 * (position + 1) }
-  claim if self == :fives { result.to_int() == 5 * (position + 1) }
+pub type Start = Int where 0 <= it <= 1000, "has to be from 0 to 1000"
+
+// The label of the dot at this position. The first dot is at 0. Numbers begin at `start`, or else
+// at their step, and letters always begin at A.
+pub fn Sequence.label(self, position: Size, start: Start? = none) -> Text {
+  claim if self == :ones { result.to_int() == (start else 1) + position }
+  claim if self == :twos { result.to_int() == (start else 2) + 2 * position }
+  claim if self == :fives { result.to_int() == (start else 5) + 5 * position }
   claim if self == :letters {
     is_capitals(result.bytes) and rank(result.bytes) == position + 1
   }
 
-  if @step is some(step) { "{(position + 1) * step}" } else { letters(position) }
+  step = @step else return letters(position)
+  first: Int = start else step
+  "{first + position * step}"
 }
 
 // A to Z, and then AA, AB and so on, like a spreadsheet's columns.
@@ -58,6 +63,9 @@ proof fn ranks_differ(a: [u8], b: [u8]) {
 expect [0, 1, 39].map(at => Sequence.ones.label(at)) == ["1", "2", "40"]
 expect [0, 1, 39].map(at => Sequence.twos.label(at)) == ["2", "4", "80"]
 expect [0, 1, 39].map(at => Sequence.fives.label(at)) == ["5", "10", "200"]
+expect [0, 1, 39].map(at => Sequence.ones.label(at, 1000)) == ["1000", "1001", "1039"]
+expect [0, 1, 39].map(at => Sequence.twos.label(at, 1)) == ["1", "3", "79"]
+expect [0, 1, 39].map(at => Sequence.fives.label(at, 0)) == ["0", "5", "195"]
 
 test "letters have no gaps or repeats" {
   alphabet = "ABCDEFGHIJKLMNOPQRSTUVWXYZ".char_list().map(letter => "{letter}")

@@ -8,17 +8,17 @@ import ./maker
 import ./page { Picture }
 import ./protractor
 import ./reader { Sheet, is_near, missed, read_sheet, recount, segments }
-import ./sequence { Sequence }
+import ./sequence { Sequence, Start }
 import ./shapes { card, circle, ring, rocket, tree, wand }
 import ./sketches { blob, hand_drawn, pebbles, picture_of, rosette, scribble, starry }
 import ./svg
 
-fn expected_label(counting: Sequence, position: Int) -> Text {
+fn expected_label(counting: Sequence, position: Int, start: Start?) -> Text {
   alphabet = "ABCDEFGHIJKLMNOPQRSTUVWXYZ".char_list()
   match counting {
-    :ones => "{position + 1}"
-    :twos => "{2 * position + 2}"
-    :fives => "{5 * position + 5}"
+    :ones => "{position + (start else 1)}"
+    :twos => "{2 * position + (start else 2)}"
+    :fives => "{5 * position + (start else 5)}"
     :letters if position < 26 => "{alphabet[position]}"
     :letters => "{alphabet[position / 26 - 1]}{alphabet[position % 26]}"
   }
@@ -101,8 +101,13 @@ fn expected_instructions(key: Sheet, counting: Sequence, title: Str) -> List<Tex
 }
 
 // Returns the key.
-fn check(picture: Picture, counting: Sequence, count: maker.DotCount) -> Sheet {
-  made = maker.make(picture, counting, count)
+fn check(
+  picture: Picture,
+  counting: Sequence,
+  count: maker.DotCount,
+  start: Start? = none,
+) -> Sheet {
+  made = maker.make(picture, counting, count, start)
   sheet = read_sheet(svg.puzzle_page(made))
   key = read_sheet(svg.key_page(made))
   expect key.instructions == expected_instructions(key, counting, "Key")
@@ -113,7 +118,7 @@ fn check(picture: Picture, counting: Sequence, count: maker.DotCount) -> Sheet {
   lines = picture.lines.flat_map(line => segments(line))
   var joined = List<(Point, Point)>()
   for i, dot in sheet.dots {
-    expect sheet.words[i].text == expected_label(counting, i)
+    expect sheet.words[i].text == expected_label(counting, i, start)
     expect is_near(dot.at, lines, 10)
     expect sheet.dots.count(other => distance(other.at, dot.at) < 60) == 1
     expect dot.has_ring == (i == 0 or sheet.dots[i - 1].is_star)
@@ -448,4 +453,60 @@ test "a sun with more corners than room for dots is given a count that keeps the
   set_time_limit(120s)
   sun = ring(108, i => if i % 2 == 0 { 85 } else { 45 })
   expect suggested(Picture { page: :portrait, lines: [sun] }, :ones, 20) is not none
+}
+
+// Checks the puzzle from this start, and that only its labels aren't the usual ones.
+fn check_start(picture: Picture, counting: Sequence, count: maker.DotCount, start: Start) {
+  key = check(picture, counting, count, start)
+  usual_puzzle = maker.make(picture, counting, count) catch _ { panic("the usual labels fit too") }
+  usual = read_sheet(svg.key_page(usual_puzzle))
+  expect key == Sheet { ..usual, words: key.words, instructions: key.instructions }
+  expect key.instructions[1..] == usual.instructions[1..]
+}
+
+fn any_numbers(edit rng: random.Rng) -> Sequence { [Sequence.ones, :twos, :fives][rng.below(3)] }
+
+// Labels of each length are about as likely.
+fn any_start(edit rng: random.Rng) -> Start {
+  [0, rng.between(0, 99), rng.between(100, 999), 1000][rng.below(4)]
+}
+
+test "any start gives the same puzzle with sound labels, or a count that does" (
+  seed: u32,
+  style: Style,
+) {
+  set_time_limit(120s)
+  var rng = random.new(seed)
+  picture = any_picture(edit rng, style)
+  (counting, count, start) = (any_numbers(edit rng), rng.between(2, 60), any_start(edit rng))
+  check_start(picture, counting, count, start) catch e {
+    expect e.placed < count
+
+    // Only longer labels can cost a puzzle that I'd get without a start.
+    if expected_label(counting, count - 1, start).size
+        <= expected_label(counting, count - 1, none).size {
+      expect maker.make(picture, counting, count) fails maker.NoRoom { .. }
+    }
+
+    if e.placed > 0 { check_start(picture, counting, e.placed, start) }
+  }
+}
+
+fn pages(picture: Picture, counting: Sequence, count: maker.DotCount, start: Start?) -> Text {
+  made = maker.make(picture, counting, count, start) catch e { return "Try {e.placed}" }
+  "{svg.puzzle_page(made)}{svg.key_page(made)}{maker.warning(picture, made)?.better else 0}"
+}
+
+test "the usual first number is the same as no start" (seed: u32, style: Style) {
+  set_time_limit(120s)
+  var rng = random.new(seed)
+  picture = any_picture(edit rng, style)
+  (counting, count) = (any_numbers(edit rng), rng.between(2, 60))
+  first = Start.of(counting.step else panic("numbers have a step"))
+  expect pages(picture, counting, count, first) == pages(picture, counting, count, none)
+}
+
+test "a start with shorter labels doesn't move the dots" {
+  picture = picture_of(samples[each(0..samples.size)].1.utf8_lossy())
+  check_start(picture, :fives, 20, 0)
 }

@@ -10,7 +10,7 @@ fn two_strokes() -> Puzzle {
     printed: [[Point { x: 700, y: 1100 }, Point { x: 720, y: 1120 }], [Point { x: 900, y: 1100 }]],
   }
 
-  Puzzle(:portrait, Ink(:portrait, plan.printed), :twos, plan)
+  Puzzle(:portrait, Ink(:portrait, plan.printed), :twos, plan) else panic("the labels fit")
 }
 
 test "the puzzle has the details and the instructions, and not the answer" {

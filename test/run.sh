@@ -13,3 +13,4 @@ test "$(grep -c '<line' out/puzzle.svg)" = 0
 diff -r out again
 
 "$PROGRAM" --help | grep -q usage
+"$PROGRAM" --help | grep -q -e '--start N'
