@@ -39,6 +39,7 @@
 - With too few dots for every corner of the longest line, its smallest bends are lost.
 - No dot has two labels. So the shortest span of a closed shape is printed, as is a line's end or a bend of over 3 mm that has no room for its dot. A bend of up to 6 mm that loses no corner isn't printed if that would leave a dot with nothing to join.
 - The count starts on the run with the most dots, and after a lift goes on at the nearest end of another. The last dot is a star too, but the report doesn't count it as a lift.
+- A label from `--start` that's too long for the usual places beside its dot may stand anywhere up to 6 mm from it. If it has no legible place there either, the dots don't fit.
 - A label is never on a line of the drawing. A pencil line that cuts a curve may cross one, but only if the label has no other place.
 - The grade adds the crowded dots to twice the long jumps. Under a quarter of the number of dots is easy, under half is medium, and the rest is hard.
 - The count that's offered when the dots don't fit is one that works, and loses no corner unless the count that was asked for was too few already. It isn't always the most that any layout could hold. It's 0 if no such count was found.

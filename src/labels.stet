@@ -13,9 +13,15 @@ const letter_width = 44
 
 // The blank space around the text in a box, which keeps two labels from reading as one.
 const padding = 6
+const box_height = text_height + 2 * padding
 
 // How far a box stands from its dot. Even the first leaves room for a star or a ring.
 const gaps = [20, 32]
+
+// A label that fits in none of the usual places is tried every 0.2 mm, as far as 6 mm from its dot.
+// Any farther, and a child wouldn't take it for that dot's.
+const spare_stride = 2
+const max_gap = 60
 
 // Where a box is beside its dot: from 0, for wholly left of it or above it, to 4, for wholly right
 // of it or below it. These go once around the dot.
@@ -55,7 +61,7 @@ pub spec fn clears_mark(box: Rect, dot: Point) -> Bool {
 fn spots_around(dot: Point, label: Str) -> List<Spot> {
   claim every spot in result { clears_mark(spot.box, dot) }
 
-  width = label.bytes.sum(c => if c.is_digit() { digit_width } else { letter_width }) + 2 * padding
+  width = box_width(label)
   var spots = List<Spot>()
   for gap in gaps {
     for (across, down) in bearings {
@@ -66,6 +72,38 @@ fn spots_around(dot: Point, label: Str) -> List<Spot> {
   spots
 }
 
+fn box_width(label: Str) -> Int {
+  label.bytes.sum(c => if c.is_digit() { digit_width } else { letter_width }) + 2 * padding
+}
+
+// All the places near a dot for this label, of which there are thousands.
+fn spots_near(dot: Point, label: Str) -> List<Spot> {
+  claim every spot in result { clears_mark(spot.box, dot) }
+
+  width = box_width(label)
+  var spots = List<Spot>()
+  for left in dot.x - width - max_gap..=dot.x + max_gap by spare_stride {
+    for top in dot.y - box_height - max_gap..=dot.y + max_gap by spare_stride {
+      box = Rect { left, top, right: left + width, bottom: top + box_height }
+      if spot_at(box, dot) is some(spot) { spots.push(spot) }
+    }
+  }
+
+  spots
+}
+
+// Returns none if the box is too close to its dot, or too far from it.
+fn spot_at(box: Rect, dot: Point) -> Spot? {
+  claim if result is some(spot) { clears_mark(spot.box, dot) }
+
+  across = max(max(box.left - dot.x, dot.x - box.right), 0)
+  down = max(max(box.top - dot.y, dot.y - box.bottom), 0)
+  gap = (across * across + down * down).isqrt()
+  if (max(across, down) < 20 and min(across, down) < 15) or gap > max_gap { return none }
+  proof standing_off_clears_mark(box, dot)
+  Spot { box, gap }
+}
+
 fn box_beside(dot: Point, width: Int, across: Int, down: Int, gap: Int) -> Rect {
   proved require gap >= 20
     and (across is 0 | 4 or down is 0 | 4)
@@ -73,12 +111,11 @@ fn box_beside(dot: Point, width: Int, across: Int, down: Int, gap: Int) -> Rect 
     and 0 <= down <= 4
   claim clears_mark(result, dot)
 
-  height = text_height + 2 * padding
   is_diagonal = across % 4 == 0 and down % 4 == 0
   reach = if is_diagonal { gap * 3 / 4 } else { gap }
   left = dot.x + start(across, width, reach)
-  top = dot.y + start(down, height, reach)
-  box = Rect { left, top, right: left + width, bottom: top + height }
+  top = dot.y + start(down, box_height, reach)
+  box = Rect { left, top, right: left + width, bottom: top + box_height }
   proof standing_off_clears_mark(box, dot)
   box
 }
@@ -107,14 +144,24 @@ fn start(bearing: Int, size: Int, reach: Int) -> Int {
   }
 }
 
-// The places for a label that are inside the margins and clear of the drawing's lines.
+// The usual places for a label that are inside the margins and clear of the drawing's lines.
 pub fn open_spots(page: Page, ink: Ink, dot: Point, label: Str) -> List<Spot> {
   claim every spot in result { page.label_area().encloses(spot.box) }
   claim every spot in result { clears_mark(spot.box, dot) }
 
-  spots_around(dot, label).filter(spot => {
-    page.label_area().encloses(spot.box) and not ink.touches(spot.box)
-  })
+  spots_around(dot, label).filter(spot => is_open(page, ink, spot.box))
+}
+
+// The same of all the places near the dot, for a label that's longer than the dot kept room for.
+pub fn spare_spots(page: Page, ink: Ink, dot: Point, label: Str) -> List<Spot> {
+  claim every spot in result { page.label_area().encloses(spot.box) }
+  claim every spot in result { clears_mark(spot.box, dot) }
+
+  spots_near(dot, label).filter(spot => is_open(page, ink, spot.box))
+}
+
+fn is_open(page: Page, ink: Ink, box: Rect) -> Bool {
+  page.label_area().encloses(box) and not ink.touches(box)
 }
 
 pub spec fn is_closer(p: Point, own: Point, other: Point) -> Bool {

@@ -137,7 +137,9 @@ pub fn Puzzle.new(
     }
 
     text = sequence.label(own, start)
-    box = try best_box(labels.open_spots(page, ink, stop.at, text), stops, own, pencil_lines)
+    box = best_box(labels.open_spots(page, ink, stop.at, text), stops, own, pencil_lines)
+      else best_box(labels.spare_spots(page, ink, stop.at, text), stops, own, pencil_lines)
+      else return none
     placed.push(Label { text, box })
   }
 

@@ -510,3 +510,8 @@ test "a start with shorter labels doesn't move the dots" {
   picture = picture_of(samples[each(0..samples.size)].1.utf8_lossy())
   check_start(picture, :fives, 20, 0)
 }
+
+test "each sample keeps its forty dots with labels of three digits" {
+  picture = picture_of(samples[each(0..samples.size)].1.utf8_lossy())
+  check_start(picture, :ones, 40, each(81, 960))
+}
