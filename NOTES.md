@@ -17,7 +17,7 @@
 11. An SVG of straight lines gives the same pages as its visible lines given as points.
 12. No file but my drawing is ever read.
 13. The labels begin at my number and go up by the chosen step, and the report and both pages agree on them.
-14. `--start` changes only the labels. Starting at the usual first number gives the very same pages as leaving it out.
+14. `--start` changes only a puzzle's labels. Starting at the usual first number gives the very same pages as leaving it out.
 
 ## Other rules
 - A corner is any point of the drawing where it turns by 25 degrees or more, measured over 3 mm on each side, unless it's a wobble. A wobble stands less than 1 mm out over those 3 mm, and turns by less than 25 degrees over 6 mm.
@@ -42,7 +42,7 @@
 - A label from `--start` that's too long for the usual places beside its dot may stand anywhere up to 6 mm from it. If it has no legible place there either, the dots don't fit.
 - A label is never on a line of the drawing. A pencil line that cuts a curve may cross one, but only if the label has no other place.
 - The grade adds the crowded dots to twice the long jumps. Under a quarter of the number of dots is easy, under half is medium, and the rest is hard.
-- The count that's offered when the dots don't fit is one that works, and loses no corner unless the count that was asked for was too few already. It isn't always the most that any layout could hold. It's 0 if no such count was found.
+- The count that's offered when the dots don't fit is one that works, and loses no corner unless the count that was asked for was too few already. It isn't always the most that any layout could hold. It's 0 if no such count was found. But if the labels from `--start` fit no count that keeps the corners, it's a smaller one that they do fit, and that puzzle is warned of.
 - The longest line may have more corners than room for dots. Then a count that can keep them all by printing, where one more dot can't, does so although it's too few. That's the kind of count that's offered.
 - The count that a warning suggests is larger than mine, and one dot fewer would be warned of or refused. It isn't always the smallest such count. Finding it shouldn't take longer than a refusal, so not every count is tried, and "Look at the key" doesn't mean that none would do.
 - The same drawing and options always give the same pages.

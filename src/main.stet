@@ -85,7 +85,12 @@ fn run(options: Options) {
   picture = sharing.draw_once(page.fit(strokes))
   count = options.dots else options.count_by.usual_dots
   puzzle = maker.make(picture, options.count_by, count, options.start) catch e {
-    fail Failure.no_room(no_room_message(e, count))
+    var message = no_room_message(e, count)
+    if options.start is not none and maker.fits(picture, options.count_by, count) {
+      message.add(" All {count} fit without --start.")
+    }
+
+    fail Failure.no_room(message)
   }
 
   folder = options.folder.path()

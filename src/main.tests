@@ -477,8 +477,12 @@ test "labels that are too long for the dots are refused, with a count that fits"
   with_tool(() => {
     write_file("stick", "0,0 1,0")
     expect run_command("stick usual --dots 30").exit_code == 0
-    expect run_command("stick out --dots 30 --start 1000")
-      == refusal(1, "could place only 17 of 30 dots legibly. Try --dots 17.")
+    expect run_command("stick out --dots 30 --start 1000") == refusal(
+      1,
+      "could place only 17 of 30 dots legibly. Try --dots 17. All 30 fit without --start.",
+    )
+    expect run_command("stick out --dots 90 --start 1000")
+      == refusal(1, "could place only 17 of 90 dots legibly. Try --dots 17.")
     expect saved_pages("out") == (none, none)
     expect run_command("stick out --dots 17 --start 1000").exit_code == 0
   })

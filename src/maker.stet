@@ -29,6 +29,11 @@ pub fn make(picture: Picture, sequence: Sequence, count: DotCount, start: Start?
   job.puzzle(count, start) else fail NoRoom { placed: job.count_to_offer(count, start) }
 }
 
+// Whether this many dots fit with no start.
+pub fn fits(picture: Picture, sequence: Sequence, count: DotCount) -> Bool {
+  Job(picture, sequence).choose(count) is not none
+}
+
 // Some of the drawing's shape is lost. It isn't with `better` dots, if such a count was found.
 pub data Warning { better: DotCount? }
 

@@ -411,19 +411,29 @@ test "a line that gets the dots that a longer one has no room for keeps its shap
 }
 
 // The count that the warning suggests, which has to keep the shape where one fewer doesn't.
-fn suggested(picture: Picture, counting: Sequence, count: maker.DotCount) -> Int? {
-  made = maker.make(picture, counting, count)
+fn suggested(
+  picture: Picture,
+  counting: Sequence,
+  count: maker.DotCount,
+  start: Start? = none,
+) -> Int? {
+  made = maker.make(picture, counting, count, start)
   warning = maker.warning(picture, made)
   check_loss(picture, read_sheet(svg.key_page(made)), warning is not none)
   better = try warning?.better
-  expect better > count and keeps_shape(picture, counting, better)
-  expect not keeps_shape(picture, counting, better - 1)
-  _ = check(picture, counting, better)
+  expect better > count and keeps_shape(picture, counting, better, start)
+  expect not keeps_shape(picture, counting, better - 1, start)
+  _ = check(picture, counting, better, start)
   better
 }
 
-fn keeps_shape(picture: Picture, counting: Sequence, count: maker.DotCount) -> Bool {
-  made = maker.make(picture, counting, count) catch _ { return false }
+fn keeps_shape(
+  picture: Picture,
+  counting: Sequence,
+  count: maker.DotCount,
+  start: Start? = none,
+) -> Bool {
+  made = maker.make(picture, counting, count, start) catch _ { return false }
   not Shape(picture).is_lost_in(made)
 }
 
@@ -514,4 +524,29 @@ test "a start with shorter labels doesn't move the dots" {
 test "each sample keeps its forty dots with labels of three digits" {
   picture = picture_of(samples[each(0..samples.size)].1.utf8_lossy())
   check_start(picture, :ones, 40, each(81, 960))
+}
+
+test "a count that's suggested has room for the labels from my start" (seed: u32, style: Style) {
+  set_time_limit(120s)
+  var rng = random.new(seed)
+  picture = any_picture(edit rng, style)
+  (counting, count, start) = (any_numbers(edit rng), rng.between(2, 12), any_start(edit rng))
+  _ = suggested(picture, counting, count, start) catch _ { return }
+}
+
+test "the usual suggestion isn't made if my labels are too long for it" {
+  var rng = random.new(103)
+  picture = any_picture(edit rng, :scribbled)
+  expect suggested(picture, :ones, 5) == 7
+  expect suggested(picture, :ones, 5, 101) == 12
+}
+
+test "if my labels fit no count that keeps the corners, one that's warned of is offered" {
+  var rng = random.new(83)
+  picture = any_picture(edit rng, :stars)
+  expect keeps_shape(picture, :ones, 24)
+  expect maker.make(picture, :ones, 24, 101) fails maker.NoRoom { placed: 10 }
+  check_start(picture, :ones, 10, 101)
+  expect maker.warning(picture, maker.make(picture, :ones, 10, 101))
+    == maker.Warning { better: none }
 }
