@@ -48,6 +48,22 @@ pub fn warning(picture: Picture, made: Puzzle) -> Warning? {
   }
 }
 
+// A puzzle from any start has the dots, the marks and the printed lines of the one with no start,
+// which isn't refused.
+pub proof fn a_start_keeps_the_puzzle(
+  picture: Picture,
+  sequence: Sequence,
+  count: DotCount,
+  start: Start,
+) {
+  claim if make(picture, sequence, count, start) returns made {
+    (if make(picture, sequence, count) fails NoRoom { .. } { false })
+      and (if make(picture, sequence, count) returns usual {
+        made.page == usual.page and made.stops == usual.stops and made.printed == usual.printed
+      })
+  }
+}
+
 // The count that a refusal offers is a smaller one, and asking for it isn't refused. The inner `if`
 // says that without also claiming that the second call can't panic.
 pub proof fn the_offer_is_accepted(
