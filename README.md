@@ -38,6 +38,20 @@ That count gives no warning, and one fewer wouldn't do. If no such count is foun
 
 That count works, but a larger one may work too.
 
+`--start N` makes N the first label, and the rest go on from it by the chosen step. N is a whole
+number from 0 to 1000, and can't be used with letters:
+
+    tmp/main examples/cat.txt tmp/cat --start 41                   # 41 to 80
+    tmp/main examples/cat.txt tmp/cat --start 1 --count-by twos    # 1, 3, 5 and so on to 79
+
+It's the same puzzle with new labels: the dots, their order, the marks, the printed lines and the
+grade don't change. So if longer labels have no legible place beside those dots, it's refused:
+
+    tmp/main examples/cat.txt tmp/cat --start 1000
+    dot-to-dot: could place only 30 of 40 dots legibly. Try --dots 30. All 40 fit without --start.
+
+With a cramped drawing, that count may be too few to keep its shape, and then you're warned.
+
 It exits with 1 if the dots don't fit, 2 for a bad drawing or option, and 3 if it can't save.
 
 ## Drawings
@@ -100,8 +114,8 @@ The command exits with 2, saves nothing and says why, for:
 
 ## What's proved
 For every puzzle that's made, with each label taken as a box around its text:
-- Each dot has one label. Numbers go up by the chosen step, and letters go from A to Z and on with
-  AA, with no gaps or repeats.
+- Each dot has one label. Numbers begin at `--start`, or else at the chosen step, and go up by that
+  step. Letters go from A to Z and on with AA. There are no gaps or repeats.
 - Every point of a label is closer to its own dot than to any other dot.
 - No label overlaps another, or comes within 8 mm of the page's edge or 26 mm of its foot.
 - No label's text touches the spot, the ring or the star of any dot. For other dots than its own,
@@ -113,6 +127,9 @@ For every puzzle that's made, with each label taken as a box around its text:
   60 mm. More of either never makes it easier.
 
 And for the command:
+- A puzzle that's made with `--start` has the dots, the order, the marks and the printed lines of
+  the one without it, which isn't refused. That a start is accepted when its labels fit is only
+  tested.
 - The count that's offered when the dots don't fit is 0, or else a smaller one that isn't refused.
 - A count that a warning suggests is larger than the one asked for, and is neither refused nor
   warned of. One dot fewer is one or the other. Whether a key deserves the warning is only tested,
@@ -127,8 +144,9 @@ that it accepts any drawing.
 
 ## What's checked on every run
 The puzzle has exactly the dots asked for, they're at least 6 mm apart, each run has two or more,
-and each label found a place. The plan is searched for lost corners and bends, and mended until it
-has none that it mustn't. Finding the corners, and that search, are only tested.
+and each label found a place. With `--start`, a label that finds none is a refusal. The plan is
+searched for lost corners and bends, and mended until it has none that it mustn't. Finding the
+corners, and that search, are only tested.
 
 ## What's only tested
 The tests read the finished pages back, for the samples and for random scribbles, stars, smooth
@@ -148,8 +166,12 @@ curves, shaky hand-drawn shapes and pages of small shapes.
   no longer than the drawing with each counted once. That's on squared paper at any angle. Shared
   curves, crossings, circles that touch and fine hatching are tested on examples.
 - The report and the grade are what the tests count again on the saved key.
-- The count that's offered keeps the corners. On these drawings it's 0 only if they're all tiny
-  details or have no room for labels, and about half as many again would be refused or lose a corner.
+- With `--start`, the report and both pages give the new first and last labels, and the grade is the
+  same. The usual first number gives the very same pages. A start is refused for room only if its
+  labels are longer, and each sample takes forty labels of three digits.
+- Without `--start`, the count that's offered keeps the corners. On these drawings it's 0 only if
+  they're all tiny details or have no room for labels, and about half as many again would be refused
+  or lose a corner.
 - The warning is there when the tests, measuring the saved key, find a corner lost or a part missed
   by over 6.1 mm, and not when they find every corner kept and every part within 5.4 mm. The exact
   limits are tested on examples. On these drawings a count is suggested whenever the most that fit

@@ -31,6 +31,15 @@ placed=$(sed -n 's/.*Try --dots \([0-9]*\)\./\1/p' error)
 "$PROGRAM" flower.txt full --dots "$placed" > report
 grep -qx "Dots: $placed, from 1 to $placed" report
 
+# The same goes for the longest labels, which fit far fewer.
+code=0
+"$PROGRAM" flower.txt high --dots 9223372036854775807 --start 1000 -c fives 2> error || code=$?
+test "$code" = 1
+test ! -e high
+placed=$(sed -n 's/.*Try --dots \([0-9]*\)\./\1/p' error)
+"$PROGRAM" flower.txt high --dots "$placed" --start 1000 -c fives > report
+grep -qx "Dots: $placed, from 1000 to $((995 + 5 * placed))" report
+
 # Thirty-five stars that can't keep their corners, inside a frame. The count that's offered works,
 # and leaves every star printed.
 awk 'BEGIN {
