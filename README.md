@@ -113,40 +113,42 @@ The command exits with 2, saves nothing and says why, for:
 - Over 100,000 elements, counting each use.
 
 ## What's proved
-For every puzzle that's made, with each label taken as a box around its text:
+In every puzzle that's made:
 - Each dot has one label. Numbers begin at `--start`, or else at the chosen step, and go up by that
   step. Letters go from A to Z and on with AA. There are no gaps or repeats.
-- Every point of a label is closer to its own dot than to any other dot.
+- All of a label is closer to its own dot than to any other dot.
 - No label overlaps another, or comes within 8 mm of the page's edge or 26 mm of its foot.
-- No label's text touches the spot, the ring or the star of any dot. For other dots than its own,
-  this rests on the check that dots are 6 mm apart.
-- The rings are at the first dot and at each dot that follows a star, and the last dot is a star, so
-  each dot is joined to another. These marks are at the ends of the runs that were planned, and the
-  key's lines are just those that the marks call for.
+- No label's text touches the spot, the ring or the star of any dot. This rests on the dots being
+  6 mm apart, which is checked on every run.
+- There's a ring at the first dot and at each dot that follows a star, and the last dot is a star.
+  The key joins each dot to the next, except from a star, so every dot is joined to another.
 - The grade counts exactly the dots that are less than 10 mm from another, and the jumps of over
-  60 mm. More of either never makes it easier.
+  60 mm. With the same number of dots, more of either never makes it easier.
 
 And for the command:
-- A puzzle that's made with `--start` has the dots, the order, the marks and the printed lines of
-  the one without it, which isn't refused. That a start is accepted when its labels fit is only
-  tested.
-- The count that's offered when the dots don't fit is 0, or else a smaller one that isn't refused.
-- A count that a warning suggests is larger than the one asked for, and is neither refused nor
-  warned of. One dot fewer is one or the other. Whether a key deserves the warning is only tested,
-  and so is that a count is found.
-- No file or folder is changed until the puzzle has been made, and no page until the folder has been
-  locked. That the lock is held until both pages are saved is only tested.
+- If a puzzle is made with `--start`, one is made without it too, and the two have the same dots,
+  order, marks and printed lines. That a start is accepted when its labels fit is only tested.
+- When the dots don't fit, the count that's offered is 0, or else a smaller one that's accepted with
+  the same options. That puzzle may still get a warning.
+- A count that a warning suggests is larger than yours, and gives a puzzle with no warning. One dot
+  fewer is refused or gets a warning. Whether a key deserves the warning is only tested, and so is
+  finding a count.
+- No file or folder is changed until the puzzle has been made, and no page until a lock has been
+  taken. That the lock keeps two runs from mixing their pages is only tested.
 - The command reads the contents of at most one file, so never one that an SVG names.
 
-Nothing about how a drawing is read is proved. The proofs stop at the puzzle's dots, labels and
-marks, before they're written as SVG. They don't say that the command ends, that it never panics, or
-that it accepts any drawing.
+These are only tested:
+- Reading the drawing and the options, and writing the pages, the report and the messages.
+- That a label's text fits the box that the proofs take for it, and is clear of the drawing's lines.
+- That the finished puzzle looks like the drawing, with its stars where the drawing needs a lift.
+
+The proofs don't say that the command ends, that it never crashes, or that it accepts any drawing.
 
 ## What's checked on every run
-The puzzle has exactly the dots asked for, they're at least 6 mm apart, each run has two or more,
-and each label found a place. With `--start`, a label that finds none is a refusal. The plan is
-searched for lost corners and bends, and mended until it has none that it mustn't. Finding the
-corners, and that search, are only tested.
+The puzzle has exactly the dots asked for, they're at least 6 mm apart, each stretch that the child
+draws has two or more, and each label found a place. With `--start`, a label that finds none is a
+refusal. The puzzle is searched for lost corners and bends, and mended where the rules above call
+for it. Finding the corners, and that search, are only tested.
 
 ## What's only tested
 The tests read the finished pages back, for the samples and for random scribbles, stars, smooth
