@@ -1,7 +1,7 @@
 # Notes
 
 ## Open questions
-- What if the labels from `--start` are too long for the dots that I'd get without it? Those dots can't move, and rules 2 and 3 have to hold, so the run is refused with a count that fits. Should it move the dots instead, and say that it's another puzzle?
+None.
 
 ## Rules that must always hold
 1. My child never meets a missing or a repeated label: they follow the sequence that I chose.
@@ -17,7 +17,7 @@
 11. An SVG of straight lines gives the same pages as its visible lines given as points.
 12. No file but my drawing is ever read.
 13. The labels begin at my number and go up by the chosen step, and the report and both pages agree on them.
-14. `--start` changes only a puzzle's labels. Starting at the usual first number gives the very same pages as leaving it out.
+14. `--start` changes only a puzzle's labels. If they don't fit, it's refused, and the dots never move. Starting at the usual first number gives the very same pages as leaving it out.
 
 ## Other rules
 - A corner is any point of the drawing where it turns by 25 degrees or more, measured over 3 mm on each side, unless it's a wobble. A wobble stands less than 1 mm out over those 3 mm, and turns by less than 25 degrees over 6 mm.
