@@ -487,3 +487,57 @@ test "labels that are too long for the dots are refused, with a count that fits"
     expect run_command("stick out --dots 17 --start 1000").exit_code == 0
   })
 }
+
+fn on_canvas(content: Str, view_box: Str = "0 0 100 100") -> Text {
+  "<svg xmlns='http://www.w3.org/2000/svg' viewBox='{view_box}'>{content}</svg>"
+}
+
+// The drawing has to give this report, and the pages of the `plain` one.
+fn check_same_pages(given: Str, plain: Str, stdout: Str) {
+  with_tool(() => {
+    write_file("given", given)
+    write_file("plain", plain)
+    expect run_command("given out") == CommandResult { stdout }
+    expect run_command("plain wanted").exit_code == 0
+    expect saved_pages("out") == saved_pages("wanted")
+  })
+}
+
+const ball = "<circle cx='50' cy='50' r='30' fill='none' stroke='black'/>"
+const tent = "<path d='M10 90L50 10L90 90z' fill='none' stroke='black'/>"
+
+test "an unseen background gets no dots" with scenarios {
+  (background, view_box) = each(
+    ("<path d='M0 0h100v100H0z' fill='white'/>", "0 0 100 100"),
+    (
+      "<rect width='100' height='100' fill='white' stroke='black' stroke-width='0'/>",
+      "0 0 100 100",
+    ),
+    ("<rect width='100%' height='100%' fill='white'/>", "-0.5 -0.5 100 100"),
+  )
+  check_same_pages(
+    on_canvas(background + ball, view_box),
+    on_canvas(ball),
+    report("40, from 1 to 40", 0, 0),
+  )
+}
+
+test "a stroke of width 0 gets no dots" with scenarios {
+  content = """
+    <rect width='100%' height='100%' fill='white' stroke='black' stroke-width='0'/>
+    {tent}
+    <circle cx='50' cy='60' r='15' fill='none' stroke='red' stroke-width='0'/>
+    """
+  check_same_pages(
+    on_canvas(content, "-0.5 -0.5 100 100"),
+    on_canvas(tent),
+    report("40, from 1 to 40", 0, 0),
+  )
+}
+
+test "a tile that leaves a margin of 2% gets dots" with scenarios {
+  with_tool(() => {
+    write_file("tile.svg", on_canvas("<path d='M2 2h96v96H2z' fill='gold'/>{ball}"))
+    expect run_command("tile.svg out") == CommandResult { stdout: report("40, from 1 to 40", 1, 0) }
+  })
+}
