@@ -171,3 +171,58 @@ test "whatever shows of a pile of disks is drawn, and nothing else" (seed: u32) 
     }
   }
 }
+
+fn box_ring(edit rng: random.Rng) -> List<Point> {
+  (left, top) = (2 * rng.below(4), 2 * rng.below(4))
+  (right, bottom) = (left + 2 * rng.between(1, 5), top + 2 * rng.between(1, 5))
+  corners = [(left, top), (right, top), (right, bottom), (left, bottom), (left, top)].map(
+    ((x, y)) => Point { x, y }
+  )
+  if rng.chance(0.5) { corners } else { corners.reversed() }
+}
+
+// Places from `low` to `high`: just inside each, and at these offsets in every square between.
+fn places(low: F64, high: F64, offsets: [F64]) -> List<F64> {
+  inner = List.filled_by(12, i => offsets.map(offset => F64(i) + offset)).flatten()
+  inner.filter(place => low < place < high) + [low + offsets[0], high - offsets[0]]
+}
+
+const no_strokes: List<Text> = [
+  "",
+  "stroke='red' stroke-width='0'",
+  "stroke='red' style='stroke-width: 0.0mm'",
+  "stroke='red' stroke-opacity='0'",
+]
+
+test "a shape is the paper just if it has no stroke, and leaves only the outer 1% bare" (
+  seed: u32,
+) {
+  set_time_limit(120s)
+  var rng = random.new(seed)
+  shape = Cutout {
+    rings: [box_ring(edit rng)] + List.filled_by(rng.below(4), _ => {
+      if rng.chance(0.5) { box_ring(edit rng) } else { ring(edit rng) }
+    }),
+    is_opaque: true,
+    is_even_odd: rng.chance(0.3),
+  }
+
+  // The canvas is whole squares, and may stick out from them by just under or over 1%.
+  corner = vec2(F64(rng.between(4, 6)), F64(rng.between(4, 6)))
+  squares = vec2(F64(rng.between(1, 4)), F64(rng.between(1, 4)))
+  beyond = List.filled_by(4, _ => [0.0, 0.0, 0.009, 0.009, 0.012][rng.below(5)])
+  low = corner - squares.times(vec2(beyond[0], beyond[1]))
+  size = corner + squares + squares.times(vec2(beyond[2], beyond[3])) - low
+  (from, to) = (low + size * 0.01, low + size * 0.99)
+  is_covered = places(from.x, to.x, [1e-6, 0.3, 0.8])
+    .all(x => places(from.y, to.y, [3e-6, 0.1, 0.5, 0.9]).all(y => shape.hides(vec2(x, y))))
+
+  is_stroked = rng.chance(0.1)
+  stroke = if is_stroked { "stroke='red' stroke-width='1e-9'" } else { no_strokes[rng.below(4)] }
+  rule = if shape.is_even_odd { "evenodd" } else { "nonzero" }
+  found = samples.artwork_of(
+    "<path d='{shape.rings.map(line => "M{written(line)}").join("")}' fill-rule='{rule}' {stroke}/>{samples.ruler}",
+    "viewBox='{low.x} {low.y} {size.x} {size.y}'",
+  )
+  expect (found.strokes.size == 1) == (is_covered and not is_stroked)
+}
