@@ -88,16 +88,18 @@ and an open one with a fill and no stroke is closed. Curves are followed within 
 
 **Not drawn:**
 - What a browser wouldn't show: unused definitions, an editor's own data, and shapes that are hidden
-  by `display`, `visibility` or zero opacity, or have neither fill nor stroke.
-- The paper, which is a `rect` with no stroke that covers the whole `viewBox`, or without one the
-  width and height.
+  by `display`, `visibility` or zero opacity, or have neither fill nor stroke. A stroke of width 0
+  is no stroke.
+- The paper, which is any shape with no stroke whose fill covers the canvas. That's the `viewBox`,
+  or without one the width and height. It may fall short at the left and right by 1% of the width,
+  and at the top and bottom by 1% of the height.
 - Whatever a later shape's fill covers. Only a plain, opaque color covers, and not if the shape has
   its own clip, mask or filter. In a group that's see-through, clipped, masked or filtered, it
   covers only that group's shapes. A line along the fill's edge is shared.
 
 **Limits:**
-- Only what remains is scaled to fill the page. Colors, stroke widths, dashes, markers, clipping,
-  masks, filters and the canvas's edges are otherwise ignored.
+- Only what remains is scaled to fill the page. Colors, other stroke widths, dashes, markers,
+  clipping, masks, filters and the canvas's edges are otherwise ignored.
 - Styles come from attributes, `style`, and a style sheet's rules for a plain class, id or element
   name. Other rules, such as `g > .fur` or those under `@media`, are ignored.
 - No other file is ever read.
@@ -181,8 +183,9 @@ curves, shaky hand-drawn shapes and pages of small shapes.
 - An SVG of random straight shapes on squared paper gives exactly the lines that a slow model finds
   visible, also in nested groups that are clipped, masked or filtered. Of a random pile of disks,
   what shows is drawn and nothing else, give or take about 0.2 mm at a fill's edge.
+- A random straight shape is the paper just when a slow model finds the canvas under it.
 - Random curves and arcs are followed within the tolerance, and a random curve between two fills is
   drawn once. The 0.1 mm on the page is measured on circles, at sizes from 1e-200 to 1e200.
-- The rest of SVG is tested on examples: its XML, shapes, transforms, styles, paper, what's left out
+- The rest of SVG is tested on examples: its XML, shapes, transforms, styles, what's left out
   and each refusal.
 - Neither a save that fails nor two runs at once leave a key beside another puzzle.

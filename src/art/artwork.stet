@@ -67,7 +67,12 @@ fn lines(shapes: [Shape]) -> List<Line> {
     zoom = zoom_for(window)
     layers = shapes.map(shape => {
       // The paper may be far larger than all the rest.
-      extent = if shape.is_paper { Bounds.of(shape.subpaths[0].points()) } else { whole }
+      extent = if shape.is_paper {
+        Bounds.of(shape.subpaths.flat_map(subpath => subpath.points()))
+      } else {
+        whole
+      }
+
       precision = Precision {
         fine: tolerance / zoom,
         coarse: tolerance / zoom_for(extent),

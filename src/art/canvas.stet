@@ -1,6 +1,7 @@
 // The area that an SVG says its picture takes up.
 import vectors { Vec2, vec2 }
 import ./curves { Bounds, Precision, Subpath }
+import ./fill { Fill }
 import ./numbers { Units, usual_font_size }
 import ./transform { Transform }
 
@@ -11,8 +12,11 @@ pub data Canvas { area: Bounds, stretch: Transform = Transform {}, loose: List<T
 // What a browser gives a picture that has no size.
 const usual_size = vec2(300.0, 150.0)
 
-// Sizes in different units seldom agree in every digit.
-const slack = 1e-5
+// The paper may fall short of each edge by this share of the width or the height.
+const margin = 0.01
+
+// A shape that falls short by just the margin may seem to miss it in the last few digits.
+const slack = 1e-6
 
 // `root` is what the root element declares.
 pub fn Canvas.new(root: Map<Text, Text>) -> Canvas {
@@ -50,22 +54,16 @@ fn fixed_size(root: Map<Text, Text>, name: Str) -> F64? {
   if size > 0 { size } else { none }
 }
 
-// Whether the outline of a rect, which may be turned or rounded, has all of the canvas inside it.
-pub fn Canvas.is_within(self, rect: Subpath) -> Bool {
+// Whether a shape's fill has all of the canvas under it, apart from the margin.
+pub fn Canvas.is_under(self, subpaths: [Subpath], is_even_odd: Bool) -> Bool {
+  // Here the canvas is a square of size 1.
   (low, size) = (@stretch.apply(@area.low), @stretch.turn(@area.size()))
-  square = Bounds { low: vec2(0.0, 0.0), high: vec2(1.0, 1.0) }
-  line = rect
-    .map(point => (point - low).over(size))
-    .flatten(Precision { fine: slack, coarse: 1, window: square })
+  inner = Bounds { low: vec2(0.0, 0.0), high: vec2(1.0, 1.0) }.grown(-margin - slack)
+  outline = subpaths.map(subpath => subpath.map(point => (point - low).over(size)))
 
-  // Inside a convex outline, every side goes the same way round.
-  var turns = List<F64>()
-  for corner in square.grown(-slack).corners() {
-    for i in 1..line.size {
-      side = line[i] - line[i - 1]
-      if side.length() > slack { turns.push(side.cross(corner - line[i])) }
-    }
-  }
-
-  turns.any(turn => turn > 0) != turns.any(turn => turn < 0)
+  // Most shapes are plainly too small, which saves following their curves.
+  hull = Bounds.of(outline.flat_map(subpath => subpath.points()))
+  if not inner.corners().all(corner => hull.meets(Bounds.of([corner]))) { return false }
+  precision = Precision { fine: slack, coarse: F64.infinity(), window: inner }
+  Fill(outline.map(subpath => subpath.flatten(precision)), is_even_odd).encloses(inner)
 }

@@ -2,6 +2,7 @@
 import vectors { Vec2, vec2 }
 import /src/grid { Side }
 import /src/overlap { Overlap, rounding, sliver }
+import /src/page
 import ./curves { Bounds }
 
 // Each of the level `bands` lists the edges that reach into it.
@@ -119,6 +120,20 @@ pub fn Fill.over(self, side: Side, zoom: F64, shared: [Overlap] = []) -> List<Sp
   }
 
   spans
+}
+
+// Whether all of a box is filled. Any part that isn't would have a border in it, so it's enough to
+// look along the box's sides, and along the edges that are inside it.
+pub fn Fill.encloses(self, box: Bounds) -> Bool {
+  (frame, zoom) = (Fill([box.corners().list()], false), page.zoom_for(box.size()))
+  frame.edges.all(side => @is_all_over(side, zoom))
+    and @edges.all(edge => frame.over(edge, zoom).all(span => {
+      @is_all_over(Side { from: span.start.at, to: span.end.at }, zoom)
+    }))
+}
+
+fn Fill.is_all_over(self, side: Side, zoom: F64) -> Bool {
+  @over(side, zoom).sum(span => span.end.along - span.start.along) >= side.length() * zoom - sliver
 }
 
 // The most that a shared edge is from the side here, or 0 if none is shared.

@@ -1,6 +1,6 @@
 // Reads SVG's numbers and lengths.
 import scan { Scanner }
-import vectors { Vec2 }
+import vectors { Vec2, vec2 }
 
 pub const spaces = ascii_set(" \t\r\n\u{c}")
 pub const letters = ascii_set_where(c => c is 'a'..='z' | 'A'..='Z' | '%')
@@ -59,6 +59,13 @@ pub const usual_font_size = 16.0
 
 // What the relative units stand for.
 pub data Units { viewport: Vec2<F64>, font_size: F64, root_font_size: F64 }
+
+// For a length whose size doesn't matter.
+pub const any_units = Units {
+  viewport: vec2(1.0, 1.0),
+  font_size: usual_font_size,
+  root_font_size: usual_font_size,
+}
 
 // A length in the drawing's own units, where `whole` is 100%.
 pub fn Units.length(self, text: Str, whole: F64) -> F64? {

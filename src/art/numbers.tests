@@ -1,5 +1,3 @@
-import vectors { vec2 }
-
 // Each test that needs units uses these.
 pub const units = Units { viewport: vec2(200.0, 100.0), font_size: 10.0, root_font_size: 16.0 }
 

@@ -14,7 +14,13 @@ import ./xml { Element }
 
 // `element` is the index of the one that it's from. Until the walk ends, `is_paper` marks each
 // shape that would be the paper if it were large enough.
-pub data Shape { element: Size, subpaths: List<Subpath>, is_paper: Bool, cover: Cover? }
+pub data Shape {
+  element: Size,
+  subpaths: List<Subpath>,
+  is_even_odd: Bool,
+  is_paper: Bool,
+  cover: Cover?,
+}
 
 pub data Scene { shapes: List<Shape>, left_out: Set<Omission> }
 
@@ -244,7 +250,7 @@ fn Walk.target(self, document: Document, index: Size) -> Size {
 
 fn Walk.find_paper(edit self, canvas: Canvas) {
   for edit shape in @shapes {
-    shape.is_paper = shape.is_paper and canvas.is_within(shape.subpaths[0])
+    shape.is_paper = shape.is_paper and canvas.is_under(shape.subpaths, shape.is_even_odd)
   }
 }
 
@@ -290,17 +296,16 @@ fn Walk.draw(
     for edit subpath in subpaths { subpath.close() }
   }
 
-  is_paper = figure == :rect
-    and not style.is_stroked()
-    and document.canvas.loose.all(side => given.values.get(side)?.ends_with("%") == true)
+  // Only a percentage is sure to reach across a side that's left to the browser.
+  is_paper = not style.is_stroked()
+    and document.canvas.loose.all(
+      side => figure == :rect and given.values.get(side)?.ends_with("%") == true
+    )
+  is_even_odd = style.has(:even_odd)
   covers = is_filled and style.fill() == :on and context.first_covered < @shapes.size
-  cover: Cover? = if covers {
-    Cover { is_even_odd: style.has(:even_odd), first: context.first_covered }
-  } else {
-    none
-  }
+  cover: Cover? = if covers { Cover { is_even_odd, first: context.first_covered } } else { none }
 
-  var shape = Shape { element: index, subpaths, is_paper, cover }
+  var shape = Shape { element: index, subpaths, is_even_odd, is_paper, cover }
   shape.move(context.transform, document)
   @shapes.push(shape)
 }

@@ -152,7 +152,7 @@ test "uses that multiply are refused before they fill the memory" {
   expect refusal("<defs>{content}</defs><use href='#50'/>") == too_many
 }
 
-test "a rect with no stroke that covers the canvas is the paper" {
+test "a shape with no stroke that covers the canvas, or all but 1% at each edge, is the paper" {
   box = "viewBox='10 10 40 20'"
   (root, content, is_paper) = each(
     (box, "<rect x='10' y='10' width='100%' height='100%'/>", true),
@@ -169,11 +169,20 @@ test "a rect with no stroke that covers the canvas is the paper" {
     ("", "<rect width='100%' height='100%'/>", true),
     ("", "<rect width='900' height='900'/>", false),
     (box, "<rect width='100%' height='100%'/>", false),
-    (box, "<rect x='10' y='10' width='39.9' height='20'/>", false),
-    (box, "<rect x='10' y='10' width='40' height='20' rx='1'/>", false),
+    (box, "<rect x='10' y='10' width='39.5' height='20'/>", false),
+    (box, "<rect x='10.4' y='10.2' width='39.2' height='19.6'/>", true),
+    (box, "<rect x='10' y='10.21' width='40' height='20'/>", false),
+    (box, "<rect x='10' y='10' width='40' height='20' rx='.9'/>", true),
+    (box, "<rect x='10' y='10' width='40' height='20' rx='1.1'/>", false),
     (box, "<rect x='10' y='10' width='40' height='20' transform='rotate(5 30 20)'/>", false),
     (box, "<rect width='99' height='99' stroke='red'/>", false),
-    (box, "<path d='M0 0H99V99H0'/>", false),
+    (box, "<path d='M0 0H99V99H0'/>", true),
+    (box, "<path d='M0 0H99V99H40L30 29 20 99H0'/>", false),
+    (box, "<path d='M10 10H50V30zM10 10V30H50z'/>", true),
+    (box, "<circle cx='30' cy='20' r='22'/>", true),
+    (box, "<circle cx='30' cy='20' r='21.8'/>", false),
+    (box, "<circle r='1e200'/>", true),
+    ("", "<circle r='900' width='100%' height='100%'/>", false),
   )
   expect samples.artwork_of(content + ruler, root).strokes.size == if is_paper { 1 } else { 2 }
 }

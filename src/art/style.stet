@@ -18,6 +18,7 @@ pub table Property | css_name: Str    | initial: Level | is_inherited: Bool {
   even_odd         | "fill-rule"      | :off           | true
   stroke           | "stroke"         | :off           | true
   stroke_opacity   | "stroke-opacity" | :on            | true
+  stroke_width     | "stroke-width"   | :on            | true
   caps             | "stroke-linecap" | :off           | true
   clip             | "clip-path"      | :off           | false
   mask             | "mask"           | :off           | false
@@ -37,7 +38,10 @@ pub fn Style.level(self, property: Property) -> Level { @levels[Int(property)] }
 pub fn Style.has(self, property: Property) -> Bool { @level(property) != :off }
 
 pub fn Style.fill(self) -> Level { @paint(:fill, :fill_opacity) }
-pub fn Style.is_stroked(self) -> Bool { @paint(:stroke, :stroke_opacity) != :off }
+
+pub fn Style.is_stroked(self) -> Bool {
+  @has(:stroke_width) and @paint(:stroke, :stroke_opacity) != :off
+}
 
 fn Style.paint(self, paint: Property, opacity: Property) -> Level {
   color = if @level(paint) == :current { @level(:color) } else { @level(paint) }
@@ -87,6 +91,7 @@ fn Property.read(self, value: Str, patterns: Set<Text>) -> Level? {
     :caps => choice(word, off: ["butt"], on: ["round", "square"])
     :own_box => choice(word, off: ["view-box"], on: ["fill-box", "stroke-box"])
     :opacity | :fill_opacity | :stroke_opacity => read_opacity(word)
+    :stroke_width => read_width(word)
     :color => read_color(word)
     :fill | :stroke => read_paint(value, patterns)
   }
@@ -108,6 +113,12 @@ fn read_opacity(word: Str) -> Level? {
       try word.to_float()
     }
   )
+}
+
+// It's 0 or not, whatever its units stand for.
+fn read_width(word: Str) -> Level? {
+  width = try numbers.any_units.length(word, 100)
+  if width < 0 { none } else if width == 0 { :off } else { :on }
 }
 
 // A color that has to be worked out is taken to show, and not to cover.

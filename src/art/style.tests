@@ -37,7 +37,18 @@ test "a fill is solid, can be seen through, or doesn't show" {
   expect style_of(outer, inner).fill() == wanted
 }
 
-expect style_of("stroke='red' stroke-width='0'", "").is_stroked()
+test "a stroke of width 0 is none, and any other width is a stroke" {
+  (outer, inner, is_stroked) = each(
+    ("stroke-width='0'", "", false),
+    ("stroke-width='2'", "style='stroke-width: 0%'", false),
+    ("stroke-width='0px'", "stroke-width='-1'", false),
+    ("stroke-width='0'", "stroke-width='.001em'", true),
+    ("stroke-width='0'", "stroke-width='initial'", true),
+    ("", "stroke-width='-1'", true),
+  )
+  expect style_of("stroke='red' {outer}", inner).is_stroked() == is_stroked
+}
+
 expect not style_of(each("", "stroke='red' stroke-opacity='0'"), "").is_stroked()
 
 test "visibility is inherited, and a mask isn't" {
