@@ -541,3 +541,36 @@ test "a tile that leaves a margin of 2% gets dots" with scenarios {
     expect run_command("tile.svg out") == CommandResult { stdout: report("40, from 1 to 40", 1, 0) }
   })
 }
+
+test "a style that isn't followed is reported" with scenarios {
+  (content, plain, lifts, left_out) = each(
+    (
+      "<style>.g circle \{ stroke: black }</style><g class='g'><circle cx='50' cy='60' r='15' fill='none'/></g><text x='10' y='98'>Camp</text>",
+      "",
+      0,
+      "style, text",
+    ),
+    (
+      "<rect x='40' y='60' width='20' height='10' style='translate: 0 10px'/>",
+      "<rect x='40' y='60' width='20' height='10'/>",
+      1,
+      "style",
+    ),
+  )
+  check_same_pages(
+    on_canvas(tent + content),
+    on_canvas(tent + plain),
+    report("40, from 1 to 40", lifts, 0) + "Left out: {left_out}\n",
+  )
+}
+
+test "a plain rule applies after <!--, and a rule for a cursor says nothing" with scenarios {
+  sheet =
+    `<style><![CDATA[<!-- .a { stroke: black } svg > circle { cursor: pointer } -->]]></style>`
+  circle = "<circle cx='50' cy='60' r='15' class='a' fill='none'/>"
+  check_same_pages(
+    on_canvas(sheet + tent + circle),
+    on_canvas(tent + circle.replace("class='a'", "stroke='black'")),
+    report("40, from 1 to 40", 1, 4),
+  )
+}
