@@ -1,0 +1,129 @@
+// Each kind of style, given in each way, against what a browser shows for it.
+import ./samples { artwork_of, ruler, sketch_of }
+
+// A style, what the bar has besides, and plain attributes that look the same in Chromium.
+data Effect { style: Str, base: Str = "", same: Str }
+
+const followed: List<Effect> = [
+  Effect { style: "stroke: red", base: "fill='none'", same: "stroke='red'" },
+  Effect { style: `\73 troke: red`, base: "fill='none'", same: "stroke='red'" },
+  Effect { style: "stroke-width: 0", base: "fill='none' stroke='red'", same: "fill='none'" },
+  Effect { style: "display: none", same: "fill='none'" },
+  Effect { style: "display: block", base: "display='none'", same: "" },
+  Effect { style: "visibility: hidden !important", same: "fill='none'" },
+  Effect { style: "opacity: 1", base: "opacity='0'", same: "" },
+  Effect { style: "fill: url(#%C3%A9.1)", same: "" },
+  Effect { style: `fill: url(#é\.1)`, same: "" },
+  Effect {
+    style: "transform: translate(5px, 0) rotate(90deg)",
+    same: "transform='translate(5) rotate(90)'",
+  },
+  Effect {
+    style: "transform-origin: 5px 0",
+    base: "transform='scale(2)'",
+    same: "transform='matrix(2 0 0 2 -5 0)'",
+  },
+  Effect { style: "x: 5px", same: "x='5'" },
+  Effect { style: "font-size: 5px", base: "x='1em'", same: "x='5'" },
+]
+
+const unusual: List<Effect> = [
+  Effect { style: "translate: 20px 20px", same: "x='20' y='20'" },
+  Effect { style: "rotate: 90deg", same: "transform='rotate(90)'" },
+  Effect { style: "scale: 2", same: "transform='scale(2)'" },
+  Effect { style: "-webkit-transform: scale(2)", same: "transform='scale(2)'" },
+  Effect { style: "offset-path: path('M20 5h1')", same: "x='20' y='5'" },
+  Effect { style: "animation: vanish 0s forwards", same: "fill='none'" },
+  Effect { style: "all: initial", same: "fill='none'" },
+  Effect { style: "stroke: ButtonText", base: "fill='none'", same: "stroke='red'" },
+  Effect { style: "--paint: none; fill: var(--paint)", same: "fill='none'" },
+  Effect { style: "--show: none; display: var(--show)", same: "fill='none'" },
+  Effect { style: "display: contents", same: "fill='none'" },
+  Effect { style: "opacity: calc(1)", base: "opacity='0'", same: "" },
+  Effect {
+    style: "stroke-width: calc(0px)",
+    base: "fill='none' stroke='red'",
+    same: "fill='none'",
+  },
+  Effect { style: "x: calc(2px + 3px)", same: "x='5'" },
+  Effect { style: "font: 5px serif", base: "x='1em'", same: "x='5'" },
+  Effect { style: "font-size: large", base: "x='1em'", same: "x='18'" },
+  Effect { style: "transform: rotateZ(90deg)", same: "transform='rotate(90)'" },
+  Effect { style: "transform: initial", base: "transform='scale(2)'", same: "" },
+  Effect { style: "transform: rotate(90 50 50)", same: "" },
+  Effect {
+    style: "transform: translate(5, 5)",
+    base: "transform='scale(2)'",
+    same: "transform='scale(2)'",
+  },
+  Effect {
+    style: "transform-origin: 5 5",
+    base: "transform='scale(2)'",
+    same: "transform='scale(2)'",
+  },
+  Effect {
+    style: "transform-origin: calc(5px) 0",
+    base: "transform='scale(2)'",
+    same: "transform='matrix(2 0 0 2 -5 0)'",
+  },
+]
+
+const harmless: List<Str> = [
+  "cursor: pointer",
+  "--fur: tan; stroke-linejoin: round; stroke-dasharray: 1 2",
+  "font: 9px serif; font-size: medium; -inkscape-font-specification: Sans",
+  "translate: none; animation: none; enable-background: new",
+]
+
+// The style goes in place of STYLE, and reaches the bar in a browser. The first is its own.
+const plain_ways: List<Str> = [
+  "",
+  `<style>rect { STYLE }</style>`,
+  `<style>g, .a{STYLE}</style>`,
+  `<style>#\31 b { STYLE }</style>`,
+  `<style>.c\.d { STYLE</style>`,
+  `<style><![CDATA[<!-- .a { STYLE } -->]]></style>`,
+  `<style><![CDATA[<!-- .z { fill: red } --> @charset "x"; .a { STYLE }]]></style>`,
+  `<style>.a { &amp;:hover { cursor: help } STYLE }</style>`,
+  `<style>@font-face { src: url(a;b) } /* } */ .a { content: "}"; STYLE }</style>`,
+  `<style media='print, only screen' type='Text/CSS'>.a { STYLE }</style>`,
+]
+
+const other_ways: List<Str> = [
+  `<style>.g rect { STYLE }</style>`,
+  `<style>.z, g > .a { STYLE }</style>`,
+  `<style>rect.a:first-child { STYLE }</style>`,
+  `<style>[class~=a] { STYLE }</style>`,
+  `<style>.g { .a { STYLE } }</style>`,
+  `<style>@media screen { .a { STYLE } }</style>`,
+  `<style>@layer one { @supports (fill: red) { .a { STYLE } } }</style>`,
+  `<style media='(min-width: 1px)'>.a { STYLE }</style>`,
+  `<style xmlns='http://www.w3.org/1999/xhtml'>.a { STYLE }</style>`,
+]
+
+fn bar(attributes: Str) -> Text {
+  "{ruler}<linearGradient id='é.1'/><g class='g'><rect id='1b' class='a c.d' width='30' height='10' {attributes}/></g>"
+}
+
+fn styled(way: Str, style: Str, base: Str) -> Text {
+  if way == "" { bar("{base} style=\"{style}\"") } else { way.replace("STYLE", style) + bar(base) }
+}
+
+fn is_reported(content: Str) -> Bool { not artwork_of(content).left_out.is_empty() }
+
+test "a usual style applies by any plain rule, and nothing is reported" {
+  effect = each(followed)
+  content = styled(each(plain_ways), effect.style, effect.base)
+  expect sketch_of(content) == sketch_of(bar(effect.same)) and not is_reported(content)
+}
+
+test "any style gives what a browser shows, or is reported" {
+  effect = each(followed + unusual)
+  content = styled(each(plain_ways + other_ways), effect.style, effect.base)
+  expect is_reported(content) or sketch_of(content) == sketch_of(bar(effect.same))
+}
+
+test "a style that can't change what shows says nothing, however it's given" {
+  content = styled(each(plain_ways + other_ways), each(harmless), "")
+  expect sketch_of(content) == sketch_of(bar("")) and not is_reported(content)
+}
