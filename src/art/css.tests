@@ -21,6 +21,8 @@ test "the strongest declaration wins" {
 test "other rules are passed over" {
   other = each(
     `g .a, .a:hover, rect.a, .ab, #a, i { fill: lost }`,
+    `.1, #-1, .a\ b, \.a, .a.b { fill: lost }`,
+    `.a { .b { fill: lost } }`,
     `/* .a { fill: lost } */`,
     `@import url("a;b.css");`,
     `@media print { .b { fill: lost } .a { fill: lost } }`,

@@ -1,5 +1,6 @@
 // Finds the shapes that a browser would show, in the order that it would paint them.
 import vectors { Vec2 }
+import html/css_syntax
 import ./canvas { Canvas }
 import ./cover { Cover }
 import ./css { Sheet }
@@ -78,9 +79,9 @@ fn Document.new(elements: [Element]) -> Document {
 }
 
 fn is_for_screens(sheet: Element) -> Bool {
-  media = (sheet.attributes.get("media") else "").lower_ascii()
-  (sheet.attributes.get("type") else "") is "" | "text/css"
-    and media.split(',').any(medium => medium.trim() is "" | "all" | "screen")
+  media = sheet.attributes.get("media") else ""
+  (sheet.attributes.get("type") else "").lower_ascii() is "" | "text/css"
+    and (media.is_blank() or css_syntax.evaluate_media(media, (_, _) => none) == true)
 }
 
 // What's done with an element. Those with no role, such as definitions, show nothing by themselves.

@@ -133,7 +133,8 @@ const quotes = ascii_set(" \"'")
 fn read_paint(value: Str, patterns: Set<Text>) -> Level? {
   if not value.bytes.starts_with_no_case_ascii("url(") { return read_plain_paint(value) }
   (address, fallback) = css_syntax.cut_outside(value[4..], ")")
-  if address.trim_chars(quotes).strip_prefix("#") is some(id) and patterns.has(id) {
+  if css.unescape(address.trim_chars(quotes)).strip_prefix("#") is some(id)
+      and (patterns.has(id) or patterns.has(id.percent_decode() else id)) {
     return :partly
   }
 

@@ -79,7 +79,7 @@ const harmless: List<Str> = [
 const plain_ways: List<Str> = [
   "",
   `<style>rect { STYLE }</style>`,
-  `<style>g, .a{STYLE}</style>`,
+  `<style>circle, .a{STYLE}</style>`,
   `<style>#\31 b { STYLE }</style>`,
   `<style>.c\.d { STYLE</style>`,
   `<style><![CDATA[<!-- .a { STYLE } -->]]></style>`,
