@@ -13,7 +13,7 @@ None.
 7. With enough dots for the longest line's corners, no corner of my drawing is lost: each is within 3 mm of a line of the key, drawn or printed.
 8. My child never draws a stretch of my drawing twice, or draws one that's already printed, and no part of my drawing goes missing for being shared. The pencil's shortcuts aren't stretches of my drawing.
 9. I'm warned exactly when the key loses a corner or misses my drawing by over 6 mm, and a count that the warning suggests gives a puzzle with no warning.
-10. Every outline that shows in my SVG is in the drawing, unless it's the paper or the report says that it was left out. Nothing hidden or covered is drawn.
+10. Every outline that shows in my SVG is in the drawing, in its place, unless it's the paper or the report says that something was left out. Nothing hidden or covered is drawn.
 11. An SVG of straight lines gives the same pages as its visible lines given as points.
 12. No file but my drawing is ever read.
 13. The labels begin at my number and go up by the chosen step, and the report and both pages agree on them.
@@ -50,7 +50,10 @@ None.
 - An SVG is in UTF-8, or in UTF-16 with a byte order mark. If it declares another encoding, it's read as Latin-1. It needn't declare its namespaces.
 - A DOCTYPE's own entities are expanded, and those in other files are empty. Entities that nest over 40 deep, or add over 10 MB and 100 times the file's size, are broken XML.
 - The 100,000 elements are all those in the file, and for each `use` that's followed, its target and all inside that again.
-- A negative size or radius is a bad length, and an odd count of numbers is bad points. Any other bad style, and a bad `viewBox` or canvas size, is ignored as in a browser.
+- A negative size or radius is a bad length, and an odd count of numbers is bad points. A bad `viewBox` or canvas size is ignored as in a browser. So is any other bad style, but it's reported if it's of a kind that matters.
+- The styles that matter are those for display, visibility, opacity, paint and `color`, stroke width and caps, fill rule, clips, masks, filters, blending, transforms, a shape's measures and animation. Font sizes matter only if a length is in font units. Dashes, markers and a gradient's stops never do.
+- `style` is also reported for a style sheet in another file or for other media, for an element that animates a style that matters, and for a transform from the own box of a `use`, or of a group that holds something turned or not drawn.
+- A transform that a browser ignores for its form, such as `rotate(20deg)` in an attribute or `rotate(20)` in a style, is ignored and reported. So is a transform or a length that has to be worked out, as with `var` or `calc`, and a style's transform in three dimensions. They aren't refused.
 - A fill or a stroke that's wholly transparent, or names a missing gradient and no other color, is none. A color such as `var(--fur)` shows, and doesn't cover. A fill whose points are all in a row shows nothing, and neither does a stroke of no length, unless its caps are round or square.
 - A `switch` shows the first child that an English-speaking browser would. An `em` is the font size, which starts at 16, and an `ex` is half that. With no `viewBox` and no size, percentages are of 300 by 150, and only a `rect` that's sized in them can be the paper.
 - A broken `use` isn't refused if it's hidden, or in a definition that nothing uses.

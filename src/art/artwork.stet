@@ -22,14 +22,18 @@ const max_rounds = 8
 
 // Returns none if the file doesn't begin like an SVG.
 pub fn read(file: [u8]) -> Artwork? {
-  elements = xml.parse(try xml.decode(file), max_elements) catch e {
+  text = try (xml.decode(file) catch broken { fail Problem.broken(broken) })
+  elements = xml.parse(text, max_elements) catch e {
     fail match e {
       xml.Broken(broken) => Problem.broken(broken)
       xml.TooManyElements(_) => Problem.too_many_elements
     }
   }
 
-  scene = Scene(elements)
+  var scene = Scene(elements)
+
+  // This names a style sheet in another file.
+  if text.contains("<?xml-stylesheet") { scene.left_out.add(:style) }
   strokes = lines(near_unit_size(scene.shapes)).map(points => Stroke { points })
   if strokes.is_empty() { fail Problem.no_lines(scene.left_out) }
   Artwork { strokes, left_out: scene.left_out }

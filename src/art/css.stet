@@ -3,13 +3,24 @@ import scan { Scanner }
 import html/css_syntax
 import ./xml { Element }
 
-pub data Declaration { name: Text, value: Text, is_important: Bool = false }
+pub data Declaration {
+  name: Text,
+  value: Text,
+  is_important: Bool = false,
+  is_attribute: Bool = false,
+}
 
 type Selector = tag(Text) | class(Text) | id(Text)
 
-// Each declaration is kept under its selector, with its place in the order of them all. Only a
-// plain class, id or element name counts as a selector.
-pub type Sheet { rules: Map<Selector, List<(Int, Declaration)>> = Map(), count: Int = 0 }
+// Only a plain class, id or element name counts as a selector. `rules` has the places in `plain` of
+// each one's declarations, and those for any other selector are `skipped`. A sheet `is_partial` if
+// some of its rules couldn't be read at all.
+pub type Sheet {
+  rules: Map<Selector, List<Size>> = Map(),
+  pub readonly plain: List<Declaration> = [],
+  pub readonly skipped: List<Declaration> = [],
+  pub readonly is_partial: Bool = false,
+}
 
 pub fn Sheet.new() -> Sheet { Sheet {} }
 
@@ -17,9 +28,10 @@ pub fn Sheet.new() -> Sheet { Sheet {} }
 const at_rule_stops = ascii_set("\{;")
 const block_stops = ascii_set("\{;}")
 
-pub fn Sheet.add(edit self, source: Str) {
+// All the rules are skipped unless the sheet `applies`.
+pub fn Sheet.add(edit self, source: Str, applies: Bool = true) {
   text = css_syntax.strip_comments(source)
-  var rest = text.trim(), depth = 0, selectors = List<Selector>()
+  var rest = text.trim(), depth = 0, selectors = List<Selector?>()
   while not rest.is_empty() {
     // These once hid a sheet from browsers that had no styles.
     if depth == 0 and (rest.strip_prefix("<!--") else rest.strip_prefix("-->")) is some(after) {
@@ -30,14 +42,24 @@ pub fn Sheet.add(edit self, source: Str) {
     is_at_rule = rest.starts_with("@")
     stops = if depth > 0 { block_stops } else if is_at_rule { at_rule_stops } else { "\{" }
     end = css_syntax.find_outside(rest, stops)
+    piece = rest[..end]
+
+    // A quote or a bracket that's left open takes in the rules after it.
+    if (end == rest.size and piece.has('{')) or piece.bytes.starts_with_no_case_ascii("@import") {
+      @is_partial = true
+    }
+
     if rest.get(end) == '{' {
       if depth == 0 {
-        selectors = if is_at_rule { [] } else { plain_selectors(rest[..end]) }
+        selectors = css_syntax.split_outside(piece, ",").map(written => plain_selector(written))
       }
 
       depth += 1
     } else if depth > 0 {
-      if depth == 1 and declaration(rest[..end]) is some(found) { @keep(found, selectors) }
+      if declaration(piece) is some(found) {
+        if applies and depth == 1 { @keep(found, selectors) } else { @skipped.push(found) }
+      }
+
       if rest.get(end) == '}' { depth -= 1 }
     }
 
@@ -45,13 +67,14 @@ pub fn Sheet.add(edit self, source: Str) {
   }
 }
 
-fn Sheet.keep(edit self, found: Declaration, selectors: [Selector]) {
-  for selector in selectors { @rules.get_or_insert(selector, []).push((@count, found)) }
-  @count += 1
-}
+// A selector that isn't plain is none.
+fn Sheet.keep(edit self, found: Declaration, selectors: [Selector?]) {
+  if selectors.has(none) { @skipped.push(found) }
+  for each in selectors {
+    if each is some(selector) { @rules.get_or_insert(selector, []).push(@plain.size) }
+  }
 
-fn plain_selectors(list: Str) -> List<Selector> {
-  css_syntax.split_outside(list, ",").filter_map(written => plain_selector(written))
+  @plain.push(found)
 }
 
 fn plain_selector(written: Str) -> Selector? {
@@ -109,16 +132,21 @@ fn declaration(written: Str) -> Declaration? {
 
 // The weakest come first, so each overrides those before it, unless it can't be understood.
 pub fn Sheet.declared(self, element: Element) -> List<Declaration> {
-  var found = element.attributes.map((name, value) => Declaration { name, value: value.trim() })
+  var found = element.attributes.map((name, value) => Declaration {
+    name,
+    value: value.trim(),
+    is_attribute: true,
+  })
+
   classes = (element.attributes.get("class") else "").words().map(name => Selector.class(name))
   id = Selector.id(element.attributes.get("id") else "")
   for selectors in [[Selector.tag(element.name)].list(), classes, [id]] {
-    var matches = List<(Int, Declaration)>()
+    var matches = List<Size>()
     for selector in selectors {
       if @rules.get(selector) is some(rules) { matches.extend(rules) }
     }
 
-    found.extend(matches.sorted_by(each => each.0).map(each => each.1))
+    found.extend(matches.sorted().map(place => @plain[place]))
   }
 
   own = css_syntax.strip_comments(element.attributes.get("style") else "")

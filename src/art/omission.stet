@@ -1,9 +1,11 @@
-// The kinds of element that show in a browser, but can't be drawn here.
+// The kinds of element that show in a browser but can't be drawn here, and styles that aren't
+// followed.
 
 // They're in alphabetical order.
 pub table Omission | tag: Str {
   foreign_object   | "foreignObject"
   image            | "image"
+  style            | "style"
   svg              | "svg"
   symbol           | "symbol"
   text             | "text"
@@ -18,4 +20,4 @@ pub fn notice(left_out: Set<Omission>) -> Text? {
 expect notice(Set()) is none
 
 expect notice(Set.of(Omission.all.reversed()))
-  == "Left out: foreignObject, image, svg, symbol, text"
+  == "Left out: foreignObject, image, style, svg, symbol, text"

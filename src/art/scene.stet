@@ -3,7 +3,8 @@ import vectors { Vec2 }
 import html/css_syntax
 import ./canvas { Canvas }
 import ./cover { Cover }
-import ./css { Sheet }
+import ./css { Declaration, Sheet }
+import ./doubts { Doubts }
 import ./curves { Subpath }
 import ./figures { Figure, Measures }
 import ./numbers { Units }
@@ -28,7 +29,12 @@ pub data Scene { shapes: List<Shape>, left_out: Set<Omission> }
 pub fn Scene.new(elements: [Element]) -> Scene {
   if not is_svg(elements[0]) or elements[0].name != "svg" { fail Problem.not_svg }
   document = Document(elements)
-  var walk = Walk { count: elements.size, tasks: [:visit(0, Context { style: Style.initial() })] }
+  var walk = Walk {
+    count: elements.size,
+    doubts: document.doubts,
+    tasks: [:visit(0, Context { style: Style.initial() })],
+  }
+
   while walk.tasks.pop() is some(task) {
     match take task {
       :visit(index, context) => walk.visit(document, index, context)
@@ -38,13 +44,15 @@ pub fn Scene.new(elements: [Element]) -> Scene {
     }
   }
 
+  if walk.doubts.could_matter() { walk.left_out.add(:style) }
   Scene { shapes: take walk.shapes, left_out: take walk.left_out }
 }
 
 // Others are an editor's own data.
 fn is_svg(element: Element) -> Bool { element.namespace is "" | "http://www.w3.org/2000/svg" }
 
-// What holds for the whole file. `patterns` has the ids of its gradients and patterns.
+// What holds for the whole file. `patterns` has the ids of its gradients and patterns, and `doubts`
+// are about its style sheets and animations.
 type Document {
   elements: [Element],
   sheet: Sheet,
@@ -52,14 +60,18 @@ type Document {
   patterns: Set<Text>,
   canvas: Canvas,
   units: Units,
+  doubts: Doubts,
 }
 
 fn Document.new(elements: [Element]) -> Document {
   var sheet = Sheet(), ids = Map<Text, Size>(), patterns = Set<Text>()
   for index, element in elements {
     if element.attributes.get("id") is some(id) and id != "" { _ = ids.get_or_insert(id, index) }
+    if is_sheet(element) {
+      sheet.add(element.text, is_svg(element) and is_for_screens(element))
+    }
+
     if not is_svg(element) { continue }
-    if element.name == "style" and is_for_screens(element) { sheet.add(element.text) }
     if element.name is "linearGradient" | "radialGradient" | "pattern"
         and element.attributes.get("id") is some(id) {
       patterns.add(id)
@@ -75,13 +87,39 @@ fn Document.new(elements: [Element]) -> Document {
   }
 
   units = Units { ..usual, root_font_size: Style.initial().child(root, usual, patterns).font_size }
-  Document { elements, sheet, ids, patterns, canvas, units }
+  Document { elements, sheet, ids, patterns, canvas, units, doubts: doubts_about(sheet, elements) }
+}
+
+// A rule counts whether or not it matches anything.
+fn doubts_about(sheet: Sheet, elements: [Element]) -> Doubts {
+  var found = Doubts()
+  if sheet.is_partial { found.raise() }
+  for declared in sheet.plain { found.apply(declared) }
+  for declared in sheet.skipped { found.skip(declared) }
+  for element in elements {
+    if element.namespace == xhtml and element.name == "link" {
+      if (element.attributes.get("rel") else "").contains("stylesheet") { found.raise() }
+    } else if is_svg(element) and element.name is "animateMotion" | "animateTransform" {
+      found.raise()
+    } else if is_svg(element) and element.name is "animate" | "set" {
+      found.skip(Declaration { name: element.attributes.get("attributeName") else "", value: "" })
+    }
+  }
+
+  found
+}
+
+const xhtml = "http://www.w3.org/1999/xhtml"
+
+fn is_sheet(element: Element) -> Bool {
+  element.name == "style"
+    and (is_svg(element) or element.namespace == xhtml)
+    and (element.attributes.get("type") else "").lower_ascii() is "" | "text/css"
 }
 
 fn is_for_screens(sheet: Element) -> Bool {
   media = sheet.attributes.get("media") else ""
-  (sheet.attributes.get("type") else "").lower_ascii() is "" | "text/css"
-    and (media.is_blank() or css_syntax.evaluate_media(media, (_, _) => none) == true)
+  media.is_blank() or css_syntax.evaluate_media(media, (_, _) => none) == true
 }
 
 // What's done with an element. Those with no role, such as definitions, show nothing by themselves.
@@ -107,10 +145,9 @@ fn Document.role(self, index: Size, context: Context) -> Role? {
 
 // Illustrator hides its own data behind an extension that no browser has.
 fn meets_conditions(element: Element) -> Bool {
-  extension = element.attributes.get("requiredExtensions") else "http://www.w3.org/1999/xhtml"
+  extension = element.attributes.get("requiredExtensions") else xhtml
   languages = element.attributes.get("systemLanguage") else "en"
-  extension == "http://www.w3.org/1999/xhtml"
-    and languages.split(',').any(language => language.trim().cut('-').0 == "en")
+  extension == xhtml and languages.split(',').any(language => language.trim().cut('-').0 == "en")
 }
 
 // What an element passes on to those inside it. A bad transform matters only if something is drawn
@@ -132,24 +169,32 @@ data Context {
 type Task = visit(Size, Context) | leave(Size) | find_paper | place(Placing)
 
 // A transform that's measured from the element's own box, so it has to wait for its shapes. They
-// start at `first`.
-data Placing { element: Size, given: Measures, first: Size, outer: Transform }
+// start at `first`, and `unmeasured` is the walk's count before them.
+data Placing { element: Size, given: Measures, first: Size, outer: Transform, unmeasured: Int }
 
 // The next task is the last. They stand in for recursion, as a file may nest to any depth.
-// `following` has the `use` elements that it's inside, and `count` is of elements.
+// `following` has the `use` elements that it's inside, and `count` is of elements. `unmeasured`
+// counts what a browser takes into a group's box, where `shapes` has no such box: what isn't drawn,
+// and what's turned.
 type Walk {
   tasks: List<Task>,
   shapes: List<Shape> = [],
   left_out: Set<Omission> = Set(),
   following: Set<Size> = Set(),
   count: Int,
+  doubts: Doubts,
+  unmeasured: Int = 0,
 }
 
 fn Walk.visit(edit self, document: Document, index: Size, parent: Context) {
   role = document.role(index, parent) else return
-  declared = document.sheet.declared(document.elements[index])
+  var declared = document.sheet.declared(document.elements[index])
+  for each in declared { @doubts.apply(each) }
+  declared.retain(each => not doubts.is_set_aside(each))
   style = parent.style.child(declared, document.units, document.patterns)
-  if not style.has(:display) or not style.has(:opacity) { return }
+  if not style.has(:display) { return }
+  if not style.has(:opacity) or role is :omitted(_) { @unmeasured += 1 }
+  if not style.has(:opacity) { return }
 
   given = Measures {
     values: css.values(declared),
@@ -167,11 +212,13 @@ fn Walk.visit(edit self, document: Document, index: Size, parent: Context) {
       given,
       first: @shapes.size,
       outer: parent.transform,
+      unmeasured: @unmeasured,
     }))
 
     if index == 0 { @tasks.push(:find_paper) }
     context.transform = if index == 0 { document.canvas.stretch } else { Transform {} }
   } else if own_transform(given, Vec2.zero(), document.canvas.area.size()) is some(own) {
+    if own.is_flat() or own.is_turned() { @unmeasured += 1 }
     if own.is_flat() { return }
     context.transform = parent.transform.around(own)
   } else {
@@ -259,6 +306,12 @@ fn Walk.place(edit self, document: Document, placing: Placing) {
   box = curves.bounds(@shapes[placing.first..].flat_map(shape => shape.subpaths)) else return
   own = own_transform(placing.given, box.low, box.size())
     else fail Problem.in_element(document.elements[placing.element], "has a bad transform")
+
+  // A browser measures a `use` before its x and y. The root's box can only move the whole drawing.
+  is_box_unsure =
+    @unmeasured > placing.unmeasured or document.elements[placing.element].name == "use"
+  if is_box_unsure and placing.element != 0 and own != Transform {} { @doubts.raise() }
+  if own.is_flat() or own.is_turned() { @unmeasured += 1 }
   if own.is_flat() { @shapes.truncate(placing.first) }
   for edit shape in @shapes[placing.first..] { shape.move(placing.outer.around(own), document) }
 }
@@ -280,7 +333,11 @@ fn Walk.draw(
 ) {
   style = context.style
   is_filled = style.fill() != :off and figure != :line
-  if not style.has(:visibility) or not (is_filled or style.is_stroked()) { return }
+  if not style.has(:visibility) or not (is_filled or style.is_stroked()) {
+    @unmeasured += 1
+    return
+  }
+
   if context.omitted is some(kind) {
     @left_out.add(kind)
     return
@@ -290,7 +347,9 @@ fn Walk.draw(
     fail Problem.in_element(document.elements[index], what)
   }
 
+  given_count = subpaths.size
   subpaths.retain(subpath => shows(subpath, style))
+  @unmeasured += given_count - subpaths.size
   if subpaths.is_empty() { return }
   if context.problem is some(problem) { fail problem }
   if not style.is_stroked() {

@@ -27,6 +27,10 @@ pub table Property | css_name: Str    | initial: Level | is_inherited: Bool {
   own_box          | "transform-box"  | :off           | false
 }
 
+pub fn property_named(name: Str) -> Property? {
+  Property.all.first_where(each => each.css_name == name)
+}
+
 // There's a level for each property, in order.
 pub type Style { levels: List<Level>, pub readonly font_size: F64 }
 
@@ -62,7 +66,7 @@ pub fn Style.child(self, declared: [Declaration], units: Units, patterns: Set<Te
       style.font_size = size
     }
 
-    property = Property.all.first_where(each => each.css_name == name) else continue
+    property = property_named(name) else continue
     style.levels[Int(property)] = match value.lower_ascii() {
       "inherit" => @level(property)
       "initial" => property.initial
@@ -79,7 +83,35 @@ fn Style.unset(self, property: Property) -> Level {
   if property.is_inherited { @level(property) } else { property.initial }
 }
 
-// Returns none for a value that a browser would ignore.
+// Whether the level that's taken for this value is surely a browser's, and not a guess.
+pub fn Property.follows(self, value: Str) -> Bool {
+  word = value.lower_ascii()
+  if word is "inherit" | "initial" | "unset" | "revert" { return true }
+  not is_computed(word) and match self {
+    :display => word == "none" or boxes.has(word.trim_prefix("inline-"))
+    :color if word == "currentcolor" => true
+    :own_box if word == "stroke-box" => false
+    :fill | :stroke if word.strip_prefix("url(") is some(address) => {
+      fallback = css_syntax.cut_outside(address, ")").1 else ""
+      address.trim_chars(quotes).starts_with("#")
+        and (fallback.is_blank() or read_plain_paint(fallback.trim()) is not none)
+    }
+    else => @read(value, Set()) is not none
+  }
+}
+
+// The ways to be displayed that all come to the same in a drawing.
+const boxes: List<Str> = ["inline", "block", "flex", "grid", "table", "list-item"]
+
+// Whether a value has to be worked out from others.
+pub fn is_computed(value: Str) -> Bool {
+  lower = value.lower_ascii()
+  ["var(", "env(", "attr(", "calc(", "min(", "max(", "clamp(", "color-mix(", "light-dark("].any(
+    start => lower.contains(start)
+  )
+}
+
+// Returns none for a value that can't be read.
 fn Property.read(self, value: Str, patterns: Set<Text>) -> Level? {
   if value.is_empty() { return none }
   word = value.lower_ascii()

@@ -1,7 +1,8 @@
 // Each kind of style, given in each way, against what a browser shows for it.
+import ./omission { Omission }
 import ./samples { artwork_of, ruler, sketch_of }
 
-// A style, what the bar has besides, and plain attributes that look the same in Chromium.
+// A style, what the bar has besides, and plain attributes that look the same in a browser.
 data Effect { style: Str, base: Str = "", same: Str }
 
 const followed: List<Effect> = [
@@ -33,7 +34,6 @@ const unusual: List<Effect> = [
   Effect { style: "scale: 2", same: "transform='scale(2)'" },
   Effect { style: "-webkit-transform: scale(2)", same: "transform='scale(2)'" },
   Effect { style: "offset-path: path('M20 5h1')", same: "x='20' y='5'" },
-  Effect { style: "animation: vanish 0s forwards", same: "fill='none'" },
   Effect { style: "all: initial", same: "fill='none'" },
   Effect { style: "stroke: ButtonText", base: "fill='none'", same: "stroke='red'" },
   Effect { style: "--paint: none; fill: var(--paint)", same: "fill='none'" },
@@ -126,4 +126,60 @@ test "any style gives what a browser shows, or is reported" {
 test "a style that can't change what shows says nothing, however it's given" {
   content = styled(each(plain_ways + other_ways), each(harmless), "")
   expect sketch_of(content) == sketch_of(bar("")) and not is_reported(content)
+}
+
+test "a style that isn't followed is reported, though it may match nothing" {
+  content = each(
+    `<style>.z .y { fill: red }</style>`,
+    `<style>.z { rotate: 5deg }</style>`,
+    `<style>.a { animation: vanish 1s }</style>`,
+    `<style>#1b { display: none }</style>`,
+    `<style>@import "other.css";</style>`,
+    `<style media='print'>.a { display: none }</style>`,
+    `<style>.z { content: 'open } .a { display: none }</style>`,
+    `<?xml-stylesheet href='other.css'?>`,
+    `<link xmlns='http://www.w3.org/1999/xhtml' rel='stylesheet' href='other.css'/>`,
+    `<set href='#1b' attributeName='opacity' to='0'/>`,
+    `<animateTransform href='#1b' attributeName='transform' type='scale' to='2'/>`,
+    `<circle r='1' fill='url(other.svg#g)'/>`,
+    `<circle r='1' fill='none' stroke='bluish'/>`,
+    `<circle r='var(--size)'/>`,
+  )
+  expect artwork_of(content + bar("")).left_out == Set.of([Omission.style])
+  expect sketch_of(content + bar("")) == sketch_of(bar(""))
+}
+
+test "what a browser would ignore where it's written is ignored, and reported" {
+  (given, same) = each(
+    ("transform='{each("rotate(20deg)", "translate(5px)", "translateX(5)", "Scale(2)")}'", ""),
+    ("style='transform: {each("scale(2 2)", "scale (2)", "scale(2), scale(2)", "rotate(9)")}'", ""),
+    ("x='5' transform='scale(2)' transform-box='fill-box'", "x='5' transform='scale(2)'"),
+  )
+  expect sketch_of(bar(given)) == sketch_of(bar(same)) and is_reported(bar(given))
+}
+
+test "an attribute isn't taken for the style of that name, nor is an unused definition looked at" {
+  content = each(
+    bar("rotate='5' scale='2' translate='no' offset='1' fill=''"),
+    bar("") + "<marker><path d='M0 0H1V1' fill='context-stroke'/></marker>",
+    bar("") + "<style>@font-face \{ font-family: x; src: url(x.ttf) }</style>",
+    bar("") + "<animate attributeName='stop-color' to='red'/>",
+  )
+  expect sketch_of(content) == sketch_of(bar("")) and not is_reported(content)
+}
+
+test "a transform from a group's own box is reported, unless all that's in the box is drawn" {
+  (inside, is_unsure) = each(
+    ("", false),
+    ("<rect width='40' height='40' transform='rotate(90)'/><circle r='90' display='none'/>", false),
+    ("<rect width='40' height='40' fill='none'/>", true),
+    ("<rect width='40' height='40' visibility='hidden'/>", true),
+    ("<g opacity='0'><rect width='40' height='40'/></g>", true),
+    ("<path d='M0 0H90'/>", true),
+    ("<text visibility='hidden'>a</text>", true),
+    ("<circle r='40' transform='rotate(45)'/>", true),
+  )
+  style = "style='transform-box: fill-box; transform-origin: center'"
+  expect is_reported("<g transform='rotate(180)' {style}>{bar("")}{inside}</g>") == is_unsure
+  expect not is_reported("<g {style}>{bar("")}{inside}</g>")
 }

@@ -2,7 +2,7 @@
 import math { tau }
 import scan
 import vectors { Vec2, vec2 }
-import ./numbers { Quantity, Units }
+import ./numbers { Quantity, Units, any_units }
 
 // Where the two axes point, and where the origin goes.
 pub data Transform {
@@ -24,6 +24,9 @@ pub fn Transform.is_flat(self) -> Bool {
   (width, height) = (@x.max_abs_component(), @y.max_abs_component())
   width == 0 or height == 0 or (@x / width).cross(@y / height) == 0
 }
+
+// Whether an upright box is no longer upright after it.
+pub fn Transform.is_turned(self) -> Bool { (@x.y != 0 or @y.x != 0) and (@x.x != 0 or @y.y != 0) }
 
 pub fn shift(origin: Vec2<F64>) -> Transform { Transform { origin } }
 pub fn scale(x: F64, y: F64) -> Transform { Transform { x: vec2(x, 0.0), y: vec2(0.0, y) } }
@@ -59,6 +62,41 @@ pub fn parse(text: Str, units: Units, whole: Vec2<F64>) -> Transform? {
   }
 
   total
+}
+
+// Attributes and styles write transforms differently, and `parse` reads any mix of the two. This
+// says whether a browser would ignore one for being in the wrong form, or follow it in depth.
+pub fn is_set_aside(text: Str, is_attribute: Bool) -> Bool {
+  if parse(text, any_units, any_units.viewport) is none {
+    lower = text.lower_ascii()
+    return not is_attribute
+      and ["3d(", "z(", "rotatex(", "rotatey(", "perspective("].any(name => lower.contains(name))
+  }
+
+  not text.split(')').all(call => {
+    (name, some(inside)) = call.cut('(') else return true
+    values = numbers.quantities(inside) else panic("it was parsed")
+    if is_attribute {
+      name.trim_chars(separators) is "matrix" | "translate" | "scale" | "rotate" | "skewX" | "skewY"
+        and values.all(value => value.unit == "")
+    } else {
+      is_style_call(name.trim_start().lower_ascii(), inside.count(","), values)
+    }
+  })
+}
+
+const separators = ascii_set(", \t\r\n\u{c}")
+
+fn is_style_call(name: Str, commas: Int, values: [Quantity]) -> Bool {
+  name.bytes.find_in(separators) is none
+    and commas == values.size - 1
+    and (name != "rotate" or values.size == 1)
+    and (name == "matrix" or name.starts_with("scale") or have_units(values))
+}
+
+// A style's lengths and angles need units, unless they're 0.
+fn have_units(values: [Quantity]) -> Bool {
+  values.all(value => value.unit != "" or value.number == 0)
 }
 
 fn function(name: Str, values: [Quantity], units: Units, whole: Vec2<F64>) -> Transform? {
@@ -109,6 +147,12 @@ pub fn parse_origin(text: Str, units: Units, whole: Vec2<F64>) -> Vec2<F64>? {
   is_swapped = first is "top" | "bottom" or second is "left" | "right"
   (x, y) = if is_swapped { (second, first) } else { (first, second) }
   vec2(try units.length(as_length(x), whole.x), try units.length(as_length(y), whole.y))
+}
+
+// Whether a browser reads this `transform-origin` as `parse_origin` does.
+pub fn is_origin(text: Str, is_attribute: Bool) -> Bool {
+  parse_origin(text, any_units, any_units.viewport) is not none
+    and (is_attribute or text.words().all(word => have_units(numbers.quantities(word) else [])))
 }
 
 fn as_length(word: Str) -> Str {
