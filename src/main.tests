@@ -574,3 +574,16 @@ test "a plain rule applies after <!--, and a rule for a cursor says nothing" wit
     report("40, from 1 to 40", 1, 4),
   )
 }
+
+test "relative paths that meet give the pages of their points, with no lift" with scenarios {
+  check_same_pages(
+    """
+      <svg xmlns="http://www.w3.org/2000/svg" fill="none" stroke="black">
+      <path d="m0,60.1 71,-33.2 -16,39.8"/>
+      <path d="m55,66.7 45,9.8 -40.9,-43.2"/>
+      </svg>
+      """,
+    "0,60.1 71,26.9 55,66.7\n55,66.7 100,76.5 59.1,33.3",
+    report("40, from 1 to 40", 0, 8),
+  )
+}
