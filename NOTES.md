@@ -14,7 +14,7 @@ None.
 8. My child never draws a stretch of my drawing twice, or draws one that's already printed, and no part of my drawing goes missing for being shared. The pencil's shortcuts aren't stretches of my drawing.
 9. I'm warned exactly when the key loses a corner or misses my drawing by over 6 mm, and a count that the warning suggests gives a puzzle with no warning.
 10. Every outline that shows in my SVG is in the drawing, in its place, unless it's the paper or the report says that something was left out. Nothing hidden or covered is drawn.
-11. An SVG of straight lines gives the same pages as its visible lines given as points.
+11. An SVG of straight lines gives the same pages as its visible lines given as points, however its paths are written.
 12. No file but my drawing is ever read.
 13. The labels begin at my number and go up by the chosen step, and the report and both pages agree on them.
 14. `--start` changes only a puzzle's labels. If they don't fit, it's refused, and the dots never move. Starting at the usual first number gives the very same pages as leaving it out.
@@ -47,6 +47,7 @@ None.
 - The count that a warning suggests is larger than mine, and one dot fewer would be warned of or refused. It isn't always the smallest such count. Finding it shouldn't take longer than a refusal, so not every count is tried, and "Look at the key" doesn't mean that none would do.
 - The same drawing and options always give the same pages.
 - A run replaces the folder's puzzle.svg and key.svg, unless one of them is the drawing. If a save fails, the key may be missing, but it's never another puzzle's. Runs that save in the same folder take turns.
+- An SVG's relative numbers, sizes and transforms are worked out in decimal, so they give exactly the points that I'd write, if those have 15 digits or fewer. So does a crossing, if it has six decimals or fewer.
 - An SVG is in UTF-8, or in UTF-16 with a byte order mark. If it declares another encoding, it's read as Latin-1. It needn't declare its namespaces.
 - A DOCTYPE's own entities are expanded, and those in other files are empty. Entities that nest over 40 deep, or add over 10 MB and 100 times the file's size, are broken XML.
 - The 100,000 elements are all those in the file, and for each `use` that's followed, its target and all inside that again.

@@ -185,6 +185,8 @@ curves, shaky hand-drawn shapes and pages of small shapes.
 - An SVG of random straight shapes on squared paper gives exactly the lines that a slow model finds
   visible, also in nested groups that are clipped, masked or filtered. Of a random pile of disks,
   what shows is drawn and nothing else, give or take about 0.2 mm at a fill's edge.
+- Random straight lines with decimals give exactly their points, with any mix of absolute and
+  relative commands, as rects, and moved, scaled or turned by quarters.
 - A random straight shape is the paper just when a slow model finds the canvas under it.
 - Random curves and arcs are followed within the tolerance, and a random curve between two fills is
   drawn once. The 0.1 mm on the page is measured on circles, at sizes from 1e-200 to 1e200.

@@ -40,7 +40,8 @@ pub fn read(file: [u8]) -> Artwork? {
 }
 
 // At this size no product overflows or vanishes. Scaling by a power of two changes no digit, so it
-// doesn't change the pages either.
+// doesn't change the pages either. It does spoil decimals, so a drawing of any usual size is left
+// as it is.
 fn near_unit_size(take shapes: List<Shape>) -> List<Shape> {
   var largest = 0.0
   for shape in shapes {
@@ -51,6 +52,7 @@ fn near_unit_size(take shapes: List<Shape>) -> List<Shape> {
   }
 
   (_, exponent) = largest.frexp()
+  if exponent.abs() <= 32 { return shapes }
   var scaled = shapes
   for edit shape in scaled {
     for edit subpath in shape.subpaths {

@@ -4,6 +4,7 @@ import ./curves { Bounds, Precision, Subpath }
 import ./fill { Fill }
 import ./numbers { Units, usual_font_size }
 import ./transform { Transform }
+import ./decimals
 
 // `stretch` is how a browser distorts the picture to fit its size. The `loose` sides, "width" or
 // "height", are those that the file leaves to the browser.
@@ -24,7 +25,7 @@ pub fn Canvas.new(root: Map<Text, Text>) -> Canvas {
   if numbers.list(root.get("viewBox") else "") is some([x, y, across, down])
       and across > 0
       and down > 0 {
-    area = Bounds { low: vec2(x, y), high: vec2(x + across, y + down) }
+    area = Bounds { low: vec2(x, y), high: decimals.add(vec2(x, y), vec2(across, down)) }
     is_stretched = (root.get("preserveAspectRatio") else "").words().has("none")
     if is_stretched and (width, height) is (some(wide), some(high)) {
       return Canvas { area, stretch: transform.scale(wide / across, high / down) }

@@ -3,6 +3,7 @@ import math { tau }
 import vectors { Vec2, vec2 }
 import /src/geometry { distance_to_side }
 import ./transform
+import ./decimals
 
 // A curve is a cubic one, with its two handles and then its end.
 pub type Segment = straight(Vec2<F64>) | curve(Vec2<F64>, Vec2<F64>, Vec2<F64>)
@@ -101,7 +102,7 @@ pub fn Bounds.of(points: [Vec2<F64>]) -> Bounds {
   bounds
 }
 
-pub fn Bounds.size(self) -> Vec2<F64> { @high - @low }
+pub fn Bounds.size(self) -> Vec2<F64> { decimals.add(@high, -@low) }
 
 pub fn Bounds.corners(self) -> [Vec2<F64>; 4] {
   [@low, vec2(@high.x, @low.y), @high, vec2(@low.x, @high.y)]

@@ -4,6 +4,7 @@ import /src/grid { Side }
 import /src/overlap { Overlap, rounding, sliver }
 import /src/page
 import ./curves { Bounds }
+import ./decimals { tidied }
 
 // Each of the level `bands` lists the edges that reach into it.
 pub type Fill {
@@ -182,7 +183,9 @@ fn meeting(side: Side, edge: Side, slack: F64) -> Vec2<F64>? {
   if before.abs() <= slack { return edge.from }
   if after.abs() <= slack or (before < 0) == (after < 0) { return none }
 
-  var at = (edge.from * after - edge.to * before) / (after - before)
+  size = max(edge.from.max_abs_component(), edge.to.max_abs_component())
+  var at =
+    ((edge.from * after - edge.to * before) / (after - before)).map(part => tidied(part, size))
   for Side { from, to } in [side, edge] {
     if from.x == to.x { at.x = from.x }
     if from.y == to.y { at.y = from.y }

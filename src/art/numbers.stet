@@ -1,6 +1,7 @@
 // Reads SVG's numbers and lengths.
 import scan { Scanner }
 import vectors { Vec2, vec2 }
+import ./decimals { product }
 
 pub const spaces = ascii_set(" \t\r\n\u{c}")
 pub const letters = ascii_set_where(c => c is 'a'..='z' | 'A'..='Z' | '%')
@@ -93,6 +94,11 @@ pub fn Units.convert(self, quantity: Quantity, whole: F64) -> F64? {
     else => return none
   }
 
-  length = quantity.number * size / per
+  length = if per == 1 or per == 100 {
+    product(product(quantity.number, size), 1 / per)
+  } else {
+    quantity.number * size / per
+  }
+
   if length.is_finite() { length } else { none }
 }

@@ -3,6 +3,7 @@ import scan { Scanner }
 import vectors { Vec2, vec2 }
 import ./curves { Arc, Subpath }
 import ./numbers
+import ./decimals { add, sum }
 
 // Returns none if any of it is bad. A move that draws nothing makes no subpath.
 pub fn parse(text: Str) -> List<Subpath>? {
@@ -49,20 +50,21 @@ fn Pen.draw(edit self, command: Char, is_relative: Bool, edit input: Scanner) ->
 
   at = @current.end()
   base = if is_relative { at } else { Vec2.zero() }
-  (p, q, r) = (base + vec2(n[0], n[1]), base + vec2(n[2], n[3]), base + vec2(n[4], n[5]))
+  (p, q, r) =
+    (add(base, vec2(n[0], n[1])), add(base, vec2(n[2], n[3])), add(base, vec2(n[4], n[5])))
   last = replace(edit @handle, :neither)
   match command {
     'm' => @move_to(p)
     'l' => @current.line_to(p)
-    'h' => @current.line_to(vec2(base.x + n[0], at.y))
-    'v' => @current.line_to(vec2(at.x, base.y + n[0]))
+    'h' => @current.line_to(vec2(p.x, at.y))
+    'v' => @current.line_to(vec2(at.x, sum(base.y, n[0])))
     'c' => @cubic(p, q, r)
     's' => @cubic(if last is :cubic(handle) { at * 2 - handle } else { at }, p, q)
     'q' => @quadratic(p, q)
     't' => @quadratic(if last is :quadratic(handle) { at * 2 - handle } else { at }, p)
     'a' => @current.arc_to(
       Arc { radii: vec2(n[0], n[1]), degrees: n[2], is_large: n[3] == 1, is_clockwise: n[4] == 1 },
-      base + vec2(n[5], n[6]),
+      add(base, vec2(n[5], n[6])),
     )
     else => @close()
   }

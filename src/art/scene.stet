@@ -12,6 +12,7 @@ import ./omission { Omission }
 import ./problem { Fault, Problem, max_elements }
 import ./style { Style }
 import ./transform { Transform }
+import ./decimals
 import ./xml { Element }
 
 // `element` is the index of the one that it's from. Until the walk ends, `is_paper` marks each
@@ -320,7 +321,9 @@ fn Walk.place(edit self, document: Document, placing: Placing) {
 fn own_transform(given: Measures, corner: Vec2<F64>, whole: Vec2<F64>) -> Transform? {
   text = given.values.get("transform") else return Transform {}
   pivot = transform.parse_origin(given.values.get("transform-origin") else "", given.units, whole)
-  (try transform.parse(text, given.units, whole)).about(corner + (pivot else Vec2.zero()))
+  (try transform.parse(text, given.units, whole)).about(
+    decimals.add(corner, pivot else Vec2.zero())
+  )
 }
 
 fn Walk.draw(

@@ -3,6 +3,7 @@ import math { tau }
 import scan
 import vectors { Vec2, vec2 }
 import ./numbers { Quantity, Units, any_units }
+import ./decimals { add, times }
 
 // Where the two axes point, and where the origin goes.
 pub data Transform {
@@ -11,12 +12,24 @@ pub data Transform {
   origin: Vec2<F64> = vec2(0.0, 0.0),
 }
 
-pub fn Transform.apply(self, point: Vec2<F64>) -> Vec2<F64> { @turn(point) + @origin }
+pub fn Transform.apply(self, point: Vec2<F64>) -> Vec2<F64> {
+  add(@turn_as_written(point), @origin)
+}
+
+// This is quicker, for a direction that no file gives.
 pub fn Transform.turn(self, way: Vec2<F64>) -> Vec2<F64> { @x * way.x + @y * way.y }
+
+fn Transform.turn_as_written(self, way: Vec2<F64>) -> Vec2<F64> {
+  add(times(@x, way.x), times(@y, way.y))
+}
 
 // Applies `inner` first.
 pub fn Transform.around(self, inner: Transform) -> Transform {
-  Transform { x: @turn(inner.x), y: @turn(inner.y), origin: @apply(inner.origin) }
+  Transform {
+    x: @turn_as_written(inner.x),
+    y: @turn_as_written(inner.y),
+    origin: @apply(inner.origin),
+  }
 }
 
 // A browser shows nothing that's squashed to a line or a point.
