@@ -587,3 +587,14 @@ test "relative paths that meet give the pages of their points, with no lift" wit
     report("40, from 1 to 40", 0, 8),
   )
 }
+
+test "a square takes eighty dots, which are 8.5 mm apart all around" with scenarios {
+  with_tool(() => {
+    write_file("square.txt", "0,0 10,0 10,10 0,10 0,0\n")
+    expect run_command("square.txt out --dots 80")
+      == CommandResult { stdout: report("80, from 1 to 80", 0, 80).replace("easy", "hard") }
+
+    key = read_sheet(read_file("out/key.svg") else panic("the key is saved"))
+    expect key.drawn.size == 79 and key.drawn.all(((from, to)) => geometry.distance(from, to) == 85)
+  })
+}

@@ -550,3 +550,11 @@ test "if my labels fit no count that keeps the corners, one that's warned of is 
   expect maker.warning(picture, maker.make(picture, :ones, 10, 101))
     == maker.Warning { better: none }
 }
+
+test "a square takes every count up to 96, and a triangle up to 58" {
+  set_time_limit(120s)
+  (text, most) = each(("0,0 10,0 10,10 0,10 0,0", 96), ("0,10 5,0 10,10 0,10", 58))
+  picture = picture_of(text)
+  for count in 2..=most { _ = check(picture, :ones, count) }
+  expect offered(picture, :ones, 100) >= most
+}
