@@ -1,6 +1,8 @@
 // Checks the rules in NOTES.md on the finished SVG text, as a reader of the page would.
 import random
+import ./board { Board }
 import ./geometry { Point, distance }
+import ./ink { Ink }
 import ./joining
 import ./likeness { Differences, check_loss, dots_by_hand, strays }
 import ./loss { Shape }
@@ -557,4 +559,50 @@ test "a square takes every count up to 96, and a triangle up to 58" {
   picture = picture_of(text)
   for count in 2..=most { _ = check(picture, :ones, count) }
   expect offered(picture, :ones, 100) >= most
+}
+
+// A dot on each corner, and the rest spread evenly: each goes to the side with the longest jumps.
+fn spread_by_hand(line: [Point], count: Int) -> List<Point> {
+  is_closed = line[0] == line[line.size - 1]
+  var jumps = List.filled(line.size - 1, 1)
+  while jumps.sum() + Int(not is_closed) < count {
+    widest = List
+        .filled_by(jumps.size, i => distance(line[i], line[i + 1]) / F64(jumps[i]))
+        .find_max_by(jump => jump)
+      else panic("a line has sides")
+    jumps[widest] += 1
+  }
+
+  var dots: List<Point> = if is_closed { [] } else { [line[0]] }
+  for i, parts in jumps {
+    for done in 1..=parts {
+      dots.push(Point.nearest(line[i].vector().mix(line[i + 1].vector(), F64(done) / F64(parts))))
+    }
+  }
+
+  dots
+}
+
+test "straight sides take any count that fits when it's spread evenly" (
+  seed: u32,
+  counting: Sequence,
+) {
+  set_time_limit(120s)
+  var rng = random.new(seed)
+  line = sketches.polygon(edit rng, sketches.middle, 750)
+  picture = Picture { page: :portrait, lines: [line] }
+  ink = Ink(:portrait, picture.lines)
+
+  // A bend that can't be seen isn't a corner.
+  if bends(line).any(((before, at, after)) => is_near(at, [(before, after)], 10)) { return }
+
+  // The counts that halving can't reach are those near the most that fit.
+  var checked = 0
+  for count in reverse line.size..geometry.rounded(geometry.length(line) / 60) + 2 {
+    var board = Board(:portrait, ink, expected_label(counting, count - 1, none))
+    if not spread_by_hand(line, count).all(dot => board.add(dot)) { continue }
+    _ = check(picture, counting, count)
+    checked += 1
+    if checked == 3 { break }
+  }
 }
