@@ -27,6 +27,7 @@ None.
 - The grade is how hard the puzzle is for the child. A refusal saves nothing.
 - The page is 210 by 279 mm, and is turned sideways if that makes the drawing larger. The sizes below are on that page.
 - Dots are at least 6 mm apart. Labels are 12 points, and every dot keeps room for the puzzle's longest label, so a drawing may take 99 dots and not 100. That's the longest without `--start`, so a start with shorter labels makes room for no more dots.
+- If the dots don't fit as they're usually placed, each line of straight sides gets one on every corner, and the rest are spread evenly along those sides. Curved lines, and those with a corner that has no room, first take all that they can in the usual way. That isn't tried with too few dots for the longest line's corners.
 - A line of the file ends with LF, CR LF or CR.
 - Lines that meet end to end are joined, and a line that's given twice is drawn once. So a line is dropped if other lines already have each of its points and sides, whatever their direction or start. That comes first, so it's dropped even if it's longer than they are.
 - Which line keeps a shared stretch goes by the lengths of the file's lines, before any is cut or joined. Lengths within 0.2 mm are equal. The other line is cut at its own point if it has one within 0.2 mm, and its pieces take its place in the file.

@@ -36,7 +36,8 @@ That count gives no warning, and one fewer wouldn't do. If no such count is foun
     tmp/main examples/shark.txt tmp/shark --dots 200
     dot-to-dot: could place only 68 of 200 dots legibly. Try --dots 68.
 
-That count works, but a larger one may work too.
+That count works, but a larger one may work too. An outline of straight sides takes any count that
+fits with a dot on each corner and the rest spread evenly, so a square takes up to 96.
 
 `--start N` makes N the first label, and the rest go on from it by the chosen step. N is a whole
 number from 0 to 1000, and can't be used with letters:
@@ -167,6 +168,8 @@ curves, shaky hand-drawn shapes and pages of small shapes.
   of all of it, and within 3 mm of a single smooth curve. With fewer, that's measured only on the
   samples, and on every line but the longest that has dots.
 - A page of small, separate shapes takes any count from 8 to 49.
+- A random polygon takes the largest counts that fit when they're spread evenly by hand, a square
+  every count up to 96, and a triangle every count up to 58.
 - Giving a line or a part of it again doesn't change the puzzle.
 - A drawing with shared stretches has the pages of one that leaves them out by hand, and its key is
   no longer than the drawing with each counted once. That's on squared paper at any angle. Shared

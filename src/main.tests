@@ -93,13 +93,13 @@ test "says how many dots it could place, and saves nothing" with scenarios {
     write_file("stick", "0,0 0,1")
     write_file("speck", "3,4")
     expect run_command("stick out")
-      == refusal(1, "could place only 33 of 40 dots legibly. Try --dots 33.")
+      == refusal(1, "could place only 38 of 40 dots legibly. Try --dots 38.")
     expect run_command("speck out") == refusal(
       1,
       "could place only 0 of 40 dots legibly. The drawing's lines are too small or too close together.",
     )
     expect read_file("out/puzzle.svg") is none
-    expect run_command("stick out --dots 33").exit_code == 0
+    expect run_command("stick out --dots 38").exit_code == 0
   })
 }
 

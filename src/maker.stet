@@ -1,5 +1,6 @@
 // Makes a puzzle from a picture, by sharing a fixed number of dots among its lines.
 import ./board { Board, min_gap }
+import ./evenness
 import ./geometry { Point, distance_squared }
 import ./ink { Ink }
 import ./joining
@@ -190,8 +191,8 @@ fn Job.choose(self, count: DotCount) -> Plan? {
   // If enough dots don't fit, a refusal has to offer too few, and those must still keep the
   // corners. It offers a count that can keep them where one more can't.
   if usual.enough is some(enough)
-      and @try_count(count + 1) is none
-      and @try_count(enough) is none
+      and @try_way(:halving, count + 1) is none
+      and @try_way(:halving, enough) is none
       and @try_count(count) is some(faithful) {
     return faithful.plan
   }
@@ -256,7 +257,7 @@ fn Job.most_with_room(self, too_many: DotCount) -> Int {
 
 fn Job.has_room(self, count: DotCount) -> Bool {
   @blank_board(count) is some(blank)
-    and Layout.share(@parts.outlines, Set(), blank, count) is not none
+    and Way.all.any(way => way.lay_out(@parts.outlines, Set(), blank, count) is not none)
 }
 
 fn Job.blank_board(self, count: DotCount) -> Board? {
@@ -272,10 +273,33 @@ data Choice { plan: Plan, enough: DotCount? = none }
 // `may_simplify`, the longest line is left to lose corners if it has more of them than there are
 // dots.
 fn Job.try_count(self, count: DotCount, may_simplify: Bool = false) -> Choice? {
+  @try_way(:halving, count, may_simplify) else @try_way(:spreading, count)
+}
+
+// Halving puts each dot where it does the most good. But it leaves jumps of up to 12 mm that have
+// no room for another, so straight sides hold more if the dots are spread along them evenly.
+type Way = halving | spreading
+
+fn Way.lay_out(
+  self,
+  outlines: [Outline],
+  spoiled: Set<Size>,
+  blank: Board,
+  count: DotCount,
+) -> Layout? {
+  match self {
+    :halving => Layout.share(outlines, spoiled, blank, count)
+    :spreading => Layout.spread(outlines, spoiled, blank, count)
+  }
+}
+
+fn Job.try_way(self, way: Way, count: DotCount, may_simplify: Bool = false) -> Choice? {
   blank = try @blank_board(count)
   longest = try longest_line(@parts, blank)
+  corners = corner_count(@parts.outlines, longest)
+  if way == :spreading and count < corners { return none }
   var spoiled = Set<Size>()
-  var layout = try Layout.share(@parts.outlines, spoiled, blank, count)
+  var layout = try way.lay_out(@parts.outlines, spoiled, blank, count)
 
   // Printing one part moves dots, which can cost another a corner. Each round prints more.
   loop {
@@ -285,16 +309,12 @@ fn Job.try_count(self, count: DotCount, may_simplify: Bool = false) -> Choice? {
     if not others.is_empty() {
       // Those lines are printed whole, and the dots are shared again without them.
       spoiled.extend(others)
-      layout = try Layout.share(@parts.outlines, spoiled, blank, count)
+      layout = try way.lay_out(@parts.outlines, spoiled, blank, count)
       continue
     }
 
     if losing.is_empty() and not layout.can_keep_bend() { return Choice { plan } }
-    if may_simplify {
-      corners = corner_count(@parts.outlines, longest)
-      if count < corners { return Choice { plan, enough: corners } }
-    }
-
+    if may_simplify and count < corners { return Choice { plan, enough: corners } }
     if not layout.keep_shape(plan, count) { return none }
   }
 }
@@ -349,6 +369,61 @@ fn Layout.share(outlines: [Outline], spoiled: Set<Size>, blank: Board, count: Do
   }
 
   if layout.fill(count) { layout } else { none }
+}
+
+// The same, with a dot on each corner of the lines that have straight sides. The other lines take
+// all that they have room for, and the rest are spread along those sides.
+fn Layout.spread(
+  outlines: [Outline],
+  spoiled: Set<Size>,
+  blank: Board,
+  count: DotCount,
+) -> Layout? {
+  var layout = Layout { board: blank }, straight = List<Thread>(), others = List<Outline>()
+  for line in outlines {
+    if spoiled.has(line.source) {
+      layout.ruled_out.push(line)
+    } else if Thread.on_corners(line, edit layout.board) is some(cornered) {
+      straight.push(cornered)
+    } else {
+      others.push(line)
+    }
+  }
+
+  if straight.is_empty() { return none }
+  for line in others {
+    if Thread.start(line, edit layout.board) is some(started) {
+      layout.threads.push(started)
+    } else {
+      layout.passed_over.push(line)
+    }
+  }
+
+  if layout.board.count() > count { return none }
+  layout.refine(count, 0.0)
+  for edit placed in layout.threads { placed.settle(edit layout.board) }
+  sides = straight.flat_map(placed => placed.jumps())
+  for parts in evenness.divisions(sides, count - layout.board.count()) {
+    if (copy layout).with_divided(straight, parts) is some(full) { return full }
+  }
+
+  none
+}
+
+// Adds threads whose dots are on the board already, with each span cut into this many parts.
+fn Layout.with_divided(take self, straight: [Thread], parts: [Int]) -> Layout? {
+  from self
+
+  var layout = self, first = 0
+  for cornered in straight {
+    var placed = cornered
+    last = first + placed.jumps().size
+    if not placed.divide(parts[first..last], edit layout.board) { return none }
+    layout.threads.push(placed)
+    first = last
+  }
+
+  layout
 }
 
 // Places the dots that are left, and evens them all out. Returns false if they don't fit.

@@ -55,7 +55,7 @@ test "a smaller line is printed until there are enough dots for it" {
 test "a tiny detail gets no dots, even when there's no other room" {
   lines = [line([(20, 20), (40, 20)]), line([(100, 100), (115, 100), (115, 115)])]
   expect made(lines, 3).printed == [lines[1]]
-  expect made(lines, 5) fails NoRoom { placed: 3 }
+  expect made(lines, 5) fails NoRoom { placed: 4 }
 }
 
 test "the count that's reported works, and one more doesn't" {

@@ -68,6 +68,48 @@ fn Thread.start_within(outline: Outline, first: Size, last: Size, edit board: Bo
   none
 }
 
+// Places a dot at each end of each straight side, so that every span is one. Returns none, and
+// places no dot, if one has no room, as on a curve, whose sides are too short.
+pub fn Thread.on_corners(outline: Outline, edit board: Board) -> Thread? {
+  (points, ends) = (outline.points, outline.side_ends())
+  corners = if outline.is_loop() { ends[1..] } else { ends[..] }
+  if corners.find_where(at => not board.add(points[at])) is some(refused) {
+    for at in corners[..refused] { board.remove(points[at]) }
+    return none
+  }
+
+  Thread {
+    outline,
+    is_closed: outline.is_loop(),
+    spans: List.filled_by(ends.size - 1, i => Span { from: ends[i], to: ends[i + 1], offer: none }),
+    is_refused: List.filled(points.size, false),
+  }
+}
+
+pub fn Thread.jumps(self) -> List<F64> {
+  @spans.map(span => distance(@outline.points[span.from], @outline.points[span.to]))
+}
+
+// Cuts each span, which has to be straight, into this many equal parts. If a dot has no room it
+// returns false, and the thread and the board are of no more use. It makes no offers.
+pub fn Thread.divide(edit self, parts: [Int], edit board: Board) -> Bool {
+  for index, side in replace(edit @spans, []) {
+    (start, end) = (@outline.points[side.from].vector(), @outline.points[side.to].vector())
+    var from = side.from
+    for done in 1..parts[index] {
+      dot = Point.nearest(start.mix(end, F64(done) / F64(parts[index])))
+      at = @outline.make_place(dot, from, side.to) else return false
+      if not board.add(dot) { return false }
+      @spans.push(Span { from, to: at, offer: none })
+      from = at
+    }
+
+    @spans.push(Span { from, to: side.to, offer: none })
+  }
+
+  true
+}
+
 // What the best place for another dot would gain, or none if there's no place left.
 pub fn Thread.best_gain(self) -> F64? { @best_span()?.gain }
 
