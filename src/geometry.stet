@@ -41,15 +41,6 @@ pub fn distance_to_side(p: Vec2<F64>, from: Vec2<F64>, to: Vec2<F64>) -> F64 {
   (offset - along * (offset.dot(along) / along.length_squared()).clamp(0.0, 1.0)).length()
 }
 
-// Whether a line of one point or more comes within `reach` of `p`.
-pub fn passes_within(line: [Point], p: Point, reach: F64) -> Bool {
-  for i, to in line {
-    if distance_to_segment(p, line[max(i - 1, 0)], to) <= reach { return true }
-  }
-
-  false
-}
-
 pub fn length(line: [Point]) -> F64 {
   var total = 0.0
   for i in 1..line.size { total += distance(line[i - 1], line[i]) }
@@ -84,16 +75,21 @@ pub fn Rect.encloses(self, inner: Rect) -> Bool {
   @left <= inner.left and inner.right <= @right and @top <= inner.top and inner.bottom <= @bottom
 }
 
+// The smallest box around both.
+pub fn Rect.joined(self, other: Rect) -> Rect {
+  Rect {
+    left: min(@left, other.left),
+    top: min(@top, other.top),
+    right: max(@right, other.right),
+    bottom: max(@bottom, other.bottom),
+  }
+}
+
 // The smallest box around one point or more.
 pub fn bounds(points: [Point]) -> Rect {
   var box = Rect { left: points[0].x, top: points[0].y, right: points[0].x, bottom: points[0].y }
   for p in points {
-    box = Rect {
-      left: min(box.left, p.x),
-      top: min(box.top, p.y),
-      right: max(box.right, p.x),
-      bottom: max(box.bottom, p.y),
-    }
+    box = box.joined(Rect { left: p.x, top: p.y, right: p.x, bottom: p.y })
   }
 
   box

@@ -35,3 +35,8 @@ pub fn Ink.touches(self, box: Rect) -> Bool {
 
   false
 }
+
+// If this is true, a line passes within 0.7 mm of the point, which has to be on the page.
+pub fn Ink.is_at(self, point: Point) -> Bool {
+  @is_inked[point.y / cell * @columns + point.x / cell]
+}

@@ -19,5 +19,8 @@ test "a box touches any line that goes 0.2 mm into it, and none that's 0.7 mm aw
     inner = Rect { left: left + 2, top: top + 2, right: box.right - 2, bottom: box.bottom - 2 }
     if comes_near(inner, from, to, 0) { expect ink.touches(box) }
     if not comes_near(box, from, to, 7) { expect not ink.touches(box) }
+
+    corner = Point { x: left, y: top }
+    if ink.is_at(corner) { expect geometry.distance_to_segment(corner, from, to) <= 7 }
   }
 }

@@ -152,6 +152,10 @@ pub fn open_spots(page: Page, ink: Ink, dot: Point, label: Str) -> List<Spot> {
   spots_around(dot, label).filter(spot => is_open(page, ink, spot.box))
 }
 
+pub fn has_open_spot(page: Page, ink: Ink, dot: Point, label: Str) -> Bool {
+  spots_around(dot, label).any(spot => is_open(page, ink, spot.box))
+}
+
 // The same of all the places near the dot, for a label that's longer than the dot kept room for.
 pub fn spare_spots(page: Page, ink: Ink, dot: Point, label: Str) -> List<Spot> {
   claim every spot in result { page.label_area().encloses(spot.box) }

@@ -1,12 +1,15 @@
 // Judges whether a puzzle has lost some of its drawing's shape, from the lines of the key alone.
 import vectors { Vec2 }
-import ./geometry { Point, distance_to_side, mm }
-import ./grid { Grid, Side }
+import ./geometry { Point, mm }
+import ./grid { Side }
+import ./ink { Ink }
 import ./joining
+import ./key { Key }
 import ./outline
 import ./page { Page, Picture }
 import ./puzzle { Puzzle }
-import ./thread { likeness, lost_bend }
+import ./thread { lost_bend }
+import ./track { likeness }
 
 // A side is searched in ever shorter parts, down to this length, which is a thousandth of a
 // millimeter.
@@ -22,10 +25,8 @@ pub fn Shape.new(picture: Picture) -> Shape {
 
 // Whether a corner is over 3 mm from every line of the key, or any other part is over 6 mm.
 pub fn Shape.is_lost_in(self, puzzle: Puzzle) -> Bool {
-  var key = KeyLines(puzzle.page)
-  for (from, to) in puzzle.jumps() { key.add([from, to]) }
-  for line in puzzle.printed { key.add(line) }
-  @is_missed_by(key)
+  drawn = puzzle.jumps().map(((from, to)) => [from, to].list())
+  @is_missed_by(KeyLines(puzzle.page, drawn + puzzle.printed))
 }
 
 fn Shape.is_missed_by(self, key: KeyLines) -> Bool {
@@ -41,23 +42,16 @@ fn sides(line: [Point]) -> List<Side> {
 }
 
 // The lines of a key, drawn or printed.
-type KeyLines { sides: List<Side> = [], near: Grid }
+type KeyLines { key: Key, ink: Ink }
 
-fn KeyLines.new(page: Page) -> KeyLines { KeyLines { near: Grid(page, 10 * mm) } }
-
-fn KeyLines.add(edit self, line: [Point]) {
-  for side in sides(line) {
-    @near.add(@sides.size, side, lost_bend)
-    @sides.push(side)
-  }
+fn KeyLines.new(page: Page, lines: [List<Point>]) -> KeyLines {
+  KeyLines { key: Key(lines.map(line => line[..])), ink: Ink(page, lines) }
 }
 
-// Whether one side of the key is within `reach` of both points, and so of all that's between them.
+// Whether the key is surely within `reach` of both points, and of all that's between them. Most are
+// right on its ink, which saves searching the thousands of sides in a tangle.
 fn KeyLines.passes(self, a: Vec2<F64>, b: Vec2<F64>, reach: F64) -> Bool {
-  @near.at(a).any(id => {
-    Side { from, to } = @sides[id]
-    distance_to_side(a, from, to) <= reach and distance_to_side(b, from, to) <= reach
-  })
+  ((b - a).length() <= reach - F64(mm) and @ink.is_at(Point.nearest(a))) or @key.passes(a, b, reach)
 }
 
 // Whether the key is within 6 mm of every point between these two.

@@ -1,9 +1,7 @@
 import ./shapes { at, line, ring }
 
 fn is_lost(drawn: List<List<Point>>, inked: [List<Point>]) -> Bool {
-  var key = KeyLines(:portrait)
-  for each in inked { key.add(each) }
-  Shape(Picture { page: :portrait, lines: drawn }).is_missed_by(key)
+  Shape(Picture { page: :portrait, lines: drawn }).is_missed_by(KeyLines(:portrait, inked))
 }
 
 fn lowered(points: [Point], by: Int) -> List<Point> {

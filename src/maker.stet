@@ -4,13 +4,15 @@ import ./evenness
 import ./geometry { Point, distance_squared }
 import ./ink { Ink }
 import ./joining
+import ./key { Key }
 import ./loss { Shape }
-import ./outline { Outline, Parts }
+import ./outline { Parts }
 import ./page { Page, Picture }
 import ./puzzle { Plan, Puzzle }
 import ./route
 import ./sequence { Sequence, Start }
-import ./thread { Thread, likeness }
+import ./thread { Thread }
+import ./track { Track }
 
 pub type DotCount = Int where it >= 2, "has to be at least 2"
 
@@ -102,11 +104,20 @@ pub proof fn the_suggestion_helps(
 }
 
 // What stays the same, whichever count is tried. It has no start, so no plan can depend on one.
-type Job { page: Page, ink: Ink, parts: Parts, sequence: Sequence }
+type Job {
+  page: Page,
+  ink: Ink,
+  sequence: Sequence,
+  tracks: List<Frozen<Track>>,
+  details: List<List<Point>>,
+  lengths: List<F64>,
+}
 
 fn Job.new(picture: Picture, sequence: Sequence) -> Job {
-  parts = outline.study(joining.join(picture.lines))
-  Job { page: picture.page, ink: Ink(picture.page, picture.lines), parts, sequence }
+  Parts { outlines, details, lengths } = outline.study(joining.join(picture.lines))
+  (page, ink) = (picture.page, Ink(picture.page, picture.lines))
+  tracks = outlines.map(line => track.of(line, page, ink, sequence.label(0)))
+  Job { page, ink, sequence, tracks, details, lengths }
 }
 
 // Returns none if it can't place every dot and its label.
@@ -162,8 +173,8 @@ fn Job.count_to_suggest(self, shape: Shape, lossy: DotCount, start: Start?) -> D
 fn Job.any_that_keeps(self, shape: Shape, lossy: DotCount, start: Start?) -> DotCount? {
   claim if result is some(count) { count > lossy and @outcome(shape, count, start) == :kept }
 
-  longest = try longest_line(@parts, try @blank_board(lossy))
-  var count = max(lossy + 1, corner_count(@parts.outlines, longest))
+  longest = try @longest_line(try @blank_board(lossy))
+  var count = max(lossy + 1, corner_count(@tracks, longest))
   loop {
     match @outcome(shape, count, start) {
       :kept => return count
@@ -257,7 +268,7 @@ fn Job.most_with_room(self, too_many: DotCount) -> Int {
 
 fn Job.has_room(self, count: DotCount) -> Bool {
   @blank_board(count) is some(blank)
-    and Way.all.any(way => way.lay_out(@parts.outlines, Set(), blank, count) is not none)
+    and Way.all.any(way => way.lay_out(@tracks, Set(), blank, count) is not none)
 }
 
 fn Job.blank_board(self, count: DotCount) -> Board? {
@@ -282,47 +293,50 @@ type Way = halving | spreading
 
 fn Way.lay_out(
   self,
-  outlines: [Outline],
+  tracks: [Frozen<Track>],
   spoiled: Set<Size>,
   blank: Board,
   count: DotCount,
 ) -> Layout? {
   match self {
-    :halving => Layout.share(outlines, spoiled, blank, count)
-    :spreading => Layout.spread(outlines, spoiled, blank, count)
+    :halving => Layout.share(tracks, spoiled, blank, count)
+    :spreading => Layout.spread(tracks, spoiled, blank, count)
   }
 }
 
 fn Job.try_way(self, way: Way, count: DotCount, may_simplify: Bool = false) -> Choice? {
   blank = try @blank_board(count)
-  longest = try longest_line(@parts, blank)
-  corners = corner_count(@parts.outlines, longest)
+  longest = try @longest_line(blank)
+  corners = corner_count(@tracks, longest)
   if way == :spreading and count < corners { return none }
   var spoiled = Set<Size>()
-  var layout = try way.lay_out(@parts.outlines, spoiled, blank, count)
+  var layout = try way.lay_out(@tracks, spoiled, blank, count)
 
   // Printing one part moves dots, which can cost another a corner. Each round prints more.
   loop {
-    plan = layout.plan(@parts.details)
-    losing = layout.lines_that_lose_corners(plan)
+    plan = layout.plan(@details)
+    key = plan.key()
+    losing = layout.lines_that_lose_corners(key)
     others = (losing + layout.lines_that_lose_bends()).filter(line => line != longest)
     if not others.is_empty() {
       // Those lines are printed whole, and the dots are shared again without them.
       spoiled.extend(others)
-      layout = try way.lay_out(@parts.outlines, spoiled, blank, count)
+      layout = try way.lay_out(@tracks, spoiled, blank, count)
       continue
     }
 
     if losing.is_empty() and not layout.can_keep_bend() { return Choice { plan } }
     if may_simplify and count < corners { return Choice { plan, enough: corners } }
-    if not layout.keep_shape(plan, count) { return none }
+    if not layout.keep_shape(key, count) { return none }
   }
 }
 
 // How many dots it takes to have one at each corner of a line. Counting a wobble would let the line
 // lose real corners, and corners that are too close for a dot each count once.
-fn corner_count(outlines: [Outline], source: Size) -> Size {
-  corners = outlines.filter(piece => piece.source == source).flat_map(piece => piece.firm_corners())
+fn corner_count(tracks: [Frozen<Track>], source: Size) -> Size {
+  corners = tracks
+    .filter(piece => piece.outline.source == source)
+    .flat_map(piece => piece.outline.firm_corners())
   var counted = List<Point>()
   for corner in corners.sorted_by(each => -each.turn) {
     if counted.all(other => distance_squared(other, corner.at) >= min_gap * min_gap) {
@@ -334,10 +348,11 @@ fn corner_count(outlines: [Outline], source: Size) -> Size {
 }
 
 // The `source` of the longest line that has room for a dot.
-fn longest_line(parts: Parts, blank: Board) -> Size? {
-  parts.outlines.max_by(piece => {
-    if piece.points.any(point => blank.has_room(point)) { parts.lengths[piece.source] } else { 0.0 }
-  })?.source
+fn Job.longest_line(self, blank: Board) -> Size? {
+  @tracks.max_by(piece => {
+    has_room = piece.open.any(at => blank.has_room(piece.outline.points[at]))
+    if has_room { @lengths[piece.outline.source] } else { 0.0 }
+  })?.outline.source
 }
 
 // Where the dots are. The outlines that are `passed_over` have none so far, and the `ruled_out`
@@ -345,22 +360,27 @@ fn longest_line(parts: Parts, blank: Board) -> Size? {
 type Layout {
   board: Board,
   threads: List<Thread> = [],
-  passed_over: List<Outline> = [],
-  ruled_out: List<Outline> = [],
+  passed_over: List<Frozen<Track>> = [],
+  ruled_out: List<Frozen<Track>> = [],
 }
 
 // Places every dot, with none on the `spoiled` lines, or returns none.
-fn Layout.share(outlines: [Outline], spoiled: Set<Size>, blank: Board, count: DotCount) -> Layout? {
+fn Layout.share(
+  tracks: [Frozen<Track>],
+  spoiled: Set<Size>,
+  blank: Board,
+  count: DotCount,
+) -> Layout? {
   var layout = Layout { board: blank }
-  for line in outlines {
-    if spoiled.has(line.source) {
+  for line in tracks {
+    if spoiled.has(line.outline.source) {
       layout.ruled_out.push(line)
       continue
     }
 
     // The longer lines get their shape first. It's better to print a line than to spoil them all.
-    layout.refine(count, F64(geometry.extent(line.points)) / line_discount)
-    is_affordable = layout.threads.is_empty() or dots_needed(line) <= count - layout.board.count()
+    layout.refine(count, F64(line.extent) / line_discount)
+    is_affordable = layout.threads.is_empty() or line.dots_needed <= count - layout.board.count()
     if is_affordable and Thread.start(line, edit layout.board) is some(started) {
       layout.threads.push(started)
     } else {
@@ -374,14 +394,14 @@ fn Layout.share(outlines: [Outline], spoiled: Set<Size>, blank: Board, count: Do
 // The same, with a dot on each corner of the lines that have straight sides. The other lines take
 // all that they have room for, and the rest are spread along those sides.
 fn Layout.spread(
-  outlines: [Outline],
+  tracks: [Frozen<Track>],
   spoiled: Set<Size>,
   blank: Board,
   count: DotCount,
 ) -> Layout? {
-  var layout = Layout { board: blank }, straight = List<Thread>(), others = List<Outline>()
-  for line in outlines {
-    if spoiled.has(line.source) {
+  var layout = Layout { board: blank }, straight = List<Thread>(), others = List<Frozen<Track>>()
+  for line in tracks {
+    if spoiled.has(line.outline.source) {
       layout.ruled_out.push(line)
     } else if Thread.on_corners(line, edit layout.board) is some(cornered) {
       straight.push(cornered)
@@ -436,7 +456,7 @@ fn Layout.fill(edit self, count: DotCount) -> Bool {
     so_far = @board.count()
     if so_far < count and Thread.start(line, edit @board) is some(started) {
       @threads.push(started)
-      @refine(max(count, so_far + dots_needed(line)), 0.0)
+      @refine(max(count, so_far + line.dots_needed), 0.0)
     } else {
       @passed_over.push(line)
     }
@@ -448,14 +468,14 @@ fn Layout.fill(edit self, count: DotCount) -> Bool {
   true
 }
 
-// Prints the stretches that lose a corner or a bend in this plan, and finds new places for the dots
+// Prints the stretches that lose a corner or a bend in this key, and finds new places for the dots
 // that this frees. Returns false if they don't fit.
-fn Layout.keep_shape(edit self, plan: Plan, count: DotCount) -> Bool {
+fn Layout.keep_shape(edit self, key: Key, count: DotCount) -> Bool {
   for placed in replace(edit @threads, []) {
-    if placed.with_shape_kept(plan, edit @board) is some(kept) {
+    if placed.with_shape_kept(key, edit @board) is some(kept) {
       @threads.push(kept)
     } else {
-      @ruled_out.push(placed.outline)
+      @ruled_out.push(placed.track)
     }
   }
 
@@ -466,17 +486,17 @@ fn Layout.keep_shape(edit self, plan: Plan, count: DotCount) -> Bool {
 
 fn Layout.plan(self, details: [List<Point>]) -> Plan {
   var plan = Plan { runs: [], printed: details }
-  for line in @passed_over { plan.printed.push(line.points) }
-  for line in @ruled_out { plan.printed.push(line.points) }
+  for line in @passed_over { plan.printed.push(line.outline.points) }
+  for line in @ruled_out { plan.printed.push(line.outline.points) }
   for placed in @threads { placed.add_to(edit plan, @board) }
   plan.runs = route.arrange(plan.runs)
 
   plan
 }
 
-fn Layout.lines_that_lose_corners(self, plan: Plan) -> List<Size> {
-  @threads.filter_map(placed => if placed.loses_corner(plan) {
-    placed.outline.source
+fn Layout.lines_that_lose_corners(self, key: Key) -> List<Size> {
+  @threads.filter_map(placed => if placed.loses_corner(key) {
+    placed.track.outline.source
   } else {
     none
   })
@@ -484,18 +504,13 @@ fn Layout.lines_that_lose_corners(self, plan: Plan) -> List<Size> {
 
 fn Layout.lines_that_lose_bends(self) -> List<Size> {
   @threads.filter_map(placed => if placed.loses_bend(@board) {
-    placed.outline.source
+    placed.track.outline.source
   } else {
     none
   })
 }
 
 fn Layout.can_keep_bend(self) -> Bool { @threads.any(placed => placed.can_keep_bend(@board)) }
-
-fn dots_needed(line: Outline) -> Int {
-  vertices = outline.skeleton(line.points, likeness).size
-  if line.is_loop() { vertices - 1 } else { vertices }
-}
 
 // Adds dots, best first, until there are `count` or none would gain `least_gain`.
 fn Layout.refine(edit self, count: DotCount, least_gain: F64) {

@@ -133,7 +133,9 @@ test "fine teeth count toward the longest line, so a star beside it loses no cor
   expect puzzle.printed.any(whole => Set.of(whole).has_all(Set.of(star)))
 }
 
-fn corners_of(points: List<Point>) -> Size { corner_count(outline.study([points]).outlines, 0) }
+fn corners_of(points: List<Point>) -> Size {
+  corner_count(Job(Picture { page: :portrait, lines: [points] }, :ones).tracks, 0)
+}
 
 test "a line's ends, its fine teeth and a second corner within 6 mm need no dots of their own" {
   expect corners_of(line([(20, 20), (100, 20), (100, 100), (20, 100)])) == 2

@@ -8,9 +8,6 @@ const detail_size = 15 * mm
 // A wobble that's smaller than this comes from an unsteady hand, and makes no corner.
 const wobble = 1.0 * F64(mm)
 
-// Rounding can put the points of a straight side this far from it.
-const straight = 2.0
-
 // A turn is measured between the points that lie this far before and after it.
 const turn_reach = 3 * mm
 const corner_degrees = 25.0
@@ -39,9 +36,6 @@ pub fn Outline.must_keep(self, at: Size) -> Bool { @is_corner(at) or @is_firm[at
 pub fn Outline.corners(self) -> List<Size> {
   List.filled_by(@points.size, at => Size(at)).filter(at => @is_corner(at))
 }
-
-// The positions where its straight sides start and end, in order.
-pub fn Outline.side_ends(self) -> List<Size> { skeleton(@points, straight) }
 
 // Moves the nearest place that's between two others to this point of the line, and returns its
 // position, or none if there's no place between them.

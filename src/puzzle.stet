@@ -1,7 +1,8 @@
 // A finished puzzle: labeled dots, and the parts of the drawing that are printed already.
 import ./board { min_gap }
-import ./geometry { Point, Rect, are_apart, distance, distance_squared, passes_within }
+import ./geometry { Point, Rect, are_apart, distance, distance_squared }
 import ./ink { Ink }
+import ./key { Key }
 import ./labels { Spot, belongs, clears_mark, is_closer }
 import ./page { Page }
 import ./sequence { Sequence, Start }
@@ -11,10 +12,8 @@ pub type Run = List<Point> where it.size >= 2
 
 pub data Plan { runs: List<Run>, printed: List<List<Point>> }
 
-// Whether a line of the key, drawn or printed, comes within `reach` of a point.
-pub fn Plan.passes_within(self, point: Point, reach: F64) -> Bool {
-  @runs.any(run => passes_within(run, point, reach))
-    or @printed.any(line => passes_within(line, point, reach))
+pub fn Plan.key(self) -> Key {
+  Key(@runs.map(run => run[..]) + @printed.map(line => line[..]))
 }
 
 // What the pencil does at a dot.

@@ -1,11 +1,10 @@
 // The dots on one outline, and where another would do the most good.
 import ./board { Board }
 import ./geometry { Point, distance, distance_to_segment, mm }
+import ./key { Key }
 import ./outline { Outline }
 import ./puzzle { Plan }
-
-// A pencil line that stays this close to the drawing still looks like it.
-pub const likeness = 3.0 * F64(mm)
+import ./track { Track, likeness }
 
 // One that cuts off a bend by more than this makes another shape.
 pub const lost_bend = 6.0 * F64(mm)
@@ -28,14 +27,20 @@ data Offer { at: Size, bend: F64, jump: F64 }
 
 fn Offer.gain(self) -> F64 { max(@bend, @jump) }
 
+fn is_better(a: Offer, b: Offer) -> Bool {
+  a.gain() > b.gain() or (a.gain() == b.gain() and a.at < b.at)
+}
+
 // The part of the outline from one dot to the next, and the best place in it for another. One that
 // `must_print` would lose its shape if it were drawn. It has no offer, and lies between two others.
 data Span { from: Size, to: Size, offer: Offer?, must_print: Bool = false }
 
 // The spans are in order. In a closed thread, the last one ends at the first dot. `is_refused`
-// marks the points where there was no room, so that each is tried only once.
+// marks the points where there was no room, so that each is tried only once. The `outline` is the
+// track's, but its places may be moved along it.
 pub type Thread {
-  pub readonly outline: Outline,
+  pub readonly track: Frozen<Track>,
+  outline: Frozen<Outline>,
   is_closed: Bool,
   spans: List<Span>,
   is_refused: List<Bool>,
@@ -43,21 +48,26 @@ pub type Thread {
 
 // Places an outline's first two dots: as near to its ends as there's room, or across a loop.
 // Returns none, and places neither, if two don't fit.
-pub fn Thread.start(outline: Outline, edit board: Board) -> Thread? {
-  Thread.start_within(outline, 0, outline.points.size - 1, edit board)
+pub fn Thread.start(track: Frozen<Track>, edit board: Board) -> Thread? {
+  Thread.start_within(track, 0, track.outline.points.size - 1, edit board)
 }
 
-fn Thread.start_within(outline: Outline, first: Size, last: Size, edit board: Board) -> Thread? {
-  points = outline.points
-  from = first + try points[first..last + 1].find_where(point => board.add(point))
+fn Thread.start_within(
+  track: Frozen<Track>,
+  first: Size,
+  last: Size,
+  edit board: Board,
+) -> Thread? {
+  (outline, points) = (track.outline, track.outline.points)
+  from = try track.open.first_where(at => first <= at <= last and board.add(points[at]))
   is_closed = outline.is_loop() and from == 0 and last == points.size - 1
-  var thread = Thread { outline, is_closed, spans: [], is_refused: List.filled(points.size, false) }
+  var thread = Thread { track, outline, is_closed, spans: [], is_refused: track.is_cramped }
   if is_closed {
     thread.spans.push(thread.span(from, last, board))
     if thread.add_dot(edit board) { return thread }
   } else {
-    for to in reverse from + 1..last + 1 {
-      if board.add(points[to]) {
+    for to in reverse track.open {
+      if from < to <= last and board.add(points[to]) {
         thread.spans.push(thread.span(from, to, board))
         return thread
       }
@@ -70,8 +80,8 @@ fn Thread.start_within(outline: Outline, first: Size, last: Size, edit board: Bo
 
 // Places a dot at each end of each straight side, so that every span is one. Returns none, and
 // places no dot, if one has no room, as on a curve, whose sides are too short.
-pub fn Thread.on_corners(outline: Outline, edit board: Board) -> Thread? {
-  (points, ends) = (outline.points, outline.side_ends())
+pub fn Thread.on_corners(track: Frozen<Track>, edit board: Board) -> Thread? {
+  (outline, points, ends) = (track.outline, track.outline.points, track.side_ends)
   corners = if outline.is_loop() { ends[1..] } else { ends[..] }
   if corners.find_where(at => not board.add(points[at])) is some(refused) {
     for at in corners[..refused] { board.remove(points[at]) }
@@ -79,10 +89,11 @@ pub fn Thread.on_corners(outline: Outline, edit board: Board) -> Thread? {
   }
 
   Thread {
+    track,
     outline,
     is_closed: outline.is_loop(),
     spans: List.filled_by(ends.size - 1, i => Span { from: ends[i], to: ends[i + 1], offer: none }),
-    is_refused: List.filled(points.size, false),
+    is_refused: track.is_cramped,
   }
 }
 
@@ -98,7 +109,7 @@ pub fn Thread.divide(edit self, parts: [Int], edit board: Board) -> Bool {
     var from = side.from
     for done in 1..parts[index] {
       dot = Point.nearest(start.mix(end, F64(done) / F64(parts[index])))
-      at = @outline.make_place(dot, from, side.to) else return false
+      at = @outline.edit_value(own => own.make_place(dot, from, side.to)) else return false
       if not board.add(dot) { return false }
       @spans.push(Span { from, to: at, offer: none })
       from = at
@@ -190,8 +201,9 @@ fn Thread.span(edit self, from: Size, to: Size, board: Board) -> Span {
     if not @is_refused[at] { offers.push(Offer(@outline, from, at, to)) }
   }
 
-  offers.sort_by(offer => -offer.gain())
-  for offer in offers {
+  // The best is usually taken, so sorting the thousands on a long line would be wasted.
+  var waiting = Heap.of(offers, is_better)
+  while waiting.pop(is_better) is some(offer) {
     if board.has_room(@outline.points[offer.at]) { return Span { from, to, offer } }
     @is_refused[offer.at] = true
   }
@@ -211,7 +223,7 @@ fn Offer.new(outline: Outline, from: Size, at: Size, to: Size) -> Offer {
 
 // Looks again for the best places, after dots have been moved or taken away.
 pub fn Thread.renew_offers(edit self, board: Board) {
-  @is_refused = List.filled(@is_refused.size, false)
+  @is_refused = @track.is_cramped
   for index in 0..@spans.size {
     Span { from, to, must_print, .. } = @spans[index]
     if not must_print { @spans[index] = @span(from, to, board) }
@@ -314,6 +326,7 @@ fn Thread.printed_spans(self, board: Board) -> List<Bool> {
   var is_printed = @spans.map(span => span.must_print)
 
   for index in 0..count {
+    if is_printed[index] { continue }
     has_neighbors = @is_closed or 0 < index < count - 1
     is_apart = not is_printed[(index + count - 1) % count] and not is_printed[(index + 1) % count]
     if has_neighbors and is_apart and @cuts_off_bend(index, board) { is_printed[index] = true }
@@ -338,8 +351,9 @@ fn Thread.cuts_off_bend(self, index: Size, board: Board, depth: F64 = likeness) 
 // Whether the pencil cuts off a large bend, for want of room or for want of dots.
 pub fn Thread.loses_bend(self, board: Board) -> Bool {
   for index, is_printed in @printed_spans(board) {
+    if is_printed { continue }
     (_, stray) = outline.farthest(@outline.points, @spans[index].from, @spans[index].to)
-    if not is_printed and stray > lost_bend { return true }
+    if stray > lost_bend { return true }
   }
 
   false
@@ -363,18 +377,19 @@ fn Thread.bends_to_print(self, board: Board) -> List<Span> {
 
 pub fn Thread.can_keep_bend(self, board: Board) -> Bool { not @bends_to_print(board).is_empty() }
 
-// Whether a corner of its outline is too far from every line of the plan's key.
-pub fn Thread.loses_corner(self, plan: Plan) -> Bool {
-  @spans.any(span => @loses_corner_in(span, plan))
+// Whether a corner of its outline is too far from every line of the key.
+pub fn Thread.loses_corner(self, key: Key) -> Bool {
+  @spans.any(span => @loses_corner_in(span, key))
 }
 
-fn Thread.loses_corner_in(self, span: Span, plan: Plan) -> Bool {
+fn Thread.loses_corner_in(self, span: Span, key: Key) -> Bool {
+  if span.must_print { return false }
   points = @outline.points
   for at in span.from + 1..span.to {
     // Most corners are near their own pencil line, which saves searching the whole key.
     if @outline.must_keep(at)
         and distance_to_segment(points[at], points[span.from], points[span.to]) > likeness
-        and not plan.passes_within(points[at], likeness) {
+        and not key.passes(points[at].vector(), points[at].vector(), likeness) {
       return true
     }
   }
@@ -382,14 +397,14 @@ fn Thread.loses_corner_in(self, span: Span, plan: Plan) -> Bool {
   false
 }
 
-// Prints the spans that lose a corner or a bend in this plan, and takes away each dot that this
+// Prints the spans that lose a corner or a bend in this key, and takes away each dot that this
 // leaves with nothing to join. If that's all of them, as in a V with two dots, it starts again on
 // one side. Returns none if there's no room for that.
-pub fn Thread.with_shape_kept(self, plan: Plan, edit board: Board) -> Thread? {
+pub fn Thread.with_shape_kept(self, key: Key, edit board: Board) -> Thread? {
   points = @outline.points
   bends = @bends_to_print(board)
   drawn = @spans.filter(span => {
-    not span.must_print and not bends.has(span) and not @loses_corner_in(span, plan)
+    not span.must_print and not bends.has(span) and not @loses_corner_in(span, key)
   })
 
   joined = Set.of(drawn.flat_map(span => [points[span.from], points[span.to]]))
@@ -401,7 +416,7 @@ pub fn Thread.with_shape_kept(self, plan: Plan, edit board: Board) -> Thread? {
 
   if drawn.is_empty() {
     (first, last) = @outline.longest_side()
-    return Thread.start_within(@outline, first, last, edit board)
+    return Thread.start_within(@track, first, last, edit board)
   }
 
   var spans = List<Span>()
