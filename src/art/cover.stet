@@ -1,4 +1,5 @@
 // Takes out of each line what the fills of later shapes cover.
+import parallel
 import vectors { Vec2, vec2 }
 import /src/geometry { mm }
 import /src/grid { Grid, Side }
@@ -16,60 +17,77 @@ pub data Cover { is_even_odd: Bool, first: Size }
 // A shape whose curves have been followed.
 pub data Layer { lines: List<Line>, is_drawn: Bool, cover: Cover? }
 
+// A side that's this far from an edge on the page surely doesn't meet it.
+const touch = 1000 * sliver
+
 // What's left of the lines that are drawn, in order. They're all in `whole`. `zoom` is the size on
 // the page of one of the drawing's units.
 pub fn uncovered(layers: [Layer], whole: Bounds, zoom: F64) -> List<Line> {
-  var above = Above(whole, zoom), left = layers.map(_ => List<Line>())
+  var above = Above(whole, zoom)
   for index, layer in reverse layers {
-    if layer.is_drawn {
-      left[index] = layer.lines.flat_map(line => above.leaves(line, index))
-    }
-
-    if layer.cover is some(cover) { above.add(layer.lines, cover) }
+    if layer.cover is some(cover) { above.add(layer.lines, cover, index) }
   }
 
-  left.flatten()
+  parallel
+    .filled_by(layers.size, index => {
+      Layer { lines, is_drawn, .. } = layers[index]
+      if is_drawn { lines.flat_map(line => above.leaves(line, index)) } else { [] }
+    })
+    .flatten()
 }
 
-// The fills that are above the layer that's being cut, each with the first layer that it covers.
-// The `grid` lists those that have an edge near each cell. Most cells are soon deep under some
-// fill, and then `hidden_from` has the first layer that can't be seen there.
+// The layers from `first` up to a fill's `own`, which are those that it covers.
+data Below { first: Size, own: Size }
+
+fn Below.has(self, layer: Size) -> Bool { @first <= layer < @own }
+
+// The fills, from the top down. The `grid` lists those that have an edge near each cell, and
+// `edge_grid` lists the `edges` themselves, each of which has its fill's index. Most cells are
+// soon deep under some fill, and `hidden` has the layers that can't be seen in each.
 type Above {
   zoom: F64,
-  fills: List<(Fill, Size)> = [],
+  fills: List<(Fill, Below)> = [],
+  edges: List<(Side, Size)> = [],
   grid: Grid,
-  hidden_from: List<Int>,
+  edge_grid: Grid,
+  hidden: List<List<Below>>,
   corner: Vec2<F64>,
   grid_zoom: F64,
 }
 
 fn Above.new(whole: Bounds, zoom: F64) -> Above {
   grid = Grid(:portrait, mm)
-  hidden_from = List.filled(grid.cell_count(), Int.max_value())
+  hidden = List.filled(grid.cell_count(), List<Below>())
   grid_zoom = min(F64(Page.portrait.width) / whole.size().max_abs_component(), zoom)
-  Above { zoom, grid, hidden_from, corner: whole.low, grid_zoom }
+  Above { zoom, grid, edge_grid: grid, hidden, corner: whole.low, grid_zoom }
 }
 
 fn Above.on_grid(self, side: Side) -> Side {
   Side { from: (side.from - @corner) * @grid_zoom, to: (side.to - @corner) * @grid_zoom }
 }
 
-fn Above.add(edit self, rings: [Line], cover: Cover) {
+fn Above.add(edit self, rings: [Line], cover: Cover, layer: Size) {
   (id, fill) = (@fills.size, Fill(rings, cover.is_even_odd))
+  below = Below { first: cover.first, own: layer }
 
   // A pile of copies, or the steps of a blend, would each be compared with all the others. One
   // that's within a graze of another has no more to cover.
   if @any_near(rings[0][0], cover.first, other => other.is_like(fill, graze / @zoom)) { return }
-  for edge in fill.edges { @grid.add(id, @on_grid(edge), rounding + sliver) }
+  for edge in fill.edges {
+    @grid.add(id, @on_grid(edge), rounding + sliver)
+    @edge_grid.add(@edges.size, @on_grid(edge), touch)
+    @edges.push((edge, id))
+  }
+
   for cell in @grid.cells_around(@on_grid(Side { from: fill.bounds.low, to: fill.bounds.high })) {
-    if @hidden_from[cell] > cover.first
+    if (@hidden[cell].last()?.first else Int.max_value()) > below.first
         and @grid.ids(cell).last() != id
         and fill.has(@grid.middle(cell) / @grid_zoom + @corner) {
-      @hidden_from[cell] = cover.first
+      @hidden[cell].push(below)
     }
   }
 
-  @fills.push((fill, cover.first))
+  @fills.push((fill, below))
 }
 
 // A point on the side that starts at index `side`. It's `along` the whole line, on the page.
@@ -109,14 +127,15 @@ fn Above.hides(self, point: Vec2<F64>, layer: Size) -> Bool {
 
 // Whether any fill passes the test, of those that cover this layer and have an edge near the point.
 fn Above.any_near(self, point: Vec2<F64>, layer: Size, passes: fn(Fill) -> Bool) -> Bool {
-  @grid.at((point - @corner) * @grid_zoom).any(id => @fills[id].1 <= layer and passes(@fills[id].0))
+  @grid.at((point - @corner) * @grid_zoom)
+    .any(id => @fills[id].1.has(layer) and passes(@fills[id].0))
 }
 
 // The stretches of a line of this layer that are covered, and not just grazed, in order.
 fn Above.cuts(self, line: Line, layer: Size) -> List<Cut> {
-  var cuts = List<Cut>(), runs = Map<Size, Run>(), offset = 0.0
+  var cuts = List<Cut>(), trail = Trail {}, offset = 0.0
   for index in 0..line.size - 1 {
-    for span in @spans(line, index, layer, edit runs).sorted_by(each => each.start.along) {
+    for span in @spans(line, index, layer, edit trail).sorted_by(each => each.start.along) {
       start = Place { side: index, along: offset + span.start.along, at: span.start.at }
       end = Place { side: index, along: offset + span.end.along, at: span.end.at }
       if edit cuts.last() is some(last) and start.along <= last.end.along + rounding {
@@ -137,15 +156,13 @@ fn Above.cuts(self, line: Line, layer: Size) -> List<Cut> {
 
 fn side_of(line: Line, index: Size) -> Side { Side { from: line[index], to: line[index + 1] } }
 
-// The parts of one side that are covered, which may overlap. `runs` has the line's latest for each
-// fill, which saves finding it again for each of its sides.
-fn Above.spans(
-  self,
-  line: Line,
-  index: Size,
-  layer: Size,
-  edit runs: Map<Size, Run>,
-) -> List<Span> {
+// What's known from a line's earlier sides. `over_end` has the fills that are over the last one's
+// end, if they were all found. `runs` has the latest for each fill, which saves finding it again
+// for each of its sides.
+data Trail { over_end: List<Size>? = none, runs: Map<Size, Run> = Map() }
+
+// The parts of one side that are covered, which may overlap.
+fn Above.spans(self, line: Line, index: Size, layer: Size, edit trail: Trail) -> List<Span> {
   side = side_of(line, index)
   whole = Span {
     start: Mark { along: 0.0, at: side.from },
@@ -153,30 +170,77 @@ fn Above.spans(
     is_deep: true,
   }
 
+  over_start = trail.over_end.take()
   cells = @grid.cells_along(@on_grid(side), 0)
-  if cells.all(cell => @hidden_from[cell] <= layer) { return [whole] }
+  if cells.all(cell => @hidden[cell].any(below => below.has(layer))) { return [whole] }
 
-  var partial = List<(Size, List<Span>)>(), seen = Set<Size>()
-  for cell in cells {
-    for id in @grid.ids(cell) {
-      (fill, first) = @fills[id]
-      if first > layer or not seen.add(id) { continue }
-      found = fill.over(side, @zoom)
-      if found == [whole] and fill.overlaps(side, @zoom).is_empty() { return found }
-      if not found.is_empty() { partial.push((id, found)) }
-    }
+  // A side can only be under a fill that it starts under, or whose edge it meets.
+  var ids = if over_start is some(known) {
+    known + @fills_met(side, cells, layer)
+  } else {
+    @fills_near(cells, layer)
   }
+
+  // In a pile, one of the nearest layers is likely to cover all of the side.
+  ids.sort_by_int(id => -id)
+  ids.dedup()
+
+  var partial = List<(Size, List<Span>)>()
+  for id in ids {
+    (fill, below) = @fills[id]
+    if not below.has(layer) { continue }
+    found = fill.over(side, @zoom)
+    if found == [whole] and fill.overlaps(side, @zoom).is_empty() { return found }
+    if not found.is_empty() { partial.push((id, found)) }
+  }
+
+  trail.over_end = partial.filter_map(((id, found)) => if found[found.size - 1].end.at == side.to {
+    id
+  } else {
+    none
+  })
 
   // Finding what's shared is slow, so it waits until no fill has simply covered the side.
   var spans = List<Span>()
   for (id, found) in partial {
     fill = @fills[id].0
-    if runs.get(id)?.reaches(index) != true { runs[id] = Run(line, index, fill, @zoom) }
-    shared = runs[id].shared[index - runs[id].first]
+    if trail.runs.get(id)?.reaches(index) != true { trail.runs[id] = Run(line, index, fill, @zoom) }
+    shared = trail.runs[id].shared[index - trail.runs[id].first]
     spans.extend(if shared.is_empty() { found } else { fill.over(side, @zoom, shared) })
   }
 
   spans
+}
+
+// The fills above this layer that have an edge near the cells.
+fn Above.fills_near(self, cells: [Size], layer: Size) -> List<Size> {
+  var near = List<Size>()
+  for cell in cells {
+    ids = @grid.ids(cell)
+    near.extend(ids[..ids.partition_point(id => @fills[id].1.own > layer)])
+  }
+
+  near
+}
+
+// Of those, the ones that have an edge that meets the side, and some others.
+fn Above.fills_met(self, side: Side, cells: [Size], layer: Size) -> List<Size> {
+  var met = List<Size>()
+  way = side.to - side.from
+  reach = touch / @zoom
+  slack = reach * way.length()
+  box = Bounds.of([side.from, side.to]).grown(reach)
+  for cell in cells {
+    for at in @edge_grid.ids(cell) {
+      (edge, id) = @edges[at]
+      if @fills[id].1.own <= layer { break }
+      (before, after) = ((edge.from - side.from).cross(way), (edge.to - side.from).cross(way))
+      if (before > slack and after > slack) or (before < -slack and after < -slack) { continue }
+      if Bounds.of([edge.from, edge.to]).meets(box) { met.push(id) }
+    }
+  }
+
+  met
 }
 
 // Sides in a row that lie near a fill's edge, from index `first`, with what each shares with it. It
