@@ -69,11 +69,14 @@ pub fn along(side: Side, others: [Side]) -> List<Overlap> {
 }
 
 // Keeps those that start and end farther along than the last.
-fn in_order(found: [Overlap]) -> List<Overlap> {
-  var kept = List<Overlap>()
-  for overlap in found.sorted_by(each => (each.first.along, -each.last.along)) {
-    if overlap.last.along > (kept.last()?.last.along else 0) { kept.push(overlap) }
-  }
+fn in_order(take found: List<Overlap>) -> List<Overlap> {
+  var kept = found, reached = 0.0
+  kept.sort_with((a, b) => (a.first.along, -a.last.along) < (b.first.along, -b.last.along))
+  kept.retain(overlap => {
+    is_farther = overlap.last.along > reached
+    if is_farther { reached = overlap.last.along }
+    is_farther
+  })
 
   kept
 }
@@ -153,8 +156,12 @@ fn Ruler.read(self, at: Vec2<F64>) -> Reading {
 }
 
 // The part of this side that has `other` beside it, if they're within rounding all along it.
-fn Ruler.overlap(self, other: Side) -> Overlap? {
+inline fn Ruler.overlap(self, other: Side) -> Overlap? {
   (a, b) = (@read(other.from), @read(other.to))
+
+  // Most are wholly off to one side.
+  if a.across > 2 * rounding and b.across > 2 * rounding { return none }
+  if a.across < -2 * rounding and b.across < -2 * rounding { return none }
 
   // Sides that are tiny can be within rounding at any angle.
   if 2 * (b.across - a.across).abs() > (b.along - a.along).abs() { return none }

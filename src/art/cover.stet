@@ -133,7 +133,9 @@ fn Above.any_near(self, point: Vec2<F64>, layer: Size, passes: fn(Fill) -> Bool)
 
 // The stretches of a line of this layer that are covered, and not just grazed, in order.
 fn Above.cuts(self, line: Line, layer: Size) -> List<Cut> {
-  var cuts = List<Cut>(), trail = Trail {}, offset = 0.0
+  var cuts = List<Cut>()
+  var trail = Trail { above: @fills.partition_point(((_, below)) => below.own > layer) }
+  var offset = 0.0
   for index in 0..line.size - 1 {
     for span in @spans(line, index, layer, edit trail).sorted_by(each => each.start.along) {
       start = Place { side: index, along: offset + span.start.along, at: span.start.at }
@@ -156,10 +158,10 @@ fn Above.cuts(self, line: Line, layer: Size) -> List<Cut> {
 
 fn side_of(line: Line, index: Size) -> Side { Side { from: line[index], to: line[index + 1] } }
 
-// What's known from a line's earlier sides. `over_end` has the fills that are over the last one's
-// end, if they were all found. `runs` has the latest for each fill, which saves finding it again
-// for each of its sides.
-data Trail { over_end: List<Size>? = none, runs: Map<Size, Run> = Map() }
+// What's known as a line is followed. This many fills are `above` it. `over_end` has the fills that
+// are over the last one's end, if they were all found. `runs` has the latest for each fill, which
+// saves finding it again for each of its sides.
+data Trail { above: Size, over_end: List<Size>? = none, runs: Map<Size, Run> = Map() }
 
 // The parts of one side that are covered, which may overlap.
 fn Above.spans(self, line: Line, index: Size, layer: Size, edit trail: Trail) -> List<Span> {
@@ -176,9 +178,9 @@ fn Above.spans(self, line: Line, index: Size, layer: Size, edit trail: Trail) ->
 
   // A side can only be under a fill that it starts under, or whose edge it meets.
   var ids = if over_start is some(known) {
-    known + @fills_met(side, cells, layer)
+    known + @fills_met(side, cells, trail.above)
   } else {
-    @fills_near(cells, layer)
+    @fills_near(cells, trail.above)
   }
 
   // In a pile, one of the nearest layers is likely to cover all of the side.
@@ -212,19 +214,19 @@ fn Above.spans(self, line: Line, index: Size, layer: Size, edit trail: Trail) ->
   spans
 }
 
-// The fills above this layer that have an edge near the cells.
-fn Above.fills_near(self, cells: [Size], layer: Size) -> List<Size> {
+// Those of the first `count` fills that have an edge near the cells.
+fn Above.fills_near(self, cells: [Size], count: Size) -> List<Size> {
   var near = List<Size>()
   for cell in cells {
     ids = @grid.ids(cell)
-    near.extend(ids[..ids.partition_point(id => @fills[id].1.own > layer)])
+    near.extend(ids[..ids.partition_point(id => id < count)])
   }
 
   near
 }
 
 // Of those, the ones that have an edge that meets the side, and some others.
-fn Above.fills_met(self, side: Side, cells: [Size], layer: Size) -> List<Size> {
+fn Above.fills_met(self, side: Side, cells: [Size], count: Size) -> List<Size> {
   var met = List<Size>()
   way = side.to - side.from
   reach = touch / @zoom
@@ -233,7 +235,7 @@ fn Above.fills_met(self, side: Side, cells: [Size], layer: Size) -> List<Size> {
   for cell in cells {
     for at in @edge_grid.ids(cell) {
       (edge, id) = @edges[at]
-      if @fills[id].1.own <= layer { break }
+      if id >= count { break }
       (before, after) = ((edge.from - side.from).cross(way), (edge.to - side.from).cross(way))
       if (before > slack and after > slack) or (before < -slack and after < -slack) { continue }
       if Bounds.of([edge.from, edge.to]).meets(box) { met.push(id) }

@@ -58,6 +58,7 @@ pub fn Fill.edges_near(self, side: Side, reach: F64) -> List<Side> {
   box = Bounds.of([side.from, side.to]).grown(reach)
   var found = List<Side>()
   if not box.meets(@bounds) { return found }
+  found.reserve(8)
   first = @band(box.low.y)
   for band in first..=@band(box.high.y) {
     for edge in @bands[band] {
@@ -98,8 +99,8 @@ pub data Span { start: Mark, end: Mark, is_deep: Bool }
 
 // Where the side lies along an edge, on the page.
 pub fn Fill.overlaps(self, side: Side, zoom: F64) -> List<Overlap> {
-  edges = @edges_near(side, rounding / zoom)
-    .map(edge => Side { from: edge.from * zoom, to: edge.to * zoom })
+  var edges = @edges_near(side, rounding / zoom)
+  for edit edge in edges { edge = Side { from: edge.from * zoom, to: edge.to * zoom } }
   overlap.along(Side { from: side.from * zoom, to: side.to * zoom }, edges)
 }
 
@@ -165,9 +166,12 @@ fn marks_on(side: Side, edges: [Side], shared: [Overlap], zoom: F64) -> List<Mar
     }
   }
 
-  var marks: List<Mark> = [Mark { along: 0.0, at: side.from }]
   inner.retain(mark => sliver < mark.along < length * zoom - sliver)
-  for mark in inner.sorted_by(each => each.along) {
+  inner.sort_by(mark => mark.along)
+  var marks = List<Mark>()
+  marks.reserve(inner.size + 2)
+  marks.push(Mark { along: 0.0, at: side.from })
+  for mark in inner {
     if mark.along > marks[marks.size - 1].along + sliver { marks.push(mark) }
   }
 
