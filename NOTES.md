@@ -48,7 +48,7 @@ None.
 - The count that a warning suggests is larger than mine, and one dot fewer would be warned of or refused. It isn't always the smallest such count. Finding it shouldn't take longer than a refusal, so not every count is tried, and "Look at the key" doesn't mean that none would do.
 - The same drawing and options always give the same pages.
 - A run replaces the folder's puzzle.svg and key.svg, unless one of them is the drawing. If a save fails, the key may be missing, but it's never another puzzle's. Runs that save in the same folder take turns.
-- An SVG's relative numbers, sizes and transforms are worked out in decimal, so they give exactly the points that I'd write, if those have 15 digits or fewer. So does a crossing, if it has six decimals or fewer.
+- An SVG's relative numbers, sizes and transforms are worked out in decimal, so its straight sides and the ends of its open curves are exactly the points that I'd write, if those have 15 digits or fewer. So does a crossing of two sides, if it and their ends have six decimals or fewer.
 - An SVG is in UTF-8, or in UTF-16 with a byte order mark. If it declares another encoding, it's read as Latin-1. It needn't declare its namespaces.
 - A DOCTYPE's own entities are expanded, and those in other files are empty. Entities that nest over 40 deep, or add over 10 MB and 100 times the file's size, are broken XML.
 - The 100,000 elements are all those in the file, and for each `use` that's followed, its target and all inside that again.

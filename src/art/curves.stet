@@ -18,6 +18,10 @@ fn Segment.end(self) -> Vec2<F64> {
 
 pub fn Subpath.end(self) -> Vec2<F64> { @segments.last()?.end() else @start }
 
+pub fn Subpath.is_curved_loop(self) -> Bool {
+  @end() == @start and @segments.any(segment => segment is :curve(_, _, _))
+}
+
 pub fn Subpath.line_to(edit self, to: Vec2<F64>) { @segments.push(:straight(to)) }
 
 pub fn Subpath.close(edit self) {
@@ -102,7 +106,8 @@ pub fn Bounds.of(points: [Vec2<F64>]) -> Bounds {
   bounds
 }
 
-pub fn Bounds.size(self) -> Vec2<F64> { decimals.add(@high, -@low) }
+pub fn Bounds.size(self) -> Vec2<F64> { @high - @low }
+pub fn Bounds.size_as_written(self) -> Vec2<F64> { decimals.add(@high, -@low) }
 
 pub fn Bounds.corners(self) -> [Vec2<F64>; 4] {
   [@low, vec2(@high.x, @low.y), @high, vec2(@low.x, @high.y)]

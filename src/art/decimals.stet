@@ -34,18 +34,23 @@ fn number(digits: Int, exponent: Int) -> F64? {
   if -limit < digits < limit { F64.from_decimal(digits, exponent) } else { none }
 }
 
-// For an answer that took a division, from numbers of this size. If it's only rounding that keeps
-// it from having six decimals or fewer, it's given those.
-pub fn tidied(answer: F64, size: F64) -> F64 {
+// For an answer that took a division, from the `given` points. If those have six decimals or fewer,
+// and it's only rounding that keeps the answer from having as few, it's given those.
+pub fn tidied(answer: F64, given: [Vec2<F64>]) -> F64 {
   tidy = answer.round_to(6)
-  if (tidy - answer).abs() <= 64 * F64.epsilon() * size { tidy } else { answer }
+  size = given.sum(point => point.max_abs_component())
+  is_tidy = (tidy - answer).abs() <= 16 * F64.epsilon() * size
+    and given.all(point => point.map(part => part.round_to(6)) == point)
+  if is_tidy { tidy } else { answer }
 }
 
 expect sum(0.1, 0.2) == 0.3 and sum(26.9, 39.8) == 66.7 and product(0.1, 3) == 0.3
 expect sum(1e-200, 2e-200) == 3e-200 and sum(1e300, 1e-300) == 1e300
 expect sum(1e308, 1e308) == F64.infinity() and product(1e308, 20) == F64.infinity()
 expect sum(F64.infinity(), 1) == F64.infinity()
-expect tidied(0.1 + 0.2, 1) == 0.3 and tidied(1.0 / 3, 1) == 1.0 / 3 and tidied(3e-9, 1e-8) == 3e-9
+expect tidied(0.1 + 0.2, [vec2(0.1, 0.2)]) == 0.3
+expect tidied(0.1 + 0.2, [vec2(0.1, 1.0 / 3)]) == 0.1 + 0.2
+expect tidied(1.0 / 3, [vec2(1.0, 3.0)]) == 1.0 / 3
 
 test "an answer is never more than a last digit or two from the usual one" (a: F64, b: F64) {
   if (a * b).is_finite() and min(a.abs(), b.abs()) > 1e-150 {

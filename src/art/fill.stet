@@ -187,9 +187,9 @@ fn meeting(side: Side, edge: Side, slack: F64) -> Vec2<F64>? {
   if before.abs() <= slack { return edge.from }
   if after.abs() <= slack or (before < 0) == (after < 0) { return none }
 
-  size = max(edge.from.max_abs_component(), edge.to.max_abs_component())
+  ends = [side.from, side.to, edge.from, edge.to]
   var at =
-    ((edge.from * after - edge.to * before) / (after - before)).map(part => tidied(part, size))
+    ((edge.from * after - edge.to * before) / (after - before)).map(part => tidied(part, ends))
   for Side { from, to } in [side, edge] {
     if from.x == to.x { at.x = from.x }
     if from.y == to.y { at.y = from.y }

@@ -82,7 +82,7 @@ fn Document.new(elements: [Element]) -> Document {
   root = sheet.declared(elements[0])
   canvas = Canvas(css.values(root))
   usual = Units {
-    viewport: canvas.area.size(),
+    viewport: canvas.area.size_as_written(),
     font_size: numbers.usual_font_size,
     root_font_size: numbers.usual_font_size,
   }
@@ -218,7 +218,7 @@ fn Walk.visit(edit self, document: Document, index: Size, parent: Context) {
 
     if index == 0 { @tasks.push(:find_paper) }
     context.transform = if index == 0 { document.canvas.stretch } else { Transform {} }
-  } else if own_transform(given, Vec2.zero(), document.canvas.area.size()) is some(own) {
+  } else if own_transform(given, Vec2.zero(), document.canvas.area.size_as_written()) is some(own) {
     if own.is_flat() or own.is_turned() { @unmeasured += 1 }
     if own.is_flat() { return }
     context.transform = parent.transform.around(own)
@@ -305,7 +305,7 @@ fn Walk.find_paper(edit self, canvas: Canvas) {
 
 fn Walk.place(edit self, document: Document, placing: Placing) {
   box = curves.bounds(@shapes[placing.first..].flat_map(shape => shape.subpaths)) else return
-  own = own_transform(placing.given, box.low, box.size())
+  own = own_transform(placing.given, box.low, box.size_as_written())
     else fail Problem.in_element(document.elements[placing.element], "has a bad transform")
 
   // A browser measures a `use` before its x and y. The root's box can only move the whole drawing.
@@ -384,7 +384,10 @@ fn shows(subpath: Subpath, style: Style) -> Bool {
 
 fn Shape.move(edit self, by: Transform, document: Document) {
   for edit subpath in @subpaths {
-    subpath = subpath.map(point => by.apply(point))
+    // A closed curve has no end that could miss another's, and couldn't be given as points.
+    is_exact = not subpath.is_curved_loop()
+    subpath =
+      subpath.map(point => if is_exact { by.apply(point) } else { by.turn(point) + by.origin })
     if not subpath.points().all(point => point.is_finite()) {
       fail Problem.in_element(document.elements[@element], "has a length that's too large")
     }

@@ -16,7 +16,7 @@ pub fn Transform.apply(self, point: Vec2<F64>) -> Vec2<F64> {
   add(@turn_as_written(point), @origin)
 }
 
-// This is quicker, for a direction that no file gives.
+// This is quicker, where the last digit doesn't matter.
 pub fn Transform.turn(self, way: Vec2<F64>) -> Vec2<F64> { @x * way.x + @y * way.y }
 
 fn Transform.turn_as_written(self, way: Vec2<F64>) -> Vec2<F64> {
