@@ -197,4 +197,7 @@ curves, shaky hand-drawn shapes and pages of small shapes.
   reported. The usual ones apply by any plain rule, and harmless ones are never reported.
 - The rest of SVG is tested on examples: its XML, shapes, transforms, styles, what's left out
   and each refusal.
+- A long shadow of 2,000 copies, a pile of 2,000 see-through suns and dense spirographs each get an
+  answer in time, with or without a start. They take 3 to 9 s on four cores, and the scripts allow
+  30 to 60 s. slow/dense_kinds.sh tries other sizes.
 - Neither a save that fails nor two runs at once leave a key beside another puzzle.

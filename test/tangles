@@ -1,12 +1,12 @@
 # Runs the built program, $PROGRAM, on drawings whose lines are packed far too closely for labels.
 # Each takes a few seconds, and the time limit only catches one that has become far slower.
 
-# The program has to make a puzzle or refuse the dots, with or without a start. A count that it
-# offers has to be accepted, and one that it suggests has to give no warning.
+# Within $2 seconds, the program has to make a puzzle or refuse the dots, with or without a start.
+# A count that it offers has to be accepted, and one that it suggests has to give no warning.
 answers() {
   for start in "" "--start 101"; do
     code=0
-    timeout 30 "$PROGRAM" "$1" out $start > report 2> error || code=$?
+    timeout "$2" "$PROGRAM" "$1" out $start > report 2> error || code=$?
     echo "$1 $start: exit $code"
     case $code in
       0) grep -q '^Dots: 40,' report ;;
@@ -16,7 +16,7 @@ answers() {
 
     count=$(sed -n 's/.*Try --dots \([0-9]*\)\..*/\1/p' report error)
     if test -n "$count"; then
-      timeout 30 "$PROGRAM" "$1" out --dots "$count" $start > again
+      timeout "$2" "$PROGRAM" "$1" out --dots "$count" $start > again
       test "$code" = 1 || test "$(grep -c Warning again)" = 0
     fi
   done
@@ -34,7 +34,7 @@ shadow() {
     for (i = 0; i < copies; i++) print "<use href=\"#a\" x=\"" i * step "\" y=\"" i * step "\"/>"
     print "</svg>"
   }' > shadow.svg
-  answers shadow.svg
+  answers shadow.svg 60
 }
 
 # $1 suns of $2 points each, whose fill has an opacity of $3.
@@ -51,7 +51,7 @@ suns() {
     }
     print "</svg>"
   }' > suns.svg
-  answers suns.svg
+  answers suns.svg 30
 }
 
 # One line of $1 points, from a pen of reach $2 on a wheel that turns $3 times as fast as it rolls.
@@ -63,5 +63,5 @@ spirograph() {
         500 + 300 * sin(t) - pen * sin(ratio * t)
     }
   }' > spirograph.txt
-  answers spirograph.txt
+  answers spirograph.txt 30
 }

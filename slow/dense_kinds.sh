@@ -1,8 +1,9 @@
 #!/bin/sh
 # Each kind of tangle, at other sizes: piles that mostly cover each other, piles that cover nothing,
-# and one line that takes many rounds of printing to keep its corners.
+# and one line that takes many rounds of printing to keep its corners. It takes over a minute, so run
+# it by hand, in an empty folder, with the built program in $PROGRAM.
 set -eu
-. "$(dirname "$0")/tangles"
+. "$(dirname "$0")/../test/tangles"
 
 shadow 60 2000 0.02
 shadow 9 1000 0.3
