@@ -102,8 +102,8 @@ and an open one with a fill and no stroke is closed. Curves are followed within 
 - Only what remains is scaled to fill the page. Colors, other stroke widths, dashes, markers,
   clipping, masks, filters and the canvas's edges are otherwise ignored.
 - Styles come from attributes, `style`, and a style sheet's rules for a plain class, id or element
-  name. Other rules, such as `g > .fur` or those under `@media`, aren't followed. Nor are styles such
-  as `translate` and animations, or values such as `var(--fur)`. If one is of a kind that could
+  name. Other rules, such as `g > .fur` or those under `@media`, aren't followed. Nor are styles
+  such as `translate` and animations, or values such as `var(--fur)`. If one is of a kind that could
   change what shows or where, the report says `Left out: style`, even if it matches nothing.
 - No other file is ever read.
 - A `text`, `image`, `foreignObject`, nested `svg` or used `symbol` is left out. Unless it's hidden,
@@ -195,8 +195,8 @@ curves, shaky hand-drawn shapes and pages of small shapes.
   drawn once. The 0.1 mm on the page is measured on circles, at sizes from 1e-200 to 1e200.
 - Each of a list of styles, given by each of a list of rules, gives what a browser shows or is
   reported. The usual ones apply by any plain rule, and harmless ones are never reported.
-- The rest of SVG is tested on examples: its XML, shapes, transforms, styles, what's left out
-  and each refusal.
+- The rest of SVG is tested on examples: its XML, shapes, transforms, styles, what's left out and
+  each refusal.
 - A long shadow of 2,000 copies, a pile of 2,000 see-through suns and dense spirographs each get an
   answer in time, with or without a start. They take 3 to 9 s on four cores, and the scripts allow
   30 to 60 s. slow/dense_kinds.sh tries other sizes.

@@ -1,10 +1,10 @@
 // The area that an SVG says its picture takes up.
 import vectors { Vec2, vec2 }
 import ./curves { Bounds, Precision, Subpath }
+import ./decimals
 import ./fill { Fill }
 import ./numbers { Units, usual_font_size }
 import ./transform { Transform }
-import ./decimals
 
 // `stretch` is how a browser distorts the picture to fit its size. The `loose` sides, "width" or
 // "height", are those that the file leaves to the browser.

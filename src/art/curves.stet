@@ -2,8 +2,8 @@
 import math { tau }
 import vectors { Vec2, vec2 }
 import /src/geometry { distance_to_side }
-import ./transform
 import ./decimals
+import ./transform
 
 // A curve is a cubic one, with its two handles and then its end.
 pub type Segment = straight(Vec2<F64>) | curve(Vec2<F64>, Vec2<F64>, Vec2<F64>)

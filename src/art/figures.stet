@@ -1,10 +1,10 @@
 // The outline of each kind of shape, which starts and runs as SVG 2 says.
 import vectors { Vec2, vec2 }
 import ./curves { Arc, Subpath }
+import ./decimals
 import ./numbers { Units }
 import ./path_data
 import ./problem { Fault }
-import ./decimals
 
 pub type Figure = path | line | polyline | polygon | rect | circle | ellipse
 

@@ -2,8 +2,8 @@
 import scan { Scanner }
 import vectors { Vec2, vec2 }
 import ./curves { Arc, Subpath }
-import ./numbers
 import ./decimals { add, sum }
+import ./numbers
 
 // Returns none if any of it is bad. A move that draws nothing makes no subpath.
 pub fn parse(text: Str) -> List<Subpath>? {

@@ -4,15 +4,15 @@ import html/css_syntax
 import ./canvas { Canvas }
 import ./cover { Cover }
 import ./css { Declaration, Sheet }
-import ./doubts { Doubts }
 import ./curves { Subpath }
+import ./decimals
+import ./doubts { Doubts }
 import ./figures { Figure, Measures }
 import ./numbers { Units }
 import ./omission { Omission }
 import ./problem { Fault, Problem, max_elements }
 import ./style { Style }
 import ./transform { Transform }
-import ./decimals
 import ./xml { Element }
 
 // `element` is the index of the one that it's from. Until the walk ends, `is_paper` marks each

@@ -1,4 +1,5 @@
 // Each kind of style, given in each way, against what a browser shows for it.
+import random
 import ./omission { Omission }
 import ./samples { artwork_of, ruler, sketch_of }
 
@@ -182,4 +183,16 @@ test "a transform from a group's own box is reported, unless all that's in the b
   style = "style='transform-box: fill-box; transform-origin: center'"
   expect is_reported("<g transform='rotate(180)' {style}>{bar("")}{inside}</g>") == is_unsure
   expect not is_reported("<g {style}>{bar("")}{inside}</g>")
+}
+
+const scraps =
+  `.a { } ; : ( ) " \ \31 é # @import <!-- --> /* */ ! , fill: transform: rotate( 1em url( x:`
+
+test "any jumble of style is read to its end, and is at worst refused as a bad value" (seed: u32) {
+  var rng = random.new(seed)
+  words = scraps.words().list() + [" "]
+  jumble = List.filled_by(rng.below(30), _ => words[rng.below(words.size)]).join("")
+  escaped = jumble.replace("<", "&lt;").replace(">", "&gt;")
+  message = samples.refusal(each("<style>{escaped}</style>" + bar(""), bar("style='{escaped}'")))
+  expect message == "" or message.contains("has a bad ")
 }

@@ -2,8 +2,8 @@
 import math { tau }
 import scan
 import vectors { Vec2, vec2 }
-import ./numbers { Quantity, Units, any_units }
 import ./decimals { add, times }
+import ./numbers { Quantity, Units, any_units }
 
 // Where the two axes point, and where the origin goes.
 pub data Transform {
