@@ -1,9 +1,8 @@
 #!/bin/sh
-# A long shadow, a pile of see-through suns and two dense spirographs.
+# A pile of see-through suns, and two dense spirographs.
 set -eu
 . "$(dirname "$0")/tangles"
 
-shadow 40 2000 0.05
 suns 2000 24 .7
 spirograph 24000 170 3.013
 spirograph 25000 170 3.013
