@@ -15,11 +15,32 @@ fn refusal(exit_code: u8, message: Str) -> CommandResult {
   CommandResult { exit_code, stderr: "dot-to-dot: {message}\n" }
 }
 
+fn report(dots: Str, lifts: Int, crowded: Int, long: Int = 0, grade: Str = "easy") -> Text {
+  """
+    Dots: {dots}
+    Pencil lifts: {lifts}
+    Crowded dots: {crowded} (less than 10 mm from another)
+    Long jumps: {long} (over 60 mm)
+    Grade: {grade}
+
+    """
+}
+
+// With these options, the drawing has to give this report, and the pages of the `plain` one.
+fn check_same_pages(given: Str, plain: Str, stdout: Str, options: Str = "") {
+  with_tool(() => {
+    write_file("given.txt", given)
+    write_file("plain.txt", plain)
+    expect run_command("given.txt out{options}") == CommandResult { stdout }
+    wanted = run_command("plain.txt wanted{options}")
+    expect wanted.exit_code == 0 and wanted.stdout.lines()[..5] == stdout.lines()[..5]
+    expect saved_pages("out") == saved_pages("wanted")
+  })
+}
+
 test "saves a puzzle of forty dots and its key" with scenarios {
   with_tool(() => {
-    expect run_command("kite out") == CommandResult {
-      stdout: "Dots: 40, from 1 to 40\nPencil lifts: 1\nCrowded dots: 6 (less than 10 mm from another)\nLong jumps: 0 (over 60 mm)\nGrade: easy\n",
-    }
+    expect run_command("kite out") == CommandResult { stdout: report("40, from 1 to 40", 1, 6) }
 
     expect read_file("out/puzzle.svg")?.count("<line") == 0
     expect read_file("out/key.svg")?.count("<line") == 38
@@ -114,9 +135,7 @@ test "a star that's printed adds no pencil lift, and one with dots does" with sc
   )
   with_tool(() => {
     write_file("drawing", text)
-    expect run_command("drawing out{options}") == CommandResult {
-      stdout: "Dots: {dots}\nPencil lifts: {lifts}\nCrowded dots: 0 (less than 10 mm from another)\nLong jumps: 0 (over 60 mm)\nGrade: easy\n",
-    }
+    expect run_command("drawing out{options}") == CommandResult { stdout: report(dots, lifts, 0) }
   })
 }
 
@@ -130,17 +149,11 @@ fn recounted_grade(text: Str, options: Str) -> Text? {
   if outcome.exit_code == 1 { return none }
   key = read_sheet(read_file("out/key.svg") else panic("the key is saved"))
   tally = recount(key)
-  (report, advice) = outcome.stdout.cut_text(warning_start)
+  (counts, advice) = outcome.stdout.cut_text(warning_start)
   check_loss(picture_of(text), key, advice is not none)
-  expect CommandResult { ..outcome, stdout: report } == CommandResult {
-    stdout: """
-      Dots: {key.dots.size}, from {key.words[0].text} to {key.words[key.words.size - 1].text}
-      Pencil lifts: {tally.lifts}
-      Crowded dots: {tally.crowded_dots} (less than 10 mm from another)
-      Long jumps: {tally.long_jumps} (over 60 mm)
-      Grade: {tally.grade}
-
-      """,
+  dots = "{key.dots.size}, from {key.words[0].text} to {key.words[key.words.size - 1].text}"
+  expect CommandResult { ..outcome, stdout: counts } == CommandResult {
+    stdout: report(dots, tally.lifts, tally.crowded_dots, tally.long_jumps, tally.grade),
   }
 
   if advice is some(rest) and rest != "Look at the key.\n" {
@@ -194,16 +207,7 @@ test "a shared side gives the pages that I'd get by leaving it out" with scenari
       0,
     ),
   )
-  with_tool(() => {
-    write_file("given", given)
-    write_file("by_hand", by_hand)
-    expect run_command("given out{options}") == CommandResult {
-      stdout: "Dots: {dots}\nPencil lifts: {lifts}\nCrowded dots: {crowded} (less than 10 mm from another)\nLong jumps: 0 (over 60 mm)\nGrade: easy\n",
-    }
-
-    expect run_command("by_hand wanted{options}").exit_code == 0
-    expect saved_pages("out") == saved_pages("wanted")
-  })
+  check_same_pages(given, by_hand, report(dots, lifts, crowded), options)
 }
 
 test "a sun that loses rays is warned of, with a count that keeps them" with scenarios {
@@ -214,9 +218,7 @@ test "a sun that loses rays is warned of, with a count that keeps them" with sce
   )
   with_tool(() => {
     write_file("sun", sun)
-    expect run_command("sun out{options}") == CommandResult {
-      stdout: "Dots: {dots}\nPencil lifts: 0\nCrowded dots: 0 (less than 10 mm from another)\nLong jumps: 0 (over 60 mm)\nGrade: easy\n{warning}",
-    }
+    expect run_command("sun out{options}") == CommandResult { stdout: report(dots, 0, 0) + warning }
 
     (puzzle, key) = saved_pages("out")
     expect [puzzle, key].all(saved => saved?.contains("Warning") == false)
@@ -231,10 +233,6 @@ test "if no count keeps the shape, I'm told to look at the key" with scenarios {
     expect outcome.exit_code == 0
       and outcome.stdout.lines()[5..] == ["{warning_start}Look at the key."]
   })
-}
-
-fn report(dots: Str, lifts: Int, crowded: Int) -> Text {
-  "Dots: {dots}\nPencil lifts: {lifts}\nCrowded dots: {crowded} (less than 10 mm from another)\nLong jumps: 0 (over 60 mm)\nGrade: easy\n"
 }
 
 test "a tiny ball with an arc along it is one line of dots" with scenarios {
@@ -281,28 +279,18 @@ test "points that aren't UTF-8 are refused" with scenarios {
 }
 
 test "an SVG gives the pages of its lines as points, whatever its name" with scenarios {
-  with_tool(() => {
-    write_file(
-      "tree.txt",
-      """
+  drawing = """
 
-        <svg xmlns="http://www.w3.org/2000/svg" xmlns:xlink="http://www.w3.org/1999/xlink" viewBox="0 0 140 160">
-        <defs><polygon id="star" points="0,0 4,14 20,14 8,22 12,36 0,28 -12,36 -8,22 -20,14 -4,14"/><circle id="spare" r="300"/></defs>
-        <g transform="translate(70 30)" fill="green">
-        <path d="m0 0 25 30h-13l28 32H22l33 36H10v22h-20V98h-45l33-36h-18l28-32h-13"/>
-        <use xlink:href="#star" y="-40" transform="scale(.5)" fill="gold"/>
-        </g>
-        </svg>
-        """,
-    )
-    write_file("points", tree)
-    expect run_command("tree.txt out --count-by fives")
-      == CommandResult { stdout: report("40, from 5 to 200", 0, 0) }
-    expect run_command("points wanted --count-by fives").exit_code == 0
-    expect saved_pages("out") == saved_pages("wanted")
-    expect run_command("tree.txt out --start 0 --count-by fives")
-      == CommandResult { stdout: report("40, from 0 to 195", 0, 0) }
-  })
+    <svg xmlns="http://www.w3.org/2000/svg" xmlns:xlink="http://www.w3.org/1999/xlink" viewBox="0 0 140 160">
+    <defs><polygon id="star" points="0,0 4,14 20,14 8,22 12,36 0,28 -12,36 -8,22 -20,14 -4,14"/><circle id="spare" r="300"/></defs>
+    <g transform="translate(70 30)" fill="green">
+    <path d="m0 0 25 30h-13l28 32H22l33 36H10v22h-20V98h-45l33-36h-18l28-32h-13"/>
+    <use xlink:href="#star" y="-40" transform="scale(.5)" fill="gold"/>
+    </g>
+    </svg>
+    """
+  (start, dots) = each(("", "40, from 5 to 200"), (" --start 0", "40, from 0 to 195"))
+  check_same_pages(drawing, tree, report(dots, 0, 0), "{start} --count-by fives")
 }
 
 test "the paper and a hidden guide aren't in the puzzle" with scenarios {
@@ -397,13 +385,8 @@ test "the bear gives the same pages when it's clipped to its canvas" with scenar
   first_inside = each("<rect width=\"100%\"", "<path class=\"fur\"")
   clip = "<clipPath id='c'><rect width='200' height='240'/></clipPath><g clip-path='url(#c)'>"
   clipped = bear.utf8_lossy().replace(first_inside, clip + first_inside)
-  with_tool(() => {
-    write_file("bear.svg", bear)
-    write_file("clipped.svg", clipped.replace("</svg>", "</g></svg>"))
-    wanted = run_command("bear.svg wanted")
-    expect wanted.exit_code == 0 and run_command("clipped.svg out") == wanted
-    expect saved_pages("out") == saved_pages("wanted")
-  })
+  stdout = report("40, from 1 to 40", 2, 8, 2, "medium") + "Left out: text\n"
+  check_same_pages(clipped.replace("</svg>", "</g></svg>"), bear.utf8_lossy(), stdout)
 }
 
 test "a box in a clipped group hides part of the one behind it" with scenarios {
@@ -436,16 +419,9 @@ test "the report and both pages count from my number" with scenarios {
   with_tool(() => {
     write_file("cat", cat)
     write_file("star", star)
-    expect run_command(options) == CommandResult {
-      stdout: """
-        Dots: {last - first + 1}, from {first} to {last}
-        Pencil lifts: {lifts}
-        Crowded dots: {crowded} (less than 10 mm from another)
-        Long jumps: {long} (over 60 mm)
-        Grade: {level}
-
-        """,
-    }
+    dots = "{last - first + 1}, from {first} to {last}"
+    expect run_command(options)
+      == CommandResult { stdout: report(dots, lifts, crowded, long, level) }
 
     for name in ["puzzle", "key"] {
       sheet = read_sheet(read_file("out/{name}.svg") else panic("it's saved"))
@@ -490,17 +466,6 @@ test "labels that are too long for the dots are refused, with a count that fits"
 
 fn on_canvas(content: Str, view_box: Str = "0 0 100 100") -> Text {
   "<svg xmlns='http://www.w3.org/2000/svg' viewBox='{view_box}'>{content}</svg>"
-}
-
-// The drawing has to give this report, and the pages of the `plain` one.
-fn check_same_pages(given: Str, plain: Str, stdout: Str) {
-  with_tool(() => {
-    write_file("given", given)
-    write_file("plain", plain)
-    expect run_command("given out") == CommandResult { stdout }
-    expect run_command("plain wanted").exit_code == 0
-    expect saved_pages("out") == saved_pages("wanted")
-  })
 }
 
 const ball = "<circle cx='50' cy='50' r='30' fill='none' stroke='black'/>"
@@ -592,7 +557,7 @@ test "a square takes eighty dots, which are 8.5 mm apart all around" with scenar
   with_tool(() => {
     write_file("square.txt", "0,0 10,0 10,10 0,10 0,0\n")
     expect run_command("square.txt out --dots 80")
-      == CommandResult { stdout: report("80, from 1 to 80", 0, 80).replace("easy", "hard") }
+      == CommandResult { stdout: report("80, from 1 to 80", 0, 80, grade: "hard") }
 
     key = read_sheet(read_file("out/key.svg") else panic("the key is saved"))
     expect key.drawn.size == 79 and key.drawn.all(((from, to)) => geometry.distance(from, to) == 85)
