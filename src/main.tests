@@ -3,7 +3,7 @@ import random
 import server/scenarios { CommandResult, read_file, run_command, write_file }
 import ./likeness { check_loss }
 import ./reader { read_sheet, recount }
-import ./shapes { card, rocket, sun, tree, walls }
+import ./shapes { card, rocket, square, sun, tree, walls }
 import ./sketches { picture_of, scribble }
 
 fn with_tool(scene: fn()) {
@@ -54,6 +54,9 @@ test "counts by twos, fives and letters" with scenarios {
     expect run_command("kite out -c fives -n 12").stdout.starts_with("Dots: 12, from 5 to 60\n")
     expect run_command("kite out -c letters").stdout.starts_with("Dots: 26, from A to Z\n")
     expect run_command("kite out -c letters -n 28").stdout.starts_with("Dots: 28, from A to AB\n")
+    write_file("square.txt", square)
+    expect run_command("square.txt out -c letters -n 28")
+      == CommandResult { stdout: report("28, from A to AB", 0, 0) }
   })
 }
 
@@ -62,6 +65,9 @@ test "bad input is refused, and nothing is saved" with scenarios {
     expect run_command("x out") == refusal(2, "\"x\": no such file or folder")
     expect run_command("bad out")
       == refusal(2, "line 2, point 1: expected two numbers, such as 12,7.5")
+    write_file("endings", "# a kite\r\n2,0 4,2 2,6 0,2 2,0\r2,6 3;7 2,8\n")
+    expect run_command("endings out")
+      == refusal(2, "line 3, point 2: expected two numbers, such as 12,7.5")
     expect run_command("blank out") == refusal(2, "the drawing has no points")
     expect run_command("kite out -n 1").exit_code == 2
     expect run_command("kite out -c threes").exit_code == 2
@@ -70,10 +76,14 @@ test "bad input is refused, and nothing is saved" with scenarios {
 }
 
 test "the drawing is never replaced" with scenarios {
+  (drawing, options) = each(
+    ("0,0 1,1 2,0", " -n 3"),
+    (`<svg xmlns="http://www.w3.org/2000/svg"><rect width="10" height="10"/></svg>`, ""),
+  )
   with_tool(() => {
-    write_file("key.svg", "0,0 1,1 2,0")
-    expect run_command("key.svg . -n 3") == refusal(2, "saving there would replace the drawing")
-    expect read_file("key.svg") == "0,0 1,1 2,0"
+    write_file("key.svg", drawing)
+    expect run_command("key.svg .{options}") == refusal(2, "saving there would replace the drawing")
+    expect saved_pages(".") == (none, some(drawing))
   })
 }
 
@@ -106,13 +116,22 @@ test "whatever fails, a key is never left beside another puzzle" with scenarios 
 }
 
 test "a folder that can't be made is reported" with scenarios {
-  with_tool(() => { expect run_command("kite bad").exit_code == 3 })
+  with_tool(() => {
+    write_file("square.txt", square)
+    write_file("taken", "a file, not a folder\n")
+    outcome = run_command("square.txt taken")
+    expect outcome.exit_code == 3 and outcome.stdout == "" and outcome.stderr.contains("taken")
+    expect read_file("taken") == "a file, not a folder\n"
+  })
 }
 
 test "says how many dots it could place, and saves nothing" with scenarios {
   with_tool(() => {
     write_file("stick", "0,0 0,1")
     write_file("speck", "3,4")
+    write_file("square.txt", square)
+    expect run_command("square.txt out --dots 100")
+      == refusal(1, "could place only 96 of 100 dots legibly. Try --dots 96.")
     expect run_command("stick out")
       == refusal(1, "could place only 38 of 40 dots legibly. Try --dots 38.")
     expect run_command("speck out") == refusal(
@@ -228,10 +247,11 @@ test "a sun that loses rays is warned of, with a count that keeps them" with sce
 test "if no count keeps the shape, I'm told to look at the key" with scenarios {
   with_tool(() => {
     rays = shapes.ring(120, i => if i % 2 == 0 { 85 } else { 50 })
-    write_file("sun", rays.map(p => "{p.x},{p.y}").join(" "))
-    outcome = run_command("sun out --dots 86")
-    expect outcome.exit_code == 0
-      and outcome.stdout.lines()[5..] == ["{warning_start}Look at the key."]
+    write_file("sun", rays.map(p => "{p.x - 1050},{p.y - 1300}").join(" "))
+    expect run_command("sun out --dots 86") == CommandResult {
+      stdout: report("86, from 1 to 86", 26, 56, grade: "hard")
+        + "{warning_start}Look at the key.\n",
+    }
   })
 }
 
@@ -555,7 +575,7 @@ test "relative paths that meet give the pages of their points, with no lift" wit
 
 test "a square takes eighty dots, which are 8.5 mm apart all around" with scenarios {
   with_tool(() => {
-    write_file("square.txt", "0,0 10,0 10,10 0,10 0,0\n")
+    write_file("square.txt", square)
     expect run_command("square.txt out --dots 80")
       == CommandResult { stdout: report("80, from 1 to 80", 0, 80, grade: "hard") }
 

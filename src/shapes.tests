@@ -41,6 +41,8 @@ pub const card = """
   45,19 47,25 54,25 48,29 50,35 45,32 40,35 42,29 36,25 43,25 45,19
   """
 
+pub const square = "0,0 10,0 10,10 0,10 0,0"
+
 pub const walls = "0,40 80,40 80,110 0,110 0,40"
 
 pub const wand = "0,110 0,-6 -6,-2 -4,-9 -10,-13 -2,-13 0,-20 2,-13 10,-13 4,-9 6,-2 0,-6"
