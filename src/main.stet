@@ -9,9 +9,9 @@ import ./art/omission
 import ./drawing
 import ./geometry { mm }
 import ./grade
-import ./maker { DotCount, NoRoom, Warning }
+import ./maker { NoRoom, Warning }
 import ./page
-import ./puzzle { Puzzle }
+import ./puzzle { DotCount, Puzzle }
 import ./sequence { Sequence, Start }
 import ./sharing
 import ./svg

@@ -1,26 +1,18 @@
 // Makes a puzzle from a picture, by sharing a fixed number of dots among its lines.
 import ./board { Board, min_gap }
-import ./evenness
 import ./geometry { Point, distance_squared }
 import ./ink { Ink }
 import ./joining
-import ./key { Key }
+import ./layout { Layout, Way }
 import ./loss { Shape }
 import ./outline { Parts }
 import ./page { Page, Picture }
-import ./puzzle { Plan, Puzzle }
-import ./route
+import ./puzzle { DotCount, Plan, Puzzle }
 import ./sequence { Sequence, Start }
-import ./thread { Thread }
 import ./track { Track }
-
-pub type DotCount = Int where it >= 2, "has to be at least 2"
 
 // Asking for `placed` dots will work, unless it's 0.
 pub data NoRoom { placed: Int }
-
-// A new line counts for as much as a bend that's this many times smaller than the line.
-const line_discount = 25.0
 
 // A `start` changes only the labels, so it's refused if they're too long for the usual dots.
 pub fn make(picture: Picture, sequence: Sequence, count: DotCount, start: Start? = none) -> Puzzle {
@@ -268,7 +260,7 @@ fn Job.most_with_room(self, too_many: DotCount) -> Int {
 
 fn Job.has_room(self, count: DotCount) -> Bool {
   @blank_board(count) is some(blank)
-    and Way.all.any(way => way.lay_out(@tracks, Set(), blank, count) is not none)
+    and Way.all.any(way => Layout(way, @tracks, Set(), blank, count) is not none)
 }
 
 fn Job.blank_board(self, count: DotCount) -> Board? {
@@ -287,30 +279,13 @@ fn Job.try_count(self, count: DotCount, may_simplify: Bool = false) -> Choice? {
   @try_way(:halving, count, may_simplify) else @try_way(:spreading, count)
 }
 
-// Halving puts each dot where it does the most good. But it leaves jumps of up to 12 mm that have
-// no room for another, so straight sides hold more if the dots are spread along them evenly.
-type Way = halving | spreading
-
-fn Way.lay_out(
-  self,
-  tracks: [Frozen<Track>],
-  spoiled: Set<Size>,
-  blank: Board,
-  count: DotCount,
-) -> Layout? {
-  match self {
-    :halving => Layout.share(tracks, spoiled, blank, count)
-    :spreading => Layout.spread(tracks, spoiled, blank, count)
-  }
-}
-
 fn Job.try_way(self, way: Way, count: DotCount, may_simplify: Bool = false) -> Choice? {
   blank = try @blank_board(count)
   longest = try @longest_line(blank)
   corners = corner_count(@tracks, longest)
   if way == :spreading and count < corners { return none }
   var spoiled = Set<Size>()
-  var layout = try way.lay_out(@tracks, spoiled, blank, count)
+  var layout = try Layout(way, @tracks, spoiled, blank, count)
 
   // Printing one part moves dots, which can cost another a corner. Each round prints more.
   loop {
@@ -321,7 +296,7 @@ fn Job.try_way(self, way: Way, count: DotCount, may_simplify: Bool = false) -> C
     if not others.is_empty() {
       // Those lines are printed whole, and the dots are shared again without them.
       spoiled.extend(others)
-      layout = try way.lay_out(@tracks, spoiled, blank, count)
+      layout = try Layout(way, @tracks, spoiled, blank, count)
       continue
     }
 
@@ -353,179 +328,4 @@ fn Job.longest_line(self, blank: Board) -> Size? {
     has_room = piece.open.any(at => blank.has_room(piece.outline.points[at]))
     if has_room { @lengths[piece.outline.source] } else { 0.0 }
   })?.outline.source
-}
-
-// Where the dots are. The outlines that are `passed_over` have none so far, and the `ruled_out`
-// may have none. Both are printed.
-type Layout {
-  board: Board,
-  threads: List<Thread> = [],
-  passed_over: List<Frozen<Track>> = [],
-  ruled_out: List<Frozen<Track>> = [],
-}
-
-// Places every dot, with none on the `spoiled` lines, or returns none.
-fn Layout.share(
-  tracks: [Frozen<Track>],
-  spoiled: Set<Size>,
-  blank: Board,
-  count: DotCount,
-) -> Layout? {
-  var layout = Layout { board: blank }
-  for line in tracks {
-    if spoiled.has(line.outline.source) {
-      layout.ruled_out.push(line)
-      continue
-    }
-
-    // The longer lines get their shape first. It's better to print a line than to spoil them all.
-    layout.refine(count, F64(line.extent) / line_discount)
-    is_affordable = layout.threads.is_empty() or line.dots_needed <= count - layout.board.count()
-    if is_affordable and Thread.start(line, edit layout.board) is some(started) {
-      layout.threads.push(started)
-    } else {
-      layout.passed_over.push(line)
-    }
-  }
-
-  if layout.fill(count) { layout } else { none }
-}
-
-// The same, with a dot on each corner of the lines that have straight sides. The other lines take
-// all that they have room for, and the rest are spread along those sides.
-fn Layout.spread(
-  tracks: [Frozen<Track>],
-  spoiled: Set<Size>,
-  blank: Board,
-  count: DotCount,
-) -> Layout? {
-  var layout = Layout { board: blank }, straight = List<Thread>(), others = List<Frozen<Track>>()
-  for line in tracks {
-    if spoiled.has(line.outline.source) {
-      layout.ruled_out.push(line)
-    } else if Thread.on_corners(line, edit layout.board) is some(cornered) {
-      straight.push(cornered)
-    } else {
-      others.push(line)
-    }
-  }
-
-  if straight.is_empty() { return none }
-  for line in others {
-    if Thread.start(line, edit layout.board) is some(started) {
-      layout.threads.push(started)
-    } else {
-      layout.passed_over.push(line)
-    }
-  }
-
-  if layout.board.count() > count { return none }
-  layout.refine(count, 0.0)
-  for edit placed in layout.threads { placed.settle(edit layout.board) }
-  sides = straight.flat_map(placed => placed.jumps())
-  for parts in evenness.divisions(sides, count - layout.board.count()) {
-    if (copy layout).with_divided(straight, parts) is some(full) { return full }
-  }
-
-  none
-}
-
-// Adds threads whose dots are on the board already, with each span cut into this many parts.
-fn Layout.with_divided(take self, straight: [Thread], parts: [Int]) -> Layout? {
-  from self
-
-  var layout = self, first = 0
-  for cornered in straight {
-    var placed = cornered
-    last = first + placed.jumps().size
-    if not placed.divide(parts[first..last], edit layout.board) { return none }
-    layout.threads.push(placed)
-    first = last
-  }
-
-  layout
-}
-
-// Places the dots that are left, and evens them all out. Returns false if they don't fit.
-fn Layout.fill(edit self, count: DotCount) -> Bool {
-  @refine(count, 0.0)
-
-  // If those lines are full, the others get dots after all. The few that are left may be too few
-  // for a line, so it takes all that it needs, and then the least useful dots of any line go.
-  for line in replace(edit @passed_over, []) {
-    so_far = @board.count()
-    if so_far < count and Thread.start(line, edit @board) is some(started) {
-      @threads.push(started)
-      @refine(max(count, so_far + line.dots_needed), 0.0)
-    } else {
-      @passed_over.push(line)
-    }
-  }
-
-  @thin_out(count)
-  if @board.count() != count { return false }
-  for edit placed in @threads { placed.settle(edit @board) }
-  true
-}
-
-// Prints the stretches that lose a corner or a bend in this key, and finds new places for the dots
-// that this frees. Returns false if they don't fit.
-fn Layout.keep_shape(edit self, key: Key, count: DotCount) -> Bool {
-  for placed in replace(edit @threads, []) {
-    if placed.with_shape_kept(key, edit @board) is some(kept) {
-      @threads.push(kept)
-    } else {
-      @ruled_out.push(placed.track)
-    }
-  }
-
-  if @board.count() == count { return true }
-  for edit placed in @threads { placed.renew_offers(@board) }
-  @fill(count)
-}
-
-fn Layout.plan(self, details: [List<Point>]) -> Plan {
-  var plan = Plan { runs: [], printed: details }
-  for line in @passed_over { plan.printed.push(line.outline.points) }
-  for line in @ruled_out { plan.printed.push(line.outline.points) }
-  for placed in @threads { placed.add_to(edit plan, @board) }
-  plan.runs = route.arrange(plan.runs)
-
-  plan
-}
-
-fn Layout.lines_that_lose_corners(self, key: Key) -> List<Size> {
-  @threads.filter_map(placed => if placed.loses_corner(key) {
-    placed.track.outline.source
-  } else {
-    none
-  })
-}
-
-fn Layout.lines_that_lose_bends(self) -> List<Size> {
-  @threads.filter_map(placed => if placed.loses_bend(@board) {
-    placed.track.outline.source
-  } else {
-    none
-  })
-}
-
-fn Layout.can_keep_bend(self) -> Bool { @threads.any(placed => placed.can_keep_bend(@board)) }
-
-// Adds dots, best first, until there are `count` or none would gain `least_gain`.
-fn Layout.refine(edit self, count: DotCount, least_gain: F64) {
-  while @board.count() < count {
-    best = @threads.find_max_by(candidate => candidate.best_gain() else -1.0) else return
-    gain = @threads[best].best_gain() else return
-    if gain < least_gain { return }
-    _ = @threads[best].add_dot(edit @board)
-  }
-}
-
-// Takes dots away, least useful first, until there are `count` or none can be spared.
-fn Layout.thin_out(edit self, count: DotCount) {
-  while @board.count() > count {
-    best = @threads.find_min_by(candidate => candidate.least_gain() else F64.infinity()) else return
-    if not @threads[best].drop_dot(edit @board) { return }
-  }
 }

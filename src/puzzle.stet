@@ -7,6 +7,8 @@ import ./labels { Spot, belongs, clears_mark, is_closer }
 import ./page { Page }
 import ./sequence { Sequence, Start }
 
+pub type DotCount = Int where it >= 2, "has to be at least 2"
+
 // Dots that are joined without lifting the pencil.
 pub type Run = List<Point> where it.size >= 2
 

@@ -3,6 +3,7 @@ import random
 import ./drawing
 import ./geometry { Point, distance }
 import ./maker
+import ./puzzle { DotCount }
 import ./reader { read_sheet, segments }
 import ./shapes { at, walls }
 import ./sketches { picture_of }
@@ -136,7 +137,7 @@ fn square_size(lines: [List<Point>], degrees: Int) -> F64 {
 }
 
 // The puzzle and its key, or else the count that's offered.
-fn pages(text: Str, count: maker.DotCount) -> List<Text> {
+fn pages(text: Str, count: DotCount) -> List<Text> {
   picture = picture_of(text)
   made = maker.make(picture, :ones, count) catch e { return ["{e.placed}"] }
   [svg.puzzle_page(made), svg.key_page(made)]

@@ -9,6 +9,7 @@ import ./loss { Shape }
 import ./maker
 import ./page { Picture }
 import ./protractor
+import ./puzzle { DotCount }
 import ./reader { Sheet, is_near, missed, read_sheet, recount, segments }
 import ./sequence { Sequence, Start }
 import ./shapes { card, circle, ring, rocket, tree, wand }
@@ -103,12 +104,7 @@ fn expected_instructions(key: Sheet, counting: Sequence, title: Str) -> List<Tex
 }
 
 // Returns the key.
-fn check(
-  picture: Picture,
-  counting: Sequence,
-  count: maker.DotCount,
-  start: Start? = none,
-) -> Sheet {
+fn check(picture: Picture, counting: Sequence, count: DotCount, start: Start? = none) -> Sheet {
   made = maker.make(picture, counting, count, start)
   sheet = read_sheet(svg.puzzle_page(made))
   key = read_sheet(svg.key_page(made))
@@ -146,14 +142,14 @@ test "each sample's key stays within 6 mm of its drawing" {
 }
 
 // Whether this many dots are refused, or else make a key that has lost a corner.
-fn is_no_use(picture: Picture, counting: Sequence, count: maker.DotCount) -> Bool {
+fn is_no_use(picture: Picture, counting: Sequence, count: DotCount) -> Bool {
   made = maker.make(picture, counting, count) catch _ { return true }
   corners = whole_lines(picture).flat_map(line => protractor.corners(line, -0.01))
   missed(corners, read_sheet(svg.key_page(made))) != []
 }
 
 // Checks the puzzle, or else the one with the count that's offered instead.
-fn check_or_offer(picture: Picture, counting: Sequence, count: maker.DotCount) {
+fn check_or_offer(picture: Picture, counting: Sequence, count: DotCount) {
   _ = check(picture, counting, count) catch e {
     expect e.placed < count
 
@@ -318,7 +314,7 @@ test "a wand that's drawn in one line keeps the corners of its star" {
 }
 
 // The count that's offered when `count` is refused, whose key has to have every corner.
-fn offered(picture: Picture, counting: Sequence, count: maker.DotCount) -> Int {
+fn offered(picture: Picture, counting: Sequence, count: DotCount) -> Int {
   _ = maker.make(picture, counting, count) catch e {
     expect missed(picture.lines.join([]), check(picture, counting, e.placed)) == []
     return e.placed
@@ -413,12 +409,7 @@ test "a line that gets the dots that a longer one has no room for keeps its shap
 }
 
 // The count that the warning suggests, which has to keep the shape where one fewer doesn't.
-fn suggested(
-  picture: Picture,
-  counting: Sequence,
-  count: maker.DotCount,
-  start: Start? = none,
-) -> Int? {
+fn suggested(picture: Picture, counting: Sequence, count: DotCount, start: Start? = none) -> Int? {
   made = maker.make(picture, counting, count, start)
   warning = maker.warning(picture, made)
   check_loss(picture, read_sheet(svg.key_page(made)), warning is not none)
@@ -432,7 +423,7 @@ fn suggested(
 fn keeps_shape(
   picture: Picture,
   counting: Sequence,
-  count: maker.DotCount,
+  count: DotCount,
   start: Start? = none,
 ) -> Bool {
   made = maker.make(picture, counting, count, start) catch _ { return false }
@@ -468,7 +459,7 @@ test "a sun with more corners than room for dots is given a count that keeps the
 }
 
 // Checks the puzzle from this start, and that only its labels aren't the usual ones.
-fn check_start(picture: Picture, counting: Sequence, count: maker.DotCount, start: Start) {
+fn check_start(picture: Picture, counting: Sequence, count: DotCount, start: Start) {
   key = check(picture, counting, count, start)
   usual_puzzle = maker.make(picture, counting, count) catch _ { panic("the usual labels fit too") }
   usual = read_sheet(svg.key_page(usual_puzzle))
@@ -504,7 +495,7 @@ test "any start gives the same puzzle with sound labels, or a count that does" (
   }
 }
 
-fn pages(picture: Picture, counting: Sequence, count: maker.DotCount, start: Start?) -> Text {
+fn pages(picture: Picture, counting: Sequence, count: DotCount, start: Start?) -> Text {
   made = maker.make(picture, counting, count, start) catch e { return "Try {e.placed}" }
   "{svg.puzzle_page(made)}{svg.key_page(made)}{maker.warning(picture, made)?.better else 0}"
 }
