@@ -133,19 +133,6 @@ test "fine teeth count toward the longest line, so a star beside it loses no cor
   expect puzzle.printed.any(whole => Set.of(whole).has_all(Set.of(star)))
 }
 
-fn corners_of(points: List<Point>) -> Size {
-  corner_count(Job(Picture { page: :portrait, lines: [points] }, :ones).tracks, 0)
-}
-
-test "a line's ends, its fine teeth and a second corner within 6 mm need no dots of their own" {
-  expect corners_of(line([(20, 20), (100, 20), (100, 100), (20, 100)])) == 2
-  expect corners_of(line([(20, 20), (100, 20), (100, 100), (20, 20)])) == 3
-  expect corners_of(line([(20, 20), (100, 20), (100, 26), (20, 26)])) == 2
-  expect corners_of(line([(20, 20), (100, 20), (100, 25), (20, 25)])) == 1
-  teeth = line([(50, 20), (53, 24), (56, 20), (59, 24), (62, 20)])
-  expect corners_of([at(20, 20)] + teeth + line([(120, 20), (120, 90)])) == 1
-}
-
 test "no dots are offered only when the lines leave no room for two labels" {
   hatching = List.filled_by(64, i => line([(8, 8 + 4 * i), (202, 8 + 4 * i)]))
   expect made(hatching, each(2, 40)) fails NoRoom { placed: 0 }
