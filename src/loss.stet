@@ -8,8 +8,7 @@ import ./key { Key }
 import ./outline
 import ./page { Page, Picture }
 import ./puzzle { Puzzle }
-import ./thread { lost_bend }
-import ./track { likeness }
+import ./tolerances { large_miss, small_miss }
 
 // A side is searched in ever shorter parts, down to this length, which is a thousandth of a
 // millimeter.
@@ -30,7 +29,7 @@ pub fn Shape.is_lost_in(self, puzzle: Puzzle) -> Bool {
 }
 
 fn Shape.is_missed_by(self, key: KeyLines) -> Bool {
-  @corners.any(corner => not key.passes(corner.vector(), corner.vector(), likeness))
+  @corners.any(corner => not key.passes(corner.vector(), corner.vector(), small_miss))
     or @lines.any(line => sides(line).any(side => not key.follows(side.from, side.to)))
 }
 
@@ -59,9 +58,9 @@ fn KeyLines.follows(self, from: Vec2<F64>, to: Vec2<F64>) -> Bool {
   (middle, length) = (from.mix(to, 0.5), (to - from).length())
 
   // A long part seldom has one printed side along all of it, and finding none is slow in a tangle.
-  if length <= lost_bend {
-    if @passes(from, to, lost_bend) { return true }
-    if not @passes(middle, middle, lost_bend) { return false }
+  if length <= large_miss {
+    if @passes(from, to, large_miss) { return true }
+    if not @passes(middle, middle, large_miss) { return false }
   }
 
   length <= finest or (@follows(from, middle) and @follows(middle, to))

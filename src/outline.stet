@@ -1,5 +1,6 @@
 // Studies the lines of a picture: which are big enough for dots, and where their corners are.
 import ./geometry { Point, distance, distance_squared, distance_to_segment, mm }
+import ./tolerances { straight }
 import ./turning
 
 // A line that fits in a square of this size is a detail, and is printed.
@@ -222,8 +223,8 @@ pub fn skeleton(points: [Point], tolerance: F64) -> List<Size> {
     if stray <= tolerance {
       // A side that's parallel to the straight line can be split anywhere, and is joined again
       // here.
-      is_straight = kept.size > 1
-        and distance_to_segment(points[from], points[kept[kept.size - 2]], points[to]) < 2
+      is_straight =
+        kept.size > 1 and goes_straight(points[kept[kept.size - 2]], points[from], points[to])
       if is_straight { kept.pop() }
       kept.push(to)
       ends.pop()
@@ -235,6 +236,11 @@ pub fn skeleton(points: [Point], tolerance: F64) -> List<Size> {
   }
 
   kept
+}
+
+// Whether a line that passes these points has no bend at the middle one, apart from rounding.
+pub fn goes_straight(before: Point, at: Point, after: Point) -> Bool {
+  distance_to_segment(at, before, after) < straight
 }
 
 // The point between two others that strays farthest from the straight line, and how far that is.

@@ -1,13 +1,11 @@
 // The dots on one outline, and where another would do the most good.
 import ./board { Board }
-import ./geometry { Point, distance, distance_to_segment, mm }
+import ./geometry { Point, distance, distance_to_segment }
 import ./key { Key }
 import ./outline { Outline }
 import ./puzzle { Plan }
-import ./track { Track, likeness }
-
-// One that cuts off a bend by more than this makes another shape.
-pub const lost_bend = 6.0 * F64(mm)
+import ./tolerances { large_miss, small_miss }
+import ./track { Track }
 
 // A corner counts for this many times as much as a curve that strays as far from the pencil line.
 const corner_weight = 2.5
@@ -150,7 +148,7 @@ fn Thread.best_span(self) -> Choice? {
 fn Thread.is_straight_at(self, index: Size) -> Bool {
   points = @outline.points
   Span { from, to, .. } = @spans[index]
-  distance_to_segment(points[from], points[@spans[index - 1].from], points[to]) < 2
+  outline.goes_straight(points[@spans[index - 1].from], points[from], points[to])
 }
 
 // Puts a dot in the best place. If newer dots have taken that room, it returns false instead, and
@@ -343,7 +341,7 @@ fn Thread.printed_spans(self, board: Board) -> List<Bool> {
 }
 
 // Whether a span has a bend with no room for its dot, such as a corner that two lines share.
-fn Thread.cuts_off_bend(self, index: Size, board: Board, depth: F64 = likeness) -> Bool {
+fn Thread.cuts_off_bend(self, index: Size, board: Board, depth: F64 = small_miss) -> Bool {
   (peak, stray) = outline.farthest(@outline.points, @spans[index].from, @spans[index].to)
   stray > depth and not board.has_room(@outline.points[peak])
 }
@@ -353,7 +351,7 @@ pub fn Thread.loses_bend(self, board: Board) -> Bool {
   for index, is_printed in @printed_spans(board) {
     if is_printed { continue }
     (_, stray) = outline.farthest(@outline.points, @spans[index].from, @spans[index].to)
-    if stray > lost_bend { return true }
+    if stray > large_miss { return true }
   }
 
   false
@@ -363,7 +361,7 @@ pub fn Thread.loses_bend(self, board: Board) -> Bool {
 fn Thread.lost_bends(self, board: Board) -> List<Span> {
   var lost = List<Span>()
   for index, is_printed in @printed_spans(board) {
-    if not is_printed and @cuts_off_bend(index, board, lost_bend) { lost.push(@spans[index]) }
+    if not is_printed and @cuts_off_bend(index, board, large_miss) { lost.push(@spans[index]) }
   }
 
   lost
@@ -388,8 +386,8 @@ fn Thread.loses_corner_in(self, span: Span, key: Key) -> Bool {
   for at in span.from + 1..span.to {
     // Most corners are near their own pencil line, which saves searching the whole key.
     if @outline.must_keep(at)
-        and distance_to_segment(points[at], points[span.from], points[span.to]) > likeness
-        and not key.passes(points[at].vector(), points[at].vector(), likeness) {
+        and distance_to_segment(points[at], points[span.from], points[span.to]) > small_miss
+        and not key.passes(points[at].vector(), points[at].vector(), small_miss) {
       return true
     }
   }
