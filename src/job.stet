@@ -112,7 +112,7 @@ fn Job.attempt(self, way: Way, count: DotCount, may_simplify: Bool = false) -> A
     plan = layout.plan(@details)
     key = plan.key()
     losing = layout.lines_that_lose_corners(key)
-    others = (losing + layout.lines_that_lose_bends()).filter(line => line != longest)
+    others = (losing + layout.lines_that_stray_far()).filter(line => line != longest)
     if not others.is_empty() {
       // Those lines are printed whole, and the dots are shared again without them.
       spoiled.extend(others)
@@ -120,9 +120,9 @@ fn Job.attempt(self, way: Way, count: DotCount, may_simplify: Bool = false) -> A
       continue
     }
 
-    if losing.is_empty() and not layout.can_keep_bend() { return Attempt { plan } }
+    if losing.is_empty() and not layout.is_too_cramped() { return Attempt { plan } }
     if may_simplify and count < corners { return Attempt { plan, enough: corners } }
-    if not layout.keep_shape(key, count) { return none }
+    if not layout.mend(key, count) { return none }
   }
 }
 

@@ -3,6 +3,7 @@ import ./board { Board }
 import ./evenness
 import ./geometry { Point }
 import ./key { Key }
+import ./printing
 import ./puzzle { DotCount, Plan }
 import ./route
 import ./thread { Thread }
@@ -129,11 +130,11 @@ fn Layout.fill(edit self, count: DotCount) -> Bool {
   true
 }
 
-// Prints the stretches that lose a corner or a bend in this key, and finds new places for the dots
-// that this frees. Returns false if they don't fit.
-pub fn Layout.keep_shape(edit self, key: Key, count: DotCount) -> Bool {
+// Prints the spans that lose a corner in this key or are too cramped to draw, and finds new places
+// for the dots that this frees. Returns false if they don't fit.
+pub fn Layout.mend(edit self, key: Key, count: DotCount) -> Bool {
   for placed in replace(edit @threads, []) {
-    if placed.with_shape_kept(key, edit @board) is some(kept) {
+    if printing.mend(placed, key, edit @board) is some(kept) {
       @threads.push(kept)
     } else {
       @ruled_out.push(placed.track)
@@ -149,29 +150,28 @@ pub fn Layout.plan(self, details: [List<Point>]) -> Plan {
   var plan = Plan { runs: [], printed: details }
   for line in @passed_over { plan.printed.push(line.outline.points) }
   for line in @ruled_out { plan.printed.push(line.outline.points) }
-  for placed in @threads { placed.add_to(edit plan, @board) }
+  for placed in @threads { printing.add_to_plan(placed, edit plan, @board) }
   plan.runs = route.arrange(plan.runs)
 
   plan
 }
 
 pub fn Layout.lines_that_lose_corners(self, key: Key) -> List<Size> {
-  @threads.filter_map(placed => if placed.loses_corner(key) {
-    placed.track.outline.source
-  } else {
-    none
-  })
+  @lines_where(placed => printing.loses_corner(placed, key))
 }
 
-pub fn Layout.lines_that_lose_bends(self) -> List<Size> {
-  @threads.filter_map(placed => if placed.loses_bend(@board) {
-    placed.track.outline.source
-  } else {
-    none
-  })
+pub fn Layout.lines_that_stray_far(self) -> List<Size> {
+  @lines_where(placed => printing.strays_far(placed, @board))
 }
 
-pub fn Layout.can_keep_bend(self) -> Bool { @threads.any(placed => placed.can_keep_bend(@board)) }
+// The `source` of each thread that passes the test.
+fn Layout.lines_where(self, passes: fn(Thread) -> Bool) -> List<Size> {
+  @threads.filter_map(placed => if passes(placed) { placed.track.outline.source } else { none })
+}
+
+pub fn Layout.is_too_cramped(self) -> Bool {
+  @threads.any(placed => not printing.too_cramped_to_draw(placed, @board).is_empty())
+}
 
 // Adds dots, best first, until there are `count` or none would gain `least_gain`.
 fn Layout.refine(edit self, count: DotCount, least_gain: F64) {

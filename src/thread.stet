@@ -1,10 +1,8 @@
 // The dots on one outline, and where another would do the most good.
 import ./board { Board }
 import ./geometry { Point, distance, distance_to_segment }
-import ./key { Key }
 import ./outline { Outline }
-import ./puzzle { Plan }
-import ./tolerances { large_miss, small_miss }
+import ./tolerances { small_miss }
 import ./track { Track }
 
 // A corner counts for this many times as much as a curve that strays as far from the pencil line.
@@ -21,7 +19,7 @@ const settling_rounds = 30
 
 // A place for a dot, as a position on the outline. Dots go where the drawing strays most from the
 // pencil line, which `bend` measures. When it no longer does, they halve the longest jumps.
-data Offer { at: Size, bend: F64, jump: F64 }
+pub data Offer { at: Size, bend: F64, jump: F64 }
 
 fn Offer.gain(self) -> F64 { max(@bend, @jump) }
 
@@ -31,16 +29,16 @@ fn is_better(a: Offer, b: Offer) -> Bool {
 
 // The part of the outline from one dot to the next, and the best place in it for another. One that
 // `must_print` would lose its shape if it were drawn. It has no offer, and lies between two others.
-data Span { from: Size, to: Size, offer: Offer?, must_print: Bool = false }
+pub data Span { from: Size, to: Size, offer: Offer?, must_print: Bool = false }
 
 // The spans are in order. In a closed thread, the last one ends at the first dot. `is_refused`
 // marks the points where there was no room, so that each is tried only once. The `outline` is the
 // track's, but its places may be moved along it.
 pub type Thread {
   pub readonly track: Frozen<Track>,
-  outline: Frozen<Outline>,
-  is_closed: Bool,
-  spans: List<Span>,
+  pub readonly outline: Frozen<Outline>,
+  pub readonly is_closed: Bool,
+  pub readonly spans: List<Span>,
   is_refused: List<Bool>,
 }
 
@@ -50,7 +48,7 @@ pub fn Thread.start(track: Frozen<Track>, edit board: Board) -> Thread? {
   Thread.start_within(track, 0, track.outline.points.size - 1, edit board)
 }
 
-fn Thread.start_within(
+pub fn Thread.start_within(
   track: Frozen<Track>,
   first: Size,
   last: Size,
@@ -249,7 +247,9 @@ fn Thread.slide(edit self, index: Size, edit board: Board) -> Bool {
 
   // Sliding away from a bend that will be printed would only print more.
   if @spans[index - 1].must_print or @spans[index].must_print { return false }
-  if @cuts_off_bend(index - 1, board) or @cuts_off_bend(index, board) { return false }
+  if @spans[index - 1..index + 1].any(span => @has_cramped_bend(span, small_miss, board)) {
+    return false
+  }
 
   points = @outline.points
   var at = start, least = misfit(points, from, at, to), step = (to - from) / 4
@@ -287,124 +287,17 @@ fn span_misfit(points: [Point], from: Size, to: Size) -> F64 {
   stray * stray + stretch * stretch
 }
 
-// Adds the thread's dots to the plan, and prints the parts of its outline that they don't cover.
-pub fn Thread.add_to(self, edit plan: Plan, board: Board) {
-  points = @outline.points
-  for stub in [points[..@spans[0].from + 1], points[@spans[@spans.size - 1].to..]] {
-    if stub.size > 1 { plan.printed.push(stub) }
-  }
-
-  is_printed = @printed_spans(board)
-  first = if @is_closed {
-    is_printed.find(true) else panic("a loop has a printed span")
-  } else {
-    0
-  }
-
-  var run = List<Point>()
-  for offset in 0..@spans.size {
-    index = (first + offset) % @spans.size
-    Span { from, to, .. } = @spans[index]
-    if is_printed[index] {
-      plan.printed.push(points[from..to + 1])
-      if not run.is_empty() { plan.runs.push(replace(edit run, [])) }
-    } else {
-      if run.is_empty() { run.push(points[from]) }
-      run.push(points[to])
-    }
-  }
-
-  plan.runs.push(run)
-}
-
-// Which spans are printed for the child. Every dot keeps at least one span to draw.
-fn Thread.printed_spans(self, board: Board) -> List<Bool> {
-  points = @outline.points
-  count = @spans.size
-  var is_printed = @spans.map(span => span.must_print)
-
-  for index in 0..count {
-    if is_printed[index] { continue }
-    has_neighbors = @is_closed or 0 < index < count - 1
-    is_apart = not is_printed[(index + count - 1) % count] and not is_printed[(index + 1) % count]
-    if has_neighbors and is_apart and @cuts_off_bend(index, board) { is_printed[index] = true }
-  }
-
-  // No dot has two labels, so the child can't close a loop.
-  if @is_closed and not is_printed.has(true) {
-    shortest = @spans.find_min_by(span => geometry.length(points[span.from..span.to + 1]))
-      else panic("a thread has spans")
-    is_printed[shortest] = true
-  }
-
-  is_printed
-}
-
-// Whether a span has a bend with no room for its dot, such as a corner that two lines share.
-fn Thread.cuts_off_bend(self, index: Size, board: Board, depth: F64 = small_miss) -> Bool {
-  (peak, stray) = outline.farthest(@outline.points, @spans[index].from, @spans[index].to)
+// Whether a span has a bend of over `depth` with no room for its dot, such as a corner that two
+// lines share.
+pub fn Thread.has_cramped_bend(self, span: Span, depth: F64, board: Board) -> Bool {
+  (peak, stray) = outline.farthest(@outline.points, span.from, span.to)
   stray > depth and not board.has_room(@outline.points[peak])
 }
 
-// Whether the pencil cuts off a large bend, for want of room or for want of dots.
-pub fn Thread.loses_bend(self, board: Board) -> Bool {
-  for index, is_printed in @printed_spans(board) {
-    if is_printed { continue }
-    (_, stray) = outline.farthest(@outline.points, @spans[index].from, @spans[index].to)
-    if stray > large_miss { return true }
-  }
-
-  false
-}
-
-// The spans where the pencil cuts off a large bend that has no room for a dot.
-fn Thread.lost_bends(self, board: Board) -> List<Span> {
-  var lost = List<Span>()
-  for index, is_printed in @printed_spans(board) {
-    if not is_printed and @cuts_off_bend(index, board, large_miss) { lost.push(@spans[index]) }
-  }
-
-  lost
-}
-
-// The lost bends, unless they're all that's drawn. Starting again could then lose them forever.
-fn Thread.bends_to_print(self, board: Board) -> List<Span> {
-  lost = @lost_bends(board)
-  if lost.size < @spans.count(span => not span.must_print) { lost } else { [] }
-}
-
-pub fn Thread.can_keep_bend(self, board: Board) -> Bool { not @bends_to_print(board).is_empty() }
-
-// Whether a corner of its outline is too far from every line of the key.
-pub fn Thread.loses_corner(self, key: Key) -> Bool {
-  @spans.any(span => @loses_corner_in(span, key))
-}
-
-fn Thread.loses_corner_in(self, span: Span, key: Key) -> Bool {
-  if span.must_print { return false }
+// Leaves only these spans to be drawn, and takes away each dot that then has nothing to join.
+// Returns none if that's all of them.
+pub fn Thread.with_only(self, drawn: [Span], edit board: Board) -> Thread? {
   points = @outline.points
-  for at in span.from + 1..span.to {
-    // Most corners are near their own pencil line, which saves searching the whole key.
-    if @outline.must_keep(at)
-        and distance_to_segment(points[at], points[span.from], points[span.to]) > small_miss
-        and not key.passes(points[at].vector(), points[at].vector(), small_miss) {
-      return true
-    }
-  }
-
-  false
-}
-
-// Prints the spans that lose a corner or a bend in this key, and takes away each dot that this
-// leaves with nothing to join. If that's all of them, as in a V with two dots, it starts again on
-// one side. Returns none if there's no room for that.
-pub fn Thread.with_shape_kept(self, key: Key, edit board: Board) -> Thread? {
-  points = @outline.points
-  bends = @bends_to_print(board)
-  drawn = @spans.filter(span => {
-    not span.must_print and not bends.has(span) and not @loses_corner_in(span, key)
-  })
-
   joined = Set.of(drawn.flat_map(span => [points[span.from], points[span.to]]))
   for span in @spans {
     for dot in [points[span.from], points[span.to]] {
@@ -412,11 +305,7 @@ pub fn Thread.with_shape_kept(self, key: Key, edit board: Board) -> Thread? {
     }
   }
 
-  if drawn.is_empty() {
-    (first, last) = @outline.longest_side()
-    return Thread.start_within(@track, first, last, edit board)
-  }
-
+  if drawn.is_empty() { return none }
   var spans = List<Span>()
   for span in drawn {
     if spans.last()?.to is some(from) and from != span.from {
