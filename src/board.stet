@@ -39,6 +39,13 @@ pub fn Board.add(edit self, at: Point) -> Bool {
   true
 }
 
+// Returns false, and adds none of them, if one has no room.
+pub fn Board.add_all(edit self, dots: [Point]) -> Bool {
+  refused = dots.find_where(dot => not @add(dot)) else return true
+  for dot in dots[..refused] { @remove(dot) }
+  false
+}
+
 pub fn Board.remove(edit self, at: Point) { @dots.retain(dot => dot.at != at) }
 
 // Returns false, and leaves the dot where it was, if there's no room.

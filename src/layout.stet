@@ -99,10 +99,8 @@ fn Layout.start_or_pass_over(edit self, line: Frozen<Track>, is_wanted: Bool = t
 fn Layout.add_divided(edit self, straight: [Thread], parts: [Int]) -> Bool {
   var board = @board, divided = List<Thread>(), first = 0
   for cornered in straight {
-    var placed = cornered
-    last = first + placed.jumps().size
-    if not placed.divide(parts[first..last], edit board) { return false }
-    divided.push(placed)
+    last = first + cornered.spans.size
+    divided.push(cornered.divided(parts[first..last], edit board) else return false)
     first = last
   }
 

@@ -38,14 +38,6 @@ pub fn Outline.corners(self) -> List<Size> {
   List.filled_by(@points.size, at => Size(at)).filter(at => @is_corner(at))
 }
 
-// Moves the nearest place that's between two others to this point of the line, and returns its
-// position, or none if there's no place between them.
-pub fn Outline.make_place(edit self, point: Point, from: Size, to: Size) -> Size? {
-  at = from + 1 + try @points[from + 1..to].find_min_by(place => distance_squared(place, point))
-  @points[at] = point
-  at
-}
-
 pub data Corner { at: Point, turn: F64 }
 
 // An open outline's ends are left out. They turn only where they belong to a fine stretch.
@@ -55,15 +47,12 @@ pub fn Outline.firm_corners(self) -> List<Corner> {
     .map(at => Corner { at: @points[at], turn: @turns[at] })
 }
 
-// The first and last position of its longest stretch with no point inside that has to be kept. Dots
-// can start again there and lose no corner, which is what makes the maker's rounds end.
-pub fn Outline.longest_side(self) -> (Size, Size) {
+// The first and last position of each stretch with no point inside that has to be kept. Dots can
+// start again on one and lose no corner, which is what makes the rounds of printing end.
+pub fn Outline.sides(self) -> List<(Size, Size)> {
   kept = List.filled_by(@points.size, at => Size(at)).filter(at => @must_keep(at))
   ends = [0] + kept + [@points.size - 1]
-  List
-      .filled_by(ends.size - 1, i => (ends[i], ends[i + 1]))
-      .max_by(((first, last)) => geometry.length(@points[first..last + 1]))
-    else panic("a line has two ends")
+  List.filled_by(ends.size - 1, i => (ends[i], ends[i + 1]))
 }
 
 // The outlines come longest first. `lengths` has the whole length of each line that was studied.

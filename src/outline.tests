@@ -54,11 +54,13 @@ test "a turn counts from 25 degrees, whichever way its sides lie" {
   }
 }
 
-test "the longest side has no corner to lose" (seed: u32) {
+test "no side has a corner to lose" (seed: u32) {
   var rng = random.new(seed)
   for outline in study(hand_drawn(edit rng).lines).outlines {
-    (first, last) = outline.longest_side()
-    for inside in first + 1..last { expect not outline.must_keep(inside) }
+    expect not outline.sides().is_empty()
+    for (first, last) in outline.sides() {
+      for inside in first + 1..last { expect not outline.must_keep(inside) }
+    }
   }
 }
 

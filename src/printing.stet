@@ -9,7 +9,7 @@ import ./tolerances { large_miss, small_miss }
 
 // Adds the thread's dots to the plan, and prints the parts of its outline that they don't cover.
 pub fn add_to_plan(thread: Thread, edit plan: Plan, board: Board) {
-  points = thread.outline.points
+  points = thread.places
   for stub in [
     points[..thread.spans[0].from + 1],
     points[thread.spans[thread.spans.size - 1].to..],
@@ -42,7 +42,7 @@ pub fn add_to_plan(thread: Thread, edit plan: Plan, board: Board) {
 
 // Which spans are printed for the child. Every dot keeps at least one span to draw.
 fn printed_spans(thread: Thread, board: Board) -> List<Bool> {
-  points = thread.outline.points
+  points = thread.places
   count = thread.spans.size
   var is_printed = thread.spans.map(span => span.must_print)
 
@@ -80,7 +80,7 @@ fn drawn_spans(thread: Thread, board: Board) -> List<Span> {
 // Whether the pencil would miss the outline by over 6 mm, for want of room or for want of dots.
 pub fn strays_far(thread: Thread, board: Board) -> Bool {
   drawn_spans(thread, board).any(span => {
-    (_, stray) = outline.farthest(thread.outline.points, span.from, span.to)
+    (_, stray) = outline.farthest(thread.places, span.from, span.to)
     stray > large_miss
   })
 }
@@ -100,10 +100,10 @@ pub fn loses_corner(thread: Thread, key: Key) -> Bool {
 
 fn loses_corner_in(thread: Thread, span: Span, key: Key) -> Bool {
   if span.must_print { return false }
-  points = thread.outline.points
+  points = thread.places
   for at in span.from + 1..span.to {
     // Most corners are near their own pencil line, which saves searching the whole key.
-    if thread.outline.must_keep(at)
+    if thread.track.outline.must_keep(at)
         and distance_to_segment(points[at], points[span.from], points[span.to]) > small_miss
         and not key.passes(points[at].vector(), points[at].vector(), small_miss) {
       return true
@@ -114,8 +114,8 @@ fn loses_corner_in(thread: Thread, span: Span, key: Key) -> Bool {
 }
 
 // Prints the spans that lose a corner in this key, or are too cramped to draw. If that's all of
-// them, as in a V with two dots, it starts again on one side. Returns none if there's no room for
-// that.
+// them, as in a V with two dots, it starts again on its longest side. Returns none if there's no
+// room for that.
 pub fn mend(thread: Thread, key: Key, edit board: Board) -> Thread? {
   cramped = too_cramped_to_draw(thread, board)
   drawn = thread.spans.filter(span => {
@@ -123,6 +123,8 @@ pub fn mend(thread: Thread, key: Key, edit board: Board) -> Thread? {
   })
 
   if thread.with_only(drawn, edit board) is some(kept) { return kept }
-  (first, last) = thread.outline.longest_side()
+  sides = thread.track.outline.sides()
+  (first, last) = sides.max_by(((from, to)) => geometry.length(thread.places[from..to + 1]))
+    else panic("a line has two ends")
   Thread.start_within(thread.track, first, last, edit board)
 }

@@ -1,7 +1,7 @@
 // The dots on one outline, and where another would do the most good.
 import ./board { Board }
-import ./geometry { Point, distance, distance_to_segment }
-import ./outline { Outline }
+import ./geometry { Point, distance, distance_squared, distance_to_segment }
+import ./outline
 import ./tolerances { small_miss }
 import ./track { Track }
 
@@ -32,11 +32,11 @@ fn is_better(a: Offer, b: Offer) -> Bool {
 pub data Span { from: Size, to: Size, offer: Offer?, must_print: Bool = false }
 
 // The spans are in order. In a closed thread, the last one ends at the first dot. `is_refused`
-// marks the points where there was no room, so that each is tried only once. The `outline` is the
-// track's, but its places may be moved along it.
+// marks the points where there was no room, so that each is tried only once. The `places` are the
+// points of the track's outline, except that `divided` moves some along it.
 pub type Thread {
   pub readonly track: Frozen<Track>,
-  pub readonly outline: Frozen<Outline>,
+  pub readonly places: List<Point>,
   pub readonly is_closed: Bool,
   pub readonly spans: List<Span>,
   is_refused: List<Bool>,
@@ -57,7 +57,7 @@ pub fn Thread.start_within(
   (outline, points) = (track.outline, track.outline.points)
   from = try track.open.first_where(at => first <= at <= last and board.add(points[at]))
   is_closed = outline.is_loop() and from == 0 and last == points.size - 1
-  var thread = Thread { track, outline, is_closed, spans: [], is_refused: track.is_cramped }
+  var thread = Thread { track, places: points, is_closed, spans: [], is_refused: track.is_cramped }
   if is_closed {
     thread.spans.push(thread.span(from, last, board))
     if thread.add_dot(edit board) { return thread }
@@ -79,14 +79,11 @@ pub fn Thread.start_within(
 pub fn Thread.on_corners(track: Frozen<Track>, edit board: Board) -> Thread? {
   (outline, points, ends) = (track.outline, track.outline.points, track.side_ends)
   corners = if outline.is_loop() { ends[1..] } else { ends[..] }
-  if corners.find_where(at => not board.add(points[at])) is some(refused) {
-    for at in corners[..refused] { board.remove(points[at]) }
-    return none
-  }
+  if not board.add_all(corners.map(at => points[at])) { return none }
 
   Thread {
     track,
-    outline,
+    places: points,
     is_closed: outline.is_loop(),
     spans: List.filled_by(ends.size - 1, i => Span { from: ends[i], to: ends[i + 1], offer: none }),
     is_refused: track.is_cramped,
@@ -94,27 +91,32 @@ pub fn Thread.on_corners(track: Frozen<Track>, edit board: Board) -> Thread? {
 }
 
 pub fn Thread.jumps(self) -> List<F64> {
-  @spans.map(span => distance(@outline.points[span.from], @outline.points[span.to]))
+  @spans.map(span => distance(@places[span.from], @places[span.to]))
 }
 
-// Cuts each span, which has to be straight, into this many equal parts. If a dot has no room it
-// returns false, and the thread and the board are of no more use. It makes no offers.
-pub fn Thread.divide(edit self, parts: [Int], edit board: Board) -> Bool {
-  for index, side in replace(edit @spans, []) {
-    (start, end) = (@outline.points[side.from].vector(), @outline.points[side.to].vector())
+// The thread with each span, which has to be straight, cut into this many equal parts. Returns
+// none, and places no dot, if one has no room. It makes no offers.
+pub fn Thread.divided(self, parts: [Int], edit board: Board) -> Thread? {
+  var places = @places, spans = List<Span>(), dots = List<Point>()
+  for index, side in @spans {
+    (start, end) = (places[side.from].vector(), places[side.to].vector())
     var from = side.from
     for done in 1..parts[index] {
+      // The nearest place that's left on this side moves to the dot.
       dot = Point.nearest(start.mix(end, F64(done) / F64(parts[index])))
-      at = @outline.edit_value(own => own.make_place(dot, from, side.to)) else return false
-      if not board.add(dot) { return false }
-      @spans.push(Span { from, to: at, offer: none })
+      at = from
+        + 1
+        + try places[from + 1..side.to].find_min_by(place => distance_squared(place, dot))
+      places[at] = dot
+      dots.push(dot)
+      spans.push(Span { from, to: at, offer: none })
       from = at
     }
 
-    @spans.push(Span { from, to: side.to, offer: none })
+    spans.push(Span { from, to: side.to, offer: none })
   }
 
-  true
+  if board.add_all(dots) { Thread { ..self, places, spans } } else { none }
 }
 
 // What the best place for another dot would gain, or none if there's no place left.
@@ -129,7 +131,7 @@ fn Thread.best_span(self) -> Choice? {
   for end in 1..=@spans.size {
     if end < @spans.size and @is_straight_at(end) { continue }
     side = @spans[start..end]
-    total = side.sum(span => distance(@outline.points[span.from], @outline.points[span.to]))
+    total = side.sum(span => distance(@places[span.from], @places[span.to]))
     jump = total / F64(side.size) / 2 / jump_discount
     if side.find_max_by(span => span.offer?.gain() else -1.0) is some(best)
         and side[best].offer is some(offer) {
@@ -144,7 +146,7 @@ fn Thread.best_span(self) -> Choice? {
 
 // Whether the pencil goes straight on at the dot that starts this span.
 fn Thread.is_straight_at(self, index: Size) -> Bool {
-  points = @outline.points
+  points = @places
   Span { from, to, .. } = @spans[index]
   outline.goes_straight(points[@spans[index - 1].from], points[from], points[to])
 }
@@ -155,7 +157,7 @@ pub fn Thread.add_dot(edit self, edit board: Board) -> Bool {
   index = @best_span()?.index else return false
   Span { from, to, offer, .. } = @spans[index]
   at = offer?.at else panic("the best span has an offer")
-  if not board.add(@outline.points[at]) {
+  if not board.add(@places[at]) {
     @spans[index] = @span(from, to, board)
     return false
   }
@@ -172,7 +174,7 @@ pub fn Thread.least_gain(self) -> F64? { @spare_dot()?.gain }
 pub fn Thread.drop_dot(edit self, edit board: Board) -> Bool {
   index = @spare_dot()?.index else return false
   dropped = @spans.remove(index)
-  board.remove(@outline.points[dropped.from])
+  board.remove(@places[dropped.from])
   @spans[index - 1].to = dropped.to
   true
 }
@@ -185,7 +187,7 @@ fn Thread.spare_dot(self) -> Choice? {
   for index in 1..@spans.size {
     (before, after) = (@spans[index - 1], @spans[index])
     if before.must_print or after.must_print { continue }
-    choices.push(Choice { index, gain: Offer(@outline, before.from, after.from, after.to).gain() })
+    choices.push(Choice { index, gain: @offer(before.from, after.from, after.to).gain() })
   }
 
   choices.min_by(choice => choice.gain)
@@ -194,22 +196,22 @@ fn Thread.spare_dot(self) -> Choice? {
 fn Thread.span(edit self, from: Size, to: Size, board: Board) -> Span {
   var offers = List<Offer>()
   for at in from + 1..to {
-    if not @is_refused[at] { offers.push(Offer(@outline, from, at, to)) }
+    if not @is_refused[at] { offers.push(@offer(from, at, to)) }
   }
 
   // The best is usually taken, so sorting the thousands on a long line would be wasted.
   var waiting = Heap.of(offers, is_better)
   while waiting.pop(is_better) is some(offer) {
-    if board.has_room(@outline.points[offer.at]) { return Span { from, to, offer } }
+    if board.has_room(@places[offer.at]) { return Span { from, to, offer } }
     @is_refused[offer.at] = true
   }
 
   Span { from, to, offer: none }
 }
 
-fn Offer.new(outline: Outline, from: Size, at: Size, to: Size) -> Offer {
-  (before, point, after) = (outline.points[from], outline.points[at], outline.points[to])
-  weight = if outline.is_corner(at) { corner_weight } else { 1.0 }
+fn Thread.offer(self, from: Size, at: Size, to: Size) -> Offer {
+  (before, point, after) = (@places[from], @places[at], @places[to])
+  weight = if @track.outline.is_corner(at) { corner_weight } else { 1.0 }
   Offer {
     at,
     bend: distance_to_segment(point, before, after) * weight,
@@ -243,7 +245,7 @@ pub fn Thread.settle(edit self, edit board: Board) {
 // Moves the dot that starts this span, if a nearby place is better and has room.
 fn Thread.slide(edit self, index: Size, edit board: Board) -> Bool {
   (from, start, to) = (@spans[index - 1].from, @spans[index].from, @spans[index].to)
-  if @outline.is_corner(start) { return false }
+  if @track.outline.is_corner(start) { return false }
 
   // Sliding away from a bend that will be printed would only print more.
   if @spans[index - 1].must_print or @spans[index].must_print { return false }
@@ -251,7 +253,7 @@ fn Thread.slide(edit self, index: Size, edit board: Board) -> Bool {
     return false
   }
 
-  points = @outline.points
+  points = @places
   var at = start, least = misfit(points, from, at, to), step = (to - from) / 4
   while step > 0 {
     for other in [at - step, at + step] {
@@ -290,14 +292,14 @@ fn span_misfit(points: [Point], from: Size, to: Size) -> F64 {
 // Whether a span has a bend of over `depth` with no room for its dot, such as a corner that two
 // lines share.
 pub fn Thread.has_cramped_bend(self, span: Span, depth: F64, board: Board) -> Bool {
-  (peak, stray) = outline.farthest(@outline.points, span.from, span.to)
-  stray > depth and not board.has_room(@outline.points[peak])
+  (peak, stray) = outline.farthest(@places, span.from, span.to)
+  stray > depth and not board.has_room(@places[peak])
 }
 
 // Leaves only these spans to be drawn, and takes away each dot that then has nothing to join.
 // Returns none if that's all of them.
 pub fn Thread.with_only(self, drawn: [Span], edit board: Board) -> Thread? {
-  points = @outline.points
+  points = @places
   joined = Set.of(drawn.flat_map(span => [points[span.from], points[span.to]]))
   for span in @spans {
     for dot in [points[span.from], points[span.to]] {

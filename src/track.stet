@@ -8,7 +8,7 @@ import ./page { Page }
 import ./tolerances { small_miss, straight }
 
 pub data Track {
-  outline: Frozen<Outline>,
+  outline: Outline,
   extent: Int,
   dots_needed: Int,        // to follow it within `small_miss`
   side_ends: List<Size>,   // where its straight sides start and end, in order
@@ -21,7 +21,7 @@ pub fn of(line: Outline, page: Page, ink: Ink, shortest_label: Str) -> Frozen<Tr
   points = line.points
   is_cramped = points.map(point => not labels.has_open_spot(page, ink, point, shortest_label))
   Frozen.of(Track {
-    outline: Frozen.of(line),
+    outline: line,
     extent: geometry.extent(points),
     dots_needed: outline.skeleton(points, small_miss).size - Int(line.is_loop()),
     side_ends: outline.skeleton(points, straight),
