@@ -2,6 +2,7 @@
 import ./board { Board }
 import ./evenness
 import ./geometry { Point }
+import ./growing { Growing }
 import ./key { Key }
 import ./printing
 import ./puzzle { DotCount, Plan }
@@ -49,13 +50,14 @@ pub fn Layout.new(
 // The longer lines get their shape first. It's better to print a line than to spoil them all.
 // Returns false if the dots don't fit.
 fn Layout.halve(edit self, lines: [Frozen<Track>], count: DotCount) -> Bool {
+  var growing = List<Growing>()
   for line in lines {
-    @refine(count, F64(line.extent) / line_discount)
-    is_affordable = @threads.is_empty() or line.dots_needed <= count - @board.count()
-    _ = @start_or_pass_over(line, is_affordable)
+    @refine(edit growing, count, F64(line.extent) / line_discount)
+    is_affordable = growing.is_empty() or line.dots_needed <= count - @board.count()
+    _ = @start_or_pass_over(line, edit growing, is_affordable)
   }
 
-  @fill(count)
+  @fill(growing, count)
 }
 
 // Puts a dot on each corner of the lines that have straight sides. The other lines take all that
@@ -71,11 +73,13 @@ fn Layout.spread(edit self, lines: [Frozen<Track>], count: DotCount) -> Bool {
   }
 
   if straight.is_empty() { return false }
-  for line in others { _ = @start_or_pass_over(line) }
+  var growing = List<Growing>()
+  for line in others { _ = @start_or_pass_over(line, edit growing) }
   if @board.count() > count { return false }
-  @refine(count, 0.0)
+  @refine(edit growing, count, 0.0)
+  for line in take growing { @threads.push(line.finish()) }
   for edit placed in @threads { placed.settle(edit @board) }
-  sides = straight.flat_map(placed => placed.jumps())
+  sides = straight.flat_map(placed => placed.spans.map(span => placed.jump(span)))
   for parts in evenness.divisions(sides, count - @board.count()) {
     if @add_divided(straight, parts) { return true }
   }
@@ -84,9 +88,14 @@ fn Layout.spread(edit self, lines: [Frozen<Track>], count: DotCount) -> Bool {
 }
 
 // Gives a line its first two dots, if it's wanted and they fit. Returns whether it got them.
-fn Layout.start_or_pass_over(edit self, line: Frozen<Track>, is_wanted: Bool = true) -> Bool {
-  if is_wanted and Thread.start(line, edit @board) is some(started) {
-    @threads.push(started)
+fn Layout.start_or_pass_over(
+  edit self,
+  line: Frozen<Track>,
+  edit growing: List<Growing>,
+  is_wanted: Bool = true,
+) -> Bool {
+  if is_wanted and Growing.start(line, edit @board) is some(started) {
+    growing.push(started)
     return true
   }
 
@@ -110,18 +119,20 @@ fn Layout.add_divided(edit self, straight: [Thread], parts: [Int]) -> Bool {
 }
 
 // Places the dots that are left, and evens them all out. Returns false if they don't fit.
-fn Layout.fill(edit self, count: DotCount) -> Bool {
-  @refine(count, 0.0)
+fn Layout.fill(edit self, take started: List<Growing>, count: DotCount) -> Bool {
+  var growing = started
+  @refine(edit growing, count, 0.0)
 
   // If those lines are full, the others get dots after all. The few that are left may be too few
   // for a line, so it takes all that it needs, and then the least useful dots of any line go.
   for line in replace(edit @passed_over, []) {
     so_far = @board.count()
-    if @start_or_pass_over(line, so_far < count) {
-      @refine(max(count, so_far + line.dots_needed), 0.0)
+    if @start_or_pass_over(line, edit growing, so_far < count) {
+      @refine(edit growing, max(count, so_far + line.dots_needed), 0.0)
     }
   }
 
+  for line in take growing { @threads.push(line.finish()) }
   @thin_out(count)
   if @board.count() != count { return false }
   for edit placed in @threads { placed.settle(edit @board) }
@@ -140,8 +151,9 @@ pub fn Layout.mend(edit self, key: Key, count: DotCount) -> Bool {
   }
 
   if @board.count() == count { return true }
-  for edit placed in @threads { placed.renew_offers(@board) }
-  @fill(count)
+  var growing = List<Growing>()
+  for placed in replace(edit @threads, []) { growing.push(Growing(placed, @board)) }
+  @fill(growing, count)
 }
 
 pub fn Layout.plan(self, details: [List<Point>]) -> Plan {
@@ -172,12 +184,12 @@ pub fn Layout.is_too_cramped(self) -> Bool {
 }
 
 // Adds dots, best first, until there are `count` or none would gain `least_gain`.
-fn Layout.refine(edit self, count: DotCount, least_gain: F64) {
+fn Layout.refine(edit self, edit growing: List<Growing>, count: DotCount, least_gain: F64) {
   while @board.count() < count {
-    best = @threads.find_max_by(candidate => candidate.best_gain() else -1.0) else return
-    gain = @threads[best].best_gain() else return
+    best = growing.find_max_by(candidate => candidate.best_gain() else -1.0) else return
+    gain = growing[best].best_gain() else return
     if gain < least_gain { return }
-    _ = @threads[best].add_dot(edit @board)
+    _ = growing[best].add_dot(edit @board)
   }
 }
 

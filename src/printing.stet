@@ -1,6 +1,7 @@
 // Decides which spans of a thread the child draws, and which are printed.
 import ./board { Board }
 import ./geometry { Point, distance_to_segment }
+import ./growing { Growing }
 import ./key { Key }
 import ./outline
 import ./puzzle { Plan }
@@ -18,7 +19,7 @@ pub fn add_to_plan(thread: Thread, edit plan: Plan, board: Board) {
   }
 
   is_printed = printed_spans(thread, board)
-  first = if thread.is_closed {
+  first = if thread.is_closed() {
     is_printed.find(true) else panic("a loop has a printed span")
   } else {
     0
@@ -48,7 +49,7 @@ fn printed_spans(thread: Thread, board: Board) -> List<Bool> {
 
   for index in 0..count {
     if is_printed[index] { continue }
-    has_neighbors = thread.is_closed or 0 < index < count - 1
+    has_neighbors = thread.is_closed() or 0 < index < count - 1
     is_apart = not is_printed[(index + count - 1) % count] and not is_printed[(index + 1) % count]
     if has_neighbors
         and is_apart
@@ -58,7 +59,7 @@ fn printed_spans(thread: Thread, board: Board) -> List<Bool> {
   }
 
   // No dot has two labels, so the child can't close a loop.
-  if thread.is_closed and not is_printed.has(true) {
+  if thread.is_closed() and not is_printed.has(true) {
     shortest = thread.spans.find_min_by(span => geometry.length(points[span.from..span.to + 1]))
       else panic("a thread has spans")
     is_printed[shortest] = true
@@ -126,5 +127,5 @@ pub fn mend(thread: Thread, key: Key, edit board: Board) -> Thread? {
   sides = thread.track.outline.sides()
   (first, last) = sides.max_by(((from, to)) => geometry.length(thread.places[from..to + 1]))
     else panic("a line has two ends")
-  Thread.start_within(thread.track, first, last, edit board)
+  Growing.start_within(thread.track, first, last, edit board)?.finish()
 }
