@@ -39,12 +39,8 @@ pub fn Board.add(edit self, at: Point) -> Bool {
   true
 }
 
-// Returns false, and adds none of them, if one has no room.
-pub fn Board.add_all(edit self, dots: [Point]) -> Bool {
-  refused = dots.find_where(dot => not @add(dot)) else return true
-  for dot in dots[..refused] { @remove(dot) }
-  false
-}
+// Takes back the dots that were added since there were `count`. None may have been moved since.
+pub fn Board.undo_to(edit self, count: Size) { @dots.truncate(count) }
 
 pub fn Board.remove(edit self, at: Point) { @dots.retain(dot => dot.at != at) }
 

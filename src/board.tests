@@ -24,11 +24,3 @@ test "a dot is refused where the drawing leaves no room for its label" {
   expect not board.add(at(105, 130))
   expect board.add(at(115, 130))
 }
-
-test "several dots are added all together, or not at all" {
-  ink = Ink(:portrait, [])
-  var board = Board(:portrait, ink, "40")
-  expect board.add(at(50, 50))
-  expect not board.add_all(line([(80, 50), (110, 50), (52, 50)])) and board.count() == 1
-  expect board.add_all(line([(80, 50), (110, 50)])) and board.count() == 3
-}

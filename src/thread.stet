@@ -56,7 +56,10 @@ pub fn Thread.is_closed(self) -> Bool {
 pub fn Thread.on_corners(track: Frozen<Track>, edit board: Board) -> Thread? {
   (outline, points, ends) = (track.outline, track.outline.points, track.side_ends)
   corners = if outline.is_loop() { ends[1..] } else { ends[..] }
-  if board.add_all(corners.map(at => points[at])) { Thread(track, ends) } else { none }
+  before = board.count()
+  if corners.all(at => board.add(points[at])) { return Thread(track, ends) }
+  board.undo_to(before)
+  none
 }
 
 pub fn Thread.jump(self, span: Span) -> F64 { distance(@places[span.from], @places[span.to]) }
@@ -82,26 +85,36 @@ pub fn Thread.split(edit self, index: Size, at: Size, edit board: Board) -> Bool
 // The thread with each span, which has to be straight, cut into this many equal parts. Returns
 // none, and places no dot, if one has no room.
 pub fn Thread.divided(self, parts: [Int], edit board: Board) -> Thread? {
-  var places = @places, spans = List<Span>(), dots = List<Point>()
+  before = board.count()
+  var thread = Thread { track: @track, places: @places, spans: [] }
   for index, side in @spans {
-    (start, end) = (places[side.from].vector(), places[side.to].vector())
-    var from = side.from
-    for done in 1..parts[index] {
-      // The nearest place that's left on this side moves to the dot.
-      dot = Point.nearest(start.mix(end, F64(done) / F64(parts[index])))
-      at = from
-        + 1
-        + try places[from + 1..side.to].find_min_by(place => distance_squared(place, dot))
-      places[at] = dot
-      dots.push(dot)
-      spans.push(Span { from, to: at })
-      from = at
+    if not thread.add_side(side, parts[index], edit board) {
+      board.undo_to(before)
+      return none
     }
-
-    spans.push(Span { from, to: side.to })
   }
 
-  if board.add_all(dots) { Thread { ..self, places, spans } } else { none }
+  thread
+}
+
+// Adds a straight side as this many spans. Each dot between them takes the nearest place that's
+// left. Returns false at the first that has no place or no room.
+fn Thread.add_side(edit self, side: Span, parts: Int, edit board: Board) -> Bool {
+  (start, end) = (@places[side.from].vector(), @places[side.to].vector())
+  var from = side.from
+  for done in 1..parts {
+    dot = Point.nearest(start.mix(end, F64(done) / F64(parts)))
+    skipped = @places[from + 1..side.to].find_min_by(place => distance_squared(place, dot))
+      else return false
+    if not board.add(dot) { return false }
+    at = from + 1 + skipped
+    @places[at] = dot
+    @spans.push(Span { from, to: at })
+    from = at
+  }
+
+  @spans.push(Span { from, to: side.to })
+  true
 }
 
 // What its least useful dot gains, or none if it has no dot to spare.
@@ -158,11 +171,11 @@ fn Thread.slide(edit self, index: Size, edit board: Board) -> Bool {
   var at = start, least = misfit(points, from, at, to), step = (to - from) / 4
   while step > 0 {
     for other in [at - step, at + step] {
-      if from < other < to
-          and misfit(points, from, other, to) < least
-          and board.move(points[at], points[other]) {
+      if other <= from or other >= to { continue }
+      tried = misfit(points, from, other, to)
+      if tried < least and board.move(points[at], points[other]) {
         at = other
-        least = misfit(points, from, at, to)
+        least = tried
         break
       }
     }
