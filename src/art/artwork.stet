@@ -30,10 +30,7 @@ pub fn read(file: [u8]) -> Artwork? {
     }
   }
 
-  var scene = Scene(elements)
-
-  // This names a style sheet in another file.
-  if text.contains("<?xml-stylesheet") { scene.left_out.add(:style) }
+  scene = Scene(text, elements)
   strokes = lines(near_unit_size(scene.shapes)).map(points => Stroke { points })
   if strokes.is_empty() { fail Problem.no_lines(scene.left_out) }
   Artwork { strokes, left_out: scene.left_out }

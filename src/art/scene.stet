@@ -1,14 +1,12 @@
 // Finds the shapes that a browser would show, in the order that it would paint them.
 import vectors { Vec2 }
-import html/css_syntax
 import ./canvas { Canvas }
 import ./cover { Cover }
-import ./css { Declaration, Sheet }
 import ./curves { Subpath }
 import ./decimals
-import ./doubts { Doubts }
+import ./document { Document, Role }
+import ./doubts { BoxWatch, Doubts }
 import ./figures { Figure, Measures }
-import ./numbers { Units }
 import ./omission { Omission }
 import ./problem { Fault, Problem, max_elements }
 import ./style { Style }
@@ -27,12 +25,12 @@ pub data Shape {
 
 pub data Scene { shapes: List<Shape>, left_out: Set<Omission> }
 
-pub fn Scene.new(elements: [Element]) -> Scene {
-  if not is_svg(elements[0]) or elements[0].name != "svg" { fail Problem.not_svg }
+// The `elements` are those of the `source`.
+pub fn Scene.new(source: Str, elements: [Element]) -> Scene {
   document = Document(elements)
   var walk = Walk {
     count: elements.size,
-    doubts: document.doubts,
+    doubts: Doubts(source, document),
     tasks: [:visit(0, Context { style: Style.initial() })],
   }
 
@@ -47,108 +45,6 @@ pub fn Scene.new(elements: [Element]) -> Scene {
 
   if walk.doubts.could_matter() { walk.left_out.add(:style) }
   Scene { shapes: take walk.shapes, left_out: take walk.left_out }
-}
-
-// Others are an editor's own data.
-fn is_svg(element: Element) -> Bool { element.namespace is "" | "http://www.w3.org/2000/svg" }
-
-// What holds for the whole file. `patterns` has the ids of its gradients and patterns, and `doubts`
-// are about its style sheets and animations.
-type Document {
-  elements: [Element],
-  sheet: Sheet,
-  ids: Map<Text, Size>,
-  patterns: Set<Text>,
-  canvas: Canvas,
-  units: Units,
-  doubts: Doubts,
-}
-
-fn Document.new(elements: [Element]) -> Document {
-  var sheet = Sheet(), ids = Map<Text, Size>(), patterns = Set<Text>()
-  for index, element in elements {
-    if element.attributes.get("id") is some(id) and id != "" { _ = ids.get_or_insert(id, index) }
-    if is_sheet(element) {
-      sheet.add(element.text, is_svg(element) and is_for_screens(element))
-    }
-
-    if not is_svg(element) { continue }
-    if element.name is "linearGradient" | "radialGradient" | "pattern"
-        and element.attributes.get("id") is some(id) {
-      patterns.add(id)
-    }
-  }
-
-  root = sheet.declared(elements[0])
-  canvas = Canvas(css.values(root))
-  usual = Units {
-    viewport: canvas.area.size_as_written(),
-    font_size: numbers.usual_font_size,
-    root_font_size: numbers.usual_font_size,
-  }
-
-  units = Units { ..usual, root_font_size: Style.initial().child(root, usual, patterns).font_size }
-  Document { elements, sheet, ids, patterns, canvas, units, doubts: doubts_about(sheet, elements) }
-}
-
-// A rule counts whether or not it matches anything.
-fn doubts_about(sheet: Sheet, elements: [Element]) -> Doubts {
-  var found = Doubts()
-  if sheet.is_partial { found.raise() }
-  for declared in sheet.plain { found.apply(declared) }
-  for declared in sheet.skipped { found.skip(declared) }
-  for element in elements {
-    if element.namespace == xhtml and element.name == "link" {
-      if (element.attributes.get("rel") else "").contains("stylesheet") { found.raise() }
-    } else if is_svg(element) and element.name is "animateMotion" | "animateTransform" {
-      found.raise()
-    } else if is_svg(element) and element.name is "animate" | "set" {
-      found.skip(Declaration { name: element.attributes.get("attributeName") else "", value: "" })
-    }
-  }
-
-  found
-}
-
-const xhtml = "http://www.w3.org/1999/xhtml"
-
-fn is_sheet(element: Element) -> Bool {
-  element.name == "style"
-    and (is_svg(element) or element.namespace == xhtml)
-    and (element.attributes.get("type") else "").lower_ascii() is "" | "text/css"
-}
-
-fn is_for_screens(sheet: Element) -> Bool {
-  media = sheet.attributes.get("media") else ""
-  media.is_blank() or css_syntax.evaluate_media(media, (_, _) => none) == true
-}
-
-// What's done with an element. Those with no role, such as definitions, show nothing by themselves.
-type Role = group | switch | reuse | figure(Figure) | omitted(Omission)
-
-fn Document.role(self, index: Size, context: Context) -> Role? {
-  element = @elements[index]
-  if not is_svg(element) or not meets_conditions(element) { return none }
-  match element.name {
-    "svg" if index == 0 => :group
-    "g" | "a" => :group
-    "switch" => :switch
-    "use" => :reuse
-    "foreignObject" => :omitted(:foreign_object)
-    "image" => :omitted(:image)
-    "svg" => :omitted(:svg)
-    "symbol" if context.is_used => :omitted(:symbol)
-    "text" => :omitted(:text)
-    "tspan" | "textPath" if context.omitted is not none => :omitted(:text)
-    else => :figure(try Figure.from_name(element.name))
-  }
-}
-
-// Illustrator hides its own data behind an extension that no browser has.
-fn meets_conditions(element: Element) -> Bool {
-  extension = element.attributes.get("requiredExtensions") else xhtml
-  languages = element.attributes.get("systemLanguage") else "en"
-  extension == xhtml and languages.split(',').any(language => language.trim().cut('-').0 == "en")
 }
 
 // What an element passes on to those inside it. A bad transform matters only if something is drawn
@@ -166,17 +62,19 @@ data Context {
   first_covered: Size = 0,
 }
 
+fn Context.role_of(self, document: Document, index: Size) -> Role? {
+  document.role(index, @is_used, @omitted is not none)
+}
+
 // All but a visit come after all that's inside an element.
 type Task = visit(Size, Context) | leave(Size) | find_paper | place(Placing)
 
 // A transform that's measured from the element's own box, so it has to wait for its shapes. They
-// start at `first`, and `unmeasured` is the walk's count before them.
-data Placing { element: Size, given: Measures, first: Size, outer: Transform, unmeasured: Int }
+// start at `first`. The root has no `watch`, as its box can only move the whole drawing.
+data Placing { element: Size, given: Measures, first: Size, outer: Transform, watch: BoxWatch? }
 
 // The next task is the last. They stand in for recursion, as a file may nest to any depth.
-// `following` has the `use` elements that it's inside, and `count` is of elements. `unmeasured`
-// counts what a browser takes into a group's box, where `shapes` has no such box: what isn't drawn,
-// and what's turned.
+// `following` has the `use` elements that it's inside, and `count` is of elements.
 type Walk {
   tasks: List<Task>,
   shapes: List<Shape> = [],
@@ -184,24 +82,17 @@ type Walk {
   following: Set<Size> = Set(),
   count: Int,
   doubts: Doubts,
-  unmeasured: Int = 0,
 }
 
 fn Walk.visit(edit self, document: Document, index: Size, parent: Context) {
-  role = document.role(index, parent) else return
-  var declared = document.sheet.declared(document.elements[index])
-  for each in declared { @doubts.apply(each) }
-  declared.retain(each => not doubts.is_set_aside(each))
-  style = parent.style.child(declared, document.units, document.patterns)
+  role = parent.role_of(document, index) else return
+  declared = @doubts.sift(document.sheet.declared(document.elements[index]))
+  style = document.style(declared, parent.style)
   if not style.has(:display) { return }
-  if not style.has(:opacity) or role is :omitted(_) { @unmeasured += 1 }
+  if not style.has(:opacity) or role is :omitted(_) { @doubts.note_undrawn() }
   if not style.has(:opacity) { return }
 
-  given = Measures {
-    values: css.values(declared),
-    units: Units { ..document.units, font_size: style.font_size },
-  }
-
+  given = document.measures(declared, style)
   var context = Context { ..parent, style, is_used: false }
   is_altered = style.has(:blend) or style.has(:clip) or style.has(:mask) or style.has(:filter)
   if is_altered or style.level(:opacity) == :partly { context.first_covered = @shapes.size }
@@ -213,13 +104,13 @@ fn Walk.visit(edit self, document: Document, index: Size, parent: Context) {
       given,
       first: @shapes.size,
       outer: parent.transform,
-      unmeasured: @unmeasured,
+      watch: if index == 0 { none } else { @doubts.watch_box(role) },
     }))
 
     if index == 0 { @tasks.push(:find_paper) }
     context.transform = if index == 0 { document.canvas.stretch } else { Transform {} }
   } else if own_transform(given, Vec2.zero(), document.canvas.area.size_as_written()) is some(own) {
-    if own.is_flat() or own.is_turned() { @unmeasured += 1 }
+    @doubts.note_transform(own)
     if own.is_flat() { return }
     context.transform = parent.transform.around(own)
   } else {
@@ -231,7 +122,7 @@ fn Walk.visit(edit self, document: Document, index: Size, parent: Context) {
     :switch => {
       children = xml.children(document.elements, index)
       @visit_later(
-        children.filter(child => document.role(child, context) is not none).first_items(1),
+        children.filter(child => context.role_of(document, child) is not none).first_items(1),
         context,
       )
     }
@@ -278,18 +169,9 @@ fn Walk.follow(edit self, document: Document, index: Size, given: Measures, cont
   @tasks.extend([:leave(index), :visit(target, inner)])
 }
 
-// The element that a `use` leads to.
+// The element that a `use` leads to, which mustn't be one that it's inside.
 fn Walk.target(self, document: Document, index: Size) -> Size {
-  attributes = document.elements[index].attributes
-  address = attributes.get("href")
-    else attributes.get("http://www.w3.org/1999/xlink:href")
-    else attributes.get("xlink:href")
-    else ""
-  (file, fragment) = address.trim().cut('#')
-  if not file.is_empty() { fail Fault { what: "leads to another file" } }
-  target = document.ids.get(fragment else "")
-    else document.ids.get(fragment?.percent_decode() else "")
-    else fail Fault { what: "leads to nothing" }
+  target = document.target(index)
   if @following.has(index) or target <= index < document.elements[target].end {
     fail Fault { what: "leads back to itself" }
   }
@@ -308,11 +190,8 @@ fn Walk.place(edit self, document: Document, placing: Placing) {
   own = own_transform(placing.given, box.low, box.size_as_written())
     else fail Problem.in_element(document.elements[placing.element], "has a bad transform")
 
-  // A browser measures a `use` before its x and y. The root's box can only move the whole drawing.
-  is_box_unsure =
-    @unmeasured > placing.unmeasured or document.elements[placing.element].name == "use"
-  if is_box_unsure and placing.element != 0 and own != Transform {} { @doubts.raise() }
-  if own.is_flat() or own.is_turned() { @unmeasured += 1 }
+  if placing.watch is some(watch) { @doubts.note_box_used(watch, own) }
+  @doubts.note_transform(own)
   if own.is_flat() { @shapes.truncate(placing.first) }
   for edit shape in @shapes[placing.first..] { shape.move(placing.outer.around(own), document) }
 }
@@ -337,7 +216,7 @@ fn Walk.draw(
   style = context.style
   is_filled = style.fill() != :off and figure != :line
   if not style.has(:visibility) or not (is_filled or style.is_stroked()) {
-    @unmeasured += 1
+    @doubts.note_undrawn()
     return
   }
 
@@ -352,7 +231,7 @@ fn Walk.draw(
 
   given_count = subpaths.size
   subpaths.retain(subpath => shows(subpath, style))
-  @unmeasured += given_count - subpaths.size
+  if subpaths.size < given_count { @doubts.note_undrawn() }
   if subpaths.is_empty() { return }
   if context.problem is some(problem) { fail problem }
   if not style.is_stroked() {

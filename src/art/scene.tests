@@ -1,3 +1,4 @@
+import ./artwork
 import ./omission
 import ./samples { points, refusal, ruler, ruler_points, sketch_of }
 
@@ -84,7 +85,7 @@ test "a refusal names the element" {
   expect refusal(content) == message
 }
 
-expect Scene(xml.parse(each("<html/>", "<svg xmlns='other'/>"))) fails Problem.not_svg
+expect artwork.read(each("<html/>", "<svg xmlns='other'/>")) fails Problem.not_svg
 
 test "a transform may be measured from the element's own box" {
   style = "transform='scale(2)' style='transform-box: fill-box; transform-origin: center'"

@@ -91,11 +91,8 @@ pub fn Property.follows(self, value: Str) -> Bool {
     :display => word == "none" or boxes.has(word.trim_prefix("inline-"))
     :color if word == "currentcolor" => true
     :own_box if word == "stroke-box" => false
-    :fill | :stroke if word.strip_prefix("url(") is some(address) => {
-      fallback = css_syntax.cut_outside(address, ")").1 else ""
-      address.trim_chars(quotes).starts_with("#")
-        and (fallback.is_blank() or read_plain_paint(fallback.trim()) is not none)
-    }
+    :fill | :stroke if read_url(word) is some(url) => url.address.starts_with("#")
+      and (url.fallback.is_blank() or read_plain_paint(url.fallback) is not none)
     else => @read(value, Set()) is not none
   }
 }
@@ -162,15 +159,23 @@ fn read_color(word: Str) -> Level? {
 
 const quotes = ascii_set(" \"'")
 
-fn read_paint(value: Str, patterns: Set<Text>) -> Level? {
-  if not value.bytes.starts_with_no_case_ascii("url(") { return read_plain_paint(value) }
+// A paint such as `url(#sky) blue`. The `fallback` is blank if it has none.
+data PaintUrl { address: Str, fallback: Str }
+
+fn read_url(value: Str) -> PaintUrl? {
+  if not value.bytes.starts_with_no_case_ascii("url(") { return none }
   (address, fallback) = css_syntax.cut_outside(value[4..], ")")
-  if css.unescape(address.trim_chars(quotes)).strip_prefix("#") is some(id)
+  PaintUrl { address: address.trim_chars(quotes), fallback: (fallback else "").trim() }
+}
+
+fn read_paint(value: Str, patterns: Set<Text>) -> Level? {
+  url = read_url(value) else return read_plain_paint(value)
+  if css.unescape(url.address).strip_prefix("#") is some(id)
       and (patterns.has(id) or patterns.has(id.percent_decode() else id)) {
     return :partly
   }
 
-  if fallback is some(rest) and not rest.is_blank() { read_plain_paint(rest.trim()) } else { :off }
+  if url.fallback.is_blank() { :off } else { read_plain_paint(url.fallback) }
 }
 
 fn read_plain_paint(value: Str) -> Level? {
