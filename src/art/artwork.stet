@@ -85,7 +85,8 @@ fn lines(shapes: [Shape]) -> List<Line> {
       Layer {
         lines: shape.subpaths.map(subpath => subpath.flatten(precision)),
         is_drawn: not shape.is_paper,
-        cover: shape.cover,
+        is_even_odd: shape.is_even_odd,
+        covers_from: shape.covers_from,
       }
     })
 

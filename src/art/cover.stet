@@ -11,11 +11,9 @@ import ./fill { Fill, Mark, Span, graze }
 
 pub type Line = List<Vec2<F64>>
 
-// An opaque fill. It covers the shapes from index `first` up to its own.
-pub data Cover { is_even_odd: Bool, first: Size }
-
-// A shape whose curves have been followed.
-pub data Layer { lines: List<Line>, is_drawn: Bool, cover: Cover? }
+// A shape whose curves have been followed. An opaque fill covers the layers from index
+// `covers_from` up to its own.
+pub data Layer { lines: List<Line>, is_drawn: Bool, is_even_odd: Bool, covers_from: Size? }
 
 // A side that's this far from an edge on the page surely doesn't meet it.
 const touch = 1000 * sliver
@@ -25,7 +23,9 @@ const touch = 1000 * sliver
 pub fn uncovered(layers: [Layer], whole: Bounds, zoom: F64) -> List<Line> {
   var above = Above(whole, zoom)
   for index, layer in reverse layers {
-    if layer.cover is some(cover) { above.add(layer.lines, cover, index) }
+    if layer.covers_from is some(first) {
+      above.add(layer.lines, layer.is_even_odd, Below { first, own: index })
+    }
   }
 
   parallel
@@ -66,13 +66,12 @@ fn Above.on_grid(self, side: Side) -> Side {
   Side { from: (side.from - @corner) * @grid_zoom, to: (side.to - @corner) * @grid_zoom }
 }
 
-fn Above.add(edit self, rings: [Line], cover: Cover, layer: Size) {
-  (id, fill) = (@fills.size, Fill(rings, cover.is_even_odd))
-  below = Below { first: cover.first, own: layer }
+fn Above.add(edit self, rings: [Line], is_even_odd: Bool, below: Below) {
+  (id, fill) = (@fills.size, Fill(rings, is_even_odd))
 
   // A pile of copies, or the steps of a blend, would each be compared with all the others. One
   // that's within a graze of another has no more to cover.
-  if @any_near(rings[0][0], cover.first, other => other.is_like(fill, graze / @zoom)) { return }
+  if @any_near(rings[0][0], below.first, other => other.is_like(fill, graze / @zoom)) { return }
   for edge in fill.edges {
     @grid.add(id, @on_grid(edge), rounding + sliver)
     @edge_grid.add(@edges.size, @on_grid(edge), touch)

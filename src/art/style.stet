@@ -47,6 +47,11 @@ pub fn Style.is_stroked(self) -> Bool {
   @has(:stroke_width) and @paint(:stroke, :stroke_opacity) != :off
 }
 
+// Whether a browser paints the element by itself and then alters it, so that it hides nothing.
+pub fn Style.is_altered(self) -> Bool {
+  @level(:opacity) == :partly or @has(:blend) or @has(:clip) or @has(:mask) or @has(:filter)
+}
+
 fn Style.paint(self, paint: Property, opacity: Property) -> Level {
   color = if @level(paint) == :current { @level(:color) } else { @level(paint) }
   if color == :off or @level(opacity) == :on { color } else { @level(opacity) }
