@@ -1,6 +1,8 @@
 // Points and boxes on the page. Every length is a whole number of tenths of a millimeter, so the
 // positions that the rules judge are exactly those that are printed. y grows downward.
+// exact.stet has what isn't rounded.
 import vectors { Vec2, vec2 }
+import ./exact { Side }
 
 pub const mm = 10
 
@@ -8,13 +10,13 @@ pub data Point { x: Int, y: Int }
 
 pub fn Point.vector(self) -> Vec2<F64> { vec2(F64(@x), F64(@y)) }
 
-pub fn Point.nearest(exact: Vec2<F64>) -> Point {
-  Point { x: rounded(exact.x), y: rounded(exact.y) }
+pub fn Point.nearest(unrounded: Vec2<F64>) -> Point {
+  Point { x: rounded(unrounded.x), y: rounded(unrounded.y) }
 }
 
 // A line as it's printed, which never has the same point twice in a row.
-pub fn rounded_line(exact: [Vec2<F64>]) -> List<Point> {
-  var line = exact.map(point => Point.nearest(point))
+pub fn rounded_line(unrounded: [Vec2<F64>]) -> List<Point> {
+  var line = unrounded.map(point => Point.nearest(point))
   line.dedup()
   line
 }
@@ -32,13 +34,7 @@ pub spec fn are_apart(a: Point, b: Point, gap: Int) -> Bool {
 
 // How far `p` is from the nearest point of the straight line between `from` and `to`.
 pub fn distance_to_segment(p: Point, from: Point, to: Point) -> F64 {
-  distance_to_side(p.vector(), from.vector(), to.vector())
-}
-
-pub fn distance_to_side(p: Vec2<F64>, from: Vec2<F64>, to: Vec2<F64>) -> F64 {
-  (along, offset) = (to - from, p - from)
-  if from == to { return offset.length() }
-  (offset - along * (offset.dot(along) / along.length_squared()).clamp(0.0, 1.0)).length()
+  Side { from: from.vector(), to: to.vector() }.distance_to(p.vector())
 }
 
 pub fn length(line: [Point]) -> F64 {

@@ -1,10 +1,7 @@
 // Finds the straight sides that are near a place on the page, without looking at all the others.
 import vectors { Vec2, vec2 }
+import ./exact { Bounds, Side }
 import ./page { Page }
-
-pub data Side { from: Vec2<F64>, to: Vec2<F64> }
-
-pub fn Side.length(self) -> F64 { (@to - @from).length() }
 
 // Each square cell lists the ids that were put in it. Those at the edge take in what's off the
 // page.
@@ -41,11 +38,10 @@ pub fn Grid.middle(self, cell: Size) -> Vec2<F64> {
   vec2(F64(cell / @rows) + 0.5, F64(cell % @rows) + 0.5) * @cell
 }
 
-// The cells of the box that goes from a top left corner to a bottom right one.
-pub fn Grid.cells_around(self, diagonal: Side) -> List<Size> {
+pub fn Grid.cells_in(self, box: Bounds) -> List<Size> {
   var found = List<Size>()
-  for column in @column(diagonal.from.x)..=@column(diagonal.to.x) {
-    for row in @row(diagonal.from.y)..=@row(diagonal.to.y) { found.push(column * @rows + row) }
+  for column in @column(box.low.x)..=@column(box.high.x) {
+    for row in @row(box.low.y)..=@row(box.high.y) { found.push(column * @rows + row) }
   }
 
   found

@@ -1,6 +1,7 @@
 // The lines of a key, drawn or printed, in boxes that spare a search most of their sides.
 import vectors { Vec2 }
-import ./geometry { Point, Rect, distance_to_side }
+import ./exact { Side }
+import ./geometry { Point, Rect }
 
 // The sides in a piece, and the pieces in a bundle.
 const batch = 16
@@ -48,10 +49,8 @@ fn is_near(box: Rect, point: Vec2<F64>, reach: F64) -> Bool {
 
 fn Piece.passes(self, a: Vec2<F64>, b: Vec2<F64>, reach: F64) -> Bool {
   for i, point in @points {
-    (from, to) = (@points[max(i - 1, 0)].vector(), point.vector())
-    if distance_to_side(a, from, to) <= reach and distance_to_side(b, from, to) <= reach {
-      return true
-    }
+    side = Side { from: @points[max(i - 1, 0)].vector(), to: point.vector() }
+    if side.distance_to(a) <= reach and side.distance_to(b) <= reach { return true }
   }
 
   false

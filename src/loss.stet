@@ -1,7 +1,7 @@
 // Judges whether a puzzle has lost some of its drawing's shape, from the lines of the key alone.
 import vectors { Vec2 }
+import ./exact { Side }
 import ./geometry { Point, mm }
-import ./grid { Side }
 import ./ink { Ink }
 import ./joining
 import ./key { Key }

@@ -1,7 +1,8 @@
 // Finds where each side of a drawing lies along the sides that came before it.
 import vectors { Vec2 }
+import ./exact { Side }
 import ./geometry { mm }
-import ./grid { Grid, Side }
+import ./grid { Grid }
 import ./page { Page }
 
 // Sides that are no farther apart than this differ only by rounding.

@@ -1,6 +1,7 @@
 // The sheet of paper, and how a drawing is scaled to fill it.
 import vectors { Vec2, vec2 }
 import ./drawing { Drawing }
+import ./exact { Line }
 import ./geometry { Point, Rect, mm, rounded_line }
 
 // The sheet is as narrow as A4 and as short as US Letter, so that it prints whole on both.
@@ -23,7 +24,7 @@ pub fn Page.drawing_area(self) -> Rect {
 pub data Picture { page: Page, lines: List<List<Point>> }
 
 // The same, before its points are rounded.
-pub data Sketch { page: Page, lines: List<List<Vec2<F64>>> }
+pub data Sketch { page: Page, lines: List<Line> }
 
 pub fn Sketch.rounded(self) -> Picture {
   Picture { page: @page, lines: @lines.map(line => rounded_line(line)) }

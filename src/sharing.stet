@@ -1,7 +1,7 @@
 // Leaves out what a drawing has more than once. Otherwise the child would draw it twice.
 import vectors { Vec2 }
+import ./exact { Line, side_of }
 import ./geometry { Point, mm, rounded_line }
-import ./grid { Side }
 import ./overlap { End, Overlap, Tracing, rounding }
 import ./page { Page, Picture, Sketch }
 
@@ -10,8 +10,6 @@ pub const point_size = 1.0 * F64(mm)
 
 // Lines that draw apart by more than this, for each unit along them, are leaving each other.
 const parting = 0.01
-
-type Line = List<Vec2<F64>>
 
 // The pieces of a line take its place, as if the parent had written them there.
 pub fn draw_once(sketch: Sketch) -> Picture {
@@ -34,7 +32,7 @@ pub fn shared_overlaps(line: [Vec2<F64>], overlaps: [List<Overlap>]) -> List<Lis
   var all = List<Step>(), offset = 0.0
   for side, found in overlaps {
     all.extend(found.map(overlap => Step(0, side, overlap, offset)))
-    offset += (line[side + 1] - line[side]).length()
+    offset += side_of(line, side).length()
   }
 
   var kept = overlaps.map(_ => List<Overlap>())
@@ -79,7 +77,7 @@ fn thinned(line: [Vec2<F64>]) -> Line {
 // The lines in the order that they keep what they share: the longest first, and then the earliest
 // of those that are equally long apart from rounding.
 fn by_priority(lines: [Line]) -> List<Size> {
-  lengths = lines.map(line => length(line))
+  lengths = lines.map(line => exact.length(line))
   indexes = List.filled_by(lines.size, index => Size(index))
   var ranks = copy lengths, rank = F64.infinity()
   for index in indexes.sorted_by(each => -lengths[each]) {
@@ -88,12 +86,6 @@ fn by_priority(lines: [Line]) -> List<Size> {
   }
 
   indexes.sorted_by(each => -ranks[each])
-}
-
-pub fn length(line: [Vec2<F64>]) -> F64 {
-  var total = 0.0
-  for i in 1..line.size { total += (line[i] - line[i - 1]).length() }
-  total
 }
 
 // An overlap of the side that starts at point `side` of a line. `start` and `end` are measured
@@ -116,19 +108,19 @@ fn steps(page: Page, lines: [Line]) -> List<Step> {
   var offsets: List<F64> = [0.0]
   for i in 1..lines.size {
     before = lines[i - 1]
-    offsets.push(offsets[i - 1] + length(before) + (lines[i][0] - before[before.size - 1]).length())
+    offsets.push(
+      offsets[i - 1] + exact.length(before) + (lines[i][0] - before[before.size - 1]).length()
+    )
   }
 
   var tracing = Tracing(page), found = List<Step>()
   for line in by_priority(lines) {
     var offset = offsets[line]
     for side in 0..lines[line].size - 1 {
-      (from, to) = (lines[line][side], lines[line][side + 1])
-      for overlap in tracing.add(Side { from, to }) {
-        found.push(Step(line, side, overlap, offset))
-      }
+      traced = side_of(lines[line], side)
+      for overlap in tracing.add(traced) { found.push(Step(line, side, overlap, offset)) }
 
-      offset += (to - from).length()
+      offset += traced.length()
     }
   }
 
@@ -215,5 +207,5 @@ fn pieces(line: Line, cuts: [Cut]) -> List<List<Point>> {
   }
 
   left.push([start] + line[next..])
-  left.filter(piece => length(piece) > rounding).map(piece => rounded_line(piece))
+  left.filter(piece => exact.length(piece) > rounding).map(piece => rounded_line(piece))
 }

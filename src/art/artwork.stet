@@ -1,10 +1,11 @@
 // Turns an SVG file into the drawing that its outlines would give as points.
 import vectors { vec2 }
 import /src/drawing { Drawing, Stroke }
+import /src/exact { Bounds, Line }
 import /src/geometry { mm }
 import /src/page
-import ./cover { Layer, Line }
-import ./curves { Bounds, Precision }
+import ./cover { Layer }
+import ./curves { Precision }
 import ./omission { Omission }
 import ./problem { Problem, max_elements }
 import ./scene { Scene, Shape }

@@ -1,6 +1,7 @@
 // The area that an SVG says its picture takes up.
 import vectors { Vec2, vec2 }
-import ./curves { Bounds, Precision, Subpath }
+import /src/exact { Bounds }
+import ./curves { Precision, Subpath }
 import ./decimals
 import ./fill { Fill }
 import ./numbers { Units, usual_font_size }

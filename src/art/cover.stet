@@ -1,15 +1,13 @@
 // Takes out of each line what the fills of later shapes cover.
 import parallel
 import vectors { Vec2, vec2 }
+import /src/exact { Bounds, Line, Side, side_of }
 import /src/geometry { mm }
-import /src/grid { Grid, Side }
+import /src/grid { Grid }
 import /src/overlap { Overlap, rounding, sliver }
 import /src/page { Page }
 import /src/sharing { point_size }
-import ./curves { Bounds }
 import ./fill { Fill, Mark, Span, graze }
-
-pub type Line = List<Vec2<F64>>
 
 // A shape whose curves have been followed. An opaque fill covers the layers from index
 // `covers_from` up to its own.
@@ -78,7 +76,8 @@ fn Above.add(edit self, rings: [Line], is_even_odd: Bool, below: Below) {
     @edges.push((edge, id))
   }
 
-  for cell in @grid.cells_around(@on_grid(Side { from: fill.bounds.low, to: fill.bounds.high })) {
+  diagonal = @on_grid(Side { from: fill.bounds.low, to: fill.bounds.high })
+  for cell in @grid.cells_in(Bounds { low: diagonal.from, high: diagonal.to }) {
     if (@hidden[cell].last()?.first else Int.max_value()) > below.first
         and @grid.ids(cell).last() != id
         and fill.has(@grid.middle(cell) / @grid_zoom + @corner) {
@@ -112,7 +111,7 @@ fn Above.leaves(self, line: Line, layer: Size) -> List<Line> {
 
 // Whether a piece is left only by rounding, or by a hidden curve that touches a fill's edge.
 fn Above.is_speck(self, piece: Line, layer: Size) -> Bool {
-  length = sharing.length(piece) * @zoom
+  length = exact.length(piece) * @zoom
   if length <= rounding or length >= point_size { return length <= rounding }
   offsets = Bounds.of([Vec2.zero()]).grown(graze / @zoom).corners()
   (piece + [piece[0].mix(piece[1], 0.5)]).all(
@@ -154,8 +153,6 @@ fn Above.cuts(self, line: Line, layer: Size) -> List<Cut> {
     cut => cut.is_deep and cut.end.along - cut.start.along > min(rounding, offset - sliver)
   )
 }
-
-fn side_of(line: Line, index: Size) -> Side { Side { from: line[index], to: line[index + 1] } }
 
 // What's known as a line is followed. This many fills are `above` it. `over_end` has the fills that
 // are over the last one's end, if they were all found. `runs` has the latest for each fill, which

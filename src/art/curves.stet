@@ -1,8 +1,8 @@
 // Outlines that are made of straight sides and curves, and the points that follow them.
 import math { tau }
 import vectors { Vec2, vec2 }
-import /src/geometry { distance_to_side }
-import ./decimals
+import /src/exact { Bounds, Line, Side }
+import /src/geometry
 import ./transform
 
 // A curve is a cubic one, with its two handles and then its end.
@@ -93,37 +93,6 @@ pub fn Subpath.points(self) -> List<Vec2<F64>> {
   points
 }
 
-// A box that includes its edges.
-pub data Bounds { low: Vec2<F64>, high: Vec2<F64> }
-
-// There has to be a point.
-pub fn Bounds.of(points: [Vec2<F64>]) -> Bounds {
-  var bounds = Bounds { low: points[0], high: points[0] }
-  for point in points {
-    bounds = Bounds { low: bounds.low.min(point), high: bounds.high.max(point) }
-  }
-
-  bounds
-}
-
-pub fn Bounds.size(self) -> Vec2<F64> { @high - @low }
-pub fn Bounds.size_as_written(self) -> Vec2<F64> { decimals.add(@high, -@low) }
-
-pub fn Bounds.corners(self) -> [Vec2<F64>; 4] {
-  [@low, vec2(@high.x, @low.y), @high, vec2(@low.x, @high.y)]
-}
-
-pub fn Bounds.grown(self, margin: F64) -> Bounds {
-  Bounds { low: @low - vec2(margin, margin), high: @high + vec2(margin, margin) }
-}
-
-pub fn Bounds.meets(self, other: Bounds) -> Bool {
-  @low.x <= other.high.x
-    and other.low.x <= @high.x
-    and @low.y <= other.high.y
-    and other.low.y <= @high.y
-}
-
 // The smallest box around the subpaths, or none if there are none.
 pub fn bounds(subpaths: [Subpath]) -> Bounds? {
   var corners = List<Vec2<F64>>()
@@ -147,8 +116,8 @@ pub fn bounds(subpaths: [Subpath]) -> Bounds? {
 // Curves are followed within `fine` where they're in the `window`, and within `coarse` elsewhere.
 pub data Precision { fine: F64, coarse: F64, window: Bounds }
 
-pub fn Subpath.flatten(self, precision: Precision) -> List<Vec2<F64>> {
-  var line: List<Vec2<F64>> = [@start]
+pub fn Subpath.flatten(self, precision: Precision) -> Line {
+  var line: Line = [@start]
   for segment in @segments {
     match segment {
       :straight(to) => line.push(to)
@@ -174,11 +143,12 @@ fn Cubic.split(self, t: F64) -> (Cubic, Cubic) {
 
 // Adds points after the curve's start. A curve strays at most three quarters as far from its chord
 // as its handles do.
-fn Cubic.follow(self, precision: Precision, edit line: List<Vec2<F64>>) {
+fn Cubic.follow(self, precision: Precision, edit line: Line) {
   hull = Bounds.of([@from, @first, @second, @to])
   wanted = if hull.meets(precision.window) { precision.fine } else { precision.coarse }
   noise = 8 * F64.epsilon() * max(hull.low.max_abs_component(), hull.high.max_abs_component())
-  stray = 0.75 * max(distance_to_side(@first, @from, @to), distance_to_side(@second, @from, @to))
+  chord = Side { from: @from, to: @to }
+  stray = 0.75 * max(chord.distance_to(@first), chord.distance_to(@second))
   if stray > max(wanted, noise) {
     (before, after) = @split(0.5)
     before.follow(precision, edit line)

@@ -4,7 +4,7 @@ import random
 pub fn distance_to_line(point: Vec2<F64>, line: [Vec2<F64>]) -> F64 {
   var least = F64.infinity()
   for i in 1..line.size {
-    least = min(least, distance_to_side(point, line[i - 1], line[i]))
+    least = min(least, Side { from: line[i - 1], to: line[i] }.distance_to(point))
   }
 
   least
@@ -15,8 +15,8 @@ pub fn within(tolerance: F64) -> Precision {
 }
 
 // Checks the points and the box against a curve that's worked out by its formula.
-fn check_follows(subpath: Subpath, exact: fn(F64) -> Vec2<F64>) {
-  (line, truth) = (subpath.flatten(within(0.05)), List.filled_by(501, i => exact(F64(i) / 500)))
+fn check_follows(subpath: Subpath, formula: fn(F64) -> Vec2<F64>) {
+  (line, truth) = (subpath.flatten(within(0.05)), List.filled_by(501, i => formula(F64(i) / 500)))
   expect truth.all(point => distance_to_line(point, line) <= 0.051)
   expect line.all(point => distance_to_line(point, truth) <= 0.01)
 

@@ -1,6 +1,7 @@
 // Arithmetic on numbers as they're written, so that 0.1 + 0.2 is the very number that 0.3 is. One
 // last digit can round a point to another place on the page, and then lines that meet don't.
 import vectors { Vec2, vec2 }
+import /src/exact { Bounds }
 
 // A float holds any 15 digits. Longer answers are left to the usual arithmetic.
 const limit = 1_000_000_000_000_000
@@ -16,6 +17,8 @@ pub fn product(a: F64, b: F64) -> F64 {
 pub fn add(a: Vec2<F64>, b: Vec2<F64>) -> Vec2<F64> { vec2(sum(a.x, b.x), sum(a.y, b.y)) }
 
 pub fn times(a: Vec2<F64>, b: F64) -> Vec2<F64> { a.map(part => product(part, b)) }
+
+pub fn size_of(box: Bounds) -> Vec2<F64> { add(box.high, -box.low) }
 
 fn exact_sum(a: F64, b: F64) -> F64? {
   (first, second) = (try a.decimal_digits(), try b.decimal_digits())

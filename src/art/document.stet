@@ -2,6 +2,7 @@
 import html/css_syntax
 import ./canvas { Canvas }
 import ./css { Declaration, Sheet }
+import ./decimals
 import ./figures { Figure, Measures }
 import ./numbers { Units }
 import ./omission { Omission }
@@ -43,7 +44,7 @@ pub fn Document.new(elements: [Element]) -> Document {
   root = sheet.declared(elements[0])
   canvas = Canvas(css.values(root))
   usual = Units {
-    viewport: canvas.area.size_as_written(),
+    viewport: decimals.size_of(canvas.area),
     font_size: numbers.usual_font_size,
     root_font_size: numbers.usual_font_size,
   }

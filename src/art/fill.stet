@@ -1,9 +1,8 @@
 // The area that a shape fills, and the parts of a straight side that lie under it.
 import vectors { Vec2, vec2 }
-import /src/grid { Side }
+import /src/exact { Bounds, Line, Side }
 import /src/overlap { Overlap, rounding, sliver }
 import /src/page
-import ./curves { Bounds }
 import ./decimals { tidied }
 
 // Each of the level `bands` lists the edges that reach into it.
@@ -16,7 +15,7 @@ pub type Fill {
 }
 
 // A ring that's open is filled as if it were closed. There has to be one.
-pub fn Fill.new(rings: [List<Vec2<F64>>], is_even_odd: Bool) -> Fill {
+pub fn Fill.new(rings: [Line], is_even_odd: Bool) -> Fill {
   var edges = List<Side>()
   for ring in rings {
     for i, from in ring { edges.push(Side { from, to: ring[(i + 1) % ring.size] }) }

@@ -111,7 +111,7 @@ fn Walk.apply_transform(edit self, document: Document, node: Node, edit context:
     return true
   }
 
-  own = own_transform(node.given, Vec2.zero(), document.canvas.area.size_as_written()) else {
+  own = own_transform(node.given, Vec2.zero(), decimals.size_of(document.canvas.area)) else {
     context.problem = Problem.in_element(document.elements[node.index], "has a bad transform")
     return true
   }
@@ -215,7 +215,7 @@ fn Walk.find_paper(edit self, canvas: Canvas) {
 
 fn Walk.place(edit self, document: Document, placing: Placing) {
   box = curves.bounds(@found[placing.first..].flat_map(found => found.shape.subpaths)) else return
-  own = own_transform(placing.node.given, box.low, box.size_as_written())
+  own = own_transform(placing.node.given, box.low, decimals.size_of(box))
     else fail Problem.in_element(document.elements[placing.node.index], "has a bad transform")
 
   if placing.watch is some(watch) { @doubts.note_box_used(watch, own) }
