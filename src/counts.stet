@@ -1,36 +1,36 @@
 // Searches for another count of dots: a smaller one to offer in a refusal, or a larger one to
 // suggest in a warning.
 import ./job { Job }
-import ./loss { Shape }
+import ./loss { Original }
 import ./puzzle { DotCount }
 import ./sequence { Start }
 
 type Outcome = refused | lost | kept
 
-fn outcome(job: Job, shape: Shape, count: DotCount, start: Start?) -> Outcome {
+fn outcome(job: Job, original: Original, count: DotCount, start: Start?) -> Outcome {
   made = job.puzzle(count, start) else return :refused
-  if shape.is_lost_in(made) { :lost } else { :kept }
+  if original.is_lost_in(made) { :lost } else { :kept }
 }
 
 // A count above `lossy` that keeps the shape, where one fewer doesn't.
-pub fn to_suggest(job: Job, shape: Shape, lossy: DotCount, start: Start?) -> DotCount? {
+pub fn to_suggest(job: Job, original: Original, lossy: DotCount, start: Start?) -> DotCount? {
   claim if result is some(better) {
     better > lossy
-      and outcome(job, shape, better, start) == :kept
-      and (better - 1 == lossy or outcome(job, shape, better - 1, start) != :kept)
+      and outcome(job, original, better, start) == :kept
+      and (better - 1 == lossy or outcome(job, original, better - 1, start) != :kept)
   }
 
-  var low = lossy, high = try any_that_keeps(job, shape, lossy, start)
+  var low = lossy, high = try any_that_keeps(job, original, lossy, start)
 
   // The first that's found is often the least, so the count below it is tried before halving.
   var count = high - 1
   while high - low > 1 {
     // The search closes in between a count that keeps the shape and one that doesn't.
     invariant lossy <= low <= count < high
-    invariant outcome(job, shape, high, start) == :kept
-    invariant low == lossy or outcome(job, shape, low, start) != :kept
+    invariant outcome(job, original, high, start) == :kept
+    invariant low == lossy or outcome(job, original, low, start) != :kept
 
-    if outcome(job, shape, count, start) == :kept { high = count } else { low = count }
+    if outcome(job, original, count, start) == :kept { high = count } else { low = count }
     count = low + (high - low) / 2
   }
 
@@ -39,12 +39,14 @@ pub fn to_suggest(job: Job, shape: Shape, lossy: DotCount, start: Start?) -> Dot
 
 // Tries a dot for each corner, and then half as many again each time, until they don't fit. The
 // last hope is the most that can keep every corner. Trying each count would take far longer.
-fn any_that_keeps(job: Job, shape: Shape, lossy: DotCount, start: Start?) -> DotCount? {
-  claim if result is some(count) { count > lossy and outcome(job, shape, count, start) == :kept }
+fn any_that_keeps(job: Job, original: Original, lossy: DotCount, start: Start?) -> DotCount? {
+  claim if result is some(count) {
+    count > lossy and outcome(job, original, count, start) == :kept
+  }
 
   var count = max(lossy + 1, try job.dots_for_corners(lossy))
   loop {
-    match outcome(job, shape, count, start) {
+    match outcome(job, original, count, start) {
       :kept => return count
       :lost => count += count / 2
       :refused => break
@@ -53,7 +55,7 @@ fn any_that_keeps(job: Job, shape: Shape, lossy: DotCount, start: Start?) -> Dot
 
   for most in reverse lossy + 1..most_with_room(job, Int.max_value()) + 1 {
     if not job.can_keep_corners(most) { continue }
-    match outcome(job, shape, most, start) {
+    match outcome(job, original, most, start) {
       :kept => return most
       :lost => break
       :refused => {}

@@ -33,7 +33,7 @@ pub spec fn are_apart(a: Point, b: Point, gap: Int) -> Bool {
 }
 
 // How far `p` is from the nearest point of the straight line between `from` and `to`.
-pub fn distance_to_segment(p: Point, from: Point, to: Point) -> F64 {
+pub fn distance_to_side(p: Point, from: Point, to: Point) -> F64 {
   Side { from: from.vector(), to: to.vector() }.distance_to(p.vector())
 }
 

@@ -1,5 +1,5 @@
 import random
-import ./geometry { Point, distance_to_segment }
+import ./geometry { Point, distance_to_side }
 
 // Points are close enough for sides that are upright, level or have no length to be common.
 fn any_point(edit rng: random.Rng) -> Point {
@@ -16,7 +16,7 @@ test "a side and a point within reach of it find each other, and far ones don't"
   for id, p in points { dots.add(id, Side { from: p.vector(), to: p.vector() }, 0.0) }
   dots.visit_along(side, reach, id => { visited.add(id) })
   for id, p in points {
-    gap = distance_to_segment(p, from, to)
+    gap = distance_to_side(p, from, to)
     if gap <= reach { expect sides.at(p.vector()) == [7] and visited.has(id) }
     if gap > 1.5 * (reach + 20) { expect sides.at(p.vector()) == [] and not visited.has(id) }
   }

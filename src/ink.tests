@@ -21,6 +21,6 @@ test "a box touches any line that goes 0.2 mm into it, and none that's 0.7 mm aw
     if not comes_near(box, from, to, 7) { expect not ink.touches(box) }
 
     corner = Point { x: left, y: top }
-    if ink.is_at(corner) { expect geometry.distance_to_segment(corner, from, to) <= 7 }
+    if ink.is_at(corner) { expect geometry.distance_to_side(corner, from, to) <= 7 }
   }
 }

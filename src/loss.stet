@@ -14,21 +14,21 @@ import ./tolerances { large_miss, small_miss }
 // millimeter.
 const finest = 0.01
 
-// What a key has to follow.
-pub type Shape { lines: List<List<Point>>, corners: List<Point> }
+// The drawing, as a key has to follow it.
+pub type Original { lines: List<List<Point>>, corners: List<Point> }
 
-pub fn Shape.new(picture: Picture) -> Shape {
+pub fn Original.new(picture: Picture) -> Original {
   lines = joining.join(picture.lines)
-  Shape { lines, corners: lines.flat_map(line => outline.corner_points(line)) }
+  Original { lines, corners: lines.flat_map(line => outline.corner_points(line)) }
 }
 
 // Whether a corner is over 3 mm from every line of the key, or any other part is over 6 mm.
-pub fn Shape.is_lost_in(self, puzzle: Puzzle) -> Bool {
+pub fn Original.is_lost_in(self, puzzle: Puzzle) -> Bool {
   drawn = puzzle.jumps().map(((from, to)) => [from, to].list())
   @is_missed_by(KeyLines(puzzle.page, drawn + puzzle.printed))
 }
 
-fn Shape.is_missed_by(self, key: KeyLines) -> Bool {
+fn Original.is_missed_by(self, key: KeyLines) -> Bool {
   @corners.any(corner => not key.passes(corner.vector(), corner.vector(), small_miss))
     or @lines.any(line => sides(line).any(side => not key.follows(side.from, side.to)))
 }

@@ -1,7 +1,7 @@
 import ./shapes { at, line, ring }
 
 fn is_lost(drawn: List<List<Point>>, inked: [List<Point>]) -> Bool {
-  Shape(Picture { page: :portrait, lines: drawn }).is_missed_by(KeyLines(:portrait, inked))
+  Original(Picture { page: :portrait, lines: drawn }).is_missed_by(KeyLines(:portrait, inked))
 }
 
 fn lowered(points: [Point], by: Int) -> List<Point> {

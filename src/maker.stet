@@ -1,7 +1,7 @@
 // Makes a puzzle from a picture, or says how many dots would fit, and warns of a lost shape.
 import ./counts
 import ./job { Job }
-import ./loss { Shape }
+import ./loss { Original }
 import ./page { Picture }
 import ./puzzle { DotCount, Puzzle }
 import ./sequence { Sequence, Start }
@@ -29,12 +29,12 @@ pub data Warning { better: DotCount? }
 
 // The warning for a puzzle that was made from this picture, if it needs one.
 pub fn warning(picture: Picture, made: Puzzle) -> Warning? {
-  claim (result is not none) == Shape(picture).is_lost_in(made)
+  claim (result is not none) == Original(picture).is_lost_in(made)
 
-  shape = Shape(picture)
-  if not shape.is_lost_in(made) { return none }
+  original = Original(picture)
+  if not original.is_lost_in(made) { return none }
   Warning {
-    better: counts.to_suggest(Job(picture, made.sequence), shape, made.stops.size, made.start),
+    better: counts.to_suggest(Job(picture, made.sequence), original, made.stops.size, made.start),
   }
 }
 

@@ -1,5 +1,5 @@
 // Studies the lines of a picture: which are big enough for dots, and where their corners are.
-import ./geometry { Point, distance, distance_squared, distance_to_segment, mm }
+import ./geometry { Point, distance, distance_squared, distance_to_side, mm }
 import ./tolerances { straight }
 import ./turning
 
@@ -229,14 +229,14 @@ pub fn skeleton(points: [Point], tolerance: F64) -> List<Size> {
 
 // Whether a line that passes these points has no bend at the middle one, apart from rounding.
 pub fn goes_straight(before: Point, at: Point, after: Point) -> Bool {
-  distance_to_segment(at, before, after) < straight
+  distance_to_side(at, before, after) < straight
 }
 
 // The point between two others that strays farthest from the straight line, and how far that is.
 pub fn farthest(points: [Point], from: Size, to: Size) -> (Size, F64) {
   var found = from, most = 0.0
   for at in from + 1..to {
-    stray = distance_to_segment(points[at], points[from], points[to])
+    stray = distance_to_side(points[at], points[from], points[to])
     if stray > most {
       found = at
       most = stray

@@ -1,6 +1,6 @@
 // Decides which spans of a thread the child draws, and which are printed.
 import ./board { Board }
-import ./geometry { Point, distance_to_segment }
+import ./geometry { Point, distance_to_side }
 import ./growing { Growing }
 import ./key { Key }
 import ./outline
@@ -105,7 +105,7 @@ fn loses_corner_in(thread: Thread, span: Span, key: Key) -> Bool {
   for at in span.from + 1..span.to {
     // Most corners are near their own pencil line, which saves searching the whole key.
     if thread.track.outline.must_keep(at)
-        and distance_to_segment(points[at], points[span.from], points[span.to]) > small_miss
+        and distance_to_side(points[at], points[span.from], points[span.to]) > small_miss
         and not key.passes(points[at].vector(), points[at].vector(), small_miss) {
       return true
     }

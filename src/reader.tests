@@ -1,5 +1,5 @@
 // Reads a finished page back from its SVG text, for the tests.
-import ./geometry { Point, Rect, distance, distance_to_segment }
+import ./geometry { Point, Rect, distance, distance_to_side }
 
 // `reach` is how far the dot's ink goes from its center, with any ring or star.
 pub data Dot { at: Point, reach: F64, has_ring: Bool, is_star: Bool }
@@ -79,7 +79,7 @@ pub fn read_sheet(document: Str) -> Sheet {
 }
 
 pub fn is_near(point: Point, lines: [(Point, Point)], reach: F64) -> Bool {
-  lines.any(((from, to)) => distance_to_segment(point, from, to) <= reach)
+  lines.any(((from, to)) => distance_to_side(point, from, to) <= reach)
 }
 
 pub fn corners(box: Rect) -> List<Point> {
@@ -103,7 +103,7 @@ pub fn comes_near(box: Rect, from: Point, to: Point, reach: F64) -> Bool {
   sides = corners(box).map(p => (to.x - from.x) * (p.y - from.y) - (to.y - from.y) * (p.x - from.x))
   crosses = gap <= 0 and sides.any(side => side <= 0) and sides.any(side => side >= 0)
   crosses
-    or corners(box).any(corner => distance_to_segment(corner, from, to) <= reach)
+    or corners(box).any(corner => distance_to_side(corner, from, to) <= reach)
     or [from, to].any(end => distance_to_box(end, box) <= reach)
 }
 

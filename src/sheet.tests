@@ -5,7 +5,7 @@ import ./geometry { Point, distance }
 import ./ink { Ink }
 import ./joining
 import ./likeness { Differences, check_loss, dots_by_hand, strays }
-import ./loss { Shape }
+import ./loss { Original }
 import ./maker
 import ./page { Picture }
 import ./protractor
@@ -127,7 +127,7 @@ fn check(picture: Picture, counting: Sequence, count: DotCount, start: Start? = 
   check_labels(picture, sheet)
   check_corners(picture, count, key)
   check_smaller_lines(picture, key)
-  check_loss(picture, key, Shape(picture).is_lost_in(made))
+  check_loss(picture, key, Original(picture).is_lost_in(made))
   expect likeness.differences(whole_lines(picture), key) == Differences {}
   key
 }
@@ -427,7 +427,7 @@ fn keeps_shape(
   start: Start? = none,
 ) -> Bool {
   made = maker.make(picture, counting, count, start) catch _ { return false }
-  not Shape(picture).is_lost_in(made)
+  not Original(picture).is_lost_in(made)
 }
 
 test "a count is suggested if the shape is lost and would be kept with the most that fit" (

@@ -1,6 +1,6 @@
 // The dots on one outline.
 import ./board { Board }
-import ./geometry { Point, distance, distance_squared, distance_to_segment }
+import ./geometry { Point, distance, distance_squared, distance_to_side }
 import ./outline
 import ./tolerances { small_miss }
 import ./track { Track }
@@ -69,7 +69,7 @@ pub fn Thread.gain(self, from: Size, at: Size, to: Size) -> Gain {
   (before, point, after) = (@places[from], @places[at], @places[to])
   weight = if @track.outline.is_corner(at) { corner_weight } else { 1.0 }
   Gain {
-    bend: distance_to_segment(point, before, after) * weight,
+    bend: distance_to_side(point, before, after) * weight,
     jump: min(distance(point, before), distance(point, after)) / jump_discount,
   }
 }
@@ -196,8 +196,7 @@ fn misfit(points: [Point], from: Size, at: Size, to: Size) -> F64 {
 fn span_misfit(points: [Point], from: Size, to: Size) -> F64 {
   // The mean is steadier than the peak, which jitters as points are rounded. An arc's peak is half
   // as much again.
-  mean =
-    points[from..to].sum(p => distance_to_segment(p, points[from], points[to])) / F64(to - from)
+  mean = points[from..to].sum(p => distance_to_side(p, points[from], points[to])) / F64(to - from)
   stray = max(1.5 * mean - pencil_width, 0.0)
   stretch = distance(points[from], points[to]) / 2 / jump_discount
   stray * stray + stretch * stretch

@@ -26,7 +26,7 @@ pub fn Canvas.new(root: Map<Text, Text>) -> Canvas {
   if numbers.list(root.get("viewBox") else "") is some([x, y, across, down])
       and across > 0
       and down > 0 {
-    area = Bounds { low: vec2(x, y), high: decimals.add(vec2(x, y), vec2(across, down)) }
+    area = Bounds { low: vec2(x, y), high: decimals.vector_sum(vec2(x, y), vec2(across, down)) }
     is_stretched = (root.get("preserveAspectRatio") else "").words().has("none")
     if is_stretched and (width, height) is (some(wide), some(high)) {
       return Canvas { area, stretch: transform.scale(wide / across, high / down) }

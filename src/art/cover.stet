@@ -7,7 +7,7 @@ import /src/grid { Grid }
 import /src/overlap { Overlap, rounding, sliver }
 import /src/page { Page }
 import /src/sharing { point_size }
-import ./fill { Fill, Mark, Span, graze }
+import ./fill { Fill, Mark, CoveredPart, graze }
 
 // A shape whose curves have been followed. An opaque fill covers the layers from index
 // `covers_from` up to its own.
@@ -160,9 +160,9 @@ fn Above.cuts(self, line: Line, layer: Size) -> List<Cut> {
 data Trail { above: Size, over_end: List<Size>? = none, runs: Map<Size, Run> = Map() }
 
 // The parts of one side that are covered, which may overlap.
-fn Above.spans(self, line: Line, index: Size, layer: Size, edit trail: Trail) -> List<Span> {
+fn Above.spans(self, line: Line, index: Size, layer: Size, edit trail: Trail) -> List<CoveredPart> {
   side = side_of(line, index)
-  whole = Span {
+  whole = CoveredPart {
     start: Mark { along: 0.0, at: side.from },
     end: Mark { along: side.length() * @zoom, at: side.to },
     is_deep: true,
@@ -183,7 +183,7 @@ fn Above.spans(self, line: Line, index: Size, layer: Size, edit trail: Trail) ->
   ids.sort_by_int(id => -id)
   ids.dedup()
 
-  var partial = List<(Size, List<Span>)>()
+  var partial = List<(Size, List<CoveredPart>)>()
   for id in ids {
     (fill, below) = @fills[id]
     if not below.has(layer) { continue }
@@ -199,7 +199,7 @@ fn Above.spans(self, line: Line, index: Size, layer: Size, edit trail: Trail) ->
   })
 
   // Finding what's shared is slow, so it waits until no fill has simply covered the side.
-  var spans = List<Span>()
+  var spans = List<CoveredPart>()
   for (id, found) in partial {
     fill = @fills[id].0
     if trail.runs.get(id)?.reaches(index) != true { trail.runs[id] = Run(line, index, fill, @zoom) }

@@ -14,11 +14,11 @@ pub fn product(a: F64, b: F64) -> F64 {
   if a == 0 or b == 0 or a == 1 or b == 1 { a * b } else { exact_product(a, b) else a * b }
 }
 
-pub fn add(a: Vec2<F64>, b: Vec2<F64>) -> Vec2<F64> { vec2(sum(a.x, b.x), sum(a.y, b.y)) }
+pub fn vector_sum(a: Vec2<F64>, b: Vec2<F64>) -> Vec2<F64> { vec2(sum(a.x, b.x), sum(a.y, b.y)) }
 
-pub fn times(a: Vec2<F64>, b: F64) -> Vec2<F64> { a.map(part => product(part, b)) }
+pub fn scaled_vector(a: Vec2<F64>, b: F64) -> Vec2<F64> { a.map(part => product(part, b)) }
 
-pub fn size_of(box: Bounds) -> Vec2<F64> { add(box.high, -box.low) }
+pub fn size_of(box: Bounds) -> Vec2<F64> { vector_sum(box.high, -box.low) }
 
 fn exact_sum(a: F64, b: F64) -> F64? {
   (first, second) = (try a.decimal_digits(), try b.decimal_digits())

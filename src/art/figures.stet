@@ -57,7 +57,7 @@ fn rect(given: Measures) -> List<Subpath> {
   (low, asked) = (given.point("x", "y"), given.radii())
   if size.x == 0 or size.y == 0 { return [] }
   radii = if asked.x == 0 or asked.y == 0 { Vec2.zero() } else { asked.min(size / 2) }
-  high = decimals.add(low, size)
+  high = decimals.vector_sum(low, size)
   (near, far) = (low + radii, high - radii)
 
   var subpath = Subpath { start: vec2(near.x, low.y) }

@@ -93,8 +93,8 @@ pub data Mark { along: F64, at: Vec2<F64> }
 // Following a curve with straight sides can put it this far over one that it only touches.
 pub const graze = rounding / 4
 
-// A span `is_deep` if the fill reaches more than a graze past it.
-pub data Span { start: Mark, end: Mark, is_deep: Bool }
+// A part `is_deep` if the fill reaches more than a graze past it.
+pub data CoveredPart { start: Mark, end: Mark, is_deep: Bool }
 
 // Where the side lies along an edge, on the page.
 pub fn Fill.overlaps(self, side: Side, zoom: F64) -> List<Overlap> {
@@ -106,21 +106,21 @@ pub fn Fill.overlaps(self, side: Side, zoom: F64) -> List<Overlap> {
 // The parts of the side that have the fill on both sides of them, in order. `zoom` is the size on
 // the page of one of the drawing's units. Where the side is `shared` with an edge, the fill has to
 // be beyond that edge too.
-pub fn Fill.over(self, side: Side, zoom: F64, shared: [Overlap] = []) -> List<Span> {
+pub fn Fill.over(self, side: Side, zoom: F64, shared: [Overlap] = []) -> List<CoveredPart> {
   edges = @edges_near(side, sliver / zoom)
   if edges.is_empty() and not @has(side.from) { return [] }
   marks = marks_on(side, edges, shared, zoom)
   across = ((side.to - side.from).normalize() else vec2(1.0, 0.0)).perpendicular() / zoom
-  var spans = List<Span>()
+  var parts = List<CoveredPart>()
   for i in 1..marks.size {
     (start, end) = (marks[i - 1], marks[i])
     middle = start.at.mix(end.at, 0.5)
     if @has_both(middle, across * (gap_at(shared, (start.along + end.along) / 2) + 2 * sliver)) {
-      spans.push(Span { start, end, is_deep: @has_both(middle, across * graze) })
+      parts.push(CoveredPart { start, end, is_deep: @has_both(middle, across * graze) })
     }
   }
 
-  spans
+  parts
 }
 
 // Whether all of a box is filled. Any part that isn't would have a border in it, so it's enough to
@@ -128,13 +128,13 @@ pub fn Fill.over(self, side: Side, zoom: F64, shared: [Overlap] = []) -> List<Sp
 pub fn Fill.encloses(self, box: Bounds) -> Bool {
   (frame, zoom) = (Fill([box.corners().list()], false), page.zoom_for(box.size()))
   frame.edges.all(side => @is_all_over(side, zoom))
-    and @edges.all(edge => frame.over(edge, zoom).all(span => {
-      @is_all_over(Side { from: span.start.at, to: span.end.at }, zoom)
+    and @edges.all(edge => frame.over(edge, zoom).all(part => {
+      @is_all_over(Side { from: part.start.at, to: part.end.at }, zoom)
     }))
 }
 
 fn Fill.is_all_over(self, side: Side, zoom: F64) -> Bool {
-  @over(side, zoom).sum(span => span.end.along - span.start.along) >= side.length() * zoom - sliver
+  @over(side, zoom).sum(part => part.end.along - part.start.along) >= side.length() * zoom - sliver
 }
 
 // The most that a shared edge is from the side here, or 0 if none is shared.

@@ -27,8 +27,8 @@ test "a side is under the fill between its crossings, but not along an edge" {
     ("5,5 8,8", ""),
   )
   [from, to] = drawing.parse(side)[0].points else panic("a side has two points")
-  spans = fill_of("0,0 9,0 9,3 3,3 3,9 0,9").over(Side { from, to }, 100)
-  expect spans.map(span => [span.start.at, span.end.at].map(p => "{p.x},{p.y}").join(" ")).join("|")
+  parts = fill_of("0,0 9,0 9,3 3,3 3,9 0,9").over(Side { from, to }, 100)
+  expect parts.map(part => [part.start.at, part.end.at].map(p => "{p.x},{p.y}").join(" ")).join("|")
     == wanted
 }
 

@@ -2,7 +2,7 @@
 import scan { Scanner }
 import vectors { Vec2, vec2 }
 import ./curves { Arc, Subpath }
-import ./decimals { add, sum }
+import ./decimals { vector_sum, sum }
 import ./numbers
 
 // Returns none if any of it is bad. A move that draws nothing makes no subpath.
@@ -50,8 +50,11 @@ fn Pen.draw(edit self, command: Char, is_relative: Bool, edit input: Scanner) ->
 
   at = @current.end()
   base = if is_relative { at } else { Vec2.zero() }
-  (p, q, r) =
-    (add(base, vec2(n[0], n[1])), add(base, vec2(n[2], n[3])), add(base, vec2(n[4], n[5])))
+  (p, q, r) = (
+    vector_sum(base, vec2(n[0], n[1])),
+    vector_sum(base, vec2(n[2], n[3])),
+    vector_sum(base, vec2(n[4], n[5])),
+  )
   last = replace(edit @handle, :neither)
   match command {
     'm' => @move_to(p)
@@ -64,7 +67,7 @@ fn Pen.draw(edit self, command: Char, is_relative: Bool, edit input: Scanner) ->
     't' => @quadratic(if last is :quadratic(handle) { at * 2 - handle } else { at }, p)
     'a' => @current.arc_to(
       Arc { radii: vec2(n[0], n[1]), degrees: n[2], is_large: n[3] == 1, is_clockwise: n[4] == 1 },
-      add(base, vec2(n[5], n[6])),
+      vector_sum(base, vec2(n[5], n[6])),
     )
     else => @close()
   }

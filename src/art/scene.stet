@@ -229,7 +229,7 @@ fn own_transform(given: Measures, corner: Vec2<F64>, whole: Vec2<F64>) -> Transf
   text = given.values.get("transform") else return Transform {}
   pivot = transform.parse_origin(given.values.get("transform-origin") else "", given.units, whole)
   (try transform.parse(text, given.units, whole)).about(
-    decimals.add(corner, pivot else Vec2.zero())
+    decimals.vector_sum(corner, pivot else Vec2.zero())
   )
 }
 

@@ -2,7 +2,7 @@
 import math { tau }
 import scan
 import vectors { Vec2, vec2 }
-import ./decimals { add, times }
+import ./decimals { vector_sum, scaled_vector }
 import ./numbers { Quantity, Units, any_units }
 
 // Where the two axes point, and where the origin goes.
@@ -13,14 +13,14 @@ pub data Transform {
 }
 
 pub fn Transform.apply(self, point: Vec2<F64>) -> Vec2<F64> {
-  add(@turn_as_written(point), @origin)
+  vector_sum(@turn_as_written(point), @origin)
 }
 
 // This is quicker, where the last digit doesn't matter.
 pub fn Transform.turn(self, way: Vec2<F64>) -> Vec2<F64> { @x * way.x + @y * way.y }
 
 fn Transform.turn_as_written(self, way: Vec2<F64>) -> Vec2<F64> {
-  add(times(@x, way.x), times(@y, way.y))
+  vector_sum(scaled_vector(@x, way.x), scaled_vector(@y, way.y))
 }
 
 // Applies `inner` first.
