@@ -26,6 +26,26 @@ pub fn length(line: [Vec2<F64>]) -> F64 {
   total
 }
 
+// A point on the side of a line that starts at index `side`.
+pub data Place { side: Size, at: Vec2<F64> }
+
+// A stretch that's to be taken out of a line.
+pub data Cut { start: Place, end: Place }
+
+// What's left of a line before, between and after its cuts, which are in order. A piece may have no
+// length.
+pub fn pieces(line: [Vec2<F64>], cuts: [Cut]) -> List<Line> {
+  var left = List<Line>(), from = line[0], next = 1
+  for Cut { start, end } in cuts {
+    left.push([from] + line[next..start.side + 1] + [start.at])
+    from = end.at
+    next = end.side + 1
+  }
+
+  left.push([from] + line[next..])
+  left
+}
+
 // A box that includes its edges.
 pub data Bounds { low: Vec2<F64>, high: Vec2<F64> }
 

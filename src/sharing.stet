@@ -1,6 +1,6 @@
 // Leaves out what a drawing has more than once. Otherwise the child would draw it twice.
 import vectors { Vec2 }
-import ./exact { Line, side_of }
+import ./exact { Cut, Line, Place, side_of }
 import ./geometry { Point, mm, rounded_line }
 import ./overlap { End, Overlap, Tracing, rounding }
 import ./page { Page, Picture, Sketch }
@@ -18,11 +18,11 @@ pub fn draw_once(sketch: Sketch) -> Picture {
   var cuts = lines.map(_ => List<Cut>())
   for stretch in stretches(overlaps) {
     for part in shared_part(stretch).chunks_by(step => step.line) {
-      cuts[part[0].line].push(Cut { first: part[0], last: part[part.size - 1] })
+      cuts[part[0].line].push(cut_along(part[0], part[part.size - 1]))
     }
   }
 
-  kept = List.filled_by(lines.size, index => pieces(lines[index], cuts[index]))
+  kept = List.filled_by(lines.size, index => unshared(lines[index], cuts[index]))
   Picture { page: sketch.page, lines: kept.join([]) }
 }
 
@@ -194,18 +194,17 @@ fn Step.least_gap(self, end: End) -> F64 {
 }
 
 // From the start of one step to the end of another, on the same line.
-data Cut { first: Step, last: Step }
-
-// What's left of a line between its cuts.
-fn pieces(line: Line, cuts: [Cut]) -> List<List<Point>> {
-  if cuts.is_empty() { return [rounded_line(line)] }
-  var left = List<Line>(), start = line[0], next = 1
-  for Cut { first, last } in cuts {
-    left.push([start] + line[next..first.side + 1] + [first.overlap.first.at])
-    start = last.overlap.last.at
-    next = last.side + 1
+fn cut_along(first: Step, last: Step) -> Cut {
+  Cut {
+    start: Place { side: first.side, at: first.overlap.first.at },
+    end: Place { side: last.side, at: last.overlap.last.at },
   }
+}
 
-  left.push([start] + line[next..])
-  left.filter(piece => exact.length(piece) > rounding).map(piece => rounded_line(piece))
+// What's left of a line between its cuts, as it's printed.
+fn unshared(line: Line, cuts: [Cut]) -> List<List<Point>> {
+  if cuts.is_empty() { return [rounded_line(line)] }
+  exact.pieces(line, cuts)
+    .filter(piece => exact.length(piece) > rounding)
+    .map(piece => rounded_line(piece))
 }

@@ -1,7 +1,7 @@
 // Takes out of each line what the fills of later shapes cover.
 import parallel
 import vectors { Vec2, vec2 }
-import /src/exact { Bounds, Line, Side, side_of }
+import /src/exact { Bounds, Cut, Line, Place, Side, side_of }
 import /src/geometry { mm }
 import /src/grid { Grid }
 import /src/overlap { Overlap, rounding, sliver }
@@ -88,23 +88,14 @@ fn Above.add(edit self, rings: [Line], is_even_odd: Bool, below: Below) {
   @fills.push((fill, below))
 }
 
-// A point on the side that starts at index `side`. It's `along` the whole line, on the page.
-data Place { side: Size, along: F64, at: Vec2<F64> }
-
-data Cut { start: Place, end: Place, is_deep: Bool }
+// A covered stretch, which goes `from` and `to` these distances along its line, on the page.
+data Stretch { cut: Cut, from: F64, to: F64, is_deep: Bool }
 
 // What's left of a line of this layer.
 fn Above.leaves(self, line: Line, layer: Size) -> List<Line> {
   cuts = @cuts(line, layer)
   if cuts.is_empty() { return [line] }
-  var left = List<Line>(), from = line[0], next = 1
-  for Cut { start, end, .. } in cuts {
-    left.push([from] + line[next..start.side + 1] + [start.at])
-    from = end.at
-    next = end.side + 1
-  }
-
-  left.push([from] + line[next..])
+  var left = exact.pieces(line, cuts)
   for edit piece in left { piece.dedup() }
   left.filter(piece => not @is_speck(piece, layer))
 }
@@ -131,27 +122,31 @@ fn Above.any_near(self, point: Vec2<F64>, layer: Size, passes: fn(Fill) -> Bool)
 
 // The stretches of a line of this layer that are covered, and not just grazed, in order.
 fn Above.cuts(self, line: Line, layer: Size) -> List<Cut> {
-  var cuts = List<Cut>()
+  var stretches = List<Stretch>()
   var trail = Trail { above: @fills.partition_point(((_, below)) => below.own > layer) }
   var offset = 0.0
   for index in 0..line.size - 1 {
     for span in @spans(line, index, layer, edit trail).sorted_by(each => each.start.along) {
-      start = Place { side: index, along: offset + span.start.along, at: span.start.at }
-      end = Place { side: index, along: offset + span.end.along, at: span.end.at }
-      if edit cuts.last() is some(last) and start.along <= last.end.along + rounding {
-        if end.along >= last.end.along { last.end = end }
+      (from, to) = (offset + span.start.along, offset + span.end.along)
+      end = Place { side: index, at: span.end.at }
+      if edit stretches.last() is some(last) and from <= last.to + rounding {
+        if to >= last.to {
+          last.cut.end = end
+          last.to = to
+        }
+
         if span.is_deep { last.is_deep = true }
       } else {
-        cuts.push(Cut { start, end, is_deep: span.is_deep })
+        cut = Cut { start: Place { side: index, at: span.start.at }, end }
+        stretches.push(Stretch { cut, from, to, is_deep: span.is_deep })
       }
     }
 
     offset += side_of(line, index).length() * @zoom
   }
 
-  cuts.filter(
-    cut => cut.is_deep and cut.end.along - cut.start.along > min(rounding, offset - sliver)
-  )
+  shortest = min(rounding, offset - sliver)
+  stretches.filter(each => each.is_deep and each.to - each.from > shortest).map(each => each.cut)
 }
 
 // What's known as a line is followed. This many fills are `above` it. `over_end` has the fills that
