@@ -1,3 +1,4 @@
+import vectors { vec2 }
 import ./samples { points, refusal, sketch_of }
 
 const wire = "<path d='M0 5H30' stroke='red'/>"

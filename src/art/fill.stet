@@ -96,6 +96,14 @@ pub const graze = rounding / 4
 // A part `is_deep` if the fill reaches more than a graze past it.
 pub data CoveredPart { start: Mark, end: Mark, is_deep: Bool }
 
+pub fn CoveredPart.whole(side: Side, zoom: F64) -> CoveredPart {
+  CoveredPart {
+    start: Mark { along: 0.0, at: side.from },
+    end: Mark { along: side.length() * zoom, at: side.to },
+    is_deep: true,
+  }
+}
+
 // Where the side lies along an edge, on the page.
 pub fn Fill.overlaps(self, side: Side, zoom: F64) -> List<Overlap> {
   var edges = @edges_near(side, rounding / zoom)
