@@ -2,12 +2,10 @@ import math { tau }
 import random
 import ./drawing
 import ./geometry { Point, distance }
-import ./maker
-import ./puzzle { DotCount }
 import ./reader { read_sheet, segments }
 import ./shapes { at, walls }
+import ./sheet/checks { answer }
 import ./sketches { picture_of }
-import ./svg
 
 test "a line that's given again is dropped" {
   (roof, floor) = (shapes.line([(0, 5), (5, 0), (9, 5)]), shapes.line([(0, 9), (9, 9)]))
@@ -136,19 +134,13 @@ fn square_size(lines: [List<Point>], degrees: Int) -> F64 {
   distance(placed[0][0], placed[far][0]) / distance(points[0], points[far])
 }
 
-// The puzzle and its key, or else the count that's offered.
-fn pages(text: Str, count: DotCount) -> List<Text> {
-  picture = picture_of(text)
-  made = maker.make(picture, :ones, count) catch e { return ["{e.placed}"] }
-  [svg.puzzle_page(made), svg.key_page(made)]
-}
-
 test "any drawing has the pages that I'd get by leaving out what's shared" (seed: u32) {
   set_time_limit(120s)
   var rng = random.new(seed)
   (lines, degrees, count) = (doodle(edit rng), rng.below(3) * rng.below(90), rng.between(2, 30))
   wanted = by_hand(lines, 2 / square_size(lines, degrees))
-  expect pages(text_of(lines, degrees), count) == pages(text_of(wanted, degrees), count)
+  expect answer(picture_of(text_of(lines, degrees)), :ones, count)
+    == answer(picture_of(text_of(wanted, degrees)), :ones, count)
 }
 
 // This doesn't ask which line keeps a stretch. The pencil can only shorten a line, and rounding to
@@ -166,7 +158,7 @@ test "no key is longer than its drawing, with each stretch counted once" (seed: 
     }
   }
 
-  [_, key_page] = pages(text_of(lines, degrees), count) else return
+  :pages(_, key_page, _) = answer(picture_of(text_of(lines, degrees)), :ones, count) else return
   key = read_sheet(key_page)
   once = stretches.keys().sum(((from, to)) => distance(from, to)) / 2 * square_size(lines, degrees)
   expect (key.drawn + key.printed).sum(((from, to)) => distance(from, to)) <= 1.01 * once

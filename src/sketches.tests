@@ -182,3 +182,13 @@ pub fn blob(edit rng: random.Rng) -> Picture {
   line = if rng.chance(0.5) { ring } else { copy ring[..rng.between(100, 220)] }
   Picture { page: :portrait, lines: [line] }
 }
+
+pub type Manner = by_hand | scribbled | stars
+
+pub fn any_picture(edit rng: random.Rng, manner: Manner) -> Picture {
+  match manner {
+    :by_hand => hand_drawn(edit rng)
+    :scribbled => picture_of(scribble(edit rng))
+    :stars => picture_of(starry(edit rng))
+  }
+}
