@@ -198,7 +198,7 @@ fn sampled(count: Int, curve: fn(F64) -> (F64, F64)) -> List<Text> {
 }
 
 // The points as one line, or else as a line for each side.
-fn written(points: [Text], is_whole: Bool) -> Text {
+fn as_lines(points: [Text], is_whole: Bool) -> Text {
   if is_whole { return points.join(" ") }
   List.filled_by(points.size - 1, i => "{points[i]} {points[i + 1]}").join("\n")
 }
@@ -233,7 +233,7 @@ test "a shaky curve that's given with the same points is drawn once" (seed: u32)
 
 test "a slope is drawn once, however many points and lines it's given with" {
   ramp = sampled(each(1, 70, 900), t => (90 * t, 100 - 31 * t)).join(" ") + " 90,0 0,0"
-  part = written(sampled(each(1, 50, 700), t => (18 + 54 * t, 93.8 - 18.6 * t)), each(true, false))
+  part = as_lines(sampled(each(1, 50, 700), t => (18 + 54 * t, 93.8 - 18.6 * t)), each(true, false))
   expect picture_of("{part}\n{ramp}") == as_given(ramp)
 }
 
@@ -252,7 +252,7 @@ fn wheel(sides: Int, x: F64, y: F64, radius: F64) -> List<Text> {
 
 test "circles that only touch stay whole" {
   (sides, radius) = (each(24, 48, 100, 180, 360, 2000), each(4.0, 15.0, 45.0))
-  circle = written(wheel(sides, 50, 100 - radius, radius), each(true, false))
+  circle = as_lines(wheel(sides, 50, 100 - radius, radius), each(true, false))
   other = each("0,100 100,100 100,0 0,0", wheel(sides, 50, 130, 30).join(" ") + "\n0,50")
   expect is_unchanged("{circle}\n{other}")
 }

@@ -3,7 +3,7 @@ import random
 import vectors { Vec2, vec2 }
 import /src/sharing
 import ./curves { distance_to_line }
-import ./samples { points, sketch_of }
+import ./svg_helpers { points, sketch_of }
 
 test "a curve is followed within 0.1 mm on the page, at any scale" {
   size = each("1e-200", ".004", "1", "7e5", "1e200")
@@ -39,7 +39,7 @@ test "a curve that two shapes share is drawn once, however each gives it" {
 
 expect sketch_of("<path d='M0 0C1 0 5 0 9 0V9' stroke='red'/>") == points("0,0 9,0 9,9")
 
-fn written(p: [Vec2<F64>]) -> Text {
+fn with_two_decimals(p: [Vec2<F64>]) -> Text {
   p.map(each => "{each.x.to_fixed(2)},{each.y.to_fixed(2)}").join(" ")
 }
 
@@ -55,8 +55,9 @@ test "two filled shapes that meet along any curve draw it once, and all of it" (
   // The shape on the right gives the curve backward, in two parts, with two decimals.
   (a, b, c) = (p[0].mix(p[1], t), p[1].mix(p[2], t), p[2].mix(p[3], t))
   (d, e) = (a.mix(b, t), b.mix(c, t))
-  left = "<path d='M0 0C{written(p[1..])}H-60V0z'/>"
-  right = "<path d='M0 {height}C{written([c, e, d.mix(e, t), d, a, p[0]])}H60V{height}z'/>"
+  left = "<path d='M0 0C{with_two_decimals(p[1..])}H-60V0z'/>"
+  right =
+    "<path d='M0 {height}C{with_two_decimals([c, e, d.mix(e, t), d, a, p[0]])}H60V{height}z'/>"
   both = sharing.draw_once(sketch_of(if rng.chance(0.5) { left + right } else { right + left }))
   once = sketch_of("{left}<path d='M0 0H60V{height}H0' fill='none' stroke='red'/>").rounded()
   (found, wanted) =

@@ -1,5 +1,5 @@
 import vectors { vec2 }
-import ./samples { points, refusal, sketch_of }
+import ./svg_helpers { points, refusal, sketch_of }
 
 const wire = "<path d='M0 5H30' stroke='red'/>"
 const block = "d='M10 0H20V10H10z'"
@@ -134,7 +134,7 @@ test "shapes that only touch a circle don't cut it, and leave nothing if they're
 test "thin strips cover a line between them, and a slit shows it" {
   strips =
     List.filled_by(200, i => "<rect x='{10 + F64(i) / 100}' width='.01' height='10'/>").join("")
-  [before, slit, after, ..] = samples.artwork_of(
+  [before, slit, after, ..] = svg_helpers.artwork_of(
     "{wire}{strips}<rect x='12.1' width='9' height='10'/>"
   ).strokes else panic("there are many lines")
   (start, end) = (before.points[0].x, after.points[1].x)

@@ -1,5 +1,5 @@
 import ./numbers { units }
-import ./path_data { written }
+import ./path_data { flattened_text }
 import ./xml
 
 fn outline_of(tag: Str) -> List<Subpath> {
@@ -17,7 +17,7 @@ test "straight shapes start and run as SVG 2 says" {
     (`rect width="4" height="3" rx="1" ry="0"`, "0,0 4,0 4,3 0,3 0,0"),
     (`path d="path('M1 2 3 4')"`, "1,2 3,4"),
   )
-  expect written(outline_of(tag)) == wanted
+  expect flattened_text(outline_of(tag)) == wanted
 }
 
 test "round shapes are the paths that SVG 2 gives for them" {

@@ -1,7 +1,7 @@
 import ./curves { within }
 
 // Each subpath as a line of a drawing's text, with a bar between them.
-pub fn written(subpaths: [Subpath]) -> Text {
+pub fn flattened_text(subpaths: [Subpath]) -> Text {
   subpaths
     .map(subpath => subpath.flatten(within(0.01)).map(p => "{p.x},{p.y}").join(" "))
     .join(" | ")
@@ -17,7 +17,7 @@ test "straight sides are read, however they're written" {
     ("M1 1h2v2zm1 0h5", "1,1 3,1 3,3 1,1 | 2,1 7,1"),
     ("M1 1h2v2zv5", "1,1 3,1 3,3 1,1 | 1,1 1,6"),
   )
-  expect parse(text).map(subpaths => written(subpaths)) == wanted
+  expect parse(text).map(subpaths => flattened_text(subpaths)) == wanted
 }
 
 test "a shorthand or a relative curve is the same as the one that it stands for" {

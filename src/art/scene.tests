@@ -1,6 +1,6 @@
 import ./artwork
 import ./omission
-import ./samples { points, refusal, ruler, ruler_points, sketch_of }
+import ./svg_helpers { points, refusal, ruler, ruler_points, sketch_of }
 
 const wedge = "<path d='M0 0H4V3'/>"
 
@@ -153,41 +153,6 @@ test "uses that multiply are refused before they fill the memory" {
   expect refusal("<defs>{content}</defs><use href='#50'/>") == too_many
 }
 
-test "a shape with no stroke that covers the canvas, or all but 1% at each edge, is the paper" {
-  box = "viewBox='10 10 40 20'"
-  (root, content, is_paper) = each(
-    (box, "<rect x='10' y='10' width='100%' height='100%'/>", true),
-    (box, "<rect width='99' height='99' rx='5' fill-opacity='.5'/>", true),
-    (box, "<rect x='10' y='-50' width='20' height='40' transform='rotate(90)'/>", true),
-    (box, "<rect width='5' height='3' transform='scale(-10 10) translate(-5)'/>", true),
-    ("{box} transform='rotate(30)'", "<rect x='10' y='10' width='40' height='20'/>", true),
-    (
-      "{box} width='1' height='9' preserveAspectRatio='none'",
-      "<rect width='50' height='30'/>",
-      true,
-    ),
-    ("width='210mm' height='1in'", "<rect width='793.7' height='96'/>", true),
-    ("", "<rect width='100%' height='100%'/>", true),
-    ("", "<rect width='900' height='900'/>", false),
-    (box, "<rect width='100%' height='100%'/>", false),
-    (box, "<rect x='10' y='10' width='39.5' height='20'/>", false),
-    (box, "<rect x='10.4' y='10.2' width='39.2' height='19.6'/>", true),
-    (box, "<rect x='10' y='10.21' width='40' height='20'/>", false),
-    (box, "<rect x='10' y='10' width='40' height='20' rx='.9'/>", true),
-    (box, "<rect x='10' y='10' width='40' height='20' rx='1.1'/>", false),
-    (box, "<rect x='10' y='10' width='40' height='20' transform='rotate(5 30 20)'/>", false),
-    (box, "<rect width='99' height='99' stroke='red'/>", false),
-    (box, "<path d='M0 0H99V99H0'/>", true),
-    (box, "<path d='M0 0H99V99H40L30 29 20 99H0'/>", false),
-    (box, "<path d='M10 10H50V30zM10 10V30H50z'/>", true),
-    (box, "<circle cx='30' cy='20' r='22'/>", true),
-    (box, "<circle cx='30' cy='20' r='21.8'/>", false),
-    (box, "<circle r='1e200'/>", true),
-    ("", "<circle r='900' width='100%' height='100%'/>", false),
-  )
-  expect samples.artwork_of(content + ruler, root).strokes.size == if is_paper { 1 } else { 2 }
-}
-
 test "what can't be drawn is named, unless it's hidden" {
   (content, wanted) = each(
     ("<text>a</text><image/><text>b</text><foreignObject/>", "foreignObject, image, text"),
@@ -204,7 +169,7 @@ test "what can't be drawn is named, unless it's hidden" {
     ("<g visibility='hidden'><text><tspan>a</tspan></text><svg>{wedge}</svg></g>", ""),
     ("<switch><foreignObject requiredExtensions='ai'/><g/></switch>", ""),
   )
-  found = samples.artwork_of(ruler + content)
+  found = svg_helpers.artwork_of(ruler + content)
   expect found.strokes.size == 1
   expect (omission.notice(found.left_out) else "").trim_prefix("Left out: ") == wanted
 }

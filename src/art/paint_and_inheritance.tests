@@ -1,4 +1,7 @@
+// How an element's fill, stroke and font size follow from its own styles and its parent's.
+import ./css
 import ./numbers { units }
+import ./style { Level, Style }
 import ./xml
 
 // The style of an element inside a group, given the attributes of each.

@@ -1,7 +1,7 @@
 // Each kind of style, given in each way, against what a browser shows for it.
 import random
 import ./omission { Omission }
-import ./samples { artwork_of, ruler, sketch_of }
+import ./svg_helpers { artwork_of, ruler, sketch_of }
 
 // A style, what the bar has besides, and plain attributes that look the same in a browser.
 data Effect { style: Str, base: Str = "", same: Str }
@@ -193,6 +193,7 @@ test "any jumble of style is read to its end, and is at worst refused as a bad v
   words = scraps.words().list() + [" "]
   jumble = List.filled_by(rng.below(30), _ => words[rng.below(words.size)]).join("")
   escaped = jumble.replace("<", "&lt;").replace(">", "&gt;")
-  message = samples.refusal(each("<style>{escaped}</style>" + bar(""), bar("style='{escaped}'")))
+  message =
+    svg_helpers.refusal(each("<style>{escaped}</style>" + bar(""), bar("style='{escaped}'")))
   expect message == "" or message.contains("has a bad ")
 }
