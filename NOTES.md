@@ -35,11 +35,10 @@ None.
 - A corner is any point of the drawing where it turns by 25 degrees or more, measured over 3 mm on each side, unless it's a wobble. A wobble stands less than 1 mm out over those 3 mm, and turns by less than 25 degrees over 6 mm.
 - There are too few dots for the longest line if it has more corners than there are dots, and then its smallest bends are lost. Its ends don't count, nor do the corners of a fine stretch that's printed anyway, and corners that are less than 6 mm apart count once. A line that can have no dots at all isn't taken for the longest.
 - A detail is always printed. That's a line that fits in a 15 mm square, or a fine stretch of four or more sharp corners, each within 8 mm of the last.
-- A line other than the longest gets dots on all of it or on none. It's printed whole if it would lose a corner or the pencil would cut off a bend of it by over 6 mm, and the dots are shared again without it. So a page of 48 small stars takes only 3 dots.
-- On a line with dots, some parts are printed, which can leave room for fewer dots. No dot has two labels, so the shortest span of a closed shape is printed, as is a line's end or a bend of over 3 mm that has no room for its dot, unless that would leave a dot with nothing to join. On the longest line, a span that would lose a corner is printed even then, and that dot goes elsewhere. So is a bend of over 6 mm that has no room for its dot, unless such bends are all that the child would draw of the line.
+- Longer lines get dots first, and a smaller line gets them on all of it or on none, so a page of 48 small stars takes only 3 dots. It's printed whole if it would lose a corner or the pencil would cut off a bend of it by over 6 mm, and then the dots are shared again without it. So is any line but the first if too few dots are left to follow it within 3 mm, unless the others are full. Then it gets dots too, and the least useful dots of any line make way for them.
+- Parts of a line with dots are printed too, which can leave room for fewer dots. No dot has two labels, so the shortest span of a closed shape is printed, as is a line's end that has no room for its dot. So is a bend of over 3 mm with no room for its dot, if that leaves every dot something to join. On the longest line a dot goes elsewhere instead, so as to print a span that would lose a corner, or such a bend of over 6 mm, unless those bends are all that the child would draw of it.
 
 ### Dots and labels
-- Longer lines get dots first. A line is printed whole if too few dots are left to follow it within 3 mm, unless it's the first or the others are full. If they're full, it gets dots too, and the least useful dots of any line make way for them.
 - If the dots don't fit as they're usually placed, each line of straight sides gets one on every corner, and the rest are spread evenly along those sides. Curved lines, and those with a corner that has no room, first take all that they can in the usual way. That isn't tried with too few dots for the longest line's corners. So an outline of straight sides takes any count that fits like that, and a square takes up to 96.
 - The count starts on the run with the most dots, and after a lift goes on at the nearest end of another. The last dot is a star too, but the report doesn't count it as a lift.
 - Labels are 12 points, and every dot keeps room for the puzzle's longest label, so a drawing may take 99 dots and not 100. That's the longest without `--start`, so a start with shorter labels makes room for no more dots.

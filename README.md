@@ -64,8 +64,8 @@ warning like this one:
 That count gives no warning, and one fewer wouldn't do. If no such count is found, the warning says
 "Look at the key."
 
-The command exits with 1 if the dots don't fit, 2 for a bad drawing or option, and 3 if it can't
-save.
+The command exits with 1 if the dots don't fit, and 2 for a bad drawing or option. In both cases it
+saves nothing. It exits with 3 if it can't save.
 
 ## Use your own drawing
 A drawing is an SVG file, or a text file with lists of points. Any units will do, since the drawing
