@@ -143,10 +143,11 @@ fn Layout.fill(edit self, take started: List<Growing>, count: DotCount) -> Bool 
 // for the dots that this frees. Returns false if they don't fit.
 pub fn Layout.mend(edit self, key: Key, count: DotCount) -> Bool {
   for placed in replace(edit @threads, []) {
+    line = copy placed.track
     if printing.mend(placed, key, edit @board) is some(kept) {
       @threads.push(kept)
     } else {
-      @ruled_out.push(placed.track)
+      @ruled_out.push(line)
     }
   }
 

@@ -117,13 +117,14 @@ fn loses_corner_in(thread: Thread, span: Span, key: Key) -> Bool {
 // Prints the spans that lose a corner in this key, or are too cramped to draw. If that's all of
 // them, as in a V with two dots, it starts again on its longest side. Returns none if there's no
 // room for that.
-pub fn mend(thread: Thread, key: Key, edit board: Board) -> Thread? {
+pub fn mend(take losing: Thread, key: Key, edit board: Board) -> Thread? {
+  var thread = losing
   cramped = too_cramped_to_draw(thread, board)
   drawn = thread.spans.filter(span => {
     not span.must_print and not cramped.has(span) and not loses_corner_in(thread, span, key)
   })
 
-  if thread.with_only(drawn, edit board) is some(kept) { return kept }
+  if thread.draw_only(drawn, edit board) { return thread }
   sides = thread.track.outline.sides()
   (first, last) = sides.max_by(((from, to)) => geometry.length(thread.places[from..to + 1]))
     else panic("a line has two ends")

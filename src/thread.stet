@@ -210,8 +210,8 @@ pub fn Thread.has_cramped_bend(self, span: Span, depth: F64, board: Board) -> Bo
 }
 
 // Leaves only these spans to be drawn, and takes away each dot that then has nothing to join.
-// Returns none if that's all of them.
-pub fn Thread.with_only(self, drawn: [Span], edit board: Board) -> Thread? {
+// Returns false if that's all of them.
+pub fn Thread.draw_only(edit self, drawn: [Span], edit board: Board) -> Bool {
   points = @places
   joined = Set.of(drawn.flat_map(span => [points[span.from], points[span.to]]))
   for span in @spans {
@@ -220,7 +220,7 @@ pub fn Thread.with_only(self, drawn: [Span], edit board: Board) -> Thread? {
     }
   }
 
-  if drawn.is_empty() { return none }
+  if drawn.is_empty() { return false }
   var spans = List<Span>()
   for span in drawn {
     if spans.last()?.to is some(from) and from != span.from {
@@ -230,5 +230,6 @@ pub fn Thread.with_only(self, drawn: [Span], edit board: Board) -> Thread? {
     spans.push(span)
   }
 
-  Thread { ..self, spans }
+  @spans = spans
+  true
 }
